@@ -1,0 +1,15 @@
+# Notes
+
+## Open questions about the spec
+- **Is "its entire bound" the pair of bounds that the report prints?** It's taken to be, so a reader can check each verdict against them. The cost is that a market stays unresolved when its concentration can pass a threshold and so can its increase, even if no single set of sales passes both. Its data requests then show that each answer would clear it.
+- **Does naming a subsidiary in the merger bring in its whole group?** It does, since commonly owned firms count as one. The sale of one subsidiary out of a group can't be described.
+- **Who owns a joint venture?** A firm that two owners both list is refused. Joining the two parents silently could turn a merger between them into no change at all.
+- **Does a market that's already clear or flagged need data requests?** It gets none, since no figure within the ranges could change its verdict.
+
+## Rules that must always hold
+1. A market is cleared or flagged only when its entire bound supports that verdict.
+2. Whatever the true sales are, within the ranges that I gave, the true concentration and increase are inside the bounds.
+3. Commonly owned firms count as one, and no sales are counted twice or left out.
+4. When every figure is exact, the upper and lower bounds are equal.
+5. When a data request says that an answer would clear or flag a market, it would.
+6. Rounding never changes a verdict, and never makes a range look narrower than it is.
