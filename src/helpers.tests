@@ -1,9 +1,18 @@
 // Short ways to write exact numbers in tests.
 import big { Integer }
 import ./exact { Amount, Fraction }
+import ./range { Range }
 
 pub fn amount(text: Str) -> Amount { Amount.read(text) else panic("that's a number") }
 
 pub fn fraction(numerator: Int, denominator: Int = 1) -> Fraction {
   Fraction { numerator: Integer.from_int(numerator), denominator: Integer.from_int(denominator) }
 }
+
+pub fn range(low: Int, high: Int) -> Range {
+  Range { low: Integer.from_int(low), high: Integer.from_int(high) }
+}
+
+pub fn exactly(sales: Int) -> Range { range(sales, sales) }
+
+pub fn is_same(a: Fraction, b: Fraction) -> Bool { not a.is_above(b) and not b.is_above(a) }

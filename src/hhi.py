@@ -1,0 +1,174 @@
+"""Bounds market concentration over ranges of sales, in exact fractions. It answers hhi.stet.
+
+A measure depends on the owners' sales only through their total and the sum of their squares. For a
+given total, that sum is least when sales are as even as the ranges allow, and greatest when they're
+as uneven. So each end of a bound is found on a path from all the lows to all the highs:
+
+- The even path raises the smallest owners together. Its points are real sales, so it's exact.
+- The uneven path raises one owner at a time, and overstates the square of one that's partway up.
+  If the best point is partway up a range, that range is split and each part is searched again.
+"""
+from __future__ import annotations
+
+import heapq
+from collections import Counter
+from fractions import Fraction
+from itertools import pairwise
+from typing import NamedTuple
+
+import stet
+from stet import Bound, Range
+
+# A monopoly's index, with shares in percent.
+MONOPOLY = 10_000
+
+
+class Leg(NamedTuple):
+    """A stretch of a path, on which `movers` owners each gain t, for t from 0 to `length`.
+
+    Their total is then `total + movers * t`, and their squares `squares + slope * t + curve * t^2`.
+    """
+
+    total: int
+    squares: int
+    movers: int
+    slope: int
+    curve: int
+    length: int
+
+    def at(self, t):
+        return self.total + self.movers * t, self.squares + (self.slope + self.curve * t) * t
+
+
+class Score(NamedTuple):
+    """What a search maximizes: `squares_weight * squares / total^2`."""
+
+    squares_weight: int
+
+    def numerator(self, total, squares):
+        return self.squares_weight * squares
+
+    def at(self, total, squares):
+        return Fraction(self.numerator(total, squares), total**2)
+
+    def corners(self, start, legs):
+        """Yields the score at each end of each leg. An empty market has no shares to score."""
+        for total, squares in [start, *(leg.at(leg.length) for leg in legs)]:
+            if total > 0:
+                yield self.at(total, squares)
+
+    def peak(self, leg):
+        """Returns the score where it stops rising and starts falling inside a leg, or None."""
+        # The score is (a + b t + c t^2) / (size + movers t)^2. Its derivative has the sign of
+        # `rise - fall * t`, since the terms in t^2 cancel, so a peak is at a rational point.
+        a = self.numerator(leg.total, leg.squares)
+        b = self.squares_weight * leg.slope
+        c = self.squares_weight * leg.curve
+        size = leg.total
+        rise = b * size - 2 * leg.movers * a
+        fall = b * leg.movers - 2 * c * size
+        if 0 < rise < fall * leg.length:
+            return self.at(*leg.at(Fraction(rise, fall)))
+        return None
+
+
+def at_lows(ranges):
+    return sum(low for low, _ in ranges), sum(low * low for low, _ in ranges)
+
+
+def even_path(ranges):
+    """Yields the legs on which every owner is as near to one rising level as its range allows."""
+    joining = Counter()
+    for low, high in ranges:
+        joining[low] += 1
+        joining[high] -= 1
+
+    point, movers = at_lows(ranges), 0
+    for level, next_level in pairwise(sorted(joining)):
+        movers += joining[level]
+        if movers > 0:
+            leg = Leg(*point, movers, 2 * movers * level, movers, next_level - level)
+            yield leg
+            point = leg.at(leg.length)
+
+
+def uneven_path(ranges):
+    """Yields a leg for each range that isn't exact, on which its square is replaced by its chord.
+
+    The chord is never below the square, and meets it at both ends. Taking the steepest chords first
+    gives the greatest sum for each total, so no real sales have a greater sum of squares.
+    """
+    point = at_lows(ranges)
+    for low, high in sorted(ranges, key=sum, reverse=True):
+        if low < high:
+            leg = Leg(*point, 1, low + high, 0, high - low)
+            yield leg
+            point = leg.at(leg.length)
+
+
+def best_when_even(score, ranges):
+    """Returns the greatest value of a score that falls as the squares grow."""
+    legs = list(even_path(ranges))
+    peaks = [peak for peak in map(score.peak, legs) if peak is not None]
+    return max([*score.corners(at_lows(ranges), legs), *peaks])
+
+
+class Cell(NamedTuple):
+    """A part of the ranges. Cells sort with the highest ceiling first, and then the reached one."""
+
+    negated_ceiling: Fraction
+    needs_split: bool
+    ranges: list[tuple[int, int]]
+    split_at: tuple[int, int] | None
+
+
+def explore(score, ranges):
+    legs = list(uneven_path(ranges))
+    ceiling, split_at = max(score.corners(at_lows(ranges), legs)), None
+    for leg in legs:
+        peak = score.peak(leg)
+        if peak is not None and peak > ceiling:
+            ceiling, split_at = peak, ((leg.slope - leg.length) // 2, (leg.slope + leg.length) // 2)
+    return Cell(-ceiling, split_at is not None, ranges, split_at)
+
+
+def split(cell):
+    """Returns two parts of a cell, one of which has its best score.
+
+    The score is quasiconvex, so it's greatest with each owner at an end of its range. Owners with
+    the same range are interchangeable, so only the number at the high end matters. The parts are
+    that fewer than half of them are there, and that at least half are.
+    """
+    low, high = alike = cell.split_at
+    others = [each for each in cell.ranges if each != alike]
+    count = len(cell.ranges) - len(others)
+    half = (count + 1) // 2
+    fewer = [alike] * (half - 1) + [(low, low)] * (count - half + 1)
+    at_least = [(high, high)] * half + [alike] * (count - half)
+    return others + fewer, others + at_least
+
+
+def best_when_uneven(score, ranges, max_splits):
+    """Returns a ceiling on a score that rises with the squares, and whether real sales reach it."""
+    cells = [explore(score, [tuple(each) for each in ranges])]
+    for _ in range(max_splits):
+        if not cells[0].needs_split:
+            break
+        for part in split(heapq.heappop(cells)):
+            heapq.heappush(cells, explore(score, part))
+    return -cells[0].negated_ceiling, not cells[0].needs_split
+
+
+def bound(low, high, is_tight):
+    def points(value):
+        return stet.Fraction(*(value * MONOPOLY).as_integer_ratio())
+
+    return Bound(points(low), points(high), is_tight)
+
+
+def concentration(owners: list[Range], max_splits: int) -> Bound:
+    low = -best_when_even(Score(squares_weight=-1), owners)
+    high, is_tight = best_when_uneven(Score(squares_weight=1), owners, max_splits)
+
+    # A search that stopped early can leave a ceiling above a monopoly, which no market exceeds.
+    return bound(low, min(high, 1), is_tight)

@@ -1,0 +1,14 @@
+// Asks Python to bound the Herfindahl-Hirschman index, which is the sum of the squared market
+// shares in percent. hhi.py answers the port.
+import ./exact { Fraction }
+import ./range { Range }
+
+// `is_tight` says that some sales within the ranges reach each end. If the search ran out of splits
+// first, the bound still holds but may be wider than it has to be.
+pub data Bound { low: Fraction, high: Fraction, is_tight: Bool }
+
+// Each range is one owner's, and at least one has to reach above zero. The time that a call takes
+// is limited by `max_splits`.
+pub port Hhi {
+  concentration(owners: [Range], max_splits: Size) readonly within forever -> Bound
+}

@@ -1,0 +1,82 @@
+// These tests call the real Python, and compare it with a model that tries every set of sales.
+import ./helpers { exactly, fraction, is_same, range }
+
+fn concentration(owners: [Range], max_splits: Size = 1000) -> Bound {
+  :ok(bound) = Hhi.concentration(owners, max_splits) else panic("Python answers")
+  bound
+}
+
+fn tight(low: Fraction, high: Fraction) -> Bound { Bound { low, high, is_tight: true } }
+
+test "exact figures give one value" {
+  expect concentration([exactly(50), exactly(30), exactly(20)])
+    == tight(fraction(3800), fraction(3800))
+  expect concentration([exactly(7), exactly(7), exactly(7)])
+    == tight(fraction(10_000, 3), fraction(10_000, 3))
+}
+
+test "the least concentration can be inside a range" {
+  // It's at 5/2, where the index is (1 + 9 + 25/4) / (13/2)^2.
+  expect concentration([exactly(1), exactly(3), range(0, 12)])
+    == tight(fraction(50_000, 13), fraction(6250))
+}
+
+test "a market where every range starts at zero may be a monopoly" {
+  expect concentration([range(0, 5), range(0, 90), exactly(0)])
+    == tight(fraction(5000), fraction(10_000))
+}
+
+test "splitting tightens the upper bound" {
+  owners = [range(10, 30), range(10, 30)]
+  expect concentration(owners, max_splits: 0)
+    == Bound { low: fraction(5000), high: fraction(20_000, 3), is_tight: false }
+  expect concentration(owners) == tight(fraction(5000), fraction(6250))
+}
+
+test "many owners with the same range take few splits" {
+  // The most is with 67 of them at 20 and 133 at 10.
+  bound = concentration(List.filled(200, range(10, 20)), max_splits: 20)
+  expect bound.is_tight and is_same(bound.high, fraction(10_000 * 40_100, 2670 * 2670))
+}
+
+type Small = Int where 0 <= it <= 6
+data Span { low: Small, width: Small }
+type Spans = List<Span> where 1 <= it.size <= 4
+
+fn ranges(spans: [Span]) -> List<Range> {
+  spans.map(span => range(span.low, span.low + span.width))
+}
+
+// Returns every way to give each owner whole sales in its span, apart from an empty market.
+fn possibilities(spans: [Span]) -> List<List<Int>> {
+  var all: List<List<Int>> = [[]]
+  for span in spans {
+    var longer = List<List<Int>>()
+    for sales in all {
+      for next in span.low..=span.low + span.width { longer.push(sales + [next]) }
+    }
+
+    all = longer
+  }
+
+  all.filter(sales => sales.sum() > 0)
+}
+
+fn index_of(sales: [Int]) -> Fraction {
+  fraction(sales.sum(each => (100 * each) * (100 * each)), sales.sum() * sales.sum())
+}
+
+fn holds(bound: Bound, value: Fraction) -> Bool {
+  not bound.low.is_above(value) and not value.is_above(bound.high)
+}
+
+test "concentration is within its bound, however early the search stops" (spans: Spans) {
+  values = possibilities(spans).map(sales => index_of(sales))
+  if values.is_empty() { return }
+  for max_splits in [0, 1, 2, 1000] {
+    bound = concentration(ranges(spans), max_splits)
+    expect values.all(value => holds(bound, value))
+    expect not bound.is_tight or values.any(value => is_same(value, bound.high))
+    expect bound.is_tight or max_splits < 1000
+  }
+}
