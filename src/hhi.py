@@ -41,20 +41,22 @@ class Leg(NamedTuple):
 
 
 class Score(NamedTuple):
-    """What a search maximizes: `squares_weight * squares / total^2`."""
+    """What a search maximizes, for some owners in a market where the others sell `outside`."""
 
     squares_weight: int
+    total_weight: int = 0
+    outside: int = 0
 
     def numerator(self, total, squares):
-        return self.squares_weight * squares
+        return self.total_weight * total**2 + self.squares_weight * squares
 
     def at(self, total, squares):
-        return Fraction(self.numerator(total, squares), total**2)
+        return Fraction(self.numerator(total, squares), (total + self.outside) ** 2)
 
     def corners(self, start, legs):
         """Yields the score at each end of each leg. An empty market has no shares to score."""
         for total, squares in [start, *(leg.at(leg.length) for leg in legs)]:
-            if total > 0:
+            if total + self.outside > 0:
                 yield self.at(total, squares)
 
     def peak(self, leg):
@@ -62,9 +64,9 @@ class Score(NamedTuple):
         # The score is (a + b t + c t^2) / (size + movers t)^2. Its derivative has the sign of
         # `rise - fall * t`, since the terms in t^2 cancel, so a peak is at a rational point.
         a = self.numerator(leg.total, leg.squares)
-        b = self.squares_weight * leg.slope
-        c = self.squares_weight * leg.curve
-        size = leg.total
+        b = self.total_weight * 2 * leg.total * leg.movers + self.squares_weight * leg.slope
+        c = self.total_weight * leg.movers**2 + self.squares_weight * leg.curve
+        size = leg.total + self.outside
         rise = b * size - 2 * leg.movers * a
         fall = b * leg.movers - 2 * c * size
         if 0 < rise < fall * leg.length:
@@ -172,3 +174,20 @@ def concentration(owners: list[Range], max_splits: int) -> Bound:
 
     # A search that stopped early can leave a ceiling above a monopoly, which no market exceeds.
     return bound(low, min(high, 1), is_tight)
+
+
+def increase(parties: list[Range], rivals: list[Range], max_splits: int) -> Bound:
+    """Merging replaces the parties' squares with the square of their total.
+
+    The difference is bounded directly, since subtracting one bound from another would be far wider.
+    Rivals only dilute it, so it's least when they're at their highs and greatest at their lows.
+    """
+    if all(party.high == 0 for party in parties):
+        return bound(0, 0, is_tight=True)
+
+    gain = Score(total_weight=1, squares_weight=-1, outside=sum(rival.low for rival in rivals))
+    loss = Score(total_weight=-1, squares_weight=1, outside=sum(rival.high for rival in rivals))
+    negated_low, is_tight = best_when_uneven(loss, parties, max_splits)
+
+    # A search that stopped early can leave a floor below zero, but merging never lowers the index.
+    return bound(max(-negated_low, 0), best_when_even(gain, parties), is_tight)

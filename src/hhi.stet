@@ -11,4 +11,7 @@ pub data Bound { low: Fraction, high: Fraction, is_tight: Bool }
 // is limited by `max_splits`.
 pub port Hhi {
   concentration(owners: [Range], max_splits: Size) readonly within forever -> Bound
+
+  // Bounds how much the index rises when the parties become one owner.
+  increase(parties: [Range], rivals: [Range], max_splits: Size) readonly within forever -> Bound
 }

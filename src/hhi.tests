@@ -6,6 +6,11 @@ fn concentration(owners: [Range], max_splits: Size = 1000) -> Bound {
   bound
 }
 
+fn increase(parties: [Range], rivals: [Range], max_splits: Size = 1000) -> Bound {
+  :ok(bound) = Hhi.increase(parties, rivals, max_splits) else panic("Python answers")
+  bound
+}
+
 fn tight(low: Fraction, high: Fraction) -> Bound { Bound { low, high, is_tight: true } }
 
 test "exact figures give one value" {
@@ -37,6 +42,28 @@ test "many owners with the same range take few splits" {
   // The most is with 67 of them at 20 and 133 at 10.
   bound = concentration(List.filled(200, range(10, 20)), max_splits: 20)
   expect bound.is_tight and is_same(bound.high, fraction(10_000 * 40_100, 2670 * 2670))
+}
+
+test "the increase for exact figures is twice the product of the shares" {
+  expect increase([exactly(30), exactly(20)], [exactly(50)])
+    == tight(fraction(1200), fraction(1200))
+}
+
+test "the greatest increase can be inside a range" {
+  // It's at 40, which is half of the market.
+  expect increase([exactly(10), range(10, 160)], [exactly(30)])
+    == tight(fraction(800), fraction(1250))
+}
+
+test "a party that sells nothing adds nothing" {
+  nothing = tight(fraction(0), fraction(0))
+  expect increase([range(5, 9), exactly(0)], [exactly(3)]) == nothing
+  expect increase([exactly(0)], [range(0, 3)]) == nothing
+  expect increase([], [range(0, 3)]) == nothing
+}
+
+test "parties with no rivals can go from a monopoly to an even split" {
+  expect increase([range(0, 4), range(0, 9)], []) == tight(fraction(0), fraction(5000))
 }
 
 type Small = Int where 0 <= it <= 6
@@ -78,5 +105,26 @@ test "concentration is within its bound, however early the search stops" (spans:
     expect values.all(value => holds(bound, value))
     expect not bound.is_tight or values.any(value => is_same(value, bound.high))
     expect bound.is_tight or max_splits < 1000
+  }
+}
+
+fn increase_of(sales: [Int], party_count: Size) -> Fraction {
+  before = index_of(sales)
+  after = index_of(sales[party_count..] + [sales[..party_count].sum()])
+  Fraction { numerator: after.numerator.sub(before.numerator), denominator: before.denominator }
+}
+
+test "the increase is within its bound, however early the search stops" (spans: Spans) {
+  all = possibilities(spans)
+  if all.is_empty() { return }
+  owners = ranges(spans)
+  for party_count in 0..=spans.size {
+    values = all.map(sales => increase_of(sales, party_count))
+    for max_splits in [0, 1, 1000] {
+      bound = increase(owners[..party_count], owners[party_count..], max_splits)
+      expect values.all(value => holds(bound, value))
+      expect not bound.is_tight or values.any(value => is_same(value, bound.low))
+      expect bound.is_tight or max_splits < 1000
+    }
   }
 }
