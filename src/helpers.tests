@@ -1,6 +1,7 @@
 // Short ways to write exact numbers in tests.
 import big { Integer }
 import ./exact { Amount, Fraction }
+import ./hhi { Bound }
 import ./range { Range }
 
 pub fn amount(text: Str) -> Amount { Amount.read(text) else panic("that's a number") }
@@ -16,3 +17,7 @@ pub fn range(low: Int, high: Int) -> Range {
 pub fn exactly(sales: Int) -> Range { range(sales, sales) }
 
 pub fn is_same(a: Fraction, b: Fraction) -> Bool { not a.is_above(b) and not b.is_above(a) }
+
+pub fn between(low: Int, high: Int) -> Bound {
+  Bound { low: fraction(low), high: fraction(high), is_tight: true }
+}
