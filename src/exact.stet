@@ -31,6 +31,8 @@ pub data Amount { units: Integer, places: Size }
 fn power_of_ten(exponent: Size) -> Integer { Integer.from_int(10).pow(exponent) }
 
 pub fn Amount.fraction(self) -> Fraction {
+  claim result.numerator == @units and result.denominator.value() == big.power(10, @places)
+
   Fraction { numerator: @units, denominator: power_of_ten(@places) }
 }
 
