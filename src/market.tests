@@ -1,0 +1,37 @@
+import ./helpers { between, exactly, range }
+
+fn figures() -> List<Figure> {
+  [
+    Figure { firm: "Acme", owner: "Acme", segment: "north", sales: exactly(10) },
+    Figure { firm: "Cove", owner: "Cove", segment: "north", sales: exactly(50) },
+    Figure { firm: "Acme Direct", owner: "Acme", segment: "north", sales: exactly(20) },
+    Figure { firm: "Bolt", owner: "Bolt", segment: "north", sales: exactly(20) },
+    Figure { firm: "Cove", owner: "Cove", segment: "south", sales: range(5, 15) },
+    Figure { firm: "Acme", owner: "Acme", segment: "south", sales: range(1, 2) },
+  ]
+}
+
+fn lineup(segments: [Text]) -> Lineup {
+  Market { name: "test", segments: Set.of(segments) }.lineup(
+    figures(),
+    Set<Text>.of(["Acme", "Bolt"]),
+  )
+}
+
+test "commonly owned firms count as one" {
+  expect lineup(["north"]) == Lineup { parties: [exactly(30), exactly(20)], rivals: [exactly(50)] }
+}
+
+test "a wider market adds up its segments, each of them once" {
+  expect lineup(["north", "south", "north"])
+    == Lineup { parties: [range(31, 32), exactly(20)], rivals: [range(55, 65)] }
+}
+
+test "the parties become one owner" {
+  expect lineup(["north"]).effect(10)
+    == Effect { after: between(5000, 5000), increase: between(1200, 1200) }
+}
+
+test "a market with only one of the parties doesn't change" {
+  expect lineup(["south"]).effect(10).increase == between(0, 0)
+}
