@@ -1,0 +1,187 @@
+// Reads the analyst's JSON file, and refuses anything that would have to be guessed at.
+import json { Json }
+import unicode
+import ./bounds { monopoly }
+import ./exact { Amount, Fraction }
+import ./market { Figure, Market }
+import ./ownership { Holding, Ownership }
+import ./range { Range }
+import ./verdict { Threshold }
+
+pub data Case {
+  figures: List<Figure>,
+  places: Size,        // Every Range counts in units of this decimal place.
+  merging: Set<Text>,  // the parties' ultimate owners
+  markets: List<Market>,
+  thresholds: List<Threshold>,
+}
+
+pub data Invalid { message: Text }
+
+type Name = Text where not unicode.trim(it).is_empty(), "can't be blank"
+type Sales = Amount where not it.units.negative, "can't be negative"
+type Points = Amount where is_points(it), "must be from 0 to 10000"
+
+fn is_points(amount: Amount) -> Bool {
+  not amount.units.negative and not amount.fraction().is_above(Fraction.of_int(monopoly))
+}
+
+data File {
+  sales: List<SalesEntry>,
+  groups: List<GroupEntry> = [],
+  merger: List<Name>,
+  markets: List<MarketEntry>,
+  thresholds: List<ThresholdEntry>,
+}
+  where not markets.is_empty(), "needs at least one market",
+    not thresholds.is_empty(), "needs at least one threshold"
+
+data SalesEntry { firm: Name, segment: Name, value: Sales?, low: Sales?, high: Sales? }
+data GroupEntry { owner: Name, firms: List<Name> } where not firms.is_empty(), "needs a firm"
+data MarketEntry { name: Name, segments: List<Name> }
+
+data ThresholdEntry { concentration_above: Points?, increase_above: Points? }
+  where concentration_above is not none or increase_above is not none, "needs a limit"
+
+File is Json
+
+pub fn read(source: [u8]) -> Case {
+  file = json.decode_strict<File>(source) catch e { fail Invalid { message: "{e}" } }
+
+  var firms = Names { kind: "firm" }, segments = Names { kind: "segment" }
+  for entry in file.sales {
+    _ = firms.add(entry.firm)
+    _ = segments.add(entry.segment)
+  }
+
+  for group in file.groups { _ = firms.add(group.owner) }
+
+  ownership = read_groups(file.groups, firms)
+  places = places_for(file.sales)
+  figures = read_figures(file.sales, places, firms, segments, ownership)
+  Case {
+    figures,
+    places,
+    merging: read_merger(file.merger, firms, ownership),
+    markets: read_markets(file.markets, segments, figures),
+    thresholds: file.thresholds.map(entry => Threshold {
+      concentration_above: entry.concentration_above,
+      increase_above: entry.increase_above,
+    }),
+  }
+}
+
+// Gives each name the spelling that it first had, so that "ACME " can't pass for a second firm.
+type Names { kind: Text, spellings: Map<Text, Text> = Map() }
+
+// Returns true if the name is new.
+fn Names.add(edit self, name: Str) -> Bool {
+  key = unicode.name_key(name)
+  if @spellings.has(key) { return false }
+  @spellings[key] = unicode.trim(name)
+  true
+}
+
+fn Names.find(self, name: Str, place: Str) -> Text {
+  @spellings.get(unicode.name_key(name))
+    else fail Invalid { message: "{place}: the {@kind} \"{name}\" has no sales listed" }
+}
+
+fn read_groups(groups: [GroupEntry], firms: Names) -> Ownership {
+  var holdings = Set<Holding>()
+  for group in groups {
+    owner = firms.find(group.owner, "groups")
+    for name in group.firms {
+      firm = firms.find(name, "the group \"{owner}\"")
+      if firm != owner { holdings.add(Holding { owner, firm }) }
+    }
+  }
+
+  Ownership.of(holdings.keys()) catch e {
+    fail Invalid {
+      message: match e {
+        :two_owners(firm) => "groups: \"{firm}\" has two owners"
+        :owns_itself(firm) => "groups: \"{firm}\" owns itself through other firms"
+      },
+    }
+  }
+}
+
+// This is one more than any figure has, so that a tenth of any range is a whole number of units.
+fn places_for(entries: [SalesEntry]) -> Size {
+  var most: Size = 0
+  for entry in entries {
+    for given in [entry.value, entry.low, entry.high] {
+      if given is some(amount) { most = max(most, amount.places) }
+    }
+  }
+
+  most + 1
+}
+
+fn read_figures(
+  entries: [SalesEntry],
+  places: Size,
+  firms: Names,
+  segments: Names,
+  ownership: Ownership,
+) -> List<Figure> {
+  var figures = List<Figure>(), seen = Set<(Text, Text)>()
+  for entry in entries {
+    firm = firms.find(entry.firm, "sales")
+    segment = segments.find(entry.segment, "sales")
+    place = "sales of \"{firm}\" in \"{segment}\""
+    if seen.has((firm, segment)) { fail Invalid { message: "{place}: they're listed twice" } }
+    seen.add((firm, segment))
+
+    sales = read_range(entry, places, place)
+    figures.push(Figure { firm, owner: ownership.owner_of(firm), segment, sales })
+  }
+
+  figures
+}
+
+fn read_range(entry: SalesEntry, places: Size, place: Str) -> Range {
+  (low, high) = match (entry.value, entry.low, entry.high) {
+    (some(value), none, none) => (value.units_at(places), value.units_at(places))
+    (none, some(least), some(most)) => (least.units_at(places), most.units_at(places))
+    else => fail Invalid { message: "{place}: give either a value, or a low and a high" }
+  }
+
+  if low.compare(high) > 0 {
+    fail Invalid { message: "{place}: the low is above the high" }
+  }
+
+  Range { low, high }
+}
+
+fn read_merger(names: [Name], firms: Names, ownership: Ownership) -> Set<Text> {
+  parties = Set.of(names.map(name => firms.find(name, "merger")))
+  if parties.size < 2 {
+    fail Invalid { message: "merger: name at least two different firms" }
+  }
+
+  Set.of(parties.map(party => ownership.owner_of(party)))
+}
+
+fn read_markets(entries: [MarketEntry], segments: Names, figures: [Figure]) -> List<Market> {
+  var markets = List<Market>(), names = Names { kind: "market" }
+  for entry in entries {
+    name = unicode.trim(entry.name)
+    place = "the market \"{name}\""
+    if not names.add(name) { fail Invalid { message: "{place}: it's defined twice" } }
+
+    market = Market {
+      name,
+      segments: Set.of(entry.segments.map(each => segments.find(each, place))),
+    }
+
+    if not figures.any(figure => market.includes(figure) and not figure.sales.high.is_zero()) {
+      fail Invalid { message: "{place}: it has no sales, so it has no shares" }
+    }
+
+    markets.push(market)
+  }
+
+  markets
+}

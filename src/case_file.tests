@@ -1,0 +1,98 @@
+import ./helpers { amount, exactly, range }
+
+const valid = """
+  \{
+    "sales": [
+      \{"firm": "Acme", "segment": "north", "value": 12.5},
+      \{"firm": "Shop", "segment": "north", "low": 1, "high": 2},
+      \{"firm": "Bolt", "segment": "south", "value": 0}
+    ],
+    "groups": [\{"owner": "Acme", "firms": ["Shop"]}],
+    "merger": ["Shop", "Bolt"],
+    "markets": [\{"name": "All", "segments": ["north", "south"]}],
+    "thresholds": [\{"concentration_above": 1800, "increase_above": 100}]
+  }
+  """
+
+fn changed(before: Str, after: Str) -> Case {
+  expect valid.count(before) == 1
+  read(valid.replace(before, after))
+}
+
+fn problem(before: Str, after: Str) -> Text {
+  _ = changed(before, after) catch e { return e.message }
+  "none"
+}
+
+test "a case is read into one unit, with each firm's owner" {
+  expect read(valid) == Case {
+    figures: [
+      Figure { firm: "Acme", owner: "Acme", segment: "north", sales: exactly(1250) },
+      Figure { firm: "Shop", owner: "Acme", segment: "north", sales: range(100, 200) },
+      Figure { firm: "Bolt", owner: "Bolt", segment: "south", sales: exactly(0) },
+    ],
+    places: 2,
+    merging: Set<Text>.of(["Acme", "Bolt"]),
+    markets: [Market { name: "All", segments: Set<Text>.of(["north", "south"]) }],
+    thresholds: [Threshold { concentration_above: amount("1800"), increase_above: amount("100") }],
+  }
+}
+
+test "saying the same thing again, or in another spelling, changes nothing" {
+  expect changed(`["Shop"]`, `["SHOP ", "shop", "Acme"]`) == read(valid)
+  expect changed(`["north", "south"]`, `["north", "South", "NORTH"]`) == read(valid)
+}
+
+test "a figure that's listed twice is refused, however it's spelled" {
+  expect problem(`"Bolt", "segment": "south"`, `" acme", "segment": "North"`)
+    == `sales of "Acme" in "north": they're listed twice`
+}
+
+test "a figure has to be one value or one range" {
+  place = `sales of "Shop" in "north"`
+  expect problem(`"low": 1`, `"low": 2.01`) == "{place}: the low is above the high"
+  expect problem(`"low": 1,`, each("", `"low": 1, "value": 1,`))
+    == "{place}: give either a value, or a low and a high"
+  expect problem(`"low": 1`, `"low": -1`) == `"sales[1].low": can't be negative`
+}
+
+test "a misspelled name is refused" {
+  expect problem(`["Shop"]`, `["Shpo"]`) == `the group "Acme": the firm "Shpo" has no sales listed`
+  expect problem(`"Bolt"]`, `"Blot"]`) == `merger: the firm "Blot" has no sales listed`
+  expect problem(`"south"]`, `"suoth"]`)
+    == `the market "All": the segment "suoth" has no sales listed`
+  expect problem("increase_above", "increase_over").contains("Did you mean increase_above?")
+}
+
+test "ownership has to be clear" {
+  expect problem(`["Shop"]}`, `["Shop"]}, {"owner": "Bolt", "firms": ["Shop"]}`)
+    == `groups: "Shop" has two owners`
+  expect problem(`["Shop"]}`, `["Shop"]}, {"owner": "Shop", "firms": ["Acme"]}`)
+    == `groups: "Acme" owns itself through other firms`
+}
+
+test "a merger needs two firms" {
+  expect problem(`"Bolt"]`, `"shop"]`) == "merger: name at least two different firms"
+}
+
+test "a market needs sales and a name of its own" {
+  expect problem(`["north", "south"]`, each(`["south"]`, "[]"))
+    == `the market "All": it has no sales, so it has no shares`
+  expect problem(`"south"]}`, `"south"]}, {"name": "all", "segments": ["north"]}`)
+    == `the market "all": it's defined twice`
+}
+
+test "there has to be a threshold, with a limit that an index can have" {
+  threshold = `{"concentration_above": 1800, "increase_above": 100}`
+  expect problem(threshold, "").contains("needs at least one threshold")
+  expect problem(threshold, `{}`) == `"thresholds[0]": needs a limit`
+  expect problem("1800", each("10000.1", "-1"))
+    == `"thresholds[0].concentration_above": must be from 0 to 10000`
+}
+
+test "damaged input is read or refused, and never panics" (position: u16, new_byte: u8?) {
+  var input = copy valid.bytes
+  index = Int(position) % input.size
+  if new_byte is some(byte) { input[index] = byte } else { input.truncate(index) }
+  _ = read(input) catch Invalid(_) { return }
+}
