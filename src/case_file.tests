@@ -1,18 +1,18 @@
 import ./helpers { amount, exactly, range }
 
-const valid = """
-  \{
+const valid = `
+  {
     "sales": [
-      \{"firm": "Acme", "segment": "north", "value": 12.5},
-      \{"firm": "Shop", "segment": "north", "low": 1, "high": 2},
-      \{"firm": "Bolt", "segment": "south", "value": 0}
+      {"firm": "Acme", "segment": "north", "value": 12.5},
+      {"firm": "Shop", "segment": "north", "low": 1, "high": 2},
+      {"firm": "Bolt", "segment": "south", "value": 0}
     ],
-    "groups": [\{"owner": "Acme", "firms": ["Shop"]}],
+    "groups": [{"owner": "Acme", "firms": ["Shop"]}],
     "merger": ["Shop", "Bolt"],
-    "markets": [\{"name": "All", "segments": ["north", "south"]}],
-    "thresholds": [\{"concentration_above": 1800, "increase_above": 100}]
+    "markets": [{"name": "All", "segments": ["north", "south"]}],
+    "thresholds": [{"concentration_above": 1800, "increase_above": 100}]
   }
-  """
+  `
 
 fn changed(before: Str, after: Str) -> Case {
   expect valid.count(before) == 1

@@ -1,0 +1,28 @@
+// Screens the merger in each of a case's markets.
+import ./bounds
+import ./case_file { Case }
+import ./hhi { Bound }
+import ./market { Market }
+import ./verdict { Effect, Verdict }
+
+pub data Finding { market: Text, before: Bound, effect: Effect, verdict: Verdict }
+
+pub fn screen(case: Case, max_splits: Size) -> List<Finding> {
+  case.markets.map(market => screen_market(case, market, max_splits))
+}
+
+fn screen_market(case: Case, market: Market, max_splits: Size) -> Finding {
+  // The verdict comes from the bounds that are reported with it.
+  claim if succeeds {
+    result.verdict == verdict.decide(result.effect, case.thresholds)
+  }
+
+  lineup = market.lineup(case.figures, case.merging)
+  effect = lineup.effect(max_splits)
+  Finding {
+    market: market.name,
+    before: bounds.concentration(lineup.before_merger(), max_splits),
+    effect,
+    verdict: verdict.decide(effect, case.thresholds),
+  }
+}
