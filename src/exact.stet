@@ -19,6 +19,13 @@ pub fn Fraction.is_above(self, other: Fraction) -> Bool {
   @numerator.mul(other.denominator).compare(other.numerator.mul(@denominator)) > 0
 }
 
+pub fn Fraction.minus(self, other: Fraction) -> Fraction {
+  Fraction {
+    numerator: @numerator.mul(other.denominator).sub(other.numerator.mul(@denominator)),
+    denominator: @denominator.mul(other.denominator),
+  }
+}
+
 pub fn Fraction.rounded(self, places: Size, rounding: Round) -> Amount {
   units = @numerator.mul(power_of_ten(places)).div_rounded(@denominator, rounding)
     else panic("a denominator is positive")

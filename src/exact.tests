@@ -32,6 +32,8 @@ test "fractions are compared by value" {
   expect not fraction(1, 2).is_above(fraction(2, 4))
 }
 
+expect fraction(1, 2).minus(fraction(1, 3)) == fraction(1, 6)
+
 test "fractions are rounded in the direction that's asked for" {
   expect fraction(2, 3).rounded(2, :floor).fixed_text() == "0.66"
   expect fraction(1, 3).rounded(2, :ceiling).fixed_text() == "0.34"
