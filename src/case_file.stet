@@ -1,4 +1,5 @@
 // Reads the analyst's JSON file, and refuses anything that would have to be guessed at.
+import big { Integer }
 import json { Json }
 import unicode
 import ./bounds { monopoly }
@@ -15,6 +16,9 @@ pub data Case {
   markets: List<Market>,
   thresholds: List<Threshold>,
 }
+
+// Converts a Range's end back to the units of the file.
+pub fn Case.amount(self, units: Integer) -> Amount { Amount { units, places: @places } }
 
 pub data Invalid { message: Text }
 

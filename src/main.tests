@@ -26,11 +26,18 @@ test "the example has a market with each verdict" with scenarios {
         HHI after   2143.41 to 2632.83
         Increase    267.53 to 731.85
         May cross   HHI above 2300 with increase above 100
+        Ask for     Elm in oat drinks (40 to 400): 40% of that range would settle it
+                      flagged if it's 40 to 76
+                      clear if it's 148 to 256
+        Ask for     Fenwick in oat drinks (90 to 130): would narrow the doubt by about 19%
+        Ask for     Birch in oat drinks (10 to 20): would narrow the doubt by about 4%
 
       Chilled drinks: clear
         HHI before  1239.44 to 1464.58
         HHI after   1344.53 to 1589.34
         Increase    78.57 to 146.70
+
+      Most worth requesting: Elm in oat drinks (40 to 400)
       """)
   })
 }
@@ -58,6 +65,8 @@ test "exact figures give single values" with scenarios {
         HHI after   5000.00
         Increase    1200.00
         Crosses     increase above 100
+
+      Every market is settled, so no data is needed.
       """)
   })
 }
@@ -73,6 +82,8 @@ test "a merger inside one group changes nothing" with scenarios {
         HHI before  5000.00
         HHI after   5000.00
         Increase    0.00
+
+      Every market is settled, so no data is needed.
       """)
   })
 }

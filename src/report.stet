@@ -3,8 +3,13 @@ import printf
 import ./case_file { Case }
 import ./exact { Amount, Fraction }
 import ./hhi { Bound }
+import ./market { Figure }
+import ./range { Range }
+import ./requests { Request, part_count }
 import ./screening { Finding }
 import ./verdict { Threshold }
+
+const requests_shown = 3
 
 pub fn write(case: Case, findings: [Finding]) -> Text {
   var lines = describe_case(case)
@@ -12,6 +17,12 @@ pub fn write(case: Case, findings: [Finding]) -> Text {
     lines.push("")
     lines.append(describe_finding(case, finding))
   }
+
+  lines.push("")
+  lines.push(match screening.first_request(findings) {
+    some(figure) => "Most worth requesting: {describe_figure(case, figure)}"
+    none => "Every market is settled, so no data is needed."
+  })
 
   // Names come from the file, and one with a line break could otherwise forge a verdict.
   lines.map(line => "{printf.replace_control_chars(line)}\n").join("")
@@ -66,7 +77,37 @@ fn describe_finding(case: Case, finding: Finding) -> List<Text> {
     }
   }
 
+  for request in finding.requests.first_items(requests_shown) {
+    lines.append(describe_request(case, request))
+  }
+
   lines
+}
+
+fn describe_request(case: Case, request: Request) -> List<Text> {
+  percent = (100.0 * request.narrowing).to_fixed(0)
+  worth = if request.settled_parts > 0 {
+    "{100 * request.settled_parts / part_count}% of that range would settle it"
+  } else {
+    "would narrow the doubt by about {percent}%"
+  }
+
+  var lines: List<Text> = ["  Ask for     {describe_figure(case, request.figure)}: {worth}"]
+  for outcome in request.outcomes {
+    lines.push(
+      "                {outcome.verdict.name} if it's {describe_range(case, outcome.sales)}"
+    )
+  }
+
+  lines
+}
+
+fn describe_figure(case: Case, figure: Figure) -> Text {
+  "{figure.firm} in {figure.segment} ({describe_range(case, figure.sales)})"
+}
+
+fn describe_range(case: Case, sales: Range) -> Text {
+  "{case.amount(sales.low)} to {case.amount(sales.high)}"
 }
 
 fn describe_threshold(threshold: Threshold) -> Text {

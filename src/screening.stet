@@ -2,10 +2,17 @@
 import ./bounds
 import ./case_file { Case }
 import ./hhi { Bound }
-import ./market { Market }
+import ./market { Figure, Market }
+import ./requests { Request }
 import ./verdict { Effect, Verdict }
 
-pub data Finding { market: Text, before: Bound, effect: Effect, verdict: Verdict }
+pub data Finding {
+  market: Text,
+  before: Bound,
+  effect: Effect,
+  verdict: Verdict,
+  requests: List<Request>,
+}
 
 pub fn screen(case: Case, max_splits: Size) -> List<Finding> {
   case.markets.map(market => screen_market(case, market, max_splits))
@@ -19,10 +26,21 @@ fn screen_market(case: Case, market: Market, max_splits: Size) -> Finding {
 
   lineup = market.lineup(case.figures, case.merging)
   effect = lineup.effect(max_splits)
+  decided = verdict.decide(effect, case.thresholds)
   Finding {
     market: market.name,
     before: bounds.concentration(lineup.before_merger(), max_splits),
     effect,
-    verdict: verdict.decide(effect, case.thresholds),
+    verdict: decided,
+    requests: if decided is :unresolved {
+      requests.rank(case, market, effect, max_splits)
+    } else {
+      []
+    },
   }
+}
+
+// Returns none if every market is settled.
+pub fn first_request(findings: [Finding]) -> Figure? {
+  requests.most_useful(findings.flat_map(finding => finding.requests))
 }
