@@ -4,6 +4,10 @@ import big { Integer }
 pub data Fraction { numerator: Integer, denominator: Integer }
   where not denominator.negative and not denominator.is_zero()
 
+pub Fraction is Shown {
+  fn text(self) -> Text { "{@numerator}/{@denominator}" }
+}
+
 pub fn Fraction.of_int(n: Int) -> Fraction {
   Fraction { numerator: Integer.from_int(n), denominator: Integer.from_int(1) }
 }

@@ -1,4 +1,4 @@
-// concentration [--splits N] CASE
+// concentration [--json] [--splits N] CASE
 //
 // Screens the merger that a case file describes, and prints a verdict for each of its markets.
 import cli
@@ -6,12 +6,14 @@ import io
 import system
 import ./bounds
 import ./case_file
+import ./json_report
 import ./report
 import ./screening
 
 // Bounds market concentration (HHI) and its increase after a merger, when some sales are ranges.
 data Options {
   case: cli.FileOrDash,  // a JSON file, or - for standard input
+  json: Bool,            // print exact fractions and every data request, as JSON
   splits: Size = 1000,   // split ranges at most N times for each bound
 }
 
@@ -34,7 +36,13 @@ fn run(options: Options) {
     fail Failure { exit_code: 1, message }
   }
 
-  io.with_stdout(add => add(report.write(case, findings))) catch e {
+  output = if options.json {
+    json_report.write(case, findings)
+  } else {
+    report.write(case, findings)
+  }
+
+  io.with_stdout(add => add(output)) catch e {
     fail Failure { exit_code: 3, message: "the output is incomplete: {e}" }
   }
 }

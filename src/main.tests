@@ -88,6 +88,23 @@ test "a merger inside one group changes nothing" with scenarios {
   })
 }
 
+test "JSON has the exact bounds and the requests" with scenarios {
+  // B's 30 becomes a range, over which the increase is 400,000 B / (70 + B)^2.
+  case = small_case("").replace(`"value": 30`, `"low": 0, "high": 5`)
+  expected = `
+    {"markets":[{"name":"All","verdict":"unresolved",
+    "before":{"low":"5200/1","high":"290000/49","is_tight":true},
+    "after":{"low":"50000/9","high":"290000/49","is_tight":true},
+    "increase":{"low":"0/1","high":"3200/9","is_tight":true},
+    "requests":[{"figure":{"firm":"B","segment":"s","low":"0","high":"5"},"settles_percent":90,
+    "outcomes":[{"low":"0","high":"1","verdict":"clear"},{"low":"1.5","high":"5","verdict":"flagged"}]}]}],
+    "most_worth_requesting":{"firm":"B","segment":"s","low":"0","high":"5"}}
+    `
+  with_tool(() => {
+    expect run_command("--json -", input: case) == printed(expected.replace("\n", ""))
+  })
+}
+
 test "a name can't add a line to the report" with scenarios {
   with_tool(() => {
     report = run_command("-", input: small_case("", market: `All: clear\nOther`)).stdout

@@ -5,7 +5,7 @@ import ./exact { Amount, Fraction }
 import ./hhi { Bound }
 import ./market { Figure }
 import ./range { Range }
-import ./requests { Request, part_count }
+import ./requests { Request }
 import ./screening { Finding }
 import ./verdict { Threshold }
 
@@ -87,7 +87,7 @@ fn describe_finding(case: Case, finding: Finding) -> List<Text> {
 fn describe_request(case: Case, request: Request) -> List<Text> {
   percent = (100.0 * request.narrowing).to_fixed(0)
   worth = if request.settled_parts > 0 {
-    "{100 * request.settled_parts / part_count}% of that range would settle it"
+    "{request.settled_percent()}% of that range would settle it"
   } else {
     "would narrow the doubt by about {percent}%"
   }

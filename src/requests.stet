@@ -8,7 +8,7 @@ import ./range { Range }
 import ./case_file { Case }
 import ./verdict { Effect, Threshold, Verdict }
 
-pub const part_count = 10
+const part_count = 10
 
 // A market is screened ten times for each missing figure, so those searches are kept short. That
 // can only leave a part unresolved, and never gives it a wrong verdict.
@@ -23,6 +23,8 @@ pub data Request {
   settled_parts: Int,
   narrowing: F64,  // the share of the undecided bounds' width that an answer removes, on average
 }
+
+pub fn Request.settled_percent(self) -> Int { 100 * @settled_parts / part_count }
 
 // Returns a request for each of an unresolved market's missing figures, with the best first.
 pub fn rank(case: Case, market: Market, whole: Effect, max_splits: Size) -> List<Request> {

@@ -1,0 +1,71 @@
+// Writes the findings for another program to read. Numbers are strings, so that none is rounded.
+import json { Json }
+import ./case_file { Case }
+import ./hhi { Bound }
+import ./market { Figure }
+import ./requests { Request }
+import ./screening { Finding }
+
+data Report { markets: List<MarketReport>, most_worth_requesting: FigureReport? }
+
+data MarketReport {
+  name: Text,
+  verdict: Text,
+  before: BoundReport,
+  after: BoundReport,
+  increase: BoundReport,
+  requests: List<RequestReport>,
+}
+
+data BoundReport { low: Text, high: Text, is_tight: Bool }
+data FigureReport { firm: Text, segment: Text, low: Text, high: Text }
+data RequestReport { figure: FigureReport, settles_percent: Int, outcomes: List<OutcomeReport> }
+data OutcomeReport { low: Text, high: Text, verdict: Text }
+
+Report is Json
+
+pub fn write(case: Case, findings: [Finding]) -> Text {
+  report = Report {
+    markets: findings.map(finding => market_report(case, finding)),
+    most_worth_requesting: screening.first_request(findings)
+      .map(figure => figure_report(case, figure)),
+  }
+
+  "{json.encode(report)}\n"
+}
+
+fn market_report(case: Case, finding: Finding) -> MarketReport {
+  MarketReport {
+    name: finding.market,
+    verdict: finding.verdict.name,
+    before: bound_report(finding.before),
+    after: bound_report(finding.effect.after),
+    increase: bound_report(finding.effect.increase),
+    requests: finding.requests.map(request => request_report(case, request)),
+  }
+}
+
+fn bound_report(bound: Bound) -> BoundReport {
+  BoundReport { low: "{bound.low}", high: "{bound.high}", is_tight: bound.is_tight }
+}
+
+fn figure_report(case: Case, figure: Figure) -> FigureReport {
+  FigureReport {
+    firm: figure.firm,
+    segment: figure.segment,
+    low: "{case.amount(figure.sales.low)}",
+    high: "{case.amount(figure.sales.high)}",
+  }
+}
+
+fn request_report(case: Case, request: Request) -> RequestReport {
+  RequestReport {
+    figure: figure_report(case, request.figure),
+    settles_percent: request.settled_percent(),
+    outcomes: request.outcomes.map(outcome => OutcomeReport {
+      low: "{case.amount(outcome.sales.low)}",
+      high: "{case.amount(outcome.sales.high)}",
+      verdict: outcome.verdict.name,
+    }),
+  }
+}
