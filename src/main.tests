@@ -105,6 +105,22 @@ test "JSON has the exact bounds and the requests" with scenarios {
   })
 }
 
+test "with no splits, a market that splitting would clear stays unresolved" with scenarios {
+  // The merged firm and its rival each sell 10 to 30, so the index is at most 6250.
+  case = `
+    {"sales": [{"firm": "A", "segment": "s", "low": 5, "high": 25},
+       {"firm": "B", "segment": "s", "value": 5}, {"firm": "C", "segment": "s", "low": 10, "high": 30}],
+     "merger": ["A", "B"], "thresholds": [{"concentration_above": 6250}],
+     "markets": [{"name": "All", "segments": ["s"]}]}
+    `
+  with_tool(() => {
+    expect run_command("-", input: case).stdout.lines().has("All: clear")
+    lines = run_command("--splits 0 -", input: case).stdout.lines()
+    expect lines.has("All: unresolved")
+    expect lines.has("  HHI after   5000.00 to 6666.67 (more --splits may narrow this)")
+  })
+}
+
 test "a name can't add a line to the report" with scenarios {
   with_tool(() => {
     report = run_command("-", input: small_case("", market: `All: clear\nOther`)).stdout

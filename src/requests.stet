@@ -67,6 +67,7 @@ fn Request.record(edit self, part: Range, part_verdict: Verdict) {
   if edit @outcomes.last() is some(last)
       and last.verdict == part_verdict
       and last.sales.high == part.low {
+    // allow(slow-guard): it compares two numbers, once for each part.
     last.sales = Range { low: last.sales.low, high: part.high }
   } else {
     @outcomes.push(Outcome { sales: part, verdict: part_verdict })

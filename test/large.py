@@ -1,0 +1,37 @@
+#!/usr/bin/env python3
+"""Runs the built program on large markets, and on one that no search of this length can finish."""
+import json
+import os
+import random
+import subprocess
+
+rng = random.Random(2)
+
+
+def screen(ranges, concentration_above):
+    case = {
+        "sales": [
+            {"firm": f"F{n}", "segment": "s", "low": low, "high": high}
+            for n, (low, high) in enumerate(ranges)
+        ],
+        "merger": ["F0", "F1"],
+        "markets": [{"name": "All", "segments": ["s"]}],
+        "thresholds": [{"concentration_above": concentration_above}],
+    }
+    output = subprocess.check_output([os.environ["PROGRAM"], "--json", "-"], input=json.dumps(case), text=True)
+    return json.loads(output)["markets"][0]
+
+
+# A hundred firms, none of whose sales are known.
+lows = [rng.randint(1, 10**6) for _ in range(100)]
+market = screen([(low, low + rng.randint(1, 10**6)) for low in lows], 120)
+assert market["verdict"] == "unresolved" and market["after"]["is_tight"] and len(market["requests"]) == 100
+
+# Twenty thousand firms whose sales are exact, and too large for a machine word.
+market = screen([(10**30, 10**30)] * 20_000, 1800)
+assert market["verdict"] == "clear" and market["before"]["low"] == market["before"]["high"] == "1/2"
+
+# Ranges with one midpoint make the highest concentration a subset-sum problem.
+widths = [rng.randint(1, 10**6) for _ in range(50)]
+market = screen([(10**6 - width, 10**6 + width) for width in widths], 1800)
+assert market["verdict"] == "clear" and not market["before"]["is_tight"]
