@@ -1,7 +1,7 @@
 # Notes
 
 ## Open questions about the spec
-- **Is "its entire bound" the pair of bounds that the report prints?** It's taken to be, so a reader can check each verdict against them. The cost is that a market stays unresolved when its concentration can pass a threshold and so can its increase, even if no single set of sales passes both. Its data requests then show that each answer would clear it.
+- **Is "its entire bound" the pair of bounds that the report prints?** It's taken to be, so a reader can check each verdict against them. The cost is that a market stays unresolved when its concentration can pass a threshold and so can its increase, even if no single set of sales passes both. Its data requests may then show that every answer would clear it.
 - **Does naming a subsidiary in the merger bring in its whole group?** It does, since commonly owned firms count as one. The sale of one subsidiary out of a group can't be described.
 - **Who owns a joint venture?** A firm that two owners both list is refused. Joining the two parents silently could turn a merger between them into no change at all.
 - **Does a market that's already clear or flagged need data requests?** It gets none, since no figure within the ranges could change its verdict.
@@ -13,3 +13,15 @@
 4. When every figure is exact, the upper and lower bounds are equal.
 5. When a data request says that an answer would clear or flag a market, it would.
 6. Rounding never changes a verdict, and never makes a range look narrower than it is.
+
+## Other rules
+- Figures vary independently. A known market total can't be given, and a range needs both ends.
+- Each entry in `sales` is one firm. An "all others" entry counts as a single owner, which overstates concentration.
+- Names match whatever their case and the spaces around them, and are printed as they were first spelled.
+- A figure that's listed twice, an unknown key or name, a circle of owners and a market whose sales are all zero are refused. A party with no sales needs a figure of 0.
+- A segment that a market lists twice counts once. The report names any segment that's in no market.
+- If every range in a market starts at zero, the bounds cover the cases in which something is sold.
+- If the parties already have one owner, the increase is zero, and the report says why.
+- A number may have up to 5,000 digits, and an exponent of up to 5,000 either way.
+- Bounds are printed to two places, rounded outward, and one value is rounded to the nearest. Either gets more places if it needs them to show which side of a limit it's on.
+- The text report shows a market's three best requests. The figure most worth requesting has the most settling tenths over all the unresolved markets, and a full tie goes to the one that's requested first.
