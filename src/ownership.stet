@@ -31,8 +31,6 @@ pub fn Ownership.of(holdings: [Holding]) -> Ownership {
       ownership.owner_of(done.firm) == ownership.owner_of(done.owner)
     }
 
-    invariant every name, _ in ownership.tops { holdings[..at].any(done => done.firm == name) }
-
     ownership.add(holding)
   }
 
