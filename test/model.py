@@ -14,6 +14,28 @@ from fractions import Fraction
 
 rng = random.Random(1)
 MEASURES = ["before", "after", "increase"]
+LIMITED = {"concentration_above": "after", "increase_above": "increase"}
+
+# How often each kind of case came up, so that a change to the generator can't lose one unnoticed.
+seen = Counter()
+
+
+def random_threshold():
+    limits = {"concentration_above": rng.randint(2000, 6000), "increase_above": rng.randint(0, 1500)}
+    keys = rng.choice([list(limits), list(limits), ["concentration_above"], ["increase_above"]])
+    seen[" and ".join(keys)] += 1
+    return {key: limits[key] for key in keys}
+
+
+def random_groups(firms):
+    """Returns chains of owners in any order. H0 and H1 are owners with no sales of their own."""
+    names, groups = ["H0", "H1", *firms], []
+    for n in reversed(range(1, len(names))):
+        owns_some = any(group["owner"] == names[n] for group in groups)
+        if (names[n] in firms or owns_some) and rng.random() < 0.3:
+            groups.append({"owner": rng.choice(names[:n]), "firms": [names[n]]})
+    rng.shuffle(groups)
+    return groups
 
 
 def random_case():
@@ -21,6 +43,9 @@ def random_case():
     scale = rng.choice([1, 1, 4, 100])
     sales, ranges_left = [], 5
     for firm, segment in itertools.product(firms, "xy"):
+        if firm != "F0" and segment == "y" and rng.random() < 0.15:
+            seen["a firm that's not in every market"] += 1
+            continue
         low = rng.choice([0, 10, rng.randint(0, 60), rng.randint(0, 60)])
         if ranges_left and rng.random() < 0.4:
             ranges_left -= 1
@@ -28,20 +53,17 @@ def random_case():
             sales.append({"firm": firm, "segment": segment, "low": low / scale, "high": high / scale})
         else:
             sales.append({"firm": firm, "segment": segment, "value": (low + (firm == "F0")) / scale})
-    groups = [
-        {"owner": rng.choice(firms[:n]), "firms": [firms[n]]}
-        for n in range(1, len(firms))
-        if rng.random() < 0.2
-    ]
+    groups = random_groups(firms)
+    holders = sorted({group["owner"] for group in groups} - set(firms))
+    merger = rng.sample(firms + holders, rng.choice([2, 2, 3]))
+    seen["an owner with no sales"] += bool(holders)
+    seen["a party with no sales"] += any(party in holders for party in merger)
     return {
         "sales": sales,
         "groups": groups,
-        "merger": rng.sample(firms, rng.choice([2, 2, 3])),
+        "merger": merger,
         "markets": [{"name": name, "segments": list(name)} for name in ["x", "y", "xy"]],
-        "thresholds": [
-            {"concentration_above": rng.randint(2000, 6000), "increase_above": rng.randint(0, 1500)}
-            for _ in range(rng.randint(1, 2))
-        ],
+        "thresholds": [random_threshold() for _ in range(rng.randint(1, 3))],
     }
 
 
@@ -63,7 +85,7 @@ def measure(case, point):
 
 def verdict_at(case, values):
     crossed = any(
-        values["after"] > limits["concentration_above"] and values["increase"] > limits["increase_above"]
+        all(values[LIMITED[key]] > Fraction(str(limit)) for key, limit in limits.items())
         for limits in case["thresholds"]
     )
     return "flagged" if crossed else "clear"
@@ -127,19 +149,29 @@ def check_market(case, market):
                     assert verdict_at(case, measure(case, point)) == outcome["verdict"], key
 
 
-verdicts = Counter()
-for _ in range(int(os.environ.get("CASES", 60))):
+for _ in range(int(os.environ.get("CASES", 80))):
     case = random_case()
     text = json.dumps(case)
     output = subprocess.run(
         [os.environ["PROGRAM"], "--json", "-"], input=text, text=True, stdout=subprocess.PIPE, check=True
     ).stdout
     for market in json.loads(output)["markets"]:
-        verdicts[market["verdict"]] += 1
+        seen[market["verdict"]] += 1
         try:
             check_market(case, market)
         except AssertionError:
             print(f"in the market {market['name']} of {text}\n{output}")
             raise
 
-assert all(verdicts[verdict] >= 10 for verdict in ["clear", "flagged", "unresolved"]), verdicts
+KINDS = [
+    "clear",
+    "flagged",
+    "unresolved",
+    "concentration_above",
+    "increase_above",
+    "concentration_above and increase_above",
+    "an owner with no sales",
+    "a party with no sales",
+    "a firm that's not in every market",
+]
+assert all(seen[kind] >= 10 for kind in KINDS), seen
