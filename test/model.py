@@ -95,6 +95,15 @@ def ends(entry):
     return tuple(Fraction(str(entry.get("value", entry.get(end)))) for end in ("low", "high"))
 
 
+def key_of(figure):
+    return figure["firm"], figure["segment"]
+
+
+def run(case, *options):
+    command = [os.environ["PROGRAM"], *options, "-"]
+    return subprocess.run(command, input=json.dumps(case), text=True, stdout=subprocess.PIPE, check=True).stdout
+
+
 def points(ranges):
     for corner in itertools.product(*map(set, ranges.values())):
         yield dict(zip(ranges, corner))
@@ -120,7 +129,7 @@ def search(ranges, cost):
 
 
 def check_market(case, market):
-    ranges = {(e["firm"], e["segment"]): ends(e) for e in case["sales"] if e["segment"] in market["name"]}
+    ranges = {key_of(e): ends(e) for e in case["sales"] if e["segment"] in market["name"]}
     measured = [measure(case, point) for point in points(ranges) if any(point.values())]
 
     for name in MEASURES:
@@ -140,7 +149,7 @@ def check_market(case, market):
         assert not market["requests"]
         return
 
-    keys = [(request["figure"]["firm"], request["figure"]["segment"]) for request in market["requests"]]
+    keys = [key_of(request["figure"]) for request in market["requests"]]
     assert missing and sorted(keys) == missing
     for key, request in zip(keys, market["requests"]):
         for outcome in request["outcomes"]:
@@ -149,19 +158,53 @@ def check_market(case, market):
                     assert verdict_at(case, measure(case, point)) == outcome["verdict"], key
 
 
+def check_ranking(report):
+    totals = Counter()
+    for market in report["markets"]:
+        percents = [request["settles_percent"] for request in market["requests"]]
+        assert percents == sorted(percents, reverse=True)
+        for request in market["requests"]:
+            low, high = ends(request["figure"])
+            settled = sum(end - start for start, end in map(ends, request["outcomes"]))
+            assert request["settles_percent"] == 100 * settled / (high - low)
+            totals[key_of(request["figure"])] += request["settles_percent"]
+
+    first = report.get("most_worth_requesting")
+    assert (first is not None) == bool(totals)
+    assert first is None or totals[key_of(first)] == max(totals.values())
+
+
+def check_an_answer(case, report):
+    """Puts an answer that a request names into the file, as an analyst would, and screens it again."""
+    promises = [
+        (at, request["figure"], outcome)
+        for at, market in enumerate(report["markets"])
+        for request in market["requests"]
+        for outcome in request["outcomes"]
+    ]
+    if not promises:
+        return
+    at, figure, outcome = rng.choice(promises)
+    answer = {"firm": figure["firm"], "segment": figure["segment"]}
+    answer["value"] = float(outcome[rng.choice(["low", "high"])])
+    sales = [answer if key_of(entry) == key_of(answer) else entry for entry in case["sales"]]
+    again = json.loads(run({**case, "sales": sales, "markets": [case["markets"][at]]}, "--json"))
+    assert again["markets"][0]["verdict"] == outcome["verdict"], answer
+    seen["an answered request"] += 1
+
+
 for _ in range(int(os.environ.get("CASES", 80))):
     case = random_case()
-    text = json.dumps(case)
-    output = subprocess.run(
-        [os.environ["PROGRAM"], "--json", "-"], input=text, text=True, stdout=subprocess.PIPE, check=True
-    ).stdout
-    for market in json.loads(output)["markets"]:
-        seen[market["verdict"]] += 1
-        try:
+    try:
+        report = json.loads(run(case, "--json"))
+        for market in report["markets"]:
+            seen[market["verdict"]] += 1
             check_market(case, market)
-        except AssertionError:
-            print(f"in the market {market['name']} of {text}\n{output}")
-            raise
+        check_ranking(report)
+        check_an_answer(case, report)
+    except Exception:
+        print(f"in the case {json.dumps(case)}")
+        raise
 
 KINDS = [
     "clear",
@@ -173,5 +216,6 @@ KINDS = [
     "an owner with no sales",
     "a party with no sales",
     "a firm that's not in every market",
+    "an answered request",
 ]
 assert all(seen[kind] >= 10 for kind in KINDS), seen
