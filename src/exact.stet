@@ -23,6 +23,12 @@ pub fn Fraction.is_above(self, other: Fraction) -> Bool {
   @numerator.mul(other.denominator).compare(other.numerator.mul(@denominator)) > 0
 }
 
+pub fn Fraction.has_same_value(self, other: Fraction) -> Bool {
+  claim result == (not exceeds(self, other) and not exceeds(other, self))
+
+  @numerator.mul(other.denominator).compare(other.numerator.mul(@denominator)) == 0
+}
+
 pub fn Fraction.minus(self, other: Fraction) -> Fraction {
   Fraction {
     numerator: @numerator.mul(other.denominator).sub(other.numerator.mul(@denominator)),
@@ -31,6 +37,10 @@ pub fn Fraction.minus(self, other: Fraction) -> Fraction {
 }
 
 pub fn Fraction.rounded(self, places: Size, rounding: Round) -> Amount {
+  claim result.places == places
+  claim if rounding is :floor { not exceeds(result.fraction(), self) }
+  claim if rounding is :ceiling { not exceeds(self, result.fraction()) }
+
   units = @numerator.mul(power_of_ten(places)).div_rounded(@denominator, rounding)
     else panic("a denominator is positive")
   Amount { units, places }

@@ -1,11 +1,10 @@
 // Writes the findings for a person to read.
 import printf
 import ./case_file { Case }
-import ./exact { Amount, Fraction }
-import ./hhi { Bound }
 import ./market { Figure }
 import ./range { Range }
 import ./requests { Request }
+import ./rounding { RoundedBound }
 import ./screening { Finding }
 import ./verdict { Threshold }
 
@@ -60,13 +59,12 @@ fn describe_case(case: Case) -> List<Text> {
 
 fn describe_finding(case: Case, finding: Finding) -> List<Text> {
   effect = finding.effect
-  concentration_limits = case.thresholds.filter_map(threshold => threshold.concentration_above)
-  increase_limits = case.thresholds.filter_map(threshold => threshold.increase_above)
+  shown = rounding.round_bounds(finding.before, effect, case.thresholds)
   var lines: List<Text> = [
     "{finding.market}: {finding.verdict.name}",
-    "  HHI before  {describe_bound(finding.before, concentration_limits)}",
-    "  HHI after   {describe_bound(effect.after, concentration_limits)}",
-    "  Increase    {describe_bound(effect.increase, increase_limits)}",
+    "  HHI before  {describe_bound(shown.before)}",
+    "  HHI after   {describe_bound(shown.after)}",
+    "  Increase    {describe_bound(shown.increase)}",
   ]
 
   for threshold in case.thresholds {
@@ -117,30 +115,12 @@ fn describe_threshold(threshold: Threshold) -> Text {
   limits.join(" with ")
 }
 
-fn describe_bound(bound: Bound, limits: [Amount]) -> Text {
-  if not bound.high.is_above(bound.low) {
-    return rounded(bound.low, :half_even, limits).fixed_text()
-  }
-
-  low = rounded(bound.low, :floor, limits).fixed_text()
-  high = rounded(bound.high, :ceiling, limits).fixed_text()
-  "{low} to {high}{if bound.is_tight { "" } else { " (more --splits may narrow this)" }}"
-}
-
-// Rounds to two places, or to as many more as it takes to stay on the same side of every limit.
-fn rounded(value: Fraction, rounding: Round, limits: [Amount]) -> Amount {
-  claim every limit in limits {
-    result.fraction().is_above(limit.fraction()) == value.is_above(limit.fraction())
-  }
-
-  var places: Size = 2
-  loop {
-    amount = value.rounded(places, rounding)
-    shown = amount.fraction()
-    if limits.all(limit => shown.is_above(limit.fraction()) == value.is_above(limit.fraction())) {
-      return amount
+fn describe_bound(bound: RoundedBound) -> Text {
+  match bound {
+    :one(value) => value.fixed_text()
+    :between(low, high, is_tight) => {
+      note = if is_tight { "" } else { " (more --splits may narrow this)" }
+      "{low.fixed_text()} to {high.fixed_text()}{note}"
     }
-
-    places += 1
   }
 }
