@@ -2,9 +2,9 @@
 import big { Integer }
 import json { Json }
 import unicode
-import ./bounds { monopoly }
 import ./exact { Amount, Fraction }
 import ./market { Figure, Market }
+import ./measures { monopoly }
 import ./ownership { Holding, Ownership }
 import ./range { Range }
 import ./verdict { Threshold }

@@ -12,10 +12,19 @@ pub fn Fraction.of_int(n: Int) -> Fraction {
   Fraction { numerator: Integer.from_int(n), denominator: Integer.from_int(1) }
 }
 
-// What "above" means in the claims. Denominators are positive, so they can be multiplied out.
-pub spec fn exceeds(a: Fraction, b: Fraction) -> Bool {
-  a.numerator.value() * b.denominator.value() > b.numerator.value() * a.denominator.value()
+// A fraction that only claims use, such as the true concentration, which the code never sees.
+pub spec data Ratio { numerator: Int, denominator: Int }
+
+pub spec fn Fraction.value(self) -> Ratio {
+  Ratio { numerator: @numerator.value(), denominator: @denominator.value() }
 }
+
+// What "above" means in the claims. Denominators are positive, so they can be multiplied out.
+pub spec fn Ratio.exceeds(self, other: Ratio) -> Bool {
+  @numerator * other.denominator > other.numerator * @denominator
+}
+
+pub spec fn exceeds(a: Fraction, b: Fraction) -> Bool { a.value().exceeds(b.value()) }
 
 pub fn Fraction.is_above(self, other: Fraction) -> Bool {
   claim result == exceeds(self, other)

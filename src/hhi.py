@@ -17,14 +17,14 @@ from itertools import pairwise
 from typing import NamedTuple
 
 import stet
-from stet import Bound, Range
+from stet import Answer, Bound, Range
 
 # A monopoly's index, with shares in percent.
 MONOPOLY = 10_000
 
 
 class Leg(NamedTuple):
-    """A stretch of a path, on which `movers` owners each gain t, for t from 0 to `length`.
+    """A stretch of a path, on which `movers` owners each sell `level + t`, for t from 0 to `length`.
 
     Their total is then `total + movers * t`, and their squares `squares + slope * t + curve * t^2`.
     """
@@ -34,6 +34,7 @@ class Leg(NamedTuple):
     movers: int
     slope: int
     curve: int
+    level: int
     length: int
 
     def at(self, t):
@@ -54,13 +55,14 @@ class Score(NamedTuple):
         return Fraction(self.numerator(total, squares), (total + self.outside) ** 2)
 
     def corners(self, start, legs):
-        """Yields the score at each end of each leg. An empty market has no shares to score."""
-        for total, squares in [start, *(leg.at(leg.length) for leg in legs)]:
+        """Yields the score at each end of each leg, and how many legs lead there."""
+        for walked, (total, squares) in enumerate([start, *(leg.at(leg.length) for leg in legs)]):
+            # An empty market has no shares to score.
             if total + self.outside > 0:
-                yield self.at(total, squares)
+                yield self.at(total, squares), walked
 
     def peak(self, leg):
-        """Returns the score where it stops rising and starts falling inside a leg, or None."""
+        """Returns the score and the level where it turns from rising to falling in a leg, or None."""
         # The score is (a + b t + c t^2) / (size + movers t)^2. Its derivative has the sign of
         # `rise - fall * t`, since the terms in t^2 cancel, so a peak is at a rational point.
         a = self.numerator(leg.total, leg.squares)
@@ -70,7 +72,8 @@ class Score(NamedTuple):
         rise = b * size - 2 * leg.movers * a
         fall = b * leg.movers - 2 * c * size
         if 0 < rise < fall * leg.length:
-            return self.at(*leg.at(Fraction(rise, fall)))
+            t = Fraction(rise, fall)
+            return self.at(*leg.at(t)), leg.level + t
         return None
 
 
@@ -89,7 +92,7 @@ def even_path(ranges):
     for level, next_level in pairwise(sorted(joining)):
         movers += joining[level]
         if movers > 0:
-            leg = Leg(*point, movers, 2 * movers * level, movers, next_level - level)
+            leg = Leg(*point, movers, 2 * movers * level, movers, level, next_level - level)
             yield leg
             point = leg.at(leg.length)
 
@@ -103,16 +106,18 @@ def uneven_path(ranges):
     point = at_lows(ranges)
     for low, high in sorted(ranges, key=sum, reverse=True):
         if low < high:
-            leg = Leg(*point, 1, low + high, 0, high - low)
+            leg = Leg(*point, 1, low + high, 0, low, high - low)
             yield leg
             point = leg.at(leg.length)
 
 
 def best_when_even(score, ranges):
-    """Returns the greatest value of a score that falls as the squares grow."""
+    """Returns the greatest value of a score that falls as the squares grow, and its highest level."""
     legs = list(even_path(ranges))
     peaks = [peak for peak in map(score.peak, legs) if peak is not None]
-    return max([*score.corners(at_lows(ranges), legs), *peaks])
+    best, walked = max(score.corners(at_lows(ranges), legs))
+    level = legs[walked - 1].level + legs[walked - 1].length if walked else 0
+    return max([(best, level), *peaks])
 
 
 class Cell(NamedTuple):
@@ -126,11 +131,11 @@ class Cell(NamedTuple):
 
 def explore(score, ranges):
     legs = list(uneven_path(ranges))
-    ceiling, split_at = max(score.corners(at_lows(ranges), legs)), None
+    (ceiling, _), split_at = max(score.corners(at_lows(ranges), legs)), None
     for leg in legs:
         peak = score.peak(leg)
-        if peak is not None and peak > ceiling:
-            ceiling, split_at = peak, ((leg.slope - leg.length) // 2, (leg.slope + leg.length) // 2)
+        if peak is not None and peak[0] > ceiling:
+            ceiling, split_at = peak[0], (leg.level, leg.level + leg.length)
     return Cell(-ceiling, split_at is not None, ranges, split_at)
 
 
@@ -161,33 +166,34 @@ def best_when_uneven(score, ranges, max_splits):
     return -cells[0].negated_ceiling, not cells[0].needs_split
 
 
-def bound(low, high, is_tight):
-    def points(value):
-        return stet.Fraction(*(value * MONOPOLY).as_integer_ratio())
+def answer(low, high, is_tight, level):
+    def exact(value):
+        return stet.Fraction(*value.as_integer_ratio())
 
-    return Bound(points(low), points(high), is_tight)
+    return Answer(Bound(exact(low * MONOPOLY), exact(high * MONOPOLY), is_tight), exact(level))
 
 
-def concentration(owners: list[Range], max_splits: int) -> Bound:
-    low = -best_when_even(Score(squares_weight=-1), owners)
+def concentration(owners: list[Range], max_splits: int) -> Answer:
+    negated_low, level = best_when_even(Score(squares_weight=-1), owners)
     high, is_tight = best_when_uneven(Score(squares_weight=1), owners, max_splits)
 
     # A search that stopped early can leave a ceiling above a monopoly, which no market exceeds.
-    return bound(low, min(high, 1), is_tight)
+    return answer(-negated_low, min(high, 1), is_tight, level)
 
 
-def increase(parties: list[Range], rivals: list[Range], max_splits: int) -> Bound:
+def increase(parties: list[Range], rivals: list[Range], max_splits: int) -> Answer:
     """Merging replaces the parties' squares with the square of their total.
 
     The difference is bounded directly, since subtracting one bound from another would be far wider.
     Rivals only dilute it, so it's least when they're at their highs and greatest at their lows.
     """
     if all(party.high == 0 for party in parties):
-        return bound(0, 0, is_tight=True)
+        return answer(0, 0, is_tight=True, level=0)
 
     gain = Score(total_weight=1, squares_weight=-1, outside=sum(rival.low for rival in rivals))
     loss = Score(total_weight=-1, squares_weight=1, outside=sum(rival.high for rival in rivals))
     negated_low, is_tight = best_when_uneven(loss, parties, max_splits)
+    high, level = best_when_even(gain, parties)
 
     # A search that stopped early can leave a floor below zero, but merging never lowers the index.
-    return bound(max(-negated_low, 0), best_when_even(gain, parties), is_tight)
+    return answer(max(-negated_low, 0), high, is_tight, level)

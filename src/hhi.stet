@@ -7,11 +7,20 @@ import ./range { Range }
 // first, the bound still holds but may be wider than it has to be.
 pub data Bound { low: Fraction, high: Fraction, is_tight: Bool }
 
+// A bound, with the evidence that lets Stet check it without searching again.
+pub data Answer {
+  bound: Bound,
+
+  // Concentration is least, and the increase greatest, with each owner as near to this as it can
+  // be.
+  level: Fraction,
+}
+
 // Each range is one owner's, and at least one has to reach above zero. The time that a call takes
 // is limited by `max_splits`.
 pub port Hhi {
-  concentration(owners: [Range], max_splits: Size) readonly within forever -> Bound
+  concentration(owners: [Range], max_splits: Size) readonly within forever -> Answer
 
   // Bounds how much the index rises when the parties become one owner.
-  increase(parties: [Range], rivals: [Range], max_splits: Size) readonly within forever -> Bound
+  increase(parties: [Range], rivals: [Range], max_splits: Size) readonly within forever -> Answer
 }

@@ -2,13 +2,13 @@
 import ./helpers { exactly, fraction, is_same, range }
 
 fn concentration(owners: [Range], max_splits: Size = 1000) -> Bound {
-  :ok(bound) = Hhi.concentration(owners, max_splits) else panic("Python answers")
-  bound
+  :ok(answer) = Hhi.concentration(owners, max_splits) else panic("Python answers")
+  answer.bound
 }
 
 fn increase(parties: [Range], rivals: [Range], max_splits: Size = 1000) -> Bound {
-  :ok(bound) = Hhi.increase(parties, rivals, max_splits) else panic("Python answers")
-  bound
+  :ok(answer) = Hhi.increase(parties, rivals, max_splits) else panic("Python answers")
+  answer.bound
 }
 
 fn tight(low: Fraction, high: Fraction) -> Bound { Bound { low, high, is_tight: true } }

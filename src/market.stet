@@ -68,9 +68,7 @@ pub fn Lineup.after_merger(self) -> List<Range> {
   claim result.sum(sales => sales.high.value())
     == @parties.sum(sales => sales.high.value()) + @rivals.sum(sales => sales.high.value())
 
-  var merged = Range.zero()
-  for party in @parties { merged = merged.plus(party) }
-  @rivals + [merged]
+  @rivals + [Range.sum_of(@parties)]
 }
 
 pub fn Lineup.effect(self, max_splits: Size) -> Effect {

@@ -1,0 +1,69 @@
+// Compares a measure with one end of its bound. Multiplying out the fractions leaves a polynomial
+// in some owners' total and the sum of their squares, so checking an end is checking its sign.
+import big { Integer }
+import ./exact { Fraction }
+import ./measures { Sales, monopoly }
+
+// `outside` is what the rest of the market sells.
+pub data Gap {
+  squares_weight: Integer,
+  market_weight: Integer,
+  total_weight: Integer,
+  outside: Integer,
+} where not squares_weight.negative and not market_weight.negative and not total_weight.negative
+
+// Its value where the sales, once divided by `scale`, have this total and this sum of squares.
+pub spec fn Gap.at(self, total: Int, squares: Int, scale: Int) -> Int {
+  market = total + @outside.value() * scale
+  @squares_weight.value() * squares
+    + @market_weight.value() * (market * market)
+    - @total_weight.value() * (total * total)
+}
+
+pub spec fn Gap.of(self, sales: Sales) -> Int { @at(sales.total(), sales.squares(), sales.scale) }
+
+pub fn Gap.is_zero_at(self, sums: Sums, scale: Integer) -> Bool {
+  claim result == (@at(sums.total.value(), sums.squares.value(), scale.value()) == 0)
+
+  market = sums.total.add(@outside.mul(scale))
+  @squares_weight.mul(sums.squares)
+    .add(@market_weight.mul(market.mul(market)))
+    .sub(@total_weight.mul(sums.total.mul(sums.total)))
+    .is_zero()
+}
+
+// This has the sign of the concentration minus `end`.
+pub fn concentration_over(end: Fraction) -> Gap {
+  require not end.numerator.negative
+
+  zero = Integer.from_int(0)
+  Gap {
+    squares_weight: end.denominator.mul_int(monopoly),
+    market_weight: zero,
+    total_weight: end.numerator,
+    outside: zero,
+  }
+}
+
+// This has the sign of `end` minus the increase, for parties whose rivals sell `outside`.
+pub fn increase_under(end: Fraction, outside: Integer) -> Gap {
+  require not end.numerator.negative
+
+  weight = end.denominator.mul_int(monopoly)
+  Gap { squares_weight: weight, market_weight: end.numerator, total_weight: weight, outside }
+}
+
+pub data Sums { total: Integer, squares: Integer }
+
+pub fn Sums.of(amounts: [Integer]) -> Sums {
+  claim result.total.value() == amounts.sum(amount => amount.value())
+  claim result.squares.value() == amounts.sum(amount => amount.value() * amount.value())
+
+  var total = Integer.from_int(0), squares = Integer.from_int(0)
+  for amount in amounts {
+    total = total.add(amount)
+    squares = squares.add(amount.mul(amount))
+  }
+
+  Sums { total, squares }
+}

@@ -1,0 +1,82 @@
+// What the claims mean by sales, concentration and its increase. None of this is ever run.
+import ./exact { Ratio }
+import ./range { Range }
+
+// A monopoly's index, with shares in percent.
+pub const monopoly = 10_000
+
+// What some owners really sell. Each amount is divided by `scale`, so it needn't be whole.
+pub spec data Sales { amounts: List<Int>, scale: Int }
+
+// Each owner's sales are within its range.
+pub spec fn Sales.fit(self, owners: [Range]) -> Bool {
+  @scale > 0
+    and @amounts.size == owners.size
+    and every i in 0..owners.size { owners[i].allows(@amounts[i], @scale) }
+}
+
+pub spec fn Sales.total(self) -> Int { @amounts.sum() }
+
+pub spec fn Sales.squares(self) -> Int { @amounts.sum(amount => amount * amount) }
+
+pub spec fn Sales.without_last(self) -> Sales {
+  Sales { amounts: @amounts[..max(@amounts.size - 1, 0)], scale: @scale }
+}
+
+// The sum of the squared shares, in percent.
+pub spec fn Sales.concentration(self) -> Ratio {
+  Ratio { numerator: monopoly * @squares(), denominator: @total() * @total() }
+}
+
+// Merging replaces the parties' squares with the square of their total.
+pub spec fn increase_of(parties: Sales, rivals: Sales) -> Ratio {
+  market = parties.total() + rivals.total()
+  Ratio {
+    numerator: monopoly * (parties.total() * parties.total() - parties.squares()),
+    denominator: market * market,
+  }
+}
+
+// These sales are within the ranges, and something is sold, so there are shares to measure.
+pub spec fn is_market(sales: Sales, owners: [Range]) -> Bool {
+  sales.fit(owners) and sales.total() > 0
+}
+
+pub spec fn is_merger(ours: Sales, theirs: Sales, parties: [Range], rivals: [Range]) -> Bool {
+  ours.fit(parties)
+    and theirs.fit(rivals)
+    and ours.scale == theirs.scale
+    and ours.total() + theirs.total() > 0
+}
+
+// Sales that fit some ranges add up to between their lows and their highs.
+pub proof fn total_is_in_range(sales: Sales, owners: [Range]) {
+  require sales.fit(owners)
+
+  claim 0 <= sales.total()
+  claim owners.sum(owner => owner.low.value()) * sales.scale <= sales.total()
+  claim sales.total() <= owners.sum(owner => owner.high.value()) * sales.scale
+
+  if not owners.is_empty() {
+    total_is_in_range(sales.without_last(), owners[..owners.size - 1])
+    prove owners[owners.size - 1].allows(sales.amounts[owners.size - 1], sales.scale)
+  }
+}
+
+// No market is more concentrated than a monopoly.
+pub proof fn squares_are_in_range(sales: Sales, owners: [Range]) {
+  require sales.fit(owners)
+
+  claim 0 <= sales.squares() <= sales.total() * sales.total()
+
+  if not owners.is_empty() {
+    rest = sales.without_last()
+    amount = sales.amounts[owners.size - 1]
+    squares_are_in_range(rest, owners[..owners.size - 1])
+    total_is_in_range(rest, owners[..owners.size - 1])
+    prove amount >= 0
+    prove sales.total() == rest.total() + amount
+      and sales.squares() == rest.squares() + amount * amount
+    mul_nonnegative(rest.total(), amount)
+  }
+}

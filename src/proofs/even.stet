@@ -1,0 +1,76 @@
+// Why a gap is never below its tangent plane. It's the Cauchy-Schwarz inequality.
+part of even
+
+spec fn dot(a: [Int], b: [Int]) -> Int {
+  if a.is_empty() or b.is_empty() { return 0 }
+  dot(a[..a.size - 1], b[..b.size - 1]) + a[a.size - 1] * b[b.size - 1]
+}
+
+proof fn end_is_least(owner: Range, weight: Int, amount: Int, scale: Int) {
+  require owner.allows(amount, scale)
+
+  claim if weight < 0 { weight * owner.high.value() * scale <= weight * amount }
+  claim if weight >= 0 { weight * owner.low.value() * scale <= weight * amount }
+}
+
+proof fn weighted_sum_splits(weights: [Integer], a: [Int], b: [Int], factor: Int, base: Int) {
+  require a.size == b.size, a.size <= weights.size
+  require every i in 0..a.size { weights[i].value() == factor * a[i] + base }
+
+  claim weighted_sum(weights, b, a.size) == factor * dot(a, b) + base * b.sum()
+}
+
+// The sum of (p b[i] - q a[i])^2, multiplied out, isn't negative.
+proof fn differences_squared(a: [Int], b: [Int], p: Int, q: Int) {
+  require a.size == b.size
+
+  claim p * p * b.sum(x => x * x) - 2 * p * q * dot(a, b) + q * q * a.sum(x => x * x) >= 0
+
+  if not a.is_empty() {
+    last = a.size - 1
+    differences_squared(a[..last], b[..last], p, q)
+    prove (p * b[last] - q * a[last]) * (p * b[last] - q * a[last]) >= 0
+  }
+}
+
+// The tangent plane at `at`, where it meets `sales`.
+spec fn tangent(gap: Gap, at: Sales, sales: Sales) -> Int {
+  outside = gap.outside.value()
+  gap.squares_weight.value() * dot(at.amounts, sales.amounts)
+    + gap.market_weight.value() * (
+      (at.total() + outside * at.scale) * (sales.total() + outside * sales.scale)
+    )
+    - gap.total_weight.value() * (at.total() * sales.total())
+}
+
+proof fn tangent_is_linear(gap: Gap, at: Sales, sales: Sales, pull: Int, base_slope: Int) {
+  require pull == gap.market_weight.value() * (at.total() + gap.outside.value() * at.scale)
+  require base_slope == pull - gap.total_weight.value() * at.total()
+
+  claim tangent(gap, at, sales)
+    == gap.squares_weight.value() * dot(at.amounts, sales.amounts)
+      + base_slope * sales.total()
+      + pull * gap.outside.value() * sales.scale
+}
+
+proof fn tangent_is_below(gap: Gap, at: Sales, sales: Sales) {
+  require at.amounts.size == sales.amounts.size, at.total() > 0, sales.total() >= 0
+  require gap.of(at) == 0, tangent(gap, at, sales) >= 0
+
+  claim gap.of(sales) >= 0
+
+  p = at.total()
+  q = sales.total()
+  owners =
+    p * p * sales.squares() - 2 * p * q * dot(at.amounts, sales.amounts) + q * q * at.squares()
+  market = p * (q + gap.outside.value() * sales.scale) - q * (p + gap.outside.value() * at.scale)
+  differences_squared(at.amounts, sales.amounts, p, q)
+  mul_nonnegative(gap.squares_weight.value(), owners)
+  mul_nonnegative(gap.market_weight.value(), market * market)
+  mul_nonnegative(p * q, tangent(gap, at, sales))
+  prove p * p * gap.of(sales) + q * q * gap.of(at)
+    == gap.squares_weight.value() * owners
+      + gap.market_weight.value() * (market * market)
+      + 2 * (p * q * tangent(gap, at, sales))
+  prove p * p * gap.of(sales) >= 0
+}
