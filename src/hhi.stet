@@ -7,6 +7,10 @@ import ./range { Range }
 // first, the bound still holds but may be wider than it has to be.
 pub data Bound { low: Fraction, high: Fraction, is_tight: Bool }
 
+// Halves a cell of the search, by how many of the owners whose range is `group` are at their highs.
+// The search starts with cell 0. The half with fewer keeps the number, and the other gets the next.
+pub data Split { cell: Size, group: Range }
+
 // A bound, with the evidence that lets Stet check it without searching again.
 pub data Answer {
   bound: Bound,

@@ -1,0 +1,59 @@
+// Repeats the splits of Python's search, to be sure that its cells leave no corner out.
+//
+// At a corner of the ranges, each owner is at its low or its high. Owners with the same range are
+// interchangeable, so they're taken as a group, and only the number at the high end matters.
+import ./hhi { Split }
+import ./range { Range }
+
+// In a cell, from `fewest` to `most` of a group's owners are at their highs.
+pub data Span { fewest: Size, most: Size }
+
+// A cell has a span for each group.
+pub data Cell { spans: List<Span> }
+
+// How many of each group's owners are at their highs.
+pub spec data Counts { raised: List<Int> }
+
+pub spec fn Cell.has(self, counts: Counts) -> Bool {
+  @spans.size == counts.raised.size
+    and every i in 0..@spans.size { @spans[i].fewest <= counts.raised[i] <= @spans[i].most }
+}
+
+// Returns none if a split names a cell or a group that isn't there.
+pub fn split(whole: Cell, groups: [Range], splits: [Split]) -> List<Cell>? {
+  claim every counts: Counts {
+    if result is some(cells) and whole.has(counts) {
+      any cell in cells { cell.has(counts) }
+    }
+  }
+
+  var cells: List<Cell> = [whole]
+  for each_split in splits {
+    invariant every counts: Counts {
+      if whole.has(counts) {
+        any cell in cells { cell.has(counts) }
+      }
+    }
+
+    group = try groups.find(each_split.group)
+    (fewer, more) = try (try cells.get(each_split.cell)).halves(group)
+    cells[each_split.cell] = fewer
+    cells.push(more)
+  }
+
+  cells
+}
+
+fn Cell.halves(self, group: Size) -> (Cell, Cell)? {
+  claim every counts: Counts {
+    if result is some((fewer, more)) and @has(counts) { fewer.has(counts) or more.has(counts) }
+  }
+
+  span = try @spans.get(group)
+  if span.fewest >= span.most { return none }
+  middle = (span.fewest + span.most + 1) / 2
+  var fewer = copy self, more = copy self
+  fewer.spans[group].most = middle - 1
+  more.spans[group].fewest = middle
+  (fewer, more)
+}
