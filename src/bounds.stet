@@ -1,12 +1,12 @@
-// The only way to Python. Nothing is proved about its bounds, so each is checked here against what
-// is cheap to work out again: the value with every owner at its low, and with each at its high.
-import big { Integer }
+// The only way to Python. Nothing is proved about its code, so each answer is checked here, and
+// it's proved that a bound which passes holds for any sales within the ranges.
 import ./even
 import ./exact { Fraction, exceeds }
 import ./gap
-import ./hhi { Bound, Hhi }
-import ./measures { Sales, increase_of, is_market, is_merger, monopoly }
+import ./hhi { Bound, Hhi, Split }
+import ./measures { Sales, increase_of, is_market, is_merger, is_within, monopoly }
 import ./range { Range }
+import ./uneven
 
 pub data WrongAnswer {}
 
@@ -14,20 +14,15 @@ pub fn concentration(owners: [Range], max_splits: Size) -> Bound {
   claim if succeeds { not exceeds(result.low, result.high) }
   claim if succeeds and all_exact(owners) { is_one_value(result) }
   claim every sales: Sales {
-    if succeeds and is_market(sales, owners) {
-      not result.low.value().exceeds(sales.concentration())
-    }
+    if succeeds and is_market(sales, owners) { is_within(sales.concentration(), result) }
   }
 
   :ok(answer) = Hhi.concentration(owners, max_splits) else fail NoAnswer {}
   bound = answer.bound
-  samples = End.all.filter_map(end => {
-    sums = end.sums(owners)
-    points(sums.squares, sums.total)
-  })
-
-  if not is_believable(bound, samples, all_exact(owners)) { fail WrongAnswer {} }
-  if not is_least_concentration(bound.low, owners, answer.level) { fail WrongAnswer {} }
+  is_right = is_believable(bound, all_exact(owners))
+    and is_least_concentration(bound.low, owners, answer.level)
+    and is_greatest_concentration(bound.high, owners, answer.splits)
+  if not is_right { fail WrongAnswer {} }
   bound
 }
 
@@ -36,20 +31,16 @@ pub fn increase(parties: [Range], rivals: [Range], max_splits: Size) -> Bound {
   claim if succeeds and all_exact(parties) and all_exact(rivals) { is_one_value(result) }
   claim every ours: Sales, theirs: Sales {
     if succeeds and is_merger(ours, theirs, parties, rivals) {
-      not increase_of(ours, theirs).exceeds(result.high.value())
+      is_within(increase_of(ours, theirs), result)
     }
   }
 
   :ok(answer) = Hhi.increase(parties, rivals, max_splits) else fail NoAnswer {}
   bound = answer.bound
-  samples = End.all.filter_map(end => {
-    sums = end.sums(parties)
-    points(sums.total.mul(sums.total).sub(sums.squares), sums.total.add(end.sums(rivals).total))
-  })
-
-  is_exact = all_exact(parties) and all_exact(rivals)
-  if not is_believable(bound, samples, is_exact) { fail WrongAnswer {} }
-  if not is_greatest_increase(bound.high, parties, rivals, answer.level) { fail WrongAnswer {} }
+  is_right = is_believable(bound, all_exact(parties) and all_exact(rivals))
+    and is_least_increase(bound.low, parties, rivals, answer.splits)
+    and is_greatest_increase(bound.high, parties, rivals, answer.level)
+  if not is_right { fail WrongAnswer {} }
   bound
 }
 
@@ -61,7 +52,46 @@ fn is_least_concentration(end: Fraction, owners: [Range], level: Fraction) -> Bo
   not end.numerator.negative and even.is_least_at(gap.concentration_over(end), owners, level)
 }
 
-// Rivals only dilute the increase, so it's greatest when they're at their lows.
+fn is_greatest_concentration(end: Fraction, owners: [Range], splits: [Split]) -> Bool {
+  claim every sales: Sales {
+    if result and sales.fit(owners) { not sales.concentration().exceeds(end.value()) }
+  }
+
+  not end.numerator.negative
+    and uneven.is_never_positive(gap.concentration_over(end), owners, splits)
+}
+
+// Rivals only dilute the increase, so it's least when they're at their highs.
+fn is_least_increase(end: Fraction, parties: [Range], rivals: [Range], splits: [Split]) -> Bool {
+  claim every ours: Sales, theirs: Sales {
+    if result and is_merger(ours, theirs, parties, rivals) {
+      not end.value().exceeds(increase_of(ours, theirs))
+    }
+  }
+
+  if end.numerator.negative { return false }
+  outside = Range.sum_of(rivals).high
+  under = gap.increase_under(end, outside)
+  if not uneven.is_never_positive(under, parties, splits) { return false }
+
+  prove every ours: Sales, theirs: Sales {
+    if is_merger(ours, theirs, parties, rivals) {
+      not end.value().exceeds(increase_of(ours, theirs))
+    }
+  } by {
+    measures.total_is_in_range(theirs, rivals)
+    prove under.of(ours) <= 0
+    rivals_dilute(
+      end.numerator.value(),
+      ours.total() + theirs.total(),
+      ours.total() + outside.value() * ours.scale,
+    )
+  }
+
+  true
+}
+
+// It's greatest when they're at their lows.
 fn is_greatest_increase(end: Fraction, parties: [Range], rivals: [Range], level: Fraction) -> Bool {
   claim every ours: Sales, theirs: Sales {
     if result and is_merger(ours, theirs, parties, rivals) {
@@ -119,29 +149,8 @@ spec fn is_one_value(bound: Bound) -> Bool {
   not exceeds(bound.low, bound.high) and not exceeds(bound.high, bound.low)
 }
 
-fn is_believable(bound: Bound, samples: [Fraction], is_exact: Bool) -> Bool {
+fn is_believable(bound: Bound, is_exact: Bool) -> Bool {
   if bound.low.is_above(bound.high) { return false }
   if is_exact and bound.high.is_above(bound.low) { return false }
-  if bound.low.numerator.negative or bound.high.is_above(Fraction.of_int(monopoly)) { return false }
-  samples.all(sample => not bound.low.is_above(sample) and not sample.is_above(bound.high))
-}
-
-type End = low | high
-data Sums { total: Integer, squares: Integer }
-
-fn End.sums(self, owners: [Range]) -> Sums {
-  var total = Integer.from_int(0), squares = Integer.from_int(0)
-  for owner in owners {
-    sales = if self is :low { owner.low } else { owner.high }
-    total = total.add(sales)
-    squares = squares.add(sales.mul(sales))
-  }
-
-  Sums { total, squares }
-}
-
-// Returns none for an empty market, which has no shares.
-fn points(squares: Integer, total: Integer) -> Fraction? {
-  if total.is_zero() { return none }
-  Fraction { numerator: squares.mul_int(monopoly), denominator: total.mul(total) }
+  not bound.low.numerator.negative and not bound.high.is_above(Fraction.of_int(monopoly))
 }

@@ -62,3 +62,47 @@ test "a greatest increase that misses the inside of a range is refused" {
   Hhi.increase.answer_next(:ok(wrong))
   expect increase(parties, rivals, 10) fails WrongAnswer {}
 }
+
+test "a greatest concentration that misses a corner is refused, whatever the splits" {
+  // The index is 5000 with both at their lows or their highs, and 6250 with one at each.
+  owners = [range(10, 30), range(10, 30)]
+  right = concentration_answer(owners)
+  splits = copy right.splits[..each(0..right.splits.size + 1)]
+  Hhi.concentration.answer_next(:ok(Answer {
+    ..right,
+    bound: between(5000, each(5000, 6249)),
+    splits,
+  }))
+
+  expect concentration(owners, 10) fails WrongAnswer {}
+}
+
+test "a least increase that misses a corner is refused" {
+  // The increase is 5000 with both at their lows or their highs, and 3750 with one at each.
+  parties = [range(10, 30), range(10, 30)]
+  wrong = between(each(3751, 5000), 5000)
+  Hhi.increase.answer_next(:ok(Answer { ..increase_answer(parties, []), bound: wrong }))
+  expect increase(parties, [], 10) fails WrongAnswer {}
+}
+
+test "a true bound is refused without the splits that show it" {
+  owners = [range(10, 30), range(10, 30)]
+  Hhi.concentration.answer_next(:ok(Answer { ..concentration_answer(owners), splits: [] }))
+  expect concentration(owners, 10) fails WrongAnswer {}
+}
+
+// With so few values, owners are often alike, tied, exact or at zero.
+type Small = Int where 0 <= it <= 4
+type Owners = List<(Small, Small)> where it.size <= 7
+
+// The proofs would allow a check that refused everything.
+test "no answer of Python's is refused, however early the search stops" (drawn: Owners) {
+  owners = drawn.map(((low, width)) => range(low, low + width))
+  if owners.all(owner => owner.high.is_zero()) { return }
+  for max_splits in [0, 1, 3, 1000] {
+    expect concentration(owners, max_splits) succeeds
+    for party_count in 0..=owners.size {
+      expect increase(owners[..party_count], owners[party_count..], max_splits) succeeds
+    }
+  }
+}

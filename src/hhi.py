@@ -7,6 +7,8 @@ as uneven. So each end of a bound is found on a path from all the lows to all th
 - The even path raises the smallest owners together. Its points are real sales, so it's exact.
 - The uneven path raises one owner at a time, and overstates the square of one that's partway up.
   If the best point is partway up a range, that range is split and each part is searched again.
+
+Each answer comes with the evidence that Stet needs to check it.
 """
 from __future__ import annotations
 
@@ -17,7 +19,7 @@ from itertools import pairwise
 from typing import NamedTuple
 
 import stet
-from stet import Answer, Bound, Range
+from stet import Answer, Bound, Range, Split
 
 # A monopoly's index, with shares in percent.
 MONOPOLY = 10_000
@@ -127,16 +129,17 @@ class Cell(NamedTuple):
     needs_split: bool
     ranges: list[tuple[int, int]]
     split_at: tuple[int, int] | None
+    number: int
 
 
-def explore(score, ranges):
+def explore(score, ranges, number):
     legs = list(uneven_path(ranges))
     (ceiling, _), split_at = max(score.corners(at_lows(ranges), legs)), None
     for leg in legs:
         peak = score.peak(leg)
         if peak is not None and peak[0] > ceiling:
             ceiling, split_at = peak[0], (leg.level, leg.level + leg.length)
-    return Cell(-ceiling, split_at is not None, ranges, split_at)
+    return Cell(-ceiling, split_at is not None, ranges, split_at, number)
 
 
 def split(cell):
@@ -155,30 +158,39 @@ def split(cell):
     return others + fewer, others + at_least
 
 
+class Search(NamedTuple):
+    """A ceiling on a score, whether real sales reach it, and the splits that led there."""
+
+    ceiling: Fraction
+    is_tight: bool
+    splits: list[Split]
+
+
 def best_when_uneven(score, ranges, max_splits):
-    """Returns a ceiling on a score that rises with the squares, and whether real sales reach it."""
-    cells = [explore(score, [tuple(each) for each in ranges])]
-    for _ in range(max_splits):
-        if not cells[0].needs_split:
-            break
-        for part in split(heapq.heappop(cells)):
-            heapq.heappush(cells, explore(score, part))
-    return -cells[0].negated_ceiling, not cells[0].needs_split
+    """Searches for the greatest value of a score that rises with the squares."""
+    cells, splits = [explore(score, [tuple(each) for each in ranges], 0)], []
+    while cells[0].needs_split and len(splits) < max_splits:
+        cell = heapq.heappop(cells)
+        splits.append(Split(cell.number, Range(*cell.split_at)))
+        for part, number in zip(split(cell), [cell.number, len(splits)]):
+            heapq.heappush(cells, explore(score, part, number))
+    return Search(-cells[0].negated_ceiling, not cells[0].needs_split, splits)
 
 
-def answer(low, high, is_tight, level):
+def answer(low, high, level, search):
     def exact(value):
         return stet.Fraction(*value.as_integer_ratio())
 
-    return Answer(Bound(exact(low * MONOPOLY), exact(high * MONOPOLY), is_tight), exact(level))
+    bound = Bound(exact(low * MONOPOLY), exact(high * MONOPOLY), search.is_tight)
+    return Answer(bound, exact(level), search.splits)
 
 
 def concentration(owners: list[Range], max_splits: int) -> Answer:
     negated_low, level = best_when_even(Score(squares_weight=-1), owners)
-    high, is_tight = best_when_uneven(Score(squares_weight=1), owners, max_splits)
+    search = best_when_uneven(Score(squares_weight=1), owners, max_splits)
 
     # A search that stopped early can leave a ceiling above a monopoly, which no market exceeds.
-    return answer(-negated_low, min(high, 1), is_tight, level)
+    return answer(-negated_low, min(search.ceiling, 1), level, search)
 
 
 def increase(parties: list[Range], rivals: list[Range], max_splits: int) -> Answer:
@@ -188,12 +200,12 @@ def increase(parties: list[Range], rivals: list[Range], max_splits: int) -> Answ
     Rivals only dilute it, so it's least when they're at their highs and greatest at their lows.
     """
     if all(party.high == 0 for party in parties):
-        return answer(0, 0, is_tight=True, level=0)
+        return answer(0, 0, level=0, search=Search(0, is_tight=True, splits=[]))
 
     gain = Score(total_weight=1, squares_weight=-1, outside=sum(rival.low for rival in rivals))
     loss = Score(total_weight=-1, squares_weight=1, outside=sum(rival.high for rival in rivals))
-    negated_low, is_tight = best_when_uneven(loss, parties, max_splits)
+    search = best_when_uneven(loss, parties, max_splits)
     high, level = best_when_even(gain, parties)
 
     # A search that stopped early can leave a floor below zero, but merging never lowers the index.
-    return answer(max(-negated_low, 0), high, is_tight, level)
+    return answer(max(-search.ceiling, 0), high, level, search)

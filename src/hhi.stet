@@ -15,9 +15,11 @@ pub data Split { cell: Size, group: Range }
 pub data Answer {
   bound: Bound,
 
-  // Concentration is least, and the increase greatest, with each owner as near to this as it can
-  // be.
+  // Concentration is least, and the increase greatest, with every owner nearest to this level.
   level: Fraction,
+
+  // The other end came from a search, which made these splits in this order.
+  splits: List<Split>,
 }
 
 // Each range is one owner's, and at least one has to reach above zero. The time that a call takes

@@ -1,5 +1,6 @@
 // What the claims mean by sales, concentration and its increase. None of this is ever run.
 import ./exact { Ratio }
+import ./hhi { Bound }
 import ./range { Range }
 
 // A monopoly's index, with shares in percent.
@@ -35,6 +36,10 @@ pub spec fn increase_of(parties: Sales, rivals: Sales) -> Ratio {
     numerator: monopoly * (parties.total() * parties.total() - parties.squares()),
     denominator: market * market,
   }
+}
+
+pub spec fn is_within(value: Ratio, bound: Bound) -> Bool {
+  not bound.low.value().exceeds(value) and not value.exceeds(bound.high.value())
 }
 
 // These sales are within the ranges, and something is sold, so there are shares to measure.
