@@ -1,10 +1,15 @@
 // The only way to Python. Nothing is proved about its code, so each answer is checked here, and
 // it's proved that a bound which passes holds for any sales within the ranges.
+part proofs/bounds
+
 import ./even
 import ./exact { Fraction, exceeds }
-import ./gap
-import ./hhi { Bound, Hhi, Split }
-import ./measures { Sales, increase_of, is_market, is_merger, is_within, monopoly }
+import ./gap { Gap }
+import ./hhi { Answer, Bound, Hhi }
+import ./measures {
+  Sales, increase_of, is_market, is_merger, is_possible_concentration, is_possible_increase,
+  is_within, monopoly,
+}
 import ./range { Range }
 import ./uneven
 
@@ -17,11 +22,16 @@ pub fn concentration(owners: [Range], max_splits: Size) -> Bound {
     if succeeds and is_market(sales, owners) { is_within(sales.concentration(), result) }
   }
 
+  claim if succeeds and result.is_tight {
+    is_possible_concentration(result.low.value(), owners)
+      and is_possible_concentration(result.high.value(), owners)
+  }
+
   :ok(answer) = Hhi.concentration(owners, max_splits) else fail NoAnswer {}
   bound = answer.bound
   is_right = is_believable(bound, all_exact(owners))
     and is_least_concentration(bound.low, owners, answer.level)
-    and is_greatest_concentration(bound.high, owners, answer.splits)
+    and is_greatest_concentration(bound.high, owners, answer)
   if not is_right { fail WrongAnswer {} }
   bound
 }
@@ -35,10 +45,15 @@ pub fn increase(parties: [Range], rivals: [Range], max_splits: Size) -> Bound {
     }
   }
 
+  claim if succeeds and result.is_tight {
+    is_possible_increase(result.low.value(), parties, rivals)
+      and is_possible_increase(result.high.value(), parties, rivals)
+  }
+
   :ok(answer) = Hhi.increase(parties, rivals, max_splits) else fail NoAnswer {}
   bound = answer.bound
   is_right = is_believable(bound, all_exact(parties) and all_exact(rivals))
-    and is_least_increase(bound.low, parties, rivals, answer.splits)
+    and is_least_increase(bound.low, parties, rivals, answer)
     and is_greatest_increase(bound.high, parties, rivals, answer.level)
   if not is_right { fail WrongAnswer {} }
   bound
@@ -49,30 +64,51 @@ fn is_least_concentration(end: Fraction, owners: [Range], level: Fraction) -> Bo
     if result and sales.fit(owners) { not end.value().exceeds(sales.concentration()) }
   }
 
-  not end.numerator.negative and even.is_least_at(gap.concentration_over(end), owners, level)
+  claim if result { is_possible_concentration(end.value(), owners) }
+
+  if end.numerator.negative { return false }
+  over = gap.concentration_over(end)
+  if not even.is_least_at(over, owners, level) { return false }
+  proof concentration_is_met(end, over, owners)
+  true
 }
 
-fn is_greatest_concentration(end: Fraction, owners: [Range], splits: [Split]) -> Bool {
+fn is_greatest_concentration(end: Fraction, owners: [Range], answer: Answer) -> Bool {
   claim every sales: Sales {
     if result and sales.fit(owners) { not sales.concentration().exceeds(end.value()) }
   }
 
-  not end.numerator.negative
-    and uneven.is_never_positive(gap.concentration_over(end), owners, splits)
+  claim if result and answer.bound.is_tight { is_possible_concentration(end.value(), owners) }
+
+  if end.numerator.negative { return false }
+  over = gap.concentration_over(end)
+  if answer.bound.is_tight {
+    if not uneven.is_zero_at_corner(over, owners, answer.is_raised) { return false }
+    proof concentration_is_met(end, over, owners)
+  }
+
+  uneven.is_never_positive(over, owners, answer.splits)
 }
 
 // Rivals only dilute the increase, so it's least when they're at their highs.
-fn is_least_increase(end: Fraction, parties: [Range], rivals: [Range], splits: [Split]) -> Bool {
+fn is_least_increase(end: Fraction, parties: [Range], rivals: [Range], answer: Answer) -> Bool {
   claim every ours: Sales, theirs: Sales {
     if result and is_merger(ours, theirs, parties, rivals) {
       not end.value().exceeds(increase_of(ours, theirs))
     }
   }
 
+  claim if result and answer.bound.is_tight { is_possible_increase(end.value(), parties, rivals) }
+
   if end.numerator.negative { return false }
   outside = Range.sum_of(rivals).high
   under = gap.increase_under(end, outside)
-  if not uneven.is_never_positive(under, parties, splits) { return false }
+  if answer.bound.is_tight {
+    if not uneven.is_zero_at_corner(under, parties, answer.is_raised) { return false }
+    proof increase_is_met(end, under, parties, rivals, true)
+  }
+
+  if not uneven.is_never_positive(under, parties, answer.splits) { return false }
 
   prove every ours: Sales, theirs: Sales {
     if is_merger(ours, theirs, parties, rivals) {
@@ -99,7 +135,11 @@ fn is_greatest_increase(end: Fraction, parties: [Range], rivals: [Range], level:
     }
   }
 
+  claim if result { is_possible_increase(end.value(), parties, rivals) }
+
   if Range.sum_of(parties).high.is_zero() {
+    if not end.numerator.is_zero() or Range.sum_of(rivals).high.is_zero() { return false }
+    proof nothing_is_met(end, parties, rivals)
     prove every ours: Sales {
       if ours.fit(parties) { ours.total() == 0 and ours.squares() == 0 }
     } by {
@@ -107,13 +147,14 @@ fn is_greatest_increase(end: Fraction, parties: [Range], rivals: [Range], level:
       measures.squares_are_in_range(ours, parties)
     }
 
-    return end.numerator.is_zero()
+    return true
   }
 
   if end.numerator.negative { return false }
   outside = Range.sum_of(rivals).low
   under = gap.increase_under(end, outside)
   if not even.is_least_at(under, parties, level) { return false }
+  proof increase_is_met(end, under, parties, rivals, false)
 
   prove every ours: Sales, theirs: Sales {
     if is_merger(ours, theirs, parties, rivals) {
@@ -131,12 +172,6 @@ fn is_greatest_increase(end: Fraction, parties: [Range], rivals: [Range], level:
   }
 
   true
-}
-
-proof fn rivals_dilute(weight: Int, smaller: Int, larger: Int) {
-  require 0 <= weight, 0 <= smaller <= larger
-
-  claim weight * (smaller * smaller) <= weight * (larger * larger)
 }
 
 fn all_exact(owners: [Range]) -> Bool {

@@ -91,6 +91,27 @@ test "a true bound is refused without the splits that show it" {
   expect concentration(owners, 10) fails WrongAnswer {}
 }
 
+test "a concentration that's called tight is refused if an end isn't reached" {
+  owners = [exactly(10), range(10, 30)]
+  wider = each(between(4999, 6250), between(5000, 6251), between(5000, 10_000))
+  Hhi.concentration.answer_next(:ok(Answer { ..concentration_answer(owners), bound: wider }))
+  expect concentration(owners, 10) fails WrongAnswer {}
+}
+
+test "an increase that's called tight is refused if an end isn't reached" {
+  (parties, rivals) = ([exactly(30), exactly(20)], [range(0, 50)])
+  wider = each(between(1199, 4800), between(0, 4800), between(1200, 4801))
+  Hhi.increase.answer_next(:ok(Answer { ..increase_answer(parties, rivals), bound: wider }))
+  expect increase(parties, rivals, 10) fails WrongAnswer {}
+}
+
+test "an empty market doesn't count as reaching an end" {
+  owners = [range(0, 10), range(0, 30)]
+  wrong = Answer { ..concentration_answer(owners), is_raised: [false, false] }
+  Hhi.concentration.answer_next(:ok(wrong))
+  expect concentration(owners, 10) fails WrongAnswer {}
+}
+
 // With so few values, owners are often alike, tied, exact or at zero.
 type Small = Int where 0 <= it <= 4
 type Owners = List<(Small, Small)> where it.size <= 7

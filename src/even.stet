@@ -15,6 +15,8 @@ pub fn is_least_at(gap: Gap, owners: [Range], level: Fraction) -> Bool {
     if result and sales.fit(owners) { gap.of(sales) >= 0 }
   }
 
+  claim if result { gap.reaches_zero(owners) }
+
   scale = level.denominator
   point = owners.map(owner => owner.nearest_to(level))
   sums = Sums.of(point)
@@ -28,6 +30,7 @@ pub fn is_least_at(gap: Gap, owners: [Range], level: Fraction) -> Bool {
 
   spec at = Sales { amounts: point.map(amount => amount.value()), scale: scale.value() }
   prove at.total() == sums.total.value() and at.squares() == sums.squares.value()
+  prove gap.is_met_by(at, owners)
   prove every sales: Sales {
     if sales.fit(owners) { gap.of(sales) >= 0 }
   } by {

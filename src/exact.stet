@@ -24,6 +24,10 @@ pub spec fn Ratio.exceeds(self, other: Ratio) -> Bool {
   @numerator * other.denominator > other.numerator * @denominator
 }
 
+pub spec fn Ratio.equals(self, other: Ratio) -> Bool {
+  not @exceeds(other) and not other.exceeds(self)
+}
+
 pub spec fn exceeds(a: Fraction, b: Fraction) -> Bool { a.value().exceeds(b.value()) }
 
 pub fn Fraction.is_above(self, other: Fraction) -> Bool {

@@ -3,6 +3,7 @@
 import big { Integer }
 import ./exact { Fraction }
 import ./measures { Sales, monopoly }
+import ./range { Range }
 
 // `outside` is what the rest of the market sells.
 pub data Gap {
@@ -10,7 +11,11 @@ pub data Gap {
   market_weight: Integer,
   total_weight: Integer,
   outside: Integer,
-} where not squares_weight.negative and not market_weight.negative and not total_weight.negative
+}
+  where not squares_weight.negative
+    and not market_weight.negative
+    and not total_weight.negative
+    and not outside.negative
 
 // Its value where the sales, once divided by `scale`, have this total and this sum of squares.
 pub spec fn Gap.at(self, total: Int, squares: Int, scale: Int) -> Int {
@@ -21,6 +26,15 @@ pub spec fn Gap.at(self, total: Int, squares: Int, scale: Int) -> Int {
 }
 
 pub spec fn Gap.of(self, sales: Sales) -> Int { @at(sales.total(), sales.squares(), sales.scale) }
+
+// It's zero for some sales within the ranges, in a market that isn't empty.
+pub spec fn Gap.reaches_zero(self, owners: [Range]) -> Bool {
+  any sales: Sales { @is_met_by(sales, owners) }
+}
+
+pub spec fn Gap.is_met_by(self, sales: Sales, owners: [Range]) -> Bool {
+  sales.fit(owners) and sales.total() + @outside.value() * sales.scale > 0 and @of(sales) == 0
+}
 
 pub fn Gap.is_zero_at(self, sums: Sums, scale: Integer) -> Bool {
   claim result == (@at(sums.total.value(), sums.squares.value(), scale.value()) == 0)
@@ -36,6 +50,8 @@ pub fn Gap.is_zero_at(self, sums: Sums, scale: Integer) -> Bool {
 pub fn concentration_over(end: Fraction) -> Gap {
   require not end.numerator.negative
 
+  claim result.compares_concentration(end)
+
   zero = Integer.from_int(0)
   Gap {
     squares_weight: end.denominator.mul_int(monopoly),
@@ -47,10 +63,25 @@ pub fn concentration_over(end: Fraction) -> Gap {
 
 // This has the sign of `end` minus the increase, for parties whose rivals sell `outside`.
 pub fn increase_under(end: Fraction, outside: Integer) -> Gap {
-  require not end.numerator.negative
+  require not end.numerator.negative, not outside.negative
+
+  claim result.compares_increase(end) and result.outside == outside
 
   weight = end.denominator.mul_int(monopoly)
   Gap { squares_weight: weight, market_weight: end.numerator, total_weight: weight, outside }
+}
+
+pub spec fn Gap.compares_concentration(self, end: Fraction) -> Bool {
+  @squares_weight.value() == monopoly * end.denominator.value()
+    and @total_weight.value() == end.numerator.value()
+    and @market_weight.value() == 0
+    and @outside.value() == 0
+}
+
+pub spec fn Gap.compares_increase(self, end: Fraction) -> Bool {
+  @squares_weight.value() == monopoly * end.denominator.value()
+    and @total_weight.value() == monopoly * end.denominator.value()
+    and @market_weight.value() == end.numerator.value()
 }
 
 pub data Sums { total: Integer, squares: Integer }

@@ -15,7 +15,7 @@ from __future__ import annotations
 import heapq
 from collections import Counter
 from fractions import Fraction
-from itertools import pairwise
+from itertools import islice, pairwise
 from typing import NamedTuple
 
 import stet
@@ -130,20 +130,22 @@ class Cell(NamedTuple):
     ranges: list[tuple[int, int]]
     split_at: tuple[int, int] | None
     number: int
+    raised: list[tuple[int, int]]  # the ranges of the owners that splits have put at their highs
+    walked: int  # how many legs lead to its best corner
 
 
-def explore(score, ranges, number):
+def explore(score, ranges, raised, number):
     legs = list(uneven_path(ranges))
-    (ceiling, _), split_at = max(score.corners(at_lows(ranges), legs)), None
+    (ceiling, walked), split_at = max(score.corners(at_lows(ranges), legs)), None
     for leg in legs:
         peak = score.peak(leg)
         if peak is not None and peak[0] > ceiling:
             ceiling, split_at = peak[0], (leg.level, leg.level + leg.length)
-    return Cell(-ceiling, split_at is not None, ranges, split_at, number)
+    return Cell(-ceiling, split_at is not None, ranges, split_at, number, raised, walked)
 
 
 def split(cell):
-    """Returns two parts of a cell, one of which has its best score.
+    """Returns two parts of a cell, one of which has its best score, each as (ranges, raised).
 
     The score is quasiconvex, so it's greatest with each owner at an end of its range. Owners with
     the same range are interchangeable, so only the number at the high end matters. The parts are
@@ -155,26 +157,40 @@ def split(cell):
     half = (count + 1) // 2
     fewer = [alike] * (half - 1) + [(low, low)] * (count - half + 1)
     at_least = [(high, high)] * half + [alike] * (count - half)
-    return others + fewer, others + at_least
+    return (others + fewer, cell.raised), (others + at_least, cell.raised + [alike] * half)
+
+
+def best_corner(cell, ranges):
+    """Says whether each of the first cell's ranges is at its high, at this cell's best corner."""
+    legs = islice(uneven_path(cell.ranges), cell.walked)
+    left = Counter(cell.raised + [(leg.level, leg.level + leg.length) for leg in legs])
+    is_raised = []
+    for each in ranges:
+        is_raised.append(left[each] > 0)
+        left[each] -= 1
+    return is_raised
 
 
 class Search(NamedTuple):
-    """A ceiling on a score, whether real sales reach it, and the splits that led there."""
+    """A ceiling on a score, the splits that led there, and whether its best corner reaches it."""
 
     ceiling: Fraction
     is_tight: bool
     splits: list[Split]
+    is_raised: list[bool]
 
 
 def best_when_uneven(score, ranges, max_splits):
     """Searches for the greatest value of a score that rises with the squares."""
-    cells, splits = [explore(score, [tuple(each) for each in ranges], 0)], []
+    ranges = [tuple(each) for each in ranges]
+    cells, splits = [explore(score, ranges, raised=[], number=0)], []
     while cells[0].needs_split and len(splits) < max_splits:
         cell = heapq.heappop(cells)
         splits.append(Split(cell.number, Range(*cell.split_at)))
         for part, number in zip(split(cell), [cell.number, len(splits)]):
-            heapq.heappush(cells, explore(score, part, number))
-    return Search(-cells[0].negated_ceiling, not cells[0].needs_split, splits)
+            heapq.heappush(cells, explore(score, *part, number))
+    best = cells[0]
+    return Search(-best.negated_ceiling, not best.needs_split, splits, best_corner(best, ranges))
 
 
 def answer(low, high, level, search):
@@ -182,7 +198,7 @@ def answer(low, high, level, search):
         return stet.Fraction(*value.as_integer_ratio())
 
     bound = Bound(exact(low * MONOPOLY), exact(high * MONOPOLY), search.is_tight)
-    return Answer(bound, exact(level), search.splits)
+    return Answer(bound, exact(level), search.splits, search.is_raised)
 
 
 def concentration(owners: list[Range], max_splits: int) -> Answer:
@@ -200,7 +216,8 @@ def increase(parties: list[Range], rivals: list[Range], max_splits: int) -> Answ
     Rivals only dilute it, so it's least when they're at their highs and greatest at their lows.
     """
     if all(party.high == 0 for party in parties):
-        return answer(0, 0, level=0, search=Search(0, is_tight=True, splits=[]))
+        search = Search(0, is_tight=True, splits=[], is_raised=[False] * len(parties))
+        return answer(0, 0, 0, search)
 
     gain = Score(total_weight=1, squares_weight=-1, outside=sum(rival.low for rival in rivals))
     loss = Score(total_weight=-1, squares_weight=1, outside=sum(rival.high for rival in rivals))

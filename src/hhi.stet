@@ -20,6 +20,9 @@ pub data Answer {
 
   // The other end came from a search, which made these splits in this order.
   splits: List<Split>,
+
+  // If the bound is tight, that end is reached with these owners at their highs, and no others.
+  is_raised: List<Bool>,
 }
 
 // Each range is one owner's, and at least one has to reach above zero. The time that a call takes

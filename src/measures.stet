@@ -54,6 +54,19 @@ pub spec fn is_merger(ours: Sales, theirs: Sales, parties: [Range], rivals: [Ran
     and ours.total() + theirs.total() > 0
 }
 
+// Some sales within the ranges give exactly this concentration.
+pub spec fn is_possible_concentration(value: Ratio, owners: [Range]) -> Bool {
+  any sales: Sales {
+    is_market(sales, owners) and sales.concentration().equals(value)
+  }
+}
+
+pub spec fn is_possible_increase(value: Ratio, parties: [Range], rivals: [Range]) -> Bool {
+  any ours: Sales, theirs: Sales {
+    is_merger(ours, theirs, parties, rivals) and increase_of(ours, theirs).equals(value)
+  }
+}
+
 // Sales that fit some ranges add up to between their lows and their highs.
 pub proof fn total_is_in_range(sales: Sales, owners: [Range]) {
   require sales.fit(owners)

@@ -59,6 +59,23 @@ pub fn is_never_positive(gap: Gap, owners: [Range], splits: [Split]) -> Bool {
   true
 }
 
+// `is_raised` says which owners are at their highs. The rest are at their lows.
+pub fn is_zero_at_corner(gap: Gap, owners: [Range], is_raised: [Bool]) -> Bool {
+  claim if result { gap.reaches_zero(owners) }
+
+  if is_raised.size != owners.size { return false }
+  point =
+    List.filled_by(owners.size, at => if is_raised[at] { owners[at].high } else { owners[at].low })
+  sums = Sums.of(point)
+  if sums.total.add(gap.outside).sign() <= 0 { return false }
+  if not gap.is_zero_at(sums, Integer.from_int(1)) { return false }
+
+  spec at = Sales { amounts: point.map(amount => amount.value()), scale: 1 }
+  prove at.total() == sums.total.value() and at.squares() == sums.squares.value()
+  prove gap.is_met_by(at, owners)
+  true
+}
+
 // Returns each different range, with the steepest first, and the cell that has every corner.
 fn group_alike(owners: [Range]) -> (List<Range>, Cell) {
   claim every owner in owners { result.0.count_of(owner) == 1 }
