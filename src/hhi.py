@@ -26,7 +26,7 @@ MONOPOLY = 10_000
 
 
 class Leg(NamedTuple):
-    """A stretch of a path, on which `movers` owners each sell `level + t`, for t from 0 to `length`.
+    """A stretch of a path, on which `movers` owners each sell `level + t`, for t up to `length`.
 
     Their total is then `total + movers * t`, and their squares `squares + slope * t + curve * t^2`.
     """
@@ -56,15 +56,20 @@ class Score(NamedTuple):
     def at(self, total, squares):
         return Fraction(self.numerator(total, squares), (total + self.outside) ** 2)
 
-    def corners(self, start, legs):
-        """Yields the score at each end of each leg, and how many legs lead there."""
+    def best_corner(self, start, legs):
+        """Returns the greatest score at an end of a leg, and the most legs that lead to it."""
+        # Scores are compared by multiplying out, which is far quicker than reducing each fraction.
+        best, best_size, best_walked = None, None, None
         for walked, (total, squares) in enumerate([start, *(leg.at(leg.length) for leg in legs)]):
+            numerator, size = self.numerator(total, squares), (total + self.outside) ** 2
+
             # An empty market has no shares to score.
-            if total + self.outside > 0:
-                yield self.at(total, squares), walked
+            if size > 0 and (best is None or numerator * best_size >= best * size):
+                best, best_size, best_walked = numerator, size, walked
+        return Fraction(best, best_size), best_walked
 
     def peak(self, leg):
-        """Returns the score and the level where it turns from rising to falling in a leg, or None."""
+        """Returns the score and the level at which it stops rising inside a leg, or None."""
         # The score is (a + b t + c t^2) / (size + movers t)^2. Its derivative has the sign of
         # `rise - fall * t`, since the terms in t^2 cancel, so a peak is at a rational point.
         a = self.numerator(leg.total, leg.squares)
@@ -114,11 +119,13 @@ def uneven_path(ranges):
 
 
 def best_when_even(score, ranges):
-    """Returns the greatest value of a score that falls as the squares grow, and its highest level."""
+    """Returns the greatest value of a score that falls as the squares grow, and its level."""
     legs = list(even_path(ranges))
     peaks = [peak for peak in map(score.peak, legs) if peak is not None]
-    best, walked = max(score.corners(at_lows(ranges), legs))
+    best, walked = score.best_corner(at_lows(ranges), legs)
     level = legs[walked - 1].level + legs[walked - 1].length if walked else 0
+
+    # A tie goes to the highest level, as Stet can't check one where these owners sell nothing.
     return max([(best, level), *peaks])
 
 
@@ -136,7 +143,8 @@ class Cell(NamedTuple):
 
 def explore(score, ranges, raised, number):
     legs = list(uneven_path(ranges))
-    (ceiling, walked), split_at = max(score.corners(at_lows(ranges), legs)), None
+    ceiling, walked = score.best_corner(at_lows(ranges), legs)
+    split_at = None
     for leg in legs:
         peak = score.peak(leg)
         if peak is not None and peak[0] > ceiling:
@@ -160,7 +168,7 @@ def split(cell):
     return (others + fewer, cell.raised), (others + at_least, cell.raised + [alike] * half)
 
 
-def best_corner(cell, ranges):
+def raised_owners(cell, ranges):
     """Says whether each of the first cell's ranges is at its high, at this cell's best corner."""
     legs = islice(uneven_path(cell.ranges), cell.walked)
     left = Counter(cell.raised + [(leg.level, leg.level + leg.length) for leg in legs])
@@ -190,7 +198,7 @@ def best_when_uneven(score, ranges, max_splits):
         for part, number in zip(split(cell), [cell.number, len(splits)]):
             heapq.heappush(cells, explore(score, *part, number))
     best = cells[0]
-    return Search(-best.negated_ceiling, not best.needs_split, splits, best_corner(best, ranges))
+    return Search(-best.negated_ceiling, not best.needs_split, splits, raised_owners(best, ranges))
 
 
 def answer(low, high, level, search):
