@@ -180,7 +180,7 @@ fn all_exact(owners: [Range]) -> Bool {
   owners.all(owner => owner.is_exact())
 }
 
-spec fn is_one_value(bound: Bound) -> Bool {
+pub spec fn is_one_value(bound: Bound) -> Bool {
   not exceeds(bound.low, bound.high) and not exceeds(bound.high, bound.low)
 }
 

@@ -1,5 +1,7 @@
 // Works out who sells how much in one definition of the market, and bounds the merger there.
 import ./bounds
+import ./hhi { Bound }
+import ./measures { Merger, is_merger, is_within }
 import ./range { Range }
 import ./verdict { Effect }
 
@@ -24,6 +26,10 @@ pub fn Market.lineup(self, figures: [Figure], merging: Set<Text>) -> Lineup {
     figures.filter(figure => @segments.has(figure.segment) and not merging.has(figure.owner)),
   )
 
+  // Commonly owned firms count as one, and no others do.
+  claim is_by_owner(result.parties, @side(figures, merging, true))
+  claim is_by_owner(result.rivals, @side(figures, merging, false))
+
   parties = figures.filter(figure => @includes(figure) and merging.has(figure.owner))
   rivals = figures.filter(figure => @includes(figure) and not merging.has(figure.owner))
   Lineup { parties: sales_by_owner(parties).values(), rivals: sales_by_owner(rivals).values() }
@@ -33,16 +39,47 @@ fn sales_by_owner(figures: [Figure]) -> Map<Text, Range> {
   // Each owner has all of its firms' figures, once each, and nobody else's.
   claim every owner: Text { has_own_sales(result, figures, owner) }
   claim adds_up(result.values(), figures)
+  claim is_by_owner(result.values(), figures)
 
   var owners = Map<Text, Range>()
   for at, figure in figures {
     invariant every owner: Text { has_own_sales(owners, figures[..at], owner) }
     invariant adds_up(owners.values(), figures[..at])
+    invariant owners.keys() == owners_of(figures[..at])
 
     owners[figure.owner] = figure.sales.plus(owners.get(figure.owner) else Range.zero())
   }
 
   owners
+}
+
+// The market's figures that belong to the parties, or to their rivals.
+pub spec fn Market.side(self, figures: [Figure], merging: Set<Text>, is_party: Bool) -> [Figure] {
+  figures.filter(figure => @segments.has(figure.segment) and merging.has(figure.owner) == is_party)
+}
+
+// Each of the figures' owners, once.
+pub spec fn owners_of(figures: [Figure]) -> [Text] {
+  claim every name: Text {
+    result.count_of(name) == if figures.any(figure => figure.owner == name) { 1 } else { 0 }
+  }
+
+  last = figures.last() else return []
+  earlier = owners_of(figures[..figures.size - 1])
+  if earlier.has(last.owner) { earlier } else { earlier + [last.owner] }
+}
+
+// There's one range for each owner, which is the sum of that owner's figures.
+pub spec fn is_by_owner(ranges: [Range], figures: [Figure]) -> Bool {
+  owners = owners_of(figures)
+  ranges.size == owners.size
+    and every i in 0..ranges.size { is_sum_for(ranges[i], figures, owners[i]) }
+}
+
+pub spec fn is_sum_for(sales: Range, figures: [Figure], owner: Text) -> Bool {
+  low = figures.sum(figure => if figure.owner == owner { figure.sales.low.value() } else { 0 })
+  high = figures.sum(figure => if figure.owner == owner { figure.sales.high.value() } else { 0 })
+  sales.low.value() == low and sales.high.value() == high
 }
 
 spec fn adds_up(owners: [Range], figures: [Figure]) -> Bool {
@@ -51,15 +88,32 @@ spec fn adds_up(owners: [Range], figures: [Figure]) -> Bool {
 }
 
 spec fn has_own_sales(owners: Map<Text, Range>, figures: [Figure], owner: Text) -> Bool {
-  low = figures.sum(figure => if figure.owner == owner { figure.sales.low.value() } else { 0 })
-  high = figures.sum(figure => if figure.owner == owner { figure.sales.high.value() } else { 0 })
-  match owners.get(owner) {
-    some(sales) => sales.low.value() == low and sales.high.value() == high
-    none => low == 0 and high == 0
-  }
+  is_sum_for(owners.get(owner) else Range.zero(), figures, owner)
 }
 
-pub fn Lineup.before_merger(self) -> List<Range> { @parties + @rivals }
+// Each owner's sales are within its range, and something is sold.
+pub spec fn Lineup.allows(self, merger: Merger) -> Bool {
+  is_merger(merger.parties, merger.rivals, @parties, @rivals)
+}
+
+pub spec fn Lineup.is_exact(self) -> Bool {
+  every owner in @parties + @rivals { owner.low.value() == owner.high.value() }
+}
+
+pub fn Lineup.concentration_before(self, max_splits: Size) -> Bound {
+  claim every merger: Merger {
+    if succeeds and @allows(merger) { is_within(merger.before().concentration(), result) }
+  }
+
+  claim if succeeds and @is_exact() { bounds.is_one_value(result) }
+
+  owners = @parties + @rivals
+  prove every merger: Merger {
+    if @allows(merger) { measures.is_market(merger.before(), owners) }
+  }
+
+  bounds.concentration(owners, max_splits)
+}
 
 pub fn Lineup.after_merger(self) -> List<Range> {
   // The merger moves sales between owners, and neither adds nor loses any.
@@ -68,10 +122,40 @@ pub fn Lineup.after_merger(self) -> List<Range> {
   claim result.sum(sales => sales.high.value())
     == @parties.sum(sales => sales.high.value()) + @rivals.sum(sales => sales.high.value())
 
-  @rivals + [Range.sum_of(@parties)]
+  // The parties become one owner, and each rival stays as it was.
+  claim result.size == @rivals.size + 1 and @rivals.is_prefix_of(result)
+  claim every merger: Merger {
+    if @allows(merger) { measures.is_market(merger.after(), result) }
+  }
+
+  merged = Range.sum_of(@parties)
+  prove every merger: Merger {
+    if @allows(merger) { merged.allows(merger.parties.total(), merger.rivals.scale) }
+  } by {
+    measures.total_is_in_range(merger.parties, @parties)
+  }
+
+  @rivals + [merged]
 }
 
 pub fn Lineup.effect(self, max_splits: Size) -> Effect {
+  claim every merger: Merger {
+    if succeeds and @allows(merger) {
+      is_within(merger.after().concentration(), result.after)
+        and is_within(merger.increase(), result.increase)
+    }
+  }
+
+  claim if succeeds and @is_exact() {
+    bounds.is_one_value(result.after) and bounds.is_one_value(result.increase)
+  }
+
+  prove every merger: Merger {
+    merger.increase() == measures.increase_of(merger.parties, merger.rivals)
+  } by {
+    measures.increase_is_the_difference(merger)
+  }
+
   Effect {
     after: bounds.concentration(@after_merger(), max_splits),
     increase: bounds.increase(@parties, @rivals, max_splits),

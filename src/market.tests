@@ -35,3 +35,18 @@ test "the parties become one owner" {
 test "a market with only one of the parties doesn't change" {
   expect lineup(["south"]).effect(10).increase == between(0, 0)
 }
+
+test "a rival's figures count as one owner, before the merger and after it" {
+  // The parties sell 20 each, and Cove sells 60 through two firms and two segments.
+  split = [
+    Figure { firm: "Cove", owner: "Cove", segment: "north", sales: exactly(30) },
+    Figure { firm: "Acme", owner: "Acme", segment: "north", sales: exactly(20) },
+    Figure { firm: "Cove", owner: "Cove", segment: "south", sales: exactly(20) },
+    Figure { firm: "Bolt", owner: "Bolt", segment: "south", sales: exactly(20) },
+    Figure { firm: "Cove Direct", owner: "Cove", segment: "south", sales: exactly(10) },
+  ]
+  both = Market { name: "test", segments: Set<Text>.of(["north", "south"]) }
+  owners = both.lineup(split, Set<Text>.of(["Acme", "Bolt"]))
+  expect owners.concentration_before(10) == between(4400, 4400)
+  expect owners.effect(10) == Effect { after: between(5200, 5200), increase: between(800, 800) }
+}

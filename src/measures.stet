@@ -29,6 +29,32 @@ pub spec fn Sales.concentration(self) -> Ratio {
   Ratio { numerator: monopoly * @squares(), denominator: @total() * @total() }
 }
 
+// A market's sales, by side. Both sides have the same scale.
+pub spec data Merger { parties: Sales, rivals: Sales }
+
+pub spec fn Merger.before(self) -> Sales {
+  Sales { amounts: @parties.amounts + @rivals.amounts, scale: @rivals.scale }
+}
+
+pub spec fn Merger.after(self) -> Sales {
+  Sales { amounts: @rivals.amounts + [@parties.total()], scale: @rivals.scale }
+}
+
+// The concentration after, minus the concentration before. They have the same denominator.
+pub spec fn Merger.increase(self) -> Ratio {
+  before = @before().concentration()
+  Ratio {
+    numerator: @after().concentration().numerator - before.numerator,
+    denominator: before.denominator,
+  }
+}
+
+pub spec fn Merger.has_sales(self) -> Bool { @parties.total() + @rivals.total() > 0 }
+
+pub proof fn increase_is_the_difference(merger: Merger) {
+  claim merger.increase() == increase_of(merger.parties, merger.rivals)
+}
+
 // Merging replaces the parties' squares with the square of their total.
 pub spec fn increase_of(parties: Sales, rivals: Sales) -> Ratio {
   market = parties.total() + rivals.total()

@@ -1,5 +1,4 @@
 // Screens the merger in each of a case's markets.
-import ./bounds
 import ./case_file { Case }
 import ./hhi { Bound }
 import ./market { Figure, Market }
@@ -29,7 +28,7 @@ fn screen_market(case: Case, market: Market, max_splits: Size) -> Finding {
   decided = verdict.decide(effect, case.thresholds)
   Finding {
     market: market.name,
-    before: bounds.concentration(lineup.before_merger(), max_splits),
+    before: lineup.concentration_before(max_splits),
     effect,
     verdict: decided,
     requests: if decided is :unresolved {
