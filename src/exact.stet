@@ -64,6 +64,10 @@ pub data Amount { units: Integer, places: Size }
 
 fn power_of_ten(exponent: Size) -> Integer { Integer.from_int(10).pow(exponent) }
 
+pub spec fn Amount.value(self) -> Ratio {
+  Ratio { numerator: @units.value(), denominator: big.power(10, @places) }
+}
+
 pub fn Amount.fraction(self) -> Fraction {
   claim result.numerator == @units and result.denominator.value() == big.power(10, @places)
 

@@ -3,6 +3,7 @@ import ./bounds
 import ./hhi { Bound }
 import ./measures { Merger, is_merger, is_within }
 import ./range { Range }
+import ./truth { Truth, owners_fit }
 import ./verdict { Effect }
 
 // One firm's own sales in one segment. `owner` is the firm's ultimate owner.
@@ -30,9 +31,36 @@ pub fn Market.lineup(self, figures: [Figure], merging: Set<Text>) -> Lineup {
   claim is_by_owner(result.parties, @side(figures, merging, true))
   claim is_by_owner(result.rivals, @side(figures, merging, false))
 
+  // Whatever the figures really are, each owner's total is within its range.
+  claim every truth: Truth {
+    merger = truth.merger(self, figures, merging)
+    if truth.fits(figures) and merger.has_sales() { result.allows(merger) }
+  }
+
+  claim if figures.all(figure => not @segments.has(figure.segment) or figure.sales.is_exact()) {
+    result.is_exact()
+  }
+
   parties = figures.filter(figure => @includes(figure) and merging.has(figure.owner))
   rivals = figures.filter(figure => @includes(figure) and not merging.has(figure.owner))
-  Lineup { parties: sales_by_owner(parties).values(), rivals: sales_by_owner(rivals).values() }
+  lineup = Lineup {
+    parties: sales_by_owner(parties).values(),
+    rivals: sales_by_owner(rivals).values(),
+  }
+
+  prove parties == @side(figures, merging, true) and rivals == @side(figures, merging, false)
+  prove every truth: Truth {
+    if truth.fits(figures) {
+      truth.by_owner(parties).fit(lineup.parties) and truth.by_owner(rivals).fit(lineup.rivals)
+    }
+  } by {
+    owners_fit(truth, parties, lineup.parties)
+    owners_fit(truth, rivals, lineup.rivals)
+  }
+
+  proof exact_figures_add_up(lineup.parties, parties)
+  proof exact_figures_add_up(lineup.rivals, rivals)
+  lineup
 }
 
 fn sales_by_owner(figures: [Figure]) -> Map<Text, Range> {
@@ -80,6 +108,14 @@ pub spec fn is_sum_for(sales: Range, figures: [Figure], owner: Text) -> Bool {
   low = figures.sum(figure => if figure.owner == owner { figure.sales.low.value() } else { 0 })
   high = figures.sum(figure => if figure.owner == owner { figure.sales.high.value() } else { 0 })
   sales.low.value() == low and sales.high.value() == high
+}
+
+proof fn exact_figures_add_up(ranges: [Range], figures: [Figure]) {
+  require is_by_owner(ranges, figures)
+
+  claim if every figure in figures { figure.sales.low.value() == figure.sales.high.value() } {
+    every range in ranges { range.low.value() == range.high.value() }
+  }
 }
 
 spec fn adds_up(owners: [Range], figures: [Figure]) -> Bool {
@@ -140,10 +176,7 @@ pub fn Lineup.after_merger(self) -> List<Range> {
 
 pub fn Lineup.effect(self, max_splits: Size) -> Effect {
   claim every merger: Merger {
-    if succeeds and @allows(merger) {
-      is_within(merger.after().concentration(), result.after)
-        and is_within(merger.increase(), result.increase)
-    }
+    if succeeds and @allows(merger) { result.includes(merger) }
   }
 
   claim if succeeds and @is_exact() {

@@ -1,8 +1,11 @@
 // Screens the merger in each of a case's markets.
+import ./bounds { is_one_value }
 import ./case_file { Case }
 import ./hhi { Bound }
 import ./market { Figure, Market }
+import ./measures { is_within }
 import ./requests { Request }
+import ./truth { Truth }
 import ./verdict { Effect, Verdict }
 
 pub data Finding {
@@ -14,6 +17,11 @@ pub data Finding {
 }
 
 pub fn screen(case: Case, max_splits: Size) -> List<Finding> {
+  claim if succeeds {
+    result.size == case.markets.size
+      and every i, finding in result { finding.is_right_for(case.markets[i], case) }
+  }
+
   case.markets.map(market => screen_market(case, market, max_splits))
 }
 
@@ -22,6 +30,8 @@ fn screen_market(case: Case, market: Market, max_splits: Size) -> Finding {
   claim if succeeds {
     result.verdict == verdict.decide(result.effect, case.thresholds)
   }
+
+  claim if succeeds { result.is_right_for(market, case) }
 
   lineup = market.lineup(case.figures, case.merging)
   effect = lineup.effect(max_splits)
@@ -36,6 +46,33 @@ fn screen_market(case: Case, market: Market, max_splits: Size) -> Finding {
     } else {
       []
     },
+  }
+}
+
+spec fn Finding.is_right_for(self, market: Market, case: Case) -> Bool {
+  @market == market.name and @holds_for_any_sales(market, case) and @keeps_exact(market, case)
+}
+
+// Whatever the true sales are, they're inside the bounds and bear out the verdict.
+spec fn Finding.holds_for_any_sales(self, market: Market, case: Case) -> Bool {
+  every truth: Truth {
+    merger = truth.merger(market, case.figures, case.merging)
+    if truth.fits(case.figures) and merger.has_sales() {
+      is_within(merger.before().concentration(), @before)
+        and @effect.includes(merger)
+        and @verdict.is_true_of(merger, case.thresholds)
+    }
+  }
+}
+
+// If a market's figures are all exact, each bound is one value.
+spec fn Finding.keeps_exact(self, market: Market, case: Case) -> Bool {
+  if case.figures.all(
+    figure => not market.segments.has(figure.segment) or figure.sales.is_exact()
+  ) {
+    is_one_value(@before) and is_one_value(@effect.after) and is_one_value(@effect.increase)
+  } else {
+    true
   }
 }
 

@@ -1,6 +1,7 @@
 // Decides a market from its bounds and the analyst's thresholds.
-import ./exact { Amount, Fraction, exceeds }
+import ./exact { Amount, Fraction, Ratio }
 import ./hhi { Bound }
+import ./measures { Merger, is_within }
 
 // A merger crosses a threshold if it's strictly above each limit that the threshold has.
 pub data Threshold { concentration_above: Amount?, increase_above: Amount? }
@@ -13,22 +14,33 @@ pub type Verdict = clear | flagged | unresolved
 pub fn decide(effect: Effect, thresholds: [Threshold]) -> Verdict {
   // Whatever the true values are, within the bounds, a cleared merger crosses no threshold and a
   // flagged one crosses some.
-  claim every after: Fraction, increase: Fraction {
-    if is_within(after, effect.after) and is_within(increase, effect.increase) {
-      match result {
-        :clear => not thresholds.any(threshold => crosses(threshold, after, increase))
-        :flagged => thresholds.any(threshold => crosses(threshold, after, increase))
-        :unresolved => true
-      }
+  claim every after: Ratio, increase: Ratio {
+    if after.denominator > 0
+        and increase.denominator > 0
+        and is_within(after, effect.after)
+        and is_within(increase, effect.increase) {
+      result.is_borne_out(after, increase, thresholds)
     }
+  }
+
+  claim every merger: Merger {
+    if merger.has_sales() and effect.includes(merger) { result.is_true_of(merger, thresholds) }
   }
 
   // A market is only unresolved if the two ends of its bounds disagree.
   claim (result == :unresolved)
-    == (thresholds.any(threshold => crosses(threshold, effect.after.high, effect.increase.high))
+    == (thresholds.any(
+      threshold => crosses(threshold, effect.after.high.value(), effect.increase.high.value())
+    )
       and not thresholds.any(
-        threshold => crosses(threshold, effect.after.low, effect.increase.low)
+        threshold => crosses(threshold, effect.after.low.value(), effect.increase.low.value())
       ))
+
+  prove every merger: Merger {
+    if merger.has_sales() {
+      merger.after().concentration().denominator > 0 and merger.increase().denominator > 0
+    }
+  }
 
   if thresholds.any(threshold => threshold.must_be_crossed(effect)) { return :flagged }
   if thresholds.any(threshold => threshold.may_be_crossed(effect)) { :unresolved } else { :clear }
@@ -46,18 +58,32 @@ fn passes(value: Fraction, limit: Amount?) -> Bool {
   if limit is some(amount) { value.is_above(amount.fraction()) } else { true }
 }
 
-spec fn is_within(value: Fraction, bound: Bound) -> Bool {
-  not exceeds(bound.low, value) and not exceeds(value, bound.high)
+pub spec fn Verdict.is_borne_out(
+  self,
+  after: Ratio,
+  increase: Ratio,
+  thresholds: [Threshold],
+) -> Bool {
+  match self {
+    :clear => not thresholds.any(threshold => crosses(threshold, after, increase))
+    :flagged => thresholds.any(threshold => crosses(threshold, after, increase))
+    :unresolved => true
+  }
 }
 
-spec fn crosses(threshold: Threshold, after: Fraction, increase: Fraction) -> Bool {
-  (if threshold.concentration_above is some(limit) {
-    exceeds(after, limit.fraction())
-  } else {
-    true
-  })
+// It's the verdict that these sales would get if they were known, or it says nothing.
+pub spec fn Verdict.is_true_of(self, merger: Merger, thresholds: [Threshold]) -> Bool {
+  @is_borne_out(merger.after().concentration(), merger.increase(), thresholds)
+}
+
+pub spec fn Effect.includes(self, merger: Merger) -> Bool {
+  is_within(merger.after().concentration(), @after) and is_within(merger.increase(), @increase)
+}
+
+spec fn crosses(threshold: Threshold, after: Ratio, increase: Ratio) -> Bool {
+  (if threshold.concentration_above is some(limit) { after.exceeds(limit.value()) } else { true })
     and (if threshold.increase_above is some(limit) {
-      exceeds(increase, limit.fraction())
+      increase.exceeds(limit.value())
     } else {
       true
     })
