@@ -1,11 +1,14 @@
 // Finds which missing figures are worth asking for. Each figure's range is cut into equal parts,
 // and the market is screened again with the figure in each part and all the others as they were.
+part proofs/requests
+
 import big { Integer }
 import ./exact { Amount }
 import ./hhi { Bound }
-import ./market { Figure, Market }
+import ./market { Figure, Market, owners_of }
 import ./range { Range }
 import ./case_file { Case }
+import ./truth { Truth }
 import ./verdict { Effect, Threshold, Verdict }
 
 const part_count = 10
@@ -26,30 +29,118 @@ pub data Request {
 
 pub fn Request.settled_percent(self) -> Int { 100 * @settled_parts / part_count }
 
+// The request says that the figure's true value would give the market this verdict.
+spec fn Request.promises(self, truth: Truth, promised: Verdict) -> Bool {
+  any outcome in @outcomes {
+    outcome.verdict == promised and outcome.sales.allows(truth.of(@figure), truth.scale)
+  }
+}
+
+// Whatever the other figures really are, the merger has the verdict that's promised for an answer.
+pub spec fn Request.keeps_promises(self, market: Market, case: Case) -> Bool {
+  every truth: Truth, promised: Verdict {
+    merger = truth.merger(market, case.figures, case.merging)
+    if truth.fits(case.figures) and merger.has_sales() and @promises(truth, promised) {
+      promised != :unresolved and promised.is_true_of(merger, case.thresholds)
+    }
+  }
+}
+
 // Returns a request for each of an unresolved market's missing figures, with the best first.
 pub fn rank(case: Case, market: Market, whole: Effect, max_splits: Size) -> List<Request> {
-  var figures = case.figures.filter(figure => market.includes(figure)), requests = List<Request>()
-  for at in 0..figures.size {
-    figure = copy figures[at]
-    if figure.sales.is_exact() { continue }
+  claim if succeeds {
+    every request in result { request.keeps_promises(market, case) }
+  }
 
-    var request = Request { figure, outcomes: [], settled_parts: 0, narrowing: 0.0 }
-    for part in parts(figure.sales) {
-      figures[at].sales = part
-      effect = market.lineup(figures, case.merging).effect(min(max_splits, max_splits_per_part))
-      request.record(part, verdict.decide(effect, case.thresholds))
-      request.narrowing += narrowing(whole, effect, case.thresholds) / F64(part_count)
+  // Each missing figure is requested, and no other is.
+  claim if succeeds {
+    every figure: Figure {
+      result.count(request => request.figure == figure)
+        == if market.segments.has(figure.segment) and not figure.sales.is_exact() {
+          case.figures.count_of(figure)
+        } else {
+          0
+        }
+    }
+  }
+
+  figures = case.figures.filter(figure => market.includes(figure))
+  var requests = List<Request>()
+  for at, figure in figures {
+    invariant every request in requests { request.keeps_promises(market, case) }
+    invariant every other: Figure {
+      requests.count(request => request.figure == other)
+        == if other.sales.is_exact() { 0 } else { figures[..at].count_of(other) }
     }
 
-    figures[at] = figure
-    requests.push(request)
+    if figure.sales.is_exact() { continue }
+    requests.push(
+      try_each_part(case, market, figures, at, whole, min(max_splits, max_splits_per_part))
+    )
   }
 
   requests.sort_by(request => (-request.settled_parts, -request.narrowing))
   requests
 }
 
+// `figures` are the market's, and the request is for the one at `at`.
+fn try_each_part(
+  case: Case,
+  market: Market,
+  figures: [Figure],
+  at: Size,
+  whole: Effect,
+  max_splits: Size,
+) -> Request {
+  require at < figures.size
+  proved require figures == case.figures.filter(figure => market.segments.has(figure.segment))
+
+  claim if succeeds {
+    result.figure == figures[at] and result.keeps_promises(market, case)
+  }
+
+  var request = Request { figure: figures[at], outcomes: [], settled_parts: 0, narrowing: 0.0 }
+  var narrowed = copy figures
+  for part in parts(figures[at].sales) {
+    invariant request.figure == figures[at] and request.keeps_promises(market, case)
+    invariant is_narrowed(narrowed, figures, at)
+
+    narrowed[at].sales = part
+    effect = market.lineup(narrowed, case.merging).effect(max_splits)
+    decided = verdict.decide(effect, case.thresholds)
+    prove every truth: Truth {
+      merger = truth.merger(market, case.figures, case.merging)
+      if truth.fits(case.figures)
+          and merger.has_sales()
+          and part.allows(truth.of(figures[at]), truth.scale) {
+        decided.is_true_of(merger, case.thresholds)
+      }
+    } by {
+      narrowing_keeps_truth(truth, market, case, narrowed, at)
+    }
+
+    request.record(part, decided)
+    request.narrowing += narrowing(whole, effect, case.thresholds) / F64(part_count)
+  }
+
+  request
+}
+
 fn parts(sales: Range) -> List<Range> {
+  // The parts go from one end of the range to the other, with no gaps.
+  claim result.size == part_count
+  claim result[0].low.value() == sales.low.value()
+    and result[part_count - 1].high.value() == sales.high.value()
+  claim every i in 1..part_count { result[i].low == result[i - 1].high }
+
+  // They're equal, to within a unit.
+  claim every part in result {
+    -part_count
+      < part_count * (part.high.value() - part.low.value())
+        - (sales.high.value() - sales.low.value())
+      < part_count
+  }
+
   width = sales.high.sub(sales.low)
   cuts = List.filled_by(part_count + 1, index => {
     offset = width.mul_int(index).div_rounded(Integer.from_int(part_count), :floor)
@@ -61,6 +152,18 @@ fn parts(sales: Range) -> List<Range> {
 
 // Parts come in rising order, and neighbors with the same verdict are joined.
 fn Request.record(edit self, part: Range, part_verdict: Verdict) {
+  // A settled part is added to what's promised, and nothing else is.
+  claim @figure == old @figure
+  claim every truth: Truth, promised: Verdict {
+    if truth.scale > 0 {
+      @promises(truth, promised)
+        == ((old self).promises(truth, promised)
+          or (promised == part_verdict
+            and promised != :unresolved
+            and part.allows(truth.of(@figure), truth.scale)))
+    }
+  }
+
   if part_verdict is :unresolved { return }
   @settled_parts += 1
 

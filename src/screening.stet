@@ -50,7 +50,10 @@ fn screen_market(case: Case, market: Market, max_splits: Size) -> Finding {
 }
 
 spec fn Finding.is_right_for(self, market: Market, case: Case) -> Bool {
-  @market == market.name and @holds_for_any_sales(market, case) and @keeps_exact(market, case)
+  @market == market.name
+    and @holds_for_any_sales(market, case)
+    and @keeps_exact(market, case)
+    and every request in @requests { request.keeps_promises(market, case) }
 }
 
 // Whatever the true sales are, they're inside the bounds and bear out the verdict.

@@ -1,0 +1,93 @@
+// Why screening with one figure's range narrowed says something about the case as it was given.
+part of requests
+
+// The lists differ only in the range of the figure at `at`.
+spec fn is_narrowed(narrowed: [Figure], figures: [Figure], at: Int) -> Bool {
+  have_same_names(narrowed, figures)
+    and every i in 0..figures.size { i == at or narrowed[i].sales == figures[i].sales }
+}
+
+spec fn have_same_names(a: [Figure], b: [Figure]) -> Bool {
+  a.size == b.size and every i in 0..a.size {
+    a[i].firm == b[i].firm and a[i].owner == b[i].owner and a[i].segment == b[i].segment
+  }
+}
+
+proof fn narrowing_keeps_truth(
+  truth: Truth,
+  market: Market,
+  case: Case,
+  narrowed: [Figure],
+  at: Int,
+) {
+  spec figures = case.figures.filter(figure => market.segments.has(figure.segment))
+
+  require 0 <= at < figures.size, is_narrowed(narrowed, figures, at)
+  require truth.fits(case.figures), narrowed[at].sales.allows(truth.of(figures[at]), truth.scale)
+
+  claim truth.fits(narrowed)
+  claim truth.merger(market, narrowed, case.merging)
+    == truth.merger(market, case.figures, case.merging)
+
+  prove truth.fits(figures)
+  prove every i in 0..narrowed.size { truth.of(narrowed[i]) == truth.of(figures[i]) }
+  side_ignores_ranges(truth, market, case, narrowed, true)
+  side_ignores_ranges(truth, market, case, narrowed, false)
+}
+
+proof fn side_ignores_ranges(
+  truth: Truth,
+  market: Market,
+  case: Case,
+  narrowed: [Figure],
+  is_party: Bool,
+) {
+  spec figures = case.figures.filter(figure => market.segments.has(figure.segment))
+
+  require have_same_names(narrowed, figures)
+
+  spec side = market.side(narrowed, case.merging, is_party)
+  claim truth.by_owner(side) == truth.by_owner(market.side(case.figures, case.merging, is_party))
+
+  given = market.side(figures, case.merging, is_party)
+  side_ignores_other_segments(market, case.figures, case.merging, is_party)
+  sides_have_same_names(market, narrowed, figures, case.merging, is_party)
+  owners_ignore_ranges(truth, side, given)
+}
+
+proof fn side_ignores_other_segments(
+  market: Market,
+  figures: [Figure],
+  merging: Set<Text>,
+  is_party: Bool,
+) {
+  spec included = figures.filter(figure => market.segments.has(figure.segment))
+  claim market.side(included, merging, is_party) == market.side(figures, merging, is_party)
+}
+
+proof fn sides_have_same_names(
+  market: Market,
+  a: [Figure],
+  b: [Figure],
+  merging: Set<Text>,
+  is_party: Bool,
+) {
+  require have_same_names(a, b)
+
+  claim have_same_names(market.side(a, merging, is_party), market.side(b, merging, is_party))
+
+  if not a.is_empty() {
+    sides_have_same_names(market, a[..a.size - 1], b[..b.size - 1], merging, is_party)
+  }
+}
+
+proof fn owners_ignore_ranges(truth: Truth, a: [Figure], b: [Figure]) {
+  require have_same_names(a, b)
+
+  claim owners_of(a) == owners_of(b)
+  claim every owner: Text { truth.sold_by(a, owner) == truth.sold_by(b, owner) }
+
+  if not a.is_empty() {
+    owners_ignore_ranges(truth, a[..a.size - 1], b[..b.size - 1])
+  }
+}
