@@ -50,6 +50,8 @@ data ThresholdEntry { concentration_above: Points?, increase_above: Points? }
 File is Json
 
 pub fn read(source: [u8]) -> Case {
+  claim if succeeds { has_no_repeats(result.figures) }
+
   file = json.decode_strict<File>(source) catch e { fail Invalid { message: "{e}" } }
 
   var firms = Names { kind: "firm" }, segments = Names { kind: "segment" }
@@ -130,8 +132,19 @@ fn read_figures(
   segments: Names,
   ownership: Ownership,
 ) -> List<Figure> {
+  // Each entry gives one figure, which is labeled with its firm's ultimate owner.
+  claim if succeeds {
+    result.size == entries.size
+      and every figure in result { figure.owner == ownership.owner_of(figure.firm) }
+  }
+
+  claim if succeeds { has_no_repeats(result) }
+
   var figures = List<Figure>(), seen = Set<(Text, Text)>()
   for entry in entries {
+    invariant has_no_repeats(figures)
+    invariant every figure in figures { seen.has((figure.firm, figure.segment)) }
+
     firm = firms.find(entry.firm, "sales")
     segment = segments.find(entry.segment, "sales")
     place = "sales of \"{firm}\" in \"{segment}\""
@@ -143,6 +156,15 @@ fn read_figures(
   }
 
   figures
+}
+
+// No firm has two figures for one segment.
+spec fn has_no_repeats(figures: [Figure]) -> Bool {
+  every j in 0..figures.size {
+    every i in 0..j {
+      figures[i].firm != figures[j].firm or figures[i].segment != figures[j].segment
+    }
+  }
 }
 
 fn read_range(entry: SalesEntry, places: Size, place: Str) -> Range {
@@ -160,8 +182,16 @@ fn read_range(entry: SalesEntry, places: Size, place: Str) -> Range {
 }
 
 fn read_merger(names: [Name], firms: Names, ownership: Ownership) -> Set<Text> {
-  parties = Set.of(names.map(name => firms.find(name, "merger")))
-  if parties.size < 2 {
+  // Naming a firm brings in its ultimate owner, and nobody else merges.
+  claim if succeeds {
+    every owner: Text {
+      result.has(owner)
+        == any name in names { ownership.owner_of(firms.find(name, "merger")) == owner }
+    }
+  }
+
+  parties = names.map(name => firms.find(name, "merger"))
+  if Set.of(parties).size < 2 {
     fail Invalid { message: "merger: name at least two different firms" }
   }
 
