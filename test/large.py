@@ -8,13 +8,13 @@ import subprocess
 rng = random.Random(2)
 
 
-def screen(ranges, concentration_above):
+def screen(ranges, concentration_above, party_count=2):
     case = {
         "sales": [
             {"firm": f"F{n}", "segment": "s", "low": low, "high": high}
             for n, (low, high) in enumerate(ranges)
         ],
-        "merger": ["F0", "F1"],
+        "merger": [f"F{n}" for n in range(party_count)],
         "markets": [{"name": "All", "segments": ["s"]}],
         "thresholds": [{"concentration_above": concentration_above}],
     }
@@ -35,3 +35,13 @@ assert market["verdict"] == "clear" and market["before"]["low"] == market["befor
 widths = [rng.randint(1, 10**6) for _ in range(50)]
 market = screen([(10**6 - width, 10**6 + width) for width in widths], 1800)
 assert market["verdict"] == "clear" and not market["before"]["is_tight"]
+
+# The same for the least increase, when all of those firms merge.
+market = screen([(10**6 - width, 10**6 + width) for width in widths], 1800, party_count=50)
+assert market["verdict"] == "flagged" and not market["increase"]["is_tight"]
+
+# Stet's checks have to accept Python's evidence for crowded markets of very unequal firms too.
+for _ in range(30):
+    ends = [0] + [rng.randint(1, 10 ** rng.randint(1, 40)) for _ in range(rng.randint(2, 12))]
+    ranges = [sorted(rng.choices(ends, k=2)) for _ in range(rng.randint(2, 60))] + [(0, ends[1])]
+    assert screen(ranges, 0, party_count=rng.randint(2, len(ranges)))["verdict"] == "flagged"

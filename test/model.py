@@ -8,6 +8,7 @@ import itertools
 import json
 import os
 import random
+import re
 import subprocess
 from collections import Counter
 from fractions import Fraction
@@ -193,6 +194,34 @@ def check_an_answer(case, report):
     seen["an answered request"] += 1
 
 
+def check_text(case, report):
+    """Moves each limit to just beside an end of a bound, where rounding could cross it."""
+
+    def beside_an_end(name):
+        end = rng.choice(ends(rng.choice(report["markets"])[name]))
+        return float(round(end, rng.randint(1, 5)))
+
+    thresholds = [{key: beside_an_end(LIMITED[key]) for key in limits} for limits in case["thresholds"]]
+    case = {**case, "thresholds": thresholds}
+    for market, text in zip(report["markets"], run(case).split("\n\n")[1:-1], strict=True):
+        heading, *rows = text.splitlines()
+        exact, printed = {}, {}
+        for name, row in zip(MEASURES, rows):
+            numbers = [Fraction(number) for number in re.findall(r"\d+\.\d+", row)]
+            exact[name], printed[name] = ends(market[name]), (numbers[0], numbers[-1])
+            (low, high), (printed_low, printed_high) = exact[name], printed[name]
+            if low == high:
+                assert len(numbers) == 1 and abs(printed_low - low) <= Fraction(1, 200), row
+            else:
+                assert 0 <= low - printed_low < Fraction(1, 100), row
+                assert 0 <= printed_high - high < Fraction(1, 100), row
+            seen["more than two places"] += bool(re.search(r"\.\d{3}", row))
+
+        for bounds in exact, printed:
+            at_lows, at_highs = (verdict_at(case, {name: bounds[name][end] for name in MEASURES}) for end in (0, 1))
+            assert heading == f"{market['name']}: {at_lows if at_lows == at_highs else 'unresolved'}", text
+
+
 for _ in range(int(os.environ.get("CASES", 80))):
     case = random_case()
     try:
@@ -202,6 +231,7 @@ for _ in range(int(os.environ.get("CASES", 80))):
             check_market(case, market)
         check_ranking(report)
         check_an_answer(case, report)
+        check_text(case, report)
     except Exception:
         print(f"in the case {json.dumps(case)}")
         raise
@@ -217,5 +247,6 @@ KINDS = [
     "a party with no sales",
     "a firm that's not in every market",
     "an answered request",
+    "more than two places",
 ]
 assert all(seen[kind] >= 10 for kind in KINDS), seen
