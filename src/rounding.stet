@@ -27,11 +27,34 @@ pub fn round_bounds(before: Bound, effect: Effect, thresholds: [Threshold]) -> R
 
   concentration_limits = thresholds.filter_map(threshold => threshold.concentration_above)
   increase_limits = thresholds.filter_map(threshold => threshold.increase_above)
-  RoundedBounds {
+  shown = RoundedBounds {
     before: round_bound(before, concentration_limits),
     after: round_bound(effect.after, concentration_limits),
     increase: round_bound(effect.increase, increase_limits),
   }
+
+  // The proof of the verdict is slow and unsteady without this.
+  proof same_sides_decide_alike(
+    Effect { after: as_read(shown.after), increase: as_read(shown.increase) },
+    effect,
+    thresholds,
+  )
+  shown
+}
+
+proof fn same_sides_decide_alike(a: Effect, b: Effect, thresholds: [Threshold]) {
+  require every threshold in thresholds {
+    have_same_sides(a.after, b.after, threshold.concentration_above)
+      and have_same_sides(a.increase, b.increase, threshold.increase_above)
+  }
+
+  claim verdict.decide(a, thresholds) == verdict.decide(b, thresholds)
+
+  prove every threshold in thresholds {
+    threshold.must_be_crossed(a) == threshold.must_be_crossed(b)
+  }
+
+  prove every threshold in thresholds { threshold.may_be_crossed(a) == threshold.may_be_crossed(b) }
 }
 
 pub fn round_bound(bound: Bound, limits: [Amount]) -> RoundedBound {
@@ -78,11 +101,14 @@ spec fn is_no_narrower(shown: RoundedBound, bound: Bound) -> Bool {
 }
 
 spec fn keeps_sides(shown: RoundedBound, bound: Bound, limit: Amount?) -> Bool {
+  have_same_sides(as_read(shown), bound, limit)
+}
+
+spec fn have_same_sides(a: Bound, b: Bound, limit: Amount?) -> Bool {
   amount = limit else return true
-  is_on_same_side(as_read(shown).low, bound.low, amount)
-    and is_on_same_side(as_read(shown).high, bound.high, amount)
+  is_on_same_side(a.low, b.low, amount) and is_on_same_side(a.high, b.high, amount)
 }
 
 spec fn is_on_same_side(a: Fraction, b: Fraction, limit: Amount) -> Bool {
-  exceeds(a, limit.fraction()) == exceeds(b, limit.fraction())
+  a.value().exceeds(limit.value()) == b.value().exceeds(limit.value())
 }
