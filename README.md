@@ -35,14 +35,29 @@ It exits with 0 whatever the verdicts, 2 for a bad file or option, 1 if a bound 
 | `thresholds` | `concentration_above` (after the merger), `increase_above`, or both. A merger crosses a threshold if it's strictly above each limit there, and crossing any one threshold flags it. |
 
 ## How it works
-Python bounds each measure in exact fractions (src/hhi.py). Stet reads the case, checks Python's answers and decides. To rank requests, it cuts each missing figure's range into tenths and screens the market again for each. The figure with the most tenths that settle a market comes first, and a tie goes to the one that narrows the undecided bounds most. An unresolved market takes about 3 seconds with 100 missing figures, and 25 with 300.
+Python bounds each measure in exact fractions (src/hhi.py), and gives its evidence: where it found each end, and how it split the ranges. Stet reads the case, checks that evidence (src/bounds.stet) and decides. To rank requests, it cuts each missing figure's range into tenths and screens the market again for each. The figure with the most tenths that settle a market comes first, and a tie goes to the one that narrows the undecided bounds most. An unresolved market takes about 3 seconds with 100 missing figures, and 25 with 300.
 
 ## What's proved, checked and tested
-**Proved:**
-- If a market is clear, no concentration and increase within its bounds cross a threshold. If it's flagged, they all cross one. It's unresolved only if the low ends cross none and the high ends cross one.
-- A firm has the same ultimate owner as the firm that owns it, and a firm that nobody owns stays its own owner.
-- An owner's sales are the sum of its figures. The parties' sales and the rivals' each add up to their figures in the market, and merging keeps the total. Reading the file, matching its names and labeling each figure with its owner are only tested.
+The proofs start from the case once it's been read, and end at the numbers that go into a report. "Whatever the true sales are" means any whole or fractional sales within your ranges, as long as something is sold in the market. src/truth.stet and src/measures.stet define them.
 
-**Checked on every call:** when every figure is exact, the upper and lower bounds are equal. Each bound also has to include the value with all sales at their lows, and with all at their highs. A printed bound is on the same side of each limit as the exact one.
+**Checked on every call, by a check that's proved to be enough.** Nothing is proved about the Python. If one of its answers fails the check, the program exits with 1 and shows no verdict.
+- Whatever the true sales are, the HHI before, the HHI after and the increase are inside their bounds, even if the search ran out of splits.
+- If Python calls a bound tight, some sales within the owners' ranges reach each of its ends.
+- When every figure in a market is exact, its upper and lower bounds are equal.
 
-**Only tested:** that Python's bounds include every other possible set of sales, and are no wider than they have to be. That's compared with slow models on random cases, as are the outcomes that data requests promise. The order of the requests and the reports are tested on examples.
+**Proved,** for every answer that passes that check:
+- Whatever the true sales are, a market that's clear crosses no threshold, and one that's flagged crosses one. The same goes for every concentration and increase within its bounds. It's unresolved only if the low ends cross none and the high ends cross one.
+- If a request says that some answers would clear or flag a market, and the true figure is among them, then the merger really does cross no threshold, or cross one, whatever the other figures are within their ranges.
+- The ranking has one request for each of the market's missing figures. The ten parts of a range run from one end to the other with no gaps, and are equal to within a unit.
+- A firm has the same ultimate owner as the firm that owns it, and a firm that nobody owns stays its own owner. Each entry in `sales` gives one figure, labeled with its firm's ultimate owner, and no firm has two in one segment. The owners that merge are those of the firms named in `merger`.
+- A market is screened with one range for each owner, which is the sum of that owner's figures there. After the merger, the parties are one owner and their rivals are as they were.
+- A range is rounded outward, and never to one value. Each rounded end is on the same side of each of its limits as the exact one, so the rounded numbers give the same verdict.
+
+**Only tested:**
+- That Python's answers pass the check, and that the default number of splits makes a small market's bounds tight.
+- Reading the file: its numbers, groups, markets and thresholds, matching its names, and what's refused.
+- That an unresolved market's requests reach the report, with the right percentages, and that screening again with an answer gives the verdict that was promised.
+- The order of the requests, and which figure is most worth requesting.
+- Writing the text and the JSON, including which number goes on which line, and that a rounded number is within 0.01 of the exact one.
+
+test/model.py compares the built program with a slow model on random cases, and covers most of those. How much an answer would "narrow the doubt", and the refusals, are tested on examples.
