@@ -69,6 +69,8 @@ fn is_least_concentration(end: Fraction, owners: [Range], level: Fraction) -> Bo
   if end.numerator.negative { return false }
   over = gap.concentration_over(end)
   if not even.is_least_at(over, owners, level) { return false }
+
+  // The gap is zero at that point, so the end is reached there.
   proof concentration_is_met(end, over, owners)
   true
 }

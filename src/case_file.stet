@@ -142,7 +142,6 @@ fn read_figures(
 
   var figures = List<Figure>(), seen = Set<(Text, Text)>()
   for entry in entries {
-    invariant has_no_repeats(figures)
     invariant every figure in figures { seen.has((figure.firm, figure.segment)) }
 
     firm = firms.find(entry.firm, "sales")

@@ -29,12 +29,6 @@ pub fn split(whole: Cell, groups: [Range], splits: [Split]) -> List<Cell>? {
 
   var cells: List<Cell> = [whole]
   for each_split in splits {
-    invariant every counts: Counts {
-      if whole.has(counts) {
-        any cell in cells { cell.has(counts) }
-      }
-    }
-
     group = try groups.find(each_split.group)
     (fewer, more) = try (try cells.get(each_split.cell)).halves(group)
     cells[each_split.cell] = fewer

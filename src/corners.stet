@@ -127,6 +127,8 @@ proof fn an_end_is_worse(
   slope = 2 * gap.market_weight.value() * (total + gap.outside.value() * scale)
     - 2 * gap.total_weight.value() * total
   start = gap.at(total, squares, scale)
+
+  // With the other owners held still, the gap is a parabola in this one's sales.
   prove with_one_more(gap, total, squares, amount, scale) == start + parabola(curve, slope, amount)
   prove with_one_more(gap, total, squares, low, scale) == start + parabola(curve, slope, low)
   prove with_one_more(gap, total, squares, high, scale) == start + parabola(curve, slope, high)
@@ -156,6 +158,4 @@ proof fn sign_ignores_scale(gap: Gap, total: Int, squares: Int, scale: Int) {
 
   prove gap.at(total * scale, squares * (scale * scale), scale)
     == scale * scale * gap.at(total, squares, 1)
-
-  mul_monotonic(min(gap.at(total, squares, 1), 0), 0, scale * scale)
 }

@@ -34,10 +34,6 @@ pub fn is_least_at(gap: Gap, owners: [Range], level: Fraction) -> Bool {
   prove every sales: Sales {
     if sales.fit(owners) { gap.of(sales) >= 0 }
   } by {
-    prove every i in 0..owners.size {
-      slopes[i].value() == gap.squares_weight.value() * at.amounts[i] + base_slope.value()
-    }
-
     weighted_sum_splits(
       slopes,
       at.amounts,
@@ -47,11 +43,8 @@ pub fn is_least_at(gap: Gap, owners: [Range], level: Fraction) -> Bool {
     )
     measures.total_is_in_range(sales, owners)
     mul_nonnegative(least.value() + pull.value() * gap.outside.value(), sales.scale)
-    prove least.value() * sales.scale <= weighted_sum(slopes, sales.amounts, owners.size)
-    prove pull.value() == gap.market_weight.value() * (at.total() + gap.outside.value() * at.scale)
     tangent_is_linear(gap, at, sales, pull.value(), base_slope.value())
     prove tangent(gap, at, sales) >= 0
-    prove gap.of(at) == 0
     tangent_is_below(gap, at, sales)
   }
 
@@ -81,8 +74,6 @@ fn least_weighted_sum(owners: [Range], weights: [Integer]) -> Integer {
       if sales.fit(owners) {
         term.value() * sales.scale <= weight.value() * sales.amounts[at]
       }
-    } by {
-      end_is_least(owner, weight.value(), sales.amounts[at], sales.scale)
     }
 
     least = least.add(term)

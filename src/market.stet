@@ -143,12 +143,7 @@ pub fn Lineup.concentration_before(self, max_splits: Size) -> Bound {
 
   claim if succeeds and @is_exact() { bounds.is_one_value(result) }
 
-  owners = @parties + @rivals
-  prove every merger: Merger {
-    if @allows(merger) { measures.is_market(merger.before(), owners) }
-  }
-
-  bounds.concentration(owners, max_splits)
+  bounds.concentration(@parties + @rivals, max_splits)
 }
 
 pub fn Lineup.after_merger(self) -> List<Range> {

@@ -121,6 +121,5 @@ pub proof fn squares_are_in_range(sales: Sales, owners: [Range]) {
     prove amount >= 0
     prove sales.total() == rest.total() + amount
       and sales.squares() == rest.squares() + amount * amount
-    mul_nonnegative(rest.total(), amount)
   }
 }

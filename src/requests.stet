@@ -102,7 +102,10 @@ fn try_each_part(
   var request = Request { figure: figures[at], outcomes: [], settled_parts: 0, narrowing: 0.0 }
   var narrowed = copy figures
   for part in parts(figures[at].sales) {
+    // Each part only adds promises that are true.
     invariant request.figure == figures[at] and request.keeps_promises(market, case)
+
+    // Only the one range ever changes.
     invariant is_narrowed(narrowed, figures, at)
 
     narrowed[at].sales = part

@@ -34,27 +34,28 @@ pub fn round_bounds(before: Bound, effect: Effect, thresholds: [Threshold]) -> R
   }
 
   // The proof of the verdict is slow and unsteady without this.
-  proof same_sides_decide_alike(
-    Effect { after: as_read(shown.after), increase: as_read(shown.increase) },
-    effect,
-    thresholds,
-  )
+  proof same_sides_decide_alike(shown, effect, thresholds)
   shown
 }
 
-proof fn same_sides_decide_alike(a: Effect, b: Effect, thresholds: [Threshold]) {
+proof fn same_sides_decide_alike(shown: RoundedBounds, effect: Effect, thresholds: [Threshold]) {
   require every threshold in thresholds {
-    have_same_sides(a.after, b.after, threshold.concentration_above)
-      and have_same_sides(a.increase, b.increase, threshold.increase_above)
+    keeps_sides(shown.after, effect.after, threshold.concentration_above)
+      and keeps_sides(shown.increase, effect.increase, threshold.increase_above)
   }
 
-  claim verdict.decide(a, thresholds) == verdict.decide(b, thresholds)
+  spec printed = Effect { after: as_read(shown.after), increase: as_read(shown.increase) }
+  claim verdict.decide(printed, thresholds) == verdict.decide(effect, thresholds)
 
+  // Each threshold is judged alike at the low ends,
   prove every threshold in thresholds {
-    threshold.must_be_crossed(a) == threshold.must_be_crossed(b)
+    threshold.must_be_crossed(printed) == threshold.must_be_crossed(effect)
   }
 
-  prove every threshold in thresholds { threshold.may_be_crossed(a) == threshold.may_be_crossed(b) }
+  // and at the high ends.
+  prove every threshold in thresholds {
+    threshold.may_be_crossed(printed) == threshold.may_be_crossed(effect)
+  }
 }
 
 pub fn round_bound(bound: Bound, limits: [Amount]) -> RoundedBound {

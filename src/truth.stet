@@ -53,8 +53,5 @@ proof fn owner_fits(truth: Truth, figures: [Figure], owner: Text) {
     figures.sum(figure => if figure.owner == owner { figure.sales.high.value() } else { 0 })
   claim low * truth.scale <= truth.sold_by(figures, owner) <= high * truth.scale
 
-  if figures.last() is some(last) {
-    owner_fits(truth, figures[..figures.size - 1], owner)
-    prove last.sales.allows(truth.of(last), truth.scale)
-  }
+  if figures.last() is some(last) { owner_fits(truth, figures[..figures.size - 1], owner) }
 }

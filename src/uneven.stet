@@ -52,7 +52,6 @@ pub fn is_never_positive(gap: Gap, owners: [Range], splits: [Split]) -> Bool {
     prove expanded.at_corner(corner, lows) <= 0
     prove lows.total.value() == owners.sum(owner => owner.low.value())
     prove lows.squares.value() == owners.sum(owner => owner.low.value() * owner.low.value())
-    corner_sums_agree(expanded, corner, lows, owners)
     expansion_is_equal(expanded, gap, corner.total(owners), corner.squares(owners))
   }
 
@@ -185,8 +184,6 @@ fn Expanded.greatest_gain(self, cell: Cell, groups: [Range], price: Integer) -> 
       if cell.has(counts_at(corner, groups)) {
         corner.raised.count_of(group) * gain.value() <= gain.value() * raised
       }
-    } by {
-      prove cell.spans[at].fewest <= corner.raised.count_of(group) <= cell.spans[at].most
     }
 
     greatest = greatest.add(gain.mul_int(raised))

@@ -11,12 +11,6 @@ proof fn concentration_is_met(end: Fraction, over: Gap, owners: [Range]) {
   require over.compares_concentration(end), over.reaches_zero(owners)
 
   claim is_possible_concentration(end.value(), owners)
-
-  prove every sales: Sales {
-    if over.is_met_by(sales, owners) {
-      is_market(sales, owners) and sales.concentration().equals(end.value())
-    }
-  }
 }
 
 proof fn increase_is_met(

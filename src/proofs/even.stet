@@ -6,13 +6,6 @@ spec fn dot(a: [Int], b: [Int]) -> Int {
   dot(a[..a.size - 1], b[..b.size - 1]) + a[a.size - 1] * b[b.size - 1]
 }
 
-proof fn end_is_least(owner: Range, weight: Int, amount: Int, scale: Int) {
-  require owner.allows(amount, scale)
-
-  claim if weight < 0 { weight * owner.high.value() * scale <= weight * amount }
-  claim if weight >= 0 { weight * owner.low.value() * scale <= weight * amount }
-}
-
 proof fn weighted_sum_splits(weights: [Integer], a: [Int], b: [Int], factor: Int, base: Int) {
   require a.size == b.size, a.size <= weights.size
   require every i in 0..a.size { weights[i].value() == factor * a[i] + base }
@@ -67,10 +60,8 @@ proof fn tangent_is_below(gap: Gap, at: Sales, sales: Sales) {
   differences_squared(at.amounts, sales.amounts, p, q)
   mul_nonnegative(gap.squares_weight.value(), owners)
   mul_nonnegative(gap.market_weight.value(), market * market)
-  mul_nonnegative(p * q, tangent(gap, at, sales))
   prove p * p * gap.of(sales) + q * q * gap.of(at)
     == gap.squares_weight.value() * owners
       + gap.market_weight.value() * (market * market)
       + 2 * (p * q * tangent(gap, at, sales))
-  prove p * p * gap.of(sales) >= 0
 }

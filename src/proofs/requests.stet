@@ -30,8 +30,9 @@ proof fn narrowing_keeps_truth(
     == truth.merger(market, case.figures, case.merging)
 
   prove truth.fits(figures)
-  prove every i in 0..narrowed.size { truth.of(narrowed[i]) == truth.of(figures[i]) }
   side_ignores_ranges(truth, market, case, narrowed, true)
+
+  // The same goes for the rivals.
   side_ignores_ranges(truth, market, case, narrowed, false)
 }
 

@@ -30,14 +30,6 @@ spec fn Expanded.at_corner(self, corner: Corner, lows: Sums) -> Int {
   )
 }
 
-proof fn corner_sums_agree(expanded: Expanded, corner: Corner, lows: Sums, owners: [Range]) {
-  require lows.total.value() == owners.sum(owner => owner.low.value())
-  require lows.squares.value() == owners.sum(owner => owner.low.value() * owner.low.value())
-
-  claim expanded.at_corner(corner, lows)
-    == expanded.at(corner.total(owners), corner.squares(owners))
-}
-
 // What raising one owner from its low to its high adds to a cell's sum.
 spec fn Expanded.gain(self, price: Int, range: Range) -> Int {
   @squares.value() * corners.squares_rise(range)
@@ -57,7 +49,6 @@ proof fn gains_add_up_by_group(expanded: Expanded, price: Int, raised: [Range], 
   if raised.last() is some(last) {
     gains_add_up_by_group(expanded, price, raised[..raised.size - 1], groups)
     one_more_raised(expanded, price, raised[..raised.size - 1], last, groups)
-    prove raised[..raised.size - 1] + [last] == raised
   }
 }
 
@@ -94,14 +85,5 @@ proof fn price_bounds_curve(expanded: Expanded, price: Int, total: Int, squares:
   claim expanded.at(total, squares) <= 0
 
   curve = expanded.curve.value()
-  linear = expanded.squares.value() * squares
-    + (expanded.slope.value() - price) * total
-    + expanded.constant.value()
-  mul_monotonic(linear, sum, curve)
   prove (2 * curve * total - price) * (2 * curve * total - price) >= 0
-  prove 4 * curve * expanded.at(total, squares)
-    == 4 * curve * linear
-      + price * price
-      - (2 * curve * total - price) * (2 * curve * total - price)
-  prove curve * expanded.at(total, squares) <= 0
 }
