@@ -38,7 +38,7 @@ It exits with 0 whatever the verdicts, 2 for a bad file or option, 1 if a bound 
 Python bounds each measure in exact fractions (src/hhi.py), and gives its evidence: where it found each end, and how it split the ranges. Stet reads the case, checks that evidence (src/bounds.stet) and decides. To rank requests, it cuts each missing figure's range into tenths and screens the market again for each. The figure with the most tenths that settle a market comes first, and a tie goes to the one that narrows the undecided bounds most. An unresolved market takes about 3 seconds with 100 missing figures, and 25 with 300.
 
 ## What's proved, checked and tested
-The proofs start from the case once it's been read, and end at the numbers that go into a report. "Whatever the true sales are" means any whole or fractional sales within your ranges, as long as something is sold in the market. src/truth.stet and src/measures.stet define them.
+The proofs about a market start from the case once it's been read, and end at the numbers that go into a report. "Whatever the true sales are" means any whole or fractional sales within your ranges, as long as something is sold in the market. src/truth.stet and src/measures.stet define them.
 
 **Checked on every call, by a check that's proved to be enough.** Nothing is proved about the Python. If one of its answers fails the check, the program exits with 1 and shows no verdict.
 - Whatever the true sales are, the HHI before, the HHI after and the increase are inside their bounds, even if the search ran out of splits.
