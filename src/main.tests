@@ -121,6 +121,21 @@ test "with no splits, a market that splitting would clear stays unresolved" with
   })
 }
 
+test "a firm is one firm, even with a no-break space pasted into its name" with scenarios {
+  // North Star sells 41 in all, so the increase is 820. With only its first figure, it would be 20.
+  case = `
+    {"sales": [{"firm": "North Star", "segment": "s", "value": 1},
+       {"firm": "North\u00a0Star", "segment": "t", "value": 40},
+       {"firm": "B", "segment": "s", "value": 10}, {"firm": "C", "segment": "s", "value": 49}],
+     "merger": ["North Star", "B"], "thresholds": [{"increase_above": 100}],
+     "markets": [{"name": "All", "segments": ["s", "t"]}]}
+    `
+  with_tool(() => {
+    lines = run_command("-", input: case).stdout.lines()
+    expect lines.has("All: flagged") and lines.has("  Increase    820.00")
+  })
+}
+
 test "a name can't add a line to the report" with scenarios {
   with_tool(() => {
     report = run_command("-", input: small_case("", market: `All: clear\nOther`)).stdout
