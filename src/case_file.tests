@@ -1,3 +1,4 @@
+import unicode
 import ./helpers { amount, exactly, range }
 
 const valid = `
@@ -46,6 +47,62 @@ test "saying the same thing again, or in another spelling, changes nothing" {
 test "a figure that's listed twice is refused, however it's spelled" {
   expect problem(`"Bolt", "segment": "south"`, `" acme", "segment": "North"`)
     == `sales of "Acme" in "north": they're listed twice`
+}
+
+// Each name has two words. Its first mention has a space between them, and the rest have a `~`.
+const two_words = `
+  {
+    "sales": [
+      {"firm": "Acme Co", "segment": "far north", "value": 1},
+      {"firm": "Acme~Co", "segment": "far south", "value": 2},
+      {"firm": "The Shop", "segment": "far~north", "value": 3},
+      {"firm": "Bolt Co", "segment": "far~south", "value": 4}
+    ],
+    "groups": [
+      {"owner": "Big Fund", "firms": ["Acme~Co"]},
+      {"owner": "Big~Fund", "firms": ["The~Shop"]}
+    ],
+    "merger": ["Big~Fund", "Bolt~Co"],
+    "markets": [{"name": "All", "segments": ["far~north", "far~south"]}],
+    "thresholds": [{"increase_above": 100}]
+  }
+  `
+
+// Returns each character that has a Unicode property, as it's written inside a JSON string.
+fn characters(property: Str) -> List<Text> {
+  ends = unicode.property_ranges(property) else panic("that's a property")
+  var found = List<Text>()
+  for at in 0..ends.size by 2 {
+    for code in ends[at]..=ends[at + 1] {
+      character = Char.of(u32(code)) else panic("it isn't a surrogate")
+      found.push(if code < 32 { "\\u{code.hex(4)}" } else { "{character}" })
+    }
+  }
+
+  found
+}
+
+test "any kind of space, or several, matches one space in a name" {
+  plain = read(two_words.replace("~", " "))
+  for space in characters("White_Space") {
+    expect read(two_words.replace("~", space)) == plain
+    expect read(two_words.replace("~", " {space}")) == plain
+  }
+}
+
+test "an invisible character makes no difference to a name, and isn't one by itself" {
+  plain = read(two_words.replace("~", " "))
+  for unseen in characters("Default_Ignorable_Code_Point") {
+    expect read(two_words.replace("~", " {unseen}")) == plain
+    expect read(two_words.replace("~", "{unseen} {unseen} ")) == plain
+    expect problem(`"All"`, "\"{unseen} \"") == `"markets[0].name": can't be blank`
+  }
+}
+
+test "names that look different are different firms" {
+  other = each("AcmeCo", "Acme-Co", "Acme Co.", "Acmé Co", "Co Acme")
+  case = read(two_words.replace(`"firm": "Acme~Co"`, "\"firm\": \"{other}\"").replace("~", " "))
+  expect case.figures.map(figure => figure.owner) == ["Big Fund", other, "Big Fund", "Bolt Co"]
 }
 
 test "a figure has to be one value or one range" {
