@@ -22,7 +22,7 @@ pub fn Case.amount(self, units: Integer) -> Amount { Amount { units, places: @pl
 
 pub data Invalid { message: Text }
 
-type Name = Text where not unicode.trim(it).is_empty(), "can't be blank"
+type Name = Text where not key_of(it).is_empty(), "can't be blank"
 type Sales = Amount where not it.units.negative, "can't be negative"
 type Points = Amount where is_points(it), "must be from 0 to 10000"
 
@@ -77,19 +77,30 @@ pub fn read(source: [u8]) -> Case {
   }
 }
 
+// Two names are the same if they differ only in case, in spacing or in invisible characters, all of
+// which come along when a name is pasted from a document.
+fn key_of(name: Str) -> Text {
+  var visible = ""
+  for character in name.chars {
+    if not unicode.is_default_ignorable(character) { visible.push_char(character) }
+  }
+
+  unicode.name_key(unicode.words(visible).join(" "))
+}
+
 // Gives each name the spelling that it first had, so that "ACME " can't pass for a second firm.
 type Names { kind: Text, spellings: Map<Text, Text> = Map() }
 
 // Returns true if the name is new.
 fn Names.add(edit self, name: Str) -> Bool {
-  key = unicode.name_key(name)
+  key = key_of(name)
   if @spellings.has(key) { return false }
   @spellings[key] = unicode.trim(name)
   true
 }
 
 fn Names.find(self, name: Str, place: Str) -> Text {
-  @spellings.get(unicode.name_key(name))
+  @spellings.get(key_of(name))
     else fail Invalid { message: "{place}: the {@kind} \"{name}\" has no sales listed" }
 }
 
