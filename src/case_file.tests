@@ -121,6 +121,13 @@ test "a misspelled name is refused" {
   expect problem("increase_above", "increase_over").contains("Did you mean increase_above?")
 }
 
+test "a misspelled party is refused, even if it's listed as a group of one" {
+  source = valid.replace(`["Shop"]}`, `["Shop"]}, {"owner": "Blot", "firms": ["Blot"]}`)
+  expect read(source.replace(`"Bolt"]`, `"Blot"]`)) fails Invalid {
+    message: `groups: the firm "Blot" has no sales listed`,
+  }
+}
+
 test "ownership has to be clear" {
   expect problem(`["Shop"]}`, `["Shop"]}, {"owner": "Bolt", "firms": ["Shop"]}`)
     == `groups: "Shop" has two owners`
