@@ -128,6 +128,44 @@ test "a misspelled party is refused, even if it's listed as a group of one" {
   }
 }
 
+// The first three have sales in `valid`.
+type Firm = acme | shop | bolt | fund | trust
+type Listings = List<(Firm, Firm)> where it.size <= 5
+
+test "a case is read just when each name has sales, or is above a firm that has" (
+  listings: Listings,
+  party: Firm,
+) {
+  // A firm has at most one owner, which comes later in Firm, but it may also list itself.
+  var parents = Map<Firm, Firm>(), groups = List<Text>(), named: List<Firm> = [party]
+  for (owner, firm) in listings {
+    if Int(owner) < Int(firm) or (owner != firm and parents.has(firm)) { continue }
+    if owner != firm { parents[firm] = owner }
+    groups.push("\{\"owner\": \"{owner.name}\", \"firms\": [\"{firm.name}\"]}")
+    named.append([owner, firm])
+  }
+
+  var with_sales = Set<Firm>()
+  for seller in Firm.all[..3] {
+    var firm = seller
+    with_sales.add(firm)
+    while parents.get(firm) is some(parent) {
+      with_sales.add(parent)
+      firm = parent
+    }
+  }
+
+  source = valid
+    .replace(`{"owner": "Acme", "firms": ["Shop"]}`, groups.join(", "))
+    .replace(`"Bolt"]`, "\"Bolt\", \"{party.name}\"]")
+  if named.all(firm => with_sales.has(firm)) {
+    case = read(source)
+    expect case.merging.all(owner => case.figures.any(figure => figure.owner == owner))
+  } else {
+    expect read(source) fails Invalid { .. }
+  }
+}
+
 test "ownership has to be clear" {
   expect problem(`["Shop"]}`, `["Shop"]}, {"owner": "Bolt", "firms": ["Shop"]}`)
     == `groups: "Shop" has two owners`
