@@ -18,7 +18,7 @@
 - Figures vary independently. A known market total can't be given, and a range needs both ends.
 - Each entry in `sales` is one firm. An "all others" entry counts as a single owner, which overstates concentration.
 - Names match whatever their case, their spacing and any invisible characters, and are printed as they were first spelled. Accents and punctuation count, and so does the dot of a Turkish i, so "IŞIK" isn't "Işık".
-- A figure that's listed twice, an unknown key or name, a circle of owners and a market whose sales are all zero are refused. A party with no sales needs a figure of 0.
+- A figure that's listed twice, an unknown key or name, a circle of owners and a market whose sales are all zero are refused. A firm with no sales needs a figure of 0, unless it owns another.
 - A segment that a market lists twice counts once. The report names any segment that's in no market.
 - If every range in a market starts at zero, the bounds cover the cases in which something is sold.
 - If the parties already have one owner, the increase is zero, and the report says why.

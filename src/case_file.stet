@@ -60,7 +60,10 @@ pub fn read(source: [u8]) -> Case {
     _ = segments.add(entry.segment)
   }
 
-  for group in file.groups { _ = firms.add(group.owner) }
+  // Only a name that owns another can do without sales of its own.
+  for group in file.groups {
+    if group.firms.any(firm => key_of(firm) != key_of(group.owner)) { _ = firms.add(group.owner) }
+  }
 
   ownership = read_groups(file.groups, firms)
   places = places_for(file.sales)
