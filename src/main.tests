@@ -105,6 +105,16 @@ test "JSON has the exact bounds and the requests" with scenarios {
   })
 }
 
+test "JSON says who was counted together, and which sales were left out" with scenarios {
+  case = small_case(`{"owner": "H", "firms": ["B", "C"]}`)
+  with_tool(() => {
+    report = run_command("--json -", input: case).stdout
+    expect report.contains(`"merging_owners":["H"]`)
+    expect report.contains(`"groups":[{"owner":"H","firms":["B","C"]}]`)
+    expect report.contains(`"segments_in_no_market":["t"]`)
+  })
+}
+
 test "with no splits, a market that splitting would clear stays unresolved" with scenarios {
   // The merged firm and its rival each sell 10 to 30, so the index is at most 6250.
   case = `
