@@ -54,6 +54,9 @@ def random_case():
             sales.append({"firm": firm, "segment": segment, "low": low / scale, "high": high / scale})
         else:
             sales.append({"firm": firm, "segment": segment, "value": (low + (firm == "F0")) / scale})
+    if rng.random() < 0.3:
+        seen["a segment in no market"] += 1
+        sales.append({"firm": rng.choice(firms), "segment": "z", "value": rng.randint(1, 60)})
     groups = random_groups(firms)
     holders = sorted({group["owner"] for group in groups} - set(firms))
     merger = rng.sample(firms + holders, rng.choice([2, 2, 3]))
@@ -68,18 +71,21 @@ def random_case():
     }
 
 
+def top(case, firm):
+    for group in case["groups"]:
+        if firm in group["firms"]:
+            return top(case, group["owner"])
+    return firm
+
+
 def measure(case, point):
     """Returns the three measures for a point, which gives each (firm, segment) its sales."""
-    parents = {firm: group["owner"] for group in case["groups"] for firm in group["firms"]}
-
-    def top(firm):
-        return top(parents[firm]) if firm in parents else firm
-
-    merging, total = {top(firm) for firm in case["merger"]}, sum(point.values())
+    merging, total = {top(case, firm) for firm in case["merger"]}, sum(point.values())
     shares_before, shares_after = Counter(), Counter()
     for (firm, _), sales in point.items():
-        shares_before[top(firm)] += 100 * sales / total
-        shares_after["merged" if top(firm) in merging else top(firm)] += 100 * sales / total
+        owner = top(case, firm)
+        shares_before[owner] += 100 * sales / total
+        shares_after["merged" if owner in merging else owner] += 100 * sales / total
     before, after = (sum(s * s for s in shares.values()) for shares in (shares_before, shares_after))
     return {"before": before, "after": after, "increase": after - before}
 
@@ -159,6 +165,26 @@ def check_market(case, market):
                     assert verdict_at(case, measure(case, point)) == outcome["verdict"], key
 
 
+def check_reading(case, report):
+    """Each report has to say who merges, whose sales count as another's, and what's left out."""
+    merging = {top(case, firm) for firm in case["merger"]}
+    owners = {entry["firm"]: top(case, entry["firm"]) for entry in case["sales"]}
+    in_markets = {segment for market in case["markets"] for segment in market["segments"]}
+    left_out = {entry["segment"] for entry in case["sales"]} - in_markets
+    grouped = {owner for firm, owner in owners.items() if firm != owner}
+    groups = {owner: [firm for firm in owners if owners[firm] == owner] for owner in grouped}
+
+    assert set(report["merging_owners"]) == merging
+    assert {group["owner"]: group["firms"] for group in report["groups"]} == groups
+    assert set(report["segments_in_no_market"]) == left_out
+
+    merger, *lines = run(case).split("\n\n")[0].splitlines()
+    assert set(re.findall(r"[FH]\d", merger)) == merging and ("within" in merger) == (len(merging) == 1)
+    expected = [f"Counted as {owner}: {', '.join(firms)}" for owner, firms in groups.items()]
+    expected += [f"Segments in no market: {segment}" for segment in left_out]
+    assert sorted(lines) == sorted(expected)
+
+
 def check_ranking(report):
     totals = Counter()
     for market in report["markets"]:
@@ -229,6 +255,7 @@ for _ in range(int(os.environ.get("CASES", 80))):
         for market in report["markets"]:
             seen[market["verdict"]] += 1
             check_market(case, market)
+        check_reading(case, report)
         check_ranking(report)
         check_an_answer(case, report)
         check_text(case, report)
@@ -246,6 +273,7 @@ KINDS = [
     "an owner with no sales",
     "a party with no sales",
     "a firm that's not in every market",
+    "a segment in no market",
     "an answered request",
     "more than two places",
 ]
