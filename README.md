@@ -17,7 +17,7 @@ Part of that report is:
                     flagged if it's 40 to 76
                     clear if it's 148 to 256
 
-- `--json` prints exact fractions and every data request.
+- `--json` prints exact fractions and every data request. Like the text, it begins with how the file was understood: `merging_owners`, `groups` and `segments_in_no_market`. Read those, since a misspelled owner or segment can be valid and still change a verdict. It has no `most_worth_requesting` if every market is settled.
 - `--splits N` limits how often the ranges are split for each bound (1,000 by default). A bound that reaches the limit still holds, and the report says that it may be wider than it has to be.
 - `-` in place of the file reads standard input.
 

@@ -20,6 +20,26 @@ pub data Case {
 // Converts a Range's end back to the units of the file.
 pub fn Case.amount(self, units: Integer) -> Amount { Amount { units, places: @places } }
 
+// These firms' sales count as the owner's.
+pub data Group { owner: Text, firms: List<Text> }
+
+// Leaves out a firm that's alone and is its own owner.
+pub fn Case.groups(self) -> List<Group> {
+  var firms_by_owner = Map<Text, Set<Text>>()
+  for figure in @figures {
+    firms_by_owner.get_or_insert(figure.owner, Set()).add(figure.firm)
+  }
+
+  firms_by_owner
+    .map((owner, firms) => Group { owner, firms: firms.keys() })
+    .filter(group => group.firms.any(firm => firm != group.owner))
+}
+
+pub fn Case.segments_in_no_market(self) -> List<Text> {
+  left_out = @figures.filter(figure => not @markets.any(market => market.includes(figure)))
+  Set.of(left_out.map(figure => figure.segment)).keys()
+}
+
 pub data Invalid { message: Text }
 
 type Name = Text where not key_of(it).is_empty(), "can't be blank"

@@ -1,12 +1,20 @@
 // Writes the findings for another program to read. Numbers are strings, so that none is rounded.
 import json { Json }
-import ./case_file { Case }
+import ./case_file { Case, Group }
 import ./hhi { Bound }
 import ./market { Figure }
 import ./requests { Request }
 import ./screening { Finding }
 
-data Report { markets: List<MarketReport>, most_worth_requesting: FigureReport? }
+data Report {
+  // How the file was understood, since a slip in it can be valid and still change the answer.
+  merging_owners: List<Text>,
+  groups: List<Group>,
+  segments_in_no_market: List<Text>,
+
+  markets: List<MarketReport>,
+  most_worth_requesting: FigureReport?,
+}
 
 data MarketReport {
   name: Text,
@@ -26,6 +34,9 @@ Report is Json
 
 pub fn write(case: Case, findings: [Finding]) -> Text {
   report = Report {
+    merging_owners: case.merging.keys(),
+    groups: case.groups(),
+    segments_in_no_market: case.segments_in_no_market(),
     markets: findings.map(finding => market_report(case, finding)),
     most_worth_requesting: screening.first_request(findings)
       .map(figure => figure_report(case, figure)),

@@ -92,7 +92,8 @@ test "JSON has the exact bounds and the requests" with scenarios {
   // B's 30 becomes a range, over which the increase is 400,000 B / (70 + B)^2.
   case = small_case("").replace(`"value": 30`, `"low": 0, "high": 5`)
   expected = `
-    {"markets":[{"name":"All","verdict":"unresolved",
+    {"merging_owners":["B","C"],"groups":[],"segments_in_no_market":["t"],
+    "markets":[{"name":"All","verdict":"unresolved",
     "before":{"low":"5200/1","high":"290000/49","is_tight":true},
     "after":{"low":"50000/9","high":"290000/49","is_tight":true},
     "increase":{"low":"0/1","high":"3200/9","is_tight":true},

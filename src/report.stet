@@ -38,21 +38,12 @@ fn describe_case(case: Case) -> List<Text> {
     },
   ]
 
-  var firms_by_owner = Map<Text, Set<Text>>(), unused = Set<Text>()
-  for figure in case.figures {
-    firms_by_owner.get_or_insert(figure.owner, Set()).add(figure.firm)
-    if not case.markets.any(market => market.includes(figure)) { unused.add(figure.segment) }
+  for group in case.groups() {
+    lines.push("Counted as {group.owner}: {group.firms.join(", ")}")
   }
 
-  for owner, firms in firms_by_owner {
-    if firms.any(firm => firm != owner) {
-      lines.push("Counted as {owner}: {firms.keys().join(", ")}")
-    }
-  }
-
-  if not unused.is_empty() {
-    lines.push("Segments in no market: {unused.keys().join(", ")}")
-  }
+  left_out = case.segments_in_no_market()
+  if not left_out.is_empty() { lines.push("Segments in no market: {left_out.join(", ")}") }
 
   lines
 }
