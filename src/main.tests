@@ -116,6 +116,24 @@ test "JSON says who was counted together, and which sales were left out" with sc
   })
 }
 
+test "a figure that decides a market comes before one that can't matter" with scenarios {
+  // In S, the increase passes 500 only if C is small, and the index passes 7000 only if it's large.
+  case = `
+    {"sales": [{"firm": "A", "segment": "s", "value": 10}, {"firm": "B", "segment": "s", "value": 10},
+       {"firm": "C", "segment": "s", "low": 20, "high": 200},
+       {"firm": "A", "segment": "t", "value": 60}, {"firm": "B", "segment": "t", "value": 5},
+       {"firm": "D", "segment": "t", "low": 5, "high": 60}],
+     "merger": ["A", "B"], "thresholds": [{"concentration_above": 7000, "increase_above": 500}],
+     "markets": [{"name": "S", "segments": ["s"]}, {"name": "T", "segments": ["t"]}]}
+    `
+  with_tool(() => {
+    lines = run_command("-", input: case).stdout.lines().map(line => line.trim())
+    expect lines.has("clear if it's 20 to 200")
+    expect lines.has("flagged if it's 5 to 10.5") and lines.has("clear if it's 16 to 60")
+    expect lines.last() == "Most worth requesting: D in t (5 to 60)"
+  })
+}
+
 test "with no splits, a market that splitting would clear stays unresolved" with scenarios {
   // The merged firm and its rival each sell 10 to 30, so the index is at most 6250.
   case = `
