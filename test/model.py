@@ -71,6 +71,22 @@ def random_case():
     }
 
 
+def dominated_case():
+    """A large rival raises concentration as it dilutes the increase, so the two pull apart."""
+    sales = []
+    for segment in "xy":
+        low = rng.randint(5, 30)
+        sales += [{"firm": firm, "segment": segment, "value": rng.randint(5, 25)} for firm in ["F0", "F1"]]
+        sales.append({"firm": "F2", "segment": segment, "low": low, "high": low * rng.randint(4, 12)})
+    return {
+        "sales": sales,
+        "groups": [],
+        "merger": ["F0", "F1"],
+        "markets": [{"name": name, "segments": [name]} for name in rng.choice(["x", "xy", "xy", "xy"])],
+        "thresholds": [{"concentration_above": rng.randint(5500, 7000), "increase_above": rng.randint(200, 700)}],
+    }
+
+
 def top(case, firm):
     for group in case["groups"]:
         if firm in group["firms"]:
@@ -185,20 +201,29 @@ def check_reading(case, report):
     assert sorted(lines) == sorted(expected)
 
 
-def check_ranking(report):
-    totals = Counter()
-    for market in report["markets"]:
-        percents = [request["settles_percent"] for request in market["requests"]]
-        assert percents == sorted(percents, reverse=True)
-        for request in market["requests"]:
-            low, high = ends(request["figure"])
-            settled = sum(end - start for start, end in map(ends, request["outcomes"]))
-            assert request["settles_percent"] == 100 * settled / (high - low)
-            totals[key_of(request["figure"])] += request["settles_percent"]
+def percent_of_range(request, verdicts):
+    low, high = ends(request["figure"])
+    outcomes = [ends(outcome) for outcome in request["outcomes"] if outcome["verdict"] in verdicts]
+    return 100 * sum(end - start for start, end in outcomes) / (high - low)
 
-    first = report.get("most_worth_requesting")
+
+def check_ranking(report):
+    # An answer is worth nothing to a market whose outcome the report already shows.
+    in_doubt, foregone = Counter(), Counter()
+    for market in report["markets"]:
+        requests = market["requests"]
+        percents = [request["settles_percent"] for request in requests]
+        assert percents == sorted(percents, reverse=True)
+        assert percents == [percent_of_range(request, ["clear", "flagged"]) for request in requests]
+        is_known = any(percent_of_range(each, [verdict]) == 100 for each in requests for verdict in ["clear", "flagged"])
+        for request in requests:
+            (foregone if is_known else in_doubt)[key_of(request["figure"])] += request["settles_percent"]
+
+    seen["a foregone market beside one in doubt"] += bool(foregone and in_doubt)
+    seen["only foregone markets"] += bool(foregone and not in_doubt)
+    totals, first = in_doubt or foregone, report.get("most_worth_requesting")
     assert (first is not None) == bool(totals)
-    assert first is None or totals[key_of(first)] == max(totals.values())
+    assert first is None or totals.get(key_of(first)) == max(totals.values())
 
 
 def check_an_answer(case, report):
@@ -248,7 +273,8 @@ def check_text(case, report):
             assert heading == f"{market['name']}: {at_lows if at_lows == at_highs else 'unresolved'}", text
 
 
-for _ in range(int(os.environ.get("CASES", 80))):
+count = int(os.environ.get("CASES", 80))
+for _ in range(count):
     case = random_case()
     try:
         report = json.loads(run(case, "--json"))
@@ -259,6 +285,14 @@ for _ in range(int(os.environ.get("CASES", 80))):
         check_ranking(report)
         check_an_answer(case, report)
         check_text(case, report)
+    except Exception:
+        print(f"in the case {json.dumps(case)}")
+        raise
+
+for _ in range(count):
+    case = dominated_case()
+    try:
+        check_ranking(json.loads(run(case, "--json")))
     except Exception:
         print(f"in the case {json.dumps(case)}")
         raise
@@ -274,6 +308,8 @@ KINDS = [
     "a party with no sales",
     "a firm that's not in every market",
     "a segment in no market",
+    "a foregone market beside one in doubt",
+    "only foregone markets",
     "an answered request",
     "more than two places",
 ]
