@@ -24,4 +24,4 @@
 - If the parties already have one owner, the increase is zero, and the report says why.
 - A number may have up to 5,000 digits, and an exponent of up to 5,000 either way.
 - Bounds are printed to two places, rounded outward, and one value is rounded to the nearest. Either gets more places if it needs them to show which side of a limit it's on.
-- The text report shows a market's three best requests. The figure most worth requesting has the most settling tenths over all the unresolved markets, and a full tie goes to the one that's requested first.
+- The text report shows a market's three best requests. The figure most worth requesting has the most settling tenths over all the unresolved markets, and a full tie goes to the one that's requested first. If a request shows that every answer gives a market the same verdict, that market counts only when no other is in doubt.

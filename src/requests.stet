@@ -29,6 +29,11 @@ pub data Request {
 
 pub fn Request.settled_percent(self) -> Int { 100 * @settled_parts / part_count }
 
+// Every answer gives the same verdict, so the market's outcome is known without asking.
+pub fn Request.is_foregone(self) -> Bool {
+  @outcomes.any(outcome => outcome.sales == @figure.sales)
+}
+
 // The request says that the figure's true value would give the market this verdict.
 spec fn Request.promises(self, truth: Truth, promised: Verdict) -> Bool {
   any outcome in @outcomes {

@@ -79,7 +79,10 @@ spec fn Finding.keeps_exact(self, market: Market, case: Case) -> Bool {
   }
 }
 
-// Returns none if every market is settled.
+// Returns none if every market is settled. A market whose outcome is foregone would score highly
+// for a figure that can't change anything, so it counts only if no other is left.
 pub fn first_request(findings: [Finding]) -> Figure? {
-  requests.most_useful(findings.flat_map(finding => finding.requests))
+  in_doubt = findings.filter(finding => not finding.requests.any(request => request.is_foregone()))
+  requests.most_useful(in_doubt.flat_map(finding => finding.requests))
+    else requests.most_useful(findings.flat_map(finding => finding.requests))
 }
