@@ -166,10 +166,13 @@ fn read_figures(
   segments: Names,
   ownership: Ownership,
 ) -> List<Figure> {
-  // Each entry gives one figure, which is labeled with its firm's ultimate owner.
+  // Each entry gives one figure, which has its firm and segment, and that firm's ultimate owner.
   claim if succeeds {
-    result.size == entries.size
-      and every figure in result { figure.owner == ownership.owner_of(figure.firm) }
+    result.size == entries.size and every i, figure in result {
+      figure.firm == firms.find(entries[i].firm, "sales")
+        and figure.segment == segments.find(entries[i].segment, "sales")
+        and figure.owner == ownership.owner_of(figure.firm)
+    }
   }
 
   claim if succeeds { has_no_repeats(result) }

@@ -26,11 +26,6 @@ pub fn screen(case: Case, max_splits: Size) -> List<Finding> {
 }
 
 fn screen_market(case: Case, market: Market, max_splits: Size) -> Finding {
-  // The verdict comes from the bounds that are reported with it.
-  claim if succeeds {
-    result.verdict == verdict.decide(result.effect, case.thresholds)
-  }
-
   claim if succeeds { result.is_right_for(market, case) }
 
   lineup = market.lineup(case.figures, case.merging)
@@ -51,6 +46,7 @@ fn screen_market(case: Case, market: Market, max_splits: Size) -> Finding {
 
 spec fn Finding.is_right_for(self, market: Market, case: Case) -> Bool {
   @market == market.name
+    and @verdict == verdict.decide(@effect, case.thresholds)
     and @holds_for_any_sales(market, case)
     and @keeps_exact(market, case)
     and every request in @requests { request.keeps_promises(market, case) }
