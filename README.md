@@ -21,7 +21,7 @@ Part of that report is:
 - `--splits N` limits how often the ranges are split for each bound (1,000 by default). A bound that reaches the limit still holds, and the report says that it may be wider than it has to be.
 - `-` in place of the file reads standard input.
 
-It exits with 0 whatever the verdicts, 2 for a bad file or option, 1 if a bound fails its check, and 3 if output is lost.
+It exits with 0 whatever the verdicts, 2 for a bad file or option, 1 if a bound fails its check, and 3 if output can't be written. A closed pipe ends it quietly with 141, and it exits with 101 if Python's process dies.
 
 ## The case file
 [examples/dairies.json](examples/dairies.json) has every part.
@@ -35,7 +35,7 @@ It exits with 0 whatever the verdicts, 2 for a bad file or option, 1 if a bound 
 | `thresholds` | `concentration_above` (after the merger), `increase_above`, or both. A merger crosses a threshold if it's strictly above each limit there, and crossing any one threshold flags it. |
 
 ## How it works
-Python bounds each measure in exact fractions (src/hhi.py), and gives its evidence: where it found each end, and how it split the ranges. Stet reads the case, checks that evidence (src/bounds.stet) and decides. To rank requests, it cuts each missing figure's range into tenths and screens the market again for each. The figure with the most tenths that settle a market comes first, and a tie goes to the one that narrows the undecided bounds most. An unresolved market takes about 3 seconds with 100 missing figures, and 25 with 300.
+Python bounds each measure in exact fractions (src/hhi.py), and gives its evidence: where it found each end, and how it split the ranges. Stet reads the case, checks that evidence (src/bounds.stet) and decides. To rank requests, it cuts each missing figure's range into tenths and screens the market again for each. The figure with the most tenths that settle a market comes first, and a tie goes to the one that narrows the undecided bounds most. A tenth counts only if all of it settles the market within 20 splits, whatever higher limit `--splits` gives, so an answer that a request doesn't list may settle it too. An unresolved market takes about 3 seconds with 100 missing figures, and 25 with 300. The time grows with the square of that number.
 
 ## What's proved, checked and tested
 The proofs about a market start from the case once it's been read, and end at the numbers that go into a report. "Whatever the true sales are" means any whole or fractional sales within your ranges, as long as something is sold in the market. src/truth.stet and src/measures.stet define them.
@@ -48,16 +48,17 @@ The proofs about a market start from the case once it's been read, and end at th
 **Proved,** for every answer that passes that check:
 - Whatever the true sales are, a market that's clear crosses no threshold, and one that's flagged crosses one. The same goes for every concentration and increase within its bounds. It's unresolved only if the low ends cross none and the high ends cross one.
 - If a request says that some answers would clear or flag a market, and the true figure is among them, then the merger really does cross no threshold, or cross one, whatever the other figures are within their ranges.
-- The ranking has one request for each of the market's missing figures. The ten parts of a range run from one end to the other with no gaps, and are equal to within a unit.
-- A firm has the same ultimate owner as the firm that owns it, and a firm that nobody owns stays its own owner. Each entry in `sales` gives one figure, labeled with its firm's ultimate owner, and no firm has two in one segment. The owners that merge are those of the firms named in `merger`.
+- The ranking has one request for each of the market's missing figures. The parts of a range run from one end to the other with no gaps, and are equal to within a unit.
+- A firm has the same ultimate owner as the firm that owns it, and a firm that nobody owns stays its own owner. No firm has two figures in one segment.
+- The step that reads `sales` gives each entry one figure, with its firm, its segment and that firm's ultimate owner. The step that reads `merger` gives the owners of the firms that it names. Putting those steps together into a case is only tested.
 - A market is screened with one range for each owner, which is the sum of that owner's figures there. After the merger, the parties are one owner and their rivals are as they were.
 - A range is rounded outward, and never to one value. Each rounded end is on the same side of each of its limits as the exact one, so the rounded numbers give the same verdict.
 
 **Only tested:**
 - That Python's answers pass the check, and that the default number of splits makes a small market's bounds tight.
 - Reading the file: its numbers, groups, markets and thresholds, matching its names, and what's refused.
-- That an unresolved market's requests reach the report, with the right percentages, and that screening again with an answer gives the verdict that was promised.
+- That a range is cut into ten parts, that an unresolved market's requests reach the report with the right percentages, and that screening again with one number for an answer gives the verdict that was promised.
 - The order of the requests, and which figure is most worth requesting.
-- Writing the text and the JSON, including which number goes on which line, and that a rounded number is within 0.01 of the exact one.
+- Writing the text and the JSON, including how the file was understood, which number goes on which line, and that a rounded number is within 0.01 of the exact one.
 
 test/model.py compares the built program with a slow model on random cases, and covers most of those. How much an answer would "narrow the doubt", and the refusals, are tested on examples.
