@@ -1,23 +1,31 @@
 # Notes
 
 ## Open questions about the spec
-- **Is "its entire bound" the pair of bounds that the report prints?** It's taken to be, so a reader can check each verdict against them. The cost is that a market stays unresolved when its concentration can pass a threshold and so can its increase, even if no single set of sales passes both. Its data requests may then show that every answer would clear it, as they did for 58 of 743 random unresolved markets with limits of 1800 and 100. Such a request is true of any one number, but the range that it lists stays unresolved. The alternative is to clear a market when every tenth of a range is clear, though its printed bounds would still straddle the threshold.
-- **Does naming a subsidiary in the merger bring in its whole group?** It does, since commonly owned firms count as one. The sale of one subsidiary out of a group can't be described.
-- **Who owns a joint venture?** A firm that two owners both list is refused. Joining the two parents silently could turn a merger between them into no change at all. That also refuses a firm that's listed by both its parent and its parent's owner, which could be accepted.
-- **Should firms and holding companies have to be declared?** They aren't, so a misspelled firm in `sales` is taken for a new rival, and a misspelled `owner` for a holding company. Either can clear a merger that should be flagged. Both reports list each group, which shows the second slip but not the first.
-- **Does a market that's already clear or flagged need data requests?** It gets none, since no figure within the ranges could change its verdict.
+- **How should an analyst enter the answer to a request for the largest of the others?** `each_at_most` takes its upper end, but no key says that one owner sells at least so much, which is the part that can flag a market. For now, that owner has to be moved from `others` to `sales`.
 
 ## Rules that must always hold
 1. A market is cleared or flagged only when its entire bound supports that verdict.
-2. Whatever the true sales are, within the ranges that I gave, the true concentration and increase are inside the bounds.
+2. Whatever the true sales are, within the ranges that I gave, the true concentration and increase are inside the bounds. That holds however many unlisted owners there are, and however their sales are divided within what I gave.
 3. Commonly owned firms count as one, and no sales are counted twice or left out.
-4. When every figure is exact, the upper and lower bounds are equal.
-5. When a data request says that an answer would clear or flag a market, it would.
+4. When every figure is exact, the upper and lower bounds are equal. An entry in `others` counts as exact only if its total is 0.
+5. When a data request says that an answer would clear or flag a market, it would. That includes a request about the others.
 6. Rounding never changes a verdict, and never makes a range look narrower than it is.
+7. An unresolved market always has something to request.
 
 ## Other rules
+- A market's "entire bound" is the pair of bounds that the report prints. It stays unresolved if they straddle a threshold, even when no single set of sales crosses it, or a request shows that every answer would clear it.
+- A market that's already clear or flagged gets no data requests. If every market is settled, `--json` has no `most_worth_requesting`.
+- Naming a subsidiary in the merger brings in its whole group, so the sale of one subsidiary can't be described.
+- A firm that two owners both list is refused, whether it's a joint venture or is listed by both its parent and its parent's owner.
+- Firms and holding companies aren't declared. A misspelled firm in `sales` is a new rival, a misspelled `owner` a holding company, and a misspelled segment in `others` a new segment, which both reports name as in no market.
 - Figures vary independently. A known market total can't be given, and a range needs both ends.
-- Each entry in `sales` is one firm. An "all others" entry counts as a single owner, which overstates concentration.
+- Each entry in `sales` is one firm. Unlisted firms go in `others`, which gives their total in a segment, and the most that any one of their owners sells there.
+- There may be any number of unlisted owners. None is a party or shares an owner with a listed firm. One may sell in several segments, up to its limit in each, and counts once in a market that joins them.
+- The bounds are the narrowest that cover every total and division of the others. At the low end they add sales and no squares. An end that can only be approached counts as tight, and a verdict goes by that end.
+- A segment may have only others, whose sales count as the market's. It's spelled as in `sales` if it's there. If it's in no market, it's named after those from `sales`.
+- A second entry in `others` for a segment is refused, and so is an `each_at_most` that's missing or not above 0.
+- An entry in `others` has up to two missing figures: its total, if that's a range, and its largest owner's sales, from 0 to the lesser of `each_at_most` and the total's high, unless that's 0. An answer of 3 to 3.5 for the largest means that one owner sells at least 3 there, so the total is at least 3, and that none sells more than 3.5.
+- Both reports list the entries of `others` in order, after the groups. If there are none, or the list is empty, neither mentions them.
 - Names match whatever their case, their spacing and any invisible characters, and are printed as they were first spelled. Accents and punctuation count, and so does the dot of a Turkish i, so "IŞIK" isn't "Işık".
 - A figure that's listed twice, an unknown key, an unknown name in `merger`, `firms` or `segments`, a circle of owners and a market whose sales are all zero are refused. A firm with no sales needs a figure of 0, unless it owns another.
 - A segment that a market lists twice counts once. Both reports name any segment that's in no market.
@@ -25,4 +33,5 @@
 - If the parties already have one owner, the increase is zero, and the report says why.
 - A number may have up to 5,000 digits, and an exponent of up to 5,000 either way.
 - Bounds are printed to two places, rounded outward, and one value is rounded to the nearest. Either gets more places if it needs them to show which side of a limit it's on.
-- The text report shows a market's three best requests. The figure most worth requesting has the most settling tenths over all the unresolved markets, and a full tie goes to the one that's requested first. If a request shows that every answer gives a market the same verdict, that market counts only when no other is in doubt.
+- The text report shows a market's three best requests. The figure most worth requesting has the most settling tenths over all the unresolved markets, and a full tie goes to the listed firm that's requested first. If a request shows that every answer gives a market the same verdict, that market counts only when no other is in doubt.
+- In a full tie, in one market or across them, the others follow the listed firms, in the order of their entries, with a total before its largest.
