@@ -85,11 +85,11 @@ fn is_greatest_concentration(end: Fraction, owners: [Range], answer: Answer) -> 
   if end.numerator.negative { return false }
   over = gap.concentration_over(end)
   if answer.bound.is_tight {
-    if not uneven.is_zero_at_corner(over, owners, answer.is_raised) { return false }
+    if not uneven.is_zero_at_corner(over, owners, [], answer.is_raised, []) { return false }
     proof concentration_is_met(end, over, owners)
   }
 
-  uneven.is_never_positive(over, owners, answer.splits)
+  uneven.is_never_positive(over, owners, [], answer.splits)
 }
 
 // Rivals only dilute the increase, so it's least when they're at their highs.
@@ -106,11 +106,11 @@ fn is_least_increase(end: Fraction, parties: [Range], rivals: [Range], answer: A
   outside = Range.sum_of(rivals).high
   under = gap.increase_under(end, outside)
   if answer.bound.is_tight {
-    if not uneven.is_zero_at_corner(under, parties, answer.is_raised) { return false }
+    if not uneven.is_zero_at_corner(under, parties, [], answer.is_raised, []) { return false }
     proof increase_is_met(end, under, parties, rivals, true)
   }
 
-  if not uneven.is_never_positive(under, parties, answer.splits) { return false }
+  if not uneven.is_never_positive(under, parties, [], answer.splits) { return false }
 
   prove every ours: Sales, theirs: Sales {
     if is_merger(ours, theirs, parties, rivals) {

@@ -98,3 +98,13 @@ pub fn Sums.of(amounts: [Integer]) -> Sums {
 
   Sums { total, squares }
 }
+
+// Adds `count` owners who each sell `amount`.
+pub fn Sums.plus(self, count: Integer, amount: Integer) -> Sums {
+  claim result.total.value() == @total.value() + count.value() * amount.value()
+  claim result.squares.value()
+    == @squares.value() + count.value() * (amount.value() * amount.value())
+
+  sold = count.mul(amount)
+  Sums { total: @total.add(sold), squares: @squares.add(sold.mul(amount)) }
+}

@@ -1,10 +1,13 @@
 // Short ways to write exact numbers in tests.
 import big { Integer }
+import ./crowd { Crowd }
 import ./exact { Amount, Fraction }
 import ./hhi { Bound }
 import ./range { Range }
 
 pub fn amount(text: Str) -> Amount { Amount.read(text) else panic("that's a number") }
+
+pub fn whole(n: Int) -> Integer { Integer.from_int(n) }
 
 pub fn fraction(numerator: Int, denominator: Int = 1) -> Fraction {
   Fraction { numerator: Integer.from_int(numerator), denominator: Integer.from_int(denominator) }
@@ -15,6 +18,8 @@ pub fn range(low: Int, high: Int) -> Range {
 }
 
 pub fn exactly(sales: Int) -> Range { range(sales, sales) }
+
+pub fn crowd(size: Int, sales: Range) -> Crowd { Crowd { sales, size: whole(size) } }
 
 pub fn is_same(a: Fraction, b: Fraction) -> Bool { not a.is_above(b) and not b.is_above(a) }
 

@@ -194,7 +194,7 @@ def best_when_uneven(score, ranges, max_splits):
     cells, splits = [explore(score, ranges, raised=[], number=0)], []
     while cells[0].needs_split and len(splits) < max_splits:
         cell = heapq.heappop(cells)
-        splits.append(Split(cell.number, Range(*cell.split_at)))
+        splits.append(Split(cell.number, Range(*cell.split_at), (cell.ranges.count(cell.split_at) + 1) // 2))
         for part, number in zip(split(cell), [cell.number, len(splits)]):
             heapq.heappush(cells, explore(score, *part, number))
     best = cells[0]

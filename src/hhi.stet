@@ -1,5 +1,6 @@
 // Asks Python to bound the Herfindahl-Hirschman index, which is the sum of the squared market
 // shares in percent. hhi.py answers the port.
+import big { Integer }
 import ./exact { Fraction }
 import ./range { Range }
 
@@ -7,9 +8,10 @@ import ./range { Range }
 // first, the bound still holds but may be wider than it has to be.
 pub data Bound { low: Fraction, high: Fraction, is_tight: Bool }
 
-// Halves a cell of the search, by how many of the owners whose range is `group` are at their highs.
-// The search starts with cell 0. The half with fewer keeps the number, and the other gets the next.
-pub data Split { cell: Size, group: Range }
+// Cuts a cell of the search in two, by whether at least `count` more of the owners whose range is
+// `group` are at their highs. The search starts with cell 0. The part with fewer keeps the number,
+// and the other gets the next.
+pub data Split { cell: Size, group: Range, count: Integer }
 
 // A bound, with the evidence that lets Stet check it without searching again.
 pub data Answer {

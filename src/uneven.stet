@@ -6,22 +6,24 @@ part proofs/uneven
 import big { Integer }
 import ./cells { Cell, Counts, Span }
 import ./corners { Corner }
+import ./crowd { Crowd, members }
 import ./gap { Gap, Sums }
 import ./hhi { Split }
 import ./measures { Sales }
 import ./range { Range }
 
-pub fn is_never_positive(gap: Gap, owners: [Range], splits: [Split]) -> Bool {
+pub fn is_never_positive(gap: Gap, owners: [Range], crowds: [Crowd], splits: [Split]) -> Bool {
+  spec everyone = owners + members(crowds)
   claim every sales: Sales {
-    if result and sales.fit(owners) { gap.of(sales) <= 0 }
+    if result and sales.fit(everyone) { gap.of(sales) <= 0 }
   }
 
   // No search is needed to see that the index is at most a monopoly's, or the increase at least 0.
   if gap.market_weight.is_zero() and gap.squares_weight.compare(gap.total_weight) <= 0 {
     prove every sales: Sales {
-      if sales.fit(owners) { gap.of(sales) <= 0 }
+      if sales.fit(everyone) { gap.of(sales) <= 0 }
     } by {
-      measures.squares_are_in_range(sales, owners)
+      measures.squares_are_in_range(sales, everyone)
       product_grows(
         gap.squares_weight.value(),
         sales.squares(),
@@ -36,65 +38,81 @@ pub fn is_never_positive(gap: Gap, owners: [Range], splits: [Split]) -> Bool {
   expanded = expand(gap)
   if expanded.curve.sign() <= 0 or expanded.curve.compare(expanded.squares) > 0 { return false }
 
-  (groups, whole) = group_alike(owners)
+  (groups, whole) = group_alike(owners, crowds)
   all_cells = cells.split(whole, groups, splits) else return false
-  lows = Sums.of(owners.map(owner => owner.low))
+  lows = sums_at_lows(owners, crowds)
   if not all_cells.all(cell => expanded.is_never_positive_in(cell, groups, lows)) { return false }
 
   prove every sales: Sales {
-    if sales.fit(owners) { gap.of(sales) <= 0 }
+    if sales.fit(everyone) { gap.of(sales) <= 0 }
   } by {
-    corners.a_corner_is_worst(gap, owners, sales)
-    corner = corners.worst_corner(gap, owners, sales)
+    corners.a_corner_is_worst(gap, everyone, sales)
+    corner = corners.worst_corner(gap, everyone, sales)
     prove whole.has(counts_at(corner, groups))
     prove is_grouped(corner.raised, groups)
     prove any cell in all_cells { cell.has(counts_at(corner, groups)) }
     prove expanded.at_corner(corner, lows) <= 0
-    prove lows.total.value() == owners.sum(owner => owner.low.value())
-    prove lows.squares.value() == owners.sum(owner => owner.low.value() * owner.low.value())
-    expansion_is_equal(expanded, gap, corner.total(owners), corner.squares(owners))
+    expansion_is_equal(expanded, gap, corner.total(everyone), corner.squares(everyone))
   }
 
   true
 }
 
-// `is_raised` says which owners are at their highs. The rest are at their lows.
-pub fn is_zero_at_corner(gap: Gap, owners: [Range], is_raised: [Bool]) -> Bool {
-  claim if result { gap.reaches_zero(owners) }
+// `is_raised` says which owners are at their highs, and `raised_counts` how many of each crowd are.
+// The rest are at their lows.
+pub fn is_zero_at_corner(
+  gap: Gap,
+  owners: [Range],
+  crowds: [Crowd],
+  is_raised: [Bool],
+  raised_counts: [Integer],
+) -> Bool {
+  claim if result { gap.reaches_zero(owners + members(crowds)) }
 
-  if is_raised.size != owners.size { return false }
+  if is_raised.size != owners.size or raised_counts.size != crowds.size { return false }
   point =
     List.filled_by(owners.size, at => if is_raised[at] { owners[at].high } else { owners[at].low })
-  sums = Sums.of(point)
-  if sums.total.add(gap.outside).sign() <= 0 { return false }
-  if not gap.is_zero_at(sums, Integer.from_int(1)) { return false }
+  var sums = Sums.of(point)
+  for at, each_crowd in crowds {
+    raised = raised_counts[at]
+    lowered = each_crowd.size.sub(raised)
+    if raised.negative or lowered.negative { return false }
+    sums = sums.plus(raised, each_crowd.sales.high).plus(lowered, each_crowd.sales.low)
+  }
 
-  spec at = Sales { amounts: point.map(amount => amount.value()), scale: 1 }
-  prove at.total() == sums.total.value() and at.squares() == sums.squares.value()
-  prove gap.is_met_by(at, owners)
-  true
+  sums.total.add(gap.outside).sign() > 0 and gap.is_zero_at(sums, Integer.from_int(1))
+}
+
+fn sums_at_lows(owners: [Range], crowds: [Crowd]) -> Sums {
+  spec everyone = owners + members(crowds)
+  claim result.total.value() == everyone.sum(owner => owner.low.value())
+  claim result.squares.value() == everyone.sum(owner => owner.low.value() * owner.low.value())
+
+  var sums = Sums.of(owners.map(owner => owner.low))
+  for each_crowd in crowds { sums = sums.plus(each_crowd.size, each_crowd.sales.low) }
+  sums
 }
 
 // Returns each different range, with the steepest first, and the cell that has every corner.
-fn group_alike(owners: [Range]) -> (List<Range>, Cell) {
-  claim every owner in owners { result.0.count_of(owner) == 1 }
+fn group_alike(owners: [Range], crowds: [Crowd]) -> (List<Range>, Cell) {
+  spec everyone = owners + members(crowds)
+  claim every owner in everyone { result.0.count_of(owner) == 1 }
   claim result.1.spans.size == result.0.size
   claim every i, span in result.1.spans {
-    span.fewest == 0 and span.most == owners.count_of(result.0[i])
+    span.fewest.value() == 0 and span.most.value() == everyone.count_of(result.0[i])
   }
 
-  var sizes = Map<Range, Size>()
-  for at, owner in owners {
-    invariant every range: Range { (sizes.get(range) else 0) == owners[..at].count_of(range) }
-
-    sizes[owner] = (sizes.get(owner) else 0) + 1
+  zero = Integer.from_int(0)
+  var sizes = Map<Range, Integer>()
+  for owner in owners { sizes[owner] = (sizes.get(owner) else zero).add_int(1) }
+  for each_crowd in crowds {
+    sizes[each_crowd.sales] = (sizes.get(each_crowd.sales) else zero).add(each_crowd.size)
   }
 
   var groups = sizes.keys()
-  prove every owner in owners { sizes.has(owner) }
-  prove every owner in owners { groups.count_of(owner) == 1 }
   groups.sort_with((a, b) => a.low.add(a.high).compare(b.low.add(b.high)) > 0)
-  spans = groups.map(group => Span { fewest: 0, most: sizes.get(group) else panic("it's a key") })
+  spans =
+    groups.map(group => Span { fewest: zero, most: sizes.get(group) else panic("it's a key") })
   (groups, Cell { spans })
 }
 
@@ -182,11 +200,11 @@ fn Expanded.greatest_gain(self, cell: Cell, groups: [Range], price: Integer) -> 
     prove gain.value() == @gain(price.value(), group)
     prove every corner: Corner {
       if cell.has(counts_at(corner, groups)) {
-        corner.raised.count_of(group) * gain.value() <= gain.value() * raised
+        corner.raised.count_of(group) * gain.value() <= gain.value() * raised.value()
       }
     }
 
-    greatest = greatest.add(gain.mul_int(raised))
+    greatest = greatest.add(gain.mul(raised))
   }
 
   greatest
@@ -205,7 +223,7 @@ fn Expanded.worth(self, range: Range) -> Integer {
 fn Expanded.best_price(self, cell: Cell, groups: [Range], lows: Sums) -> Integer {
   var total = copy lows.total
   for at, group in groups {
-    total = total.add(group.high.sub(group.low).mul_int(cell.spans[at].fewest))
+    total = total.add(group.high.sub(group.low).mul(cell.spans[at].fewest))
   }
 
   rate = @curve.mul_int(2)
@@ -213,8 +231,8 @@ fn Expanded.best_price(self, cell: Cell, groups: [Range], lows: Sums) -> Integer
   for at, group in groups {
     worth = @worth(group)
     if price.compare(worth) >= 0 { break }
-    undecided = cell.spans[at].most - cell.spans[at].fewest
-    price = price.add(rate.mul(group.high.sub(group.low).mul_int(undecided)))
+    undecided = cell.spans[at].most.sub(cell.spans[at].fewest)
+    price = price.add(rate.mul(group.high.sub(group.low).mul(undecided)))
     if price.compare(worth) > 0 { return worth }
   }
 
