@@ -2,38 +2,51 @@
 // it's proved that a bound which passes holds for any sales within the ranges.
 part proofs/bounds
 
+import big { Integer }
+import ./crowd { members }
 import ./even
 import ./exact { Fraction, exceeds }
+import ./extremes { Extremes }
 import ./gap { Gap }
 import ./hhi { Answer, Bound, Hhi }
 import ./measures {
-  Sales, increase_of, is_market, is_merger, is_possible_concentration, is_possible_increase,
-  is_within, monopoly,
+  Sales, increase_of, is_approached_concentration, is_merger, is_possible_concentration,
+  is_possible_increase, is_within, monopoly,
 }
 import ./range { Range }
 import ./uneven
 
 pub data WrongAnswer {}
 
-pub fn concentration(owners: [Range], max_splits: Size) -> Bound {
+pub fn concentration(owners: [Range], others: Extremes, max_splits: Size) -> Bound {
   claim if succeeds { not exceeds(result.low, result.high) }
-  claim if succeeds and all_exact(owners) { is_one_value(result) }
-  claim every sales: Sales {
-    if succeeds and is_market(sales, owners) { is_within(sales.concentration(), result) }
+  claim if succeeds and all_exact(owners) and others.is_empty() { is_one_value(result) }
+  claim every sales: Sales, theirs: Sales {
+    if succeeds and is_market_with(sales, theirs, owners, others) {
+      is_within(sales.and_also(theirs).concentration(), result)
+    }
   }
 
   claim if succeeds and result.is_tight {
-    is_possible_concentration(result.low.value(), owners)
-      and is_possible_concentration(result.high.value(), owners)
+    is_approached_concentration(result.low.value(), owners + others.leaders, others.dust.value())
+      and is_possible_concentration(result.high.value(), owners + members(others.crowds))
   }
 
-  :ok(answer) = Hhi.concentration(owners, max_splits) else fail NoAnswer {}
+  :ok(answer) = Hhi.concentration(owners, others, max_splits) else fail NoAnswer {}
   bound = answer.bound
-  is_right = is_believable(bound, all_exact(owners))
-    and is_least_concentration(bound.low, owners, answer.level)
-    and is_greatest_concentration(bound.high, owners, answer)
+  is_right = is_believable(bound, all_exact(owners) and others.is_empty())
+    and is_least_concentration(bound.low, owners, others, answer.level)
+    and is_greatest_concentration(bound.high, owners, others, answer)
   if not is_right { fail WrongAnswer {} }
   bound
+}
+
+// The listed owners sell `sales` and the others `theirs`, and something is sold.
+pub spec fn is_market_with(sales: Sales, theirs: Sales, owners: [Range], others: Extremes) -> Bool {
+  sales.fit(owners)
+    and others.cover(theirs)
+    and sales.scale == theirs.scale
+    and sales.total() + theirs.total() > 0
 }
 
 pub fn increase(parties: [Range], rivals: [Range], max_splits: Size) -> Bound {
@@ -59,37 +72,54 @@ pub fn increase(parties: [Range], rivals: [Range], max_splits: Size) -> Bound {
   bound
 }
 
-fn is_least_concentration(end: Fraction, owners: [Range], level: Fraction) -> Bool {
-  claim every sales: Sales {
-    if result and sales.fit(owners) { not end.value().exceeds(sales.concentration()) }
+fn is_least_concentration(
+  end: Fraction,
+  owners: [Range],
+  others: Extremes,
+  level: Fraction,
+) -> Bool {
+  claim every sales: Sales, theirs: Sales {
+    if result and is_market_with(sales, theirs, owners, others) {
+      not end.value().exceeds(sales.and_also(theirs).concentration())
+    }
   }
 
-  claim if result { is_possible_concentration(end.value(), owners) }
+  claim if result {
+    is_approached_concentration(end.value(), owners + others.leaders, others.dust.value())
+  }
 
   if end.numerator.negative { return false }
-  over = gap.concentration_over(end)
-  if not even.is_least_at(over, owners, level) { return false }
-
-  // The gap is zero at that point, so the end is reached there.
-  proof concentration_is_met(end, over, owners)
-  true
+  even.is_least_at(gap.concentration_over(end), owners + others.leaders, others.dust, level)
 }
 
-fn is_greatest_concentration(end: Fraction, owners: [Range], answer: Answer) -> Bool {
-  claim every sales: Sales {
-    if result and sales.fit(owners) { not sales.concentration().exceeds(end.value()) }
+fn is_greatest_concentration(
+  end: Fraction,
+  owners: [Range],
+  others: Extremes,
+  answer: Answer,
+) -> Bool {
+  claim every sales: Sales, theirs: Sales {
+    if result and is_market_with(sales, theirs, owners, others) {
+      not sales.and_also(theirs).concentration().exceeds(end.value())
+    }
   }
 
-  claim if result and answer.bound.is_tight { is_possible_concentration(end.value(), owners) }
+  spec everyone = owners + members(others.crowds)
+  claim if result and answer.bound.is_tight { is_possible_concentration(end.value(), everyone) }
 
   if end.numerator.negative { return false }
   over = gap.concentration_over(end)
   if answer.bound.is_tight {
-    if not uneven.is_zero_at_corner(over, owners, [], answer.is_raised, []) { return false }
-    proof concentration_is_met(end, over, owners)
+    if not uneven.is_zero_at_corner(
+      over, owners, others.crowds, answer.is_raised, answer.raised_counts,
+    ) {
+      return false
+    }
+
+    proof concentration_is_met(end, over, everyone)
   }
 
-  uneven.is_never_positive(over, owners, [], answer.splits)
+  uneven.is_never_positive(over, owners, others.crowds, answer.splits)
 }
 
 // Rivals only dilute the increase, so it's least when they're at their highs.
@@ -155,7 +185,7 @@ fn is_greatest_increase(end: Fraction, parties: [Range], rivals: [Range], level:
   if end.numerator.negative { return false }
   outside = Range.sum_of(rivals).low
   under = gap.increase_under(end, outside)
-  if not even.is_least_at(under, parties, level) { return false }
+  if not even.is_least_at(under, parties, Integer.from_int(0), level) { return false }
   proof increase_is_met(end, under, parties, rivals, false)
 
   prove every ours: Sales, theirs: Sales {

@@ -9,30 +9,32 @@ import ./gap { Gap, Sums }
 import ./measures { Sales }
 import ./range { Range }
 
-// At the point, each owner is as near to `level` as its range allows.
-pub fn is_least_at(gap: Gap, owners: [Range], level: Fraction) -> Bool {
+// At the point, each owner is as near to `level` as its range allows. `dust` adds to their total.
+pub fn is_least_at(gap: Gap, owners: [Range], dust: Integer, level: Fraction) -> Bool {
   claim every sales: Sales {
-    if result and sales.fit(owners) { gap.of(sales) >= 0 }
+    if result and sales.fit(owners) { gap.with_dust(sales, dust.value()) >= 0 }
   }
 
-  claim if result { gap.reaches_zero(owners) }
+  claim if result { gap.reaches_zero(owners, dust.value()) }
 
   scale = level.denominator
   point = owners.map(owner => owner.nearest_to(level))
-  sums = Sums.of(point)
-  if sums.total.sign() <= 0 or not gap.is_zero_at(sums, scale) { return false }
+  var sums = Sums.of(point)
+  sums.total = sums.total.add(dust.mul(scale))
+  if dust.negative or sums.total.sign() <= 0 or not gap.is_zero_at(sums, scale) { return false }
 
   pull = gap.market_weight.mul(sums.total.add(gap.outside.mul(scale)))
   base_slope = pull.sub(gap.total_weight.mul(sums.total))
   slopes = point.map(amount => gap.squares_weight.mul(amount).add(base_slope))
-  least = least_weighted_sum(owners, slopes)
+  least = least_weighted_sum(owners, slopes).add(base_slope.mul(dust))
   if least.add(pull.mul(gap.outside)).negative { return false }
 
   spec at = Sales { amounts: point.map(amount => amount.value()), scale: scale.value() }
-  prove at.total() == sums.total.value() and at.squares() == sums.squares.value()
-  prove gap.is_met_by(at, owners)
+  prove at.total() + dust.value() * at.scale == sums.total.value()
+    and at.squares() == sums.squares.value()
+  prove gap.is_met_by(at, owners, dust.value())
   prove every sales: Sales {
-    if sales.fit(owners) { gap.of(sales) >= 0 }
+    if sales.fit(owners) { gap.with_dust(sales, dust.value()) >= 0 }
   } by {
     weighted_sum_splits(
       slopes,
@@ -43,9 +45,9 @@ pub fn is_least_at(gap: Gap, owners: [Range], level: Fraction) -> Bool {
     )
     measures.total_is_in_range(sales, owners)
     mul_nonnegative(least.value() + pull.value() * gap.outside.value(), sales.scale)
-    tangent_is_linear(gap, at, sales, pull.value(), base_slope.value())
-    prove tangent(gap, at, sales) >= 0
-    tangent_is_below(gap, at, sales)
+    tangent_is_linear(gap, at, sales, dust.value(), pull.value(), base_slope.value())
+    prove tangent(gap, at, sales, dust.value()) >= 0
+    tangent_is_below(gap, at, sales, dust.value())
   }
 
   true

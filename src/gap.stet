@@ -27,13 +27,20 @@ pub spec fn Gap.at(self, total: Int, squares: Int, scale: Int) -> Int {
 
 pub spec fn Gap.of(self, sales: Sales) -> Int { @at(sales.total(), sales.squares(), sales.scale) }
 
-// It's zero for some sales within the ranges, in a market that isn't empty.
-pub spec fn Gap.reaches_zero(self, owners: [Range]) -> Bool {
-  any sales: Sales { @is_met_by(sales, owners) }
+// `dust` adds to the total, and not to the squares.
+pub spec fn Gap.with_dust(self, sales: Sales, dust: Int) -> Int {
+  @at(sales.total() + dust * sales.scale, sales.squares(), sales.scale)
 }
 
-pub spec fn Gap.is_met_by(self, sales: Sales, owners: [Range]) -> Bool {
-  sales.fit(owners) and sales.total() + @outside.value() * sales.scale > 0 and @of(sales) == 0
+// It's zero for some sales within the ranges, in a market that isn't empty.
+pub spec fn Gap.reaches_zero(self, owners: [Range], dust: Int) -> Bool {
+  any sales: Sales { @is_met_by(sales, owners, dust) }
+}
+
+pub spec fn Gap.is_met_by(self, sales: Sales, owners: [Range], dust: Int) -> Bool {
+  sales.fit(owners)
+    and sales.total() + dust * sales.scale + @outside.value() * sales.scale > 0
+    and @with_dust(sales, dust) == 0
 }
 
 pub fn Gap.is_zero_at(self, sums: Sums, scale: Integer) -> Bool {

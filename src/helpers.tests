@@ -2,6 +2,7 @@
 import big { Integer }
 import ./crowd { Crowd }
 import ./exact { Amount, Fraction }
+import ./extremes { Extremes }
 import ./hhi { Bound }
 import ./range { Range }
 
@@ -19,7 +20,9 @@ pub fn range(low: Int, high: Int) -> Range {
 
 pub fn exactly(sales: Int) -> Range { range(sales, sales) }
 
-pub fn crowd(size: Int, sales: Range) -> Crowd { Crowd { sales, size: whole(size) } }
+pub fn crowd_of(size: Int, sales: Range) -> Crowd { Crowd { sales, size: whole(size) } }
+
+pub fn nobody() -> Extremes { Extremes { leaders: [], dust: whole(0), crowds: [] } }
 
 pub fn is_same(a: Fraction, b: Fraction) -> Bool { not a.is_above(b) and not b.is_above(a) }
 

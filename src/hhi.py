@@ -8,6 +8,9 @@ as uneven. So each end of a bound is found on a path from all the lows to all th
 - The uneven path raises one owner at a time, and overstates the square of one that's partway up.
   If the best point is partway up a range, that range is split and each part is searched again.
 
+Unlisted owners come as dust on the even path, which adds sales and no squares, and as crowds on the
+uneven one. A crowd is any number of owners with the same range, and takes one leg.
+
 Each answer comes with the evidence that Stet needs to check it.
 """
 from __future__ import annotations
@@ -15,11 +18,11 @@ from __future__ import annotations
 import heapq
 from collections import Counter
 from fractions import Fraction
-from itertools import islice, pairwise
+from itertools import pairwise
 from typing import NamedTuple
 
 import stet
-from stet import Answer, Bound, Range, Split
+from stet import Answer, Bound, Extremes, Range, Split
 
 # A monopoly's index, with shares in percent.
 MONOPOLY = 10_000
@@ -104,18 +107,22 @@ def even_path(ranges):
             point = leg.at(leg.length)
 
 
-def uneven_path(ranges):
-    """Yields a leg for each range that isn't exact, on which its square is replaced by its chord.
+def steepest_first(crowds):
+    """Sorts the crowds whose range isn't exact. Each is (low, high, how many owners it has)."""
+    return sorted([each for each in crowds if each[0] < each[1]], key=lambda each: -each[0] - each[1])
+
+
+def uneven_path(start, crowds):
+    """Yields a leg for each crowd that isn't exact, on which each square is replaced by its chord.
 
     The chord is never below the square, and meets it at both ends. Taking the steepest chords first
     gives the greatest sum for each total, so no real sales have a greater sum of squares.
     """
-    point = at_lows(ranges)
-    for low, high in sorted(ranges, key=sum, reverse=True):
-        if low < high:
-            leg = Leg(*point, 1, low + high, 0, low, high - low)
-            yield leg
-            point = leg.at(leg.length)
+    point = start
+    for low, high, size in steepest_first(crowds):
+        leg = Leg(*point, 1, low + high, 0, low, (high - low) * size)
+        yield leg
+        point = leg.at(leg.length)
 
 
 def best_when_even(score, ranges):
@@ -134,49 +141,58 @@ class Cell(NamedTuple):
 
     negated_ceiling: Fraction
     needs_split: bool
-    ranges: list[tuple[int, int]]
+    crowds: list[tuple[int, int, int]]
     split_at: tuple[int, int] | None
     number: int
-    raised: list[tuple[int, int]]  # the ranges of the owners that splits have put at their highs
+    raised: list[tuple[int, int, int]]  # the owners that splits have put at their highs
     walked: int  # how many legs lead to its best corner
+    peak_level: Fraction | None  # how far along the leg of `split_at` its ceiling is
 
 
-def explore(score, ranges, raised, number):
-    legs = list(uneven_path(ranges))
-    ceiling, walked = score.best_corner(at_lows(ranges), legs)
-    split_at = None
+def explore(score, crowds, raised, number):
+    start = sum(low * size for low, _, size in crowds), sum(low * low * size for low, _, size in crowds)
+    legs = list(uneven_path(start, crowds))
+    ceiling, walked = score.best_corner(start, legs)
+    split_at = peak_level = None
     for leg in legs:
         peak = score.peak(leg)
         if peak is not None and peak[0] > ceiling:
-            ceiling, split_at = peak[0], (leg.level, leg.level + leg.length)
-    return Cell(-ceiling, split_at is not None, ranges, split_at, number, raised, walked)
+            (ceiling, peak_level), split_at = peak, (leg.level, leg.slope - leg.level)
+    return Cell(-ceiling, split_at is not None, crowds, split_at, number, raised, walked, peak_level)
 
 
 def split(cell):
-    """Returns two parts of a cell, one of which has its best score, each as (ranges, raised).
+    """Returns a count and two parts of a cell, one of which has its best score.
 
     The score is quasiconvex, so it's greatest with each owner at an end of its range. Owners with
     the same range are interchangeable, so only the number at the high end matters. The parts are
-    that fewer than half of them are there, and that at least half are.
+    that fewer than the count are there, and that at least so many are. Each is (crowds, raised).
+
+    Listed owners are halved. A crowd could need thousands of halvings, so it's cut at the peak.
     """
-    low, high = alike = cell.split_at
-    others = [each for each in cell.ranges if each != alike]
-    count = len(cell.ranges) - len(others)
-    half = (count + 1) // 2
-    fewer = [alike] * (half - 1) + [(low, low)] * (count - half + 1)
-    at_least = [(high, high)] * half + [alike] * (count - half)
-    return (others + fewer, cell.raised), (others + at_least, cell.raised + [alike] * half)
+    low, high = cell.split_at
+    rest = [each for each in cell.crowds if each[:2] != cell.split_at]
+    size = sum(each[2] for each in cell.crowds if each[:2] == cell.split_at)
+    are_listed = size == len(cell.crowds) - len(rest)
+    count = (size + 1) // 2 if are_listed else (cell.peak_level - low) // (high - low) + 1
+
+    def owners(how_many, *ends):
+        return [(*ends, 1)] * how_many if are_listed or how_many == 0 else [(*ends, how_many)]
+
+    fewer = owners(count - 1, low, high) + owners(size - count + 1, low, low)
+    at_least = owners(count, high, high) + owners(size - count, low, high)
+    return count, [(rest + fewer, cell.raised), (rest + at_least, cell.raised + [(low, high, count)])]
 
 
-def raised_owners(cell, ranges):
-    """Says whether each of the first cell's ranges is at its high, at this cell's best corner."""
-    legs = islice(uneven_path(cell.ranges), cell.walked)
-    left = Counter(cell.raised + [(leg.level, leg.level + leg.length) for leg in legs])
-    is_raised = []
-    for each in ranges:
-        is_raised.append(left[each] > 0)
-        left[each] -= 1
-    return is_raised
+def count_raised(crowds, raised):
+    """Says how many of each crowd are at their highs, given the ranges of all those who are."""
+    left, counts = Counter(), []
+    for low, high, size in raised:
+        left[low, high] += size
+    for low, high, size in crowds:
+        counts.append(min(left[low, high], size))
+        left[low, high] -= counts[-1]
+    return counts
 
 
 class Search(NamedTuple):
@@ -185,36 +201,51 @@ class Search(NamedTuple):
     ceiling: Fraction
     is_tight: bool
     splits: list[Split]
-    is_raised: list[bool]
+    raised: list[int]
 
 
-def best_when_uneven(score, ranges, max_splits):
+def one_each(ranges):
+    return [(low, high, 1) for low, high in ranges]
+
+
+def best_when_uneven(score, crowds, max_splits):
     """Searches for the greatest value of a score that rises with the squares."""
-    ranges = [tuple(each) for each in ranges]
-    cells, splits = [explore(score, ranges, raised=[], number=0)], []
+    cells, splits = [explore(score, crowds, raised=[], number=0)], []
     while cells[0].needs_split and len(splits) < max_splits:
         cell = heapq.heappop(cells)
-        splits.append(Split(cell.number, Range(*cell.split_at), (cell.ranges.count(cell.split_at) + 1) // 2))
-        for part, number in zip(split(cell), [cell.number, len(splits)]):
+        count, parts = split(cell)
+        splits.append(Split(cell.number, Range(*cell.split_at), count))
+        for part, number in zip(parts, [cell.number, len(splits)]):
             heapq.heappush(cells, explore(score, *part, number))
     best = cells[0]
-    return Search(-best.negated_ceiling, not best.needs_split, splits, raised_owners(best, ranges))
+    raised = count_raised(crowds, best.raised + steepest_first(best.crowds)[: best.walked])
+    return Search(-best.negated_ceiling, not best.needs_split, splits, raised)
 
 
-def answer(low, high, level, search):
+def answer(low, high, level, search, listed):
+    """The search's first `listed` crowds are single owners."""
+
     def exact(value):
         return stet.Fraction(*value.as_integer_ratio())
 
     bound = Bound(exact(low * MONOPOLY), exact(high * MONOPOLY), search.is_tight)
-    return Answer(bound, exact(level), search.splits, search.is_raised)
+    is_raised = [count > 0 for count in search.raised[:listed]]
+    return Answer(bound, exact(level), search.splits, is_raised, search.raised[listed:])
 
 
-def concentration(owners: list[Range], max_splits: int) -> Answer:
-    negated_low, level = best_when_even(Score(squares_weight=-1), owners)
-    search = best_when_uneven(Score(squares_weight=1), owners, max_splits)
+def concentration(owners: list[Range], others: Extremes, max_splits: int) -> Answer:
+    negated_low, level = best_when_even(Score(squares_weight=-1, outside=others.dust), owners + others.leaders)
+
+    crowds = one_each(owners) + [(*crowd.sales, crowd.size) for crowd in others.crowds]
+    if any(low > 0 for low, _, _ in crowds):
+        search = best_when_uneven(Score(squares_weight=1), crowds, max_splits)
+    else:
+        # One owner may be the only seller. A search would miss that, on a leg that starts from nothing.
+        low, high, _ = steepest_first(crowds)[0]
+        search = Search(1, is_tight=True, splits=[], raised=count_raised(crowds, [(low, high, 1)]))
 
     # A search that stopped early can leave a ceiling above a monopoly, which no market exceeds.
-    return answer(-negated_low, min(search.ceiling, 1), level, search)
+    return answer(-negated_low, min(search.ceiling, 1), level, search, len(owners))
 
 
 def increase(parties: list[Range], rivals: list[Range], max_splits: int) -> Answer:
@@ -224,13 +255,13 @@ def increase(parties: list[Range], rivals: list[Range], max_splits: int) -> Answ
     Rivals only dilute it, so it's least when they're at their highs and greatest at their lows.
     """
     if all(party.high == 0 for party in parties):
-        search = Search(0, is_tight=True, splits=[], is_raised=[False] * len(parties))
-        return answer(0, 0, 0, search)
+        search = Search(0, is_tight=True, splits=[], raised=[0] * len(parties))
+        return answer(0, 0, 0, search, len(parties))
 
     gain = Score(total_weight=1, squares_weight=-1, outside=sum(rival.low for rival in rivals))
     loss = Score(total_weight=-1, squares_weight=1, outside=sum(rival.high for rival in rivals))
-    search = best_when_uneven(loss, parties, max_splits)
+    search = best_when_uneven(loss, one_each(parties), max_splits)
     high, level = best_when_even(gain, parties)
 
     # A search that stopped early can leave a floor below zero, but merging never lowers the index.
-    return answer(max(-search.ceiling, 0), high, level, search)
+    return answer(max(-search.ceiling, 0), high, level, search, len(parties))

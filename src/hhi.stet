@@ -2,10 +2,12 @@
 // shares in percent. hhi.py answers the port.
 import big { Integer }
 import ./exact { Fraction }
+import ./extremes { Extremes }
 import ./range { Range }
 
-// `is_tight` says that some sales within the ranges reach each end. If the search ran out of splits
-// first, the bound still holds but may be wider than it has to be.
+// `is_tight` says that some sales within the ranges reach each end, or come as near to it as you
+// like. If the search ran out of splits first, the bound still holds but may be wider than it has
+// to be.
 pub data Bound { low: Fraction, high: Fraction, is_tight: Bool }
 
 // Cuts a cell of the search in two, by whether at least `count` more of the owners whose range is
@@ -23,14 +25,17 @@ pub data Answer {
   // The other end came from a search, which made these splits in this order.
   splits: List<Split>,
 
-  // If the bound is tight, that end is reached with these owners at their highs, and no others.
+  // If the bound is tight, that end is reached with these owners at their highs, and this many of
+  // each crowd.
   is_raised: List<Bool>,
+  raised_counts: List<Integer>,
 }
 
-// Each range is one owner's, and at least one has to reach above zero. The time that a call takes
-// is limited by `max_splits`.
+// Each range is one owner's, and somebody has to be able to sell something. The time that a call
+// takes is limited by `max_splits`.
 pub port Hhi {
-  concentration(owners: [Range], max_splits: Size) readonly within forever -> Answer
+  concentration(owners: [Range], others: Extremes, max_splits: Size) readonly within forever
+    -> Answer
 
   // Bounds how much the index rises when the parties become one owner.
   increase(parties: [Range], rivals: [Range], max_splits: Size) readonly within forever -> Answer

@@ -1,8 +1,8 @@
 // These tests call the real Python, and compare it with a model that tries every set of sales.
-import ./helpers { exactly, fraction, is_same, range }
+import ./helpers { exactly, fraction, is_same, nobody, range }
 
 fn concentration(owners: [Range], max_splits: Size = 1000) -> Bound {
-  :ok(answer) = Hhi.concentration(owners, max_splits) else panic("Python answers")
+  :ok(answer) = Hhi.concentration(owners, nobody(), max_splits) else panic("Python answers")
   answer.bound
 }
 

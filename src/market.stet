@@ -1,5 +1,7 @@
 // Works out who sells how much in one definition of the market, and bounds the merger there.
+import big { Integer }
 import ./bounds
+import ./extremes { Extremes }
 import ./hhi { Bound }
 import ./measures { Merger, is_merger, is_within }
 import ./range { Range }
@@ -143,7 +145,11 @@ pub fn Lineup.concentration_before(self, max_splits: Size) -> Bound {
 
   claim if succeeds and @is_exact() { bounds.is_one_value(result) }
 
-  bounds.concentration(@parties + @rivals, max_splits)
+  bounds.concentration(@parties + @rivals, no_others(), max_splits)
+}
+
+fn no_others() -> Extremes {
+  Extremes { leaders: [], dust: Integer.from_int(0), crowds: [] }
 }
 
 pub fn Lineup.after_merger(self) -> List<Range> {
@@ -185,7 +191,7 @@ pub fn Lineup.effect(self, max_splits: Size) -> Effect {
   }
 
   Effect {
-    after: bounds.concentration(@after_merger(), max_splits),
+    after: bounds.concentration(@after_merger(), no_others(), max_splits),
     increase: bounds.increase(@parties, @rivals, max_splits),
   }
 }

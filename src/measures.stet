@@ -24,9 +24,20 @@ pub spec fn Sales.without_last(self) -> Sales {
   Sales { amounts: @amounts[..max(@amounts.size - 1, 0)], scale: @scale }
 }
 
+// Both have the same scale.
+pub spec fn Sales.and_also(self, others: Sales) -> Sales {
+  Sales { amounts: @amounts + others.amounts, scale: @scale }
+}
+
 // The sum of the squared shares, in percent.
 pub spec fn Sales.concentration(self) -> Ratio {
   Ratio { numerator: monopoly * @squares(), denominator: @total() * @total() }
+}
+
+// What the concentration tends to, as `dust` more is sold by ever more and smaller owners.
+pub spec fn Sales.concentration_with(self, dust: Int) -> Ratio {
+  market = @total() + dust * @scale
+  Ratio { numerator: monopoly * @squares(), denominator: market * market }
 }
 
 // A market's sales, by side. Both sides have the same scale.
@@ -84,6 +95,15 @@ pub spec fn is_merger(ours: Sales, theirs: Sales, parties: [Range], rivals: [Ran
 pub spec fn is_possible_concentration(value: Ratio, owners: [Range]) -> Bool {
   any sales: Sales {
     is_market(sales, owners) and sales.concentration().equals(value)
+  }
+}
+
+// The same, if countless tiny owners also sell `dust` between them.
+pub spec fn is_approached_concentration(value: Ratio, owners: [Range], dust: Int) -> Bool {
+  any sales: Sales {
+    sales.fit(owners)
+      and sales.total() + dust * sales.scale > 0
+      and sales.concentration_with(dust).equals(value)
   }
 }
 

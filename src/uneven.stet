@@ -67,7 +67,7 @@ pub fn is_zero_at_corner(
   is_raised: [Bool],
   raised_counts: [Integer],
 ) -> Bool {
-  claim if result { gap.reaches_zero(owners + members(crowds)) }
+  claim if result { gap.reaches_zero(owners + members(crowds), 0) }
 
   if is_raised.size != owners.size or raised_counts.size != crowds.size { return false }
   point =

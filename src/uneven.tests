@@ -1,10 +1,10 @@
 import ./gap { concentration_over }
-import ./helpers { crowd, exactly, fraction, range, whole }
+import ./helpers { crowd_of, exactly, fraction, range, whole }
 
 // With n of the crowd at 20, the index is 10,000 (8 + 400 n) / (4 + 20 n)^2, which peaks at n = 1.
 fn two_small_owners() -> List<Range> { [exactly(2), exactly(2)] }
 
-fn billions() -> List<Crowd> { [crowd(5_000_000_000, range(0, 20))] }
+fn billions() -> List<Crowd> { [crowd_of(5_000_000_000, range(0, 20))] }
 
 test "one split covers a crowd of billions" {
   splits = [Split { cell: 0, group: range(0, 20), count: whole(1) }]
@@ -31,7 +31,7 @@ test "a corner says how many of a crowd are at their highs" {
 test "a corner can't raise more owners than a crowd has" {
   three_alike = concentration_over(fraction(10_000, 3))
   size = each(2, 3)
-  expect is_zero_at_corner(three_alike, [], [crowd(size, range(0, 7))], [], [whole(3)])
+  expect is_zero_at_corner(three_alike, [], [crowd_of(size, range(0, 7))], [], [whole(3)])
     == (size == 3)
 }
 

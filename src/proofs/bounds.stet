@@ -8,7 +8,7 @@ proof fn rivals_dilute(weight: Int, smaller: Int, larger: Int) {
 }
 
 proof fn concentration_is_met(end: Fraction, over: Gap, owners: [Range]) {
-  require over.compares_concentration(end), over.reaches_zero(owners)
+  require over.compares_concentration(end), over.reaches_zero(owners, 0)
 
   claim is_possible_concentration(end.value(), owners)
 }
@@ -20,7 +20,7 @@ proof fn increase_is_met(
   rivals: [Range],
   are_raised: Bool,
 ) {
-  require under.compares_increase(end), under.reaches_zero(parties)
+  require under.compares_increase(end), under.reaches_zero(parties, 0)
   require under.outside.value()
     == if are_raised {
       rivals.sum(rival => rival.high.value())
@@ -31,7 +31,7 @@ proof fn increase_is_met(
   claim is_possible_increase(end.value(), parties, rivals)
 
   prove every ours: Sales {
-    if under.is_met_by(ours, parties) { is_possible_increase(end.value(), parties, rivals) }
+    if under.is_met_by(ours, parties, 0) { is_possible_increase(end.value(), parties, rivals) }
   } by {
     theirs = at_ends(rivals, are_raised, ours.scale)
     prove theirs.total() == under.outside.value() * ours.scale

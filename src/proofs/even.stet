@@ -27,41 +27,51 @@ proof fn differences_squared(a: [Int], b: [Int], p: Int, q: Int) {
 }
 
 // The tangent plane at `at`, where it meets `sales`.
-spec fn tangent(gap: Gap, at: Sales, sales: Sales) -> Int {
+spec fn tangent(gap: Gap, at: Sales, sales: Sales, dust: Int) -> Int {
   outside = gap.outside.value()
+  p = at.total() + dust * at.scale
+  q = sales.total() + dust * sales.scale
   gap.squares_weight.value() * dot(at.amounts, sales.amounts)
-    + gap.market_weight.value() * (
-      (at.total() + outside * at.scale) * (sales.total() + outside * sales.scale)
-    )
-    - gap.total_weight.value() * (at.total() * sales.total())
+    + gap.market_weight.value() * ((p + outside * at.scale) * (q + outside * sales.scale))
+    - gap.total_weight.value() * (p * q)
 }
 
-proof fn tangent_is_linear(gap: Gap, at: Sales, sales: Sales, pull: Int, base_slope: Int) {
-  require pull == gap.market_weight.value() * (at.total() + gap.outside.value() * at.scale)
-  require base_slope == pull - gap.total_weight.value() * at.total()
+proof fn tangent_is_linear(
+  gap: Gap,
+  at: Sales,
+  sales: Sales,
+  dust: Int,
+  pull: Int,
+  base_slope: Int,
+) {
+  spec total = at.total() + dust * at.scale
 
-  claim tangent(gap, at, sales)
+  require pull == gap.market_weight.value() * (total + gap.outside.value() * at.scale)
+  require base_slope == pull - gap.total_weight.value() * total
+
+  claim tangent(gap, at, sales, dust)
     == gap.squares_weight.value() * dot(at.amounts, sales.amounts)
       + base_slope * sales.total()
-      + pull * gap.outside.value() * sales.scale
+      + (base_slope * dust + pull * gap.outside.value()) * sales.scale
 }
 
-proof fn tangent_is_below(gap: Gap, at: Sales, sales: Sales) {
-  require at.amounts.size == sales.amounts.size, at.total() > 0, sales.total() >= 0
-  require gap.of(at) == 0, tangent(gap, at, sales) >= 0
+proof fn tangent_is_below(gap: Gap, at: Sales, sales: Sales, dust: Int) {
+  spec p = at.total() + dust * at.scale
+  spec q = sales.total() + dust * sales.scale
 
-  claim gap.of(sales) >= 0
+  require at.amounts.size == sales.amounts.size, p > 0, q >= 0
+  require gap.with_dust(at, dust) == 0, tangent(gap, at, sales, dust) >= 0
 
-  p = at.total()
-  q = sales.total()
+  claim gap.with_dust(sales, dust) >= 0
+
   owners =
     p * p * sales.squares() - 2 * p * q * dot(at.amounts, sales.amounts) + q * q * at.squares()
   market = p * (q + gap.outside.value() * sales.scale) - q * (p + gap.outside.value() * at.scale)
   differences_squared(at.amounts, sales.amounts, p, q)
   mul_nonnegative(gap.squares_weight.value(), owners)
   mul_nonnegative(gap.market_weight.value(), market * market)
-  prove p * p * gap.of(sales) + q * q * gap.of(at)
+  prove p * p * gap.with_dust(sales, dust) + q * q * gap.with_dust(at, dust)
     == gap.squares_weight.value() * owners
       + gap.market_weight.value() * (market * market)
-      + 2 * (p * q * tangent(gap, at, sales))
+      + 2 * (p * q * tangent(gap, at, sales, dust))
 }
