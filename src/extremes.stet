@@ -2,7 +2,9 @@
 import big { Integer }
 import ./crowd { Crowd, members }
 import ./measures { Sales }
+import ./packing
 import ./range { Range }
+import ./tail { Tail, is_division }
 
 pub data Extremes {
   // At their most even, they're a few owners whose sales are exact, and countless tiny ones who
@@ -12,6 +14,21 @@ pub data Extremes {
 
   // At their most uneven, they're the members of these crowds.
   crowds: List<Crowd>,
+}
+
+pub fn Extremes.of(tails: [Tail]) -> Extremes {
+  claim every others: Sales {
+    if is_division(others, tails) { result.cover(others) }
+  }
+
+  claim if tail.all_exact(tails) { result.is_empty() }
+
+  leaders = tails.map(each => Range { low: each.one_at_least, high: each.one_at_least })
+  Extremes {
+    leaders,
+    dust: tail.total_of(tails).high.sub(Range.sum_of(leaders).high),
+    crowds: packing.crowds(tails),
+  }
 }
 
 // However much the others really sell, it's between the two extremes.

@@ -5,6 +5,7 @@ import ./exact { Amount, Fraction }
 import ./extremes { Extremes }
 import ./hhi { Bound }
 import ./range { Range }
+import ./tail { Tail }
 
 pub fn amount(text: Str) -> Amount { Amount.read(text) else panic("that's a number") }
 
@@ -22,7 +23,11 @@ pub fn exactly(sales: Int) -> Range { range(sales, sales) }
 
 pub fn crowd_of(size: Int, sales: Range) -> Crowd { Crowd { sales, size: whole(size) } }
 
-pub fn nobody() -> Extremes { Extremes { leaders: [], dust: whole(0), crowds: [] } }
+pub fn nobody() -> Extremes { Extremes.of([]) }
+
+pub fn tail_of(segment: Str, total: Range, each_at_most: Int) -> Tail {
+  Tail { segment, total, each_at_most: whole(each_at_most), one_at_least: whole(0) }
+}
 
 pub fn is_same(a: Fraction, b: Fraction) -> Bool { not a.is_above(b) and not b.is_above(a) }
 

@@ -1,0 +1,73 @@
+// What's known of the owners that a case doesn't list, and what the claims mean by their sales.
+import big { Integer }
+import ./measures { Sales }
+import ./range { Range }
+
+// Any number of unlisted owners share `total` in one segment. Only an answer to a request says that
+// one of them sells at least so much, so `one_at_least` is zero in a case as it's read.
+pub data Tail { segment: Text, total: Range, each_at_most: Integer, one_at_least: Integer }
+  where each_at_most.sign() > 0
+    and not one_at_least.negative
+    and one_at_least.compare(total.low) <= 0
+
+pub fn total_of(tails: [Tail]) -> Range {
+  claim every others: Sales {
+    if is_division(others, tails) { result.allows(others.total(), others.scale) }
+  }
+
+  claim if all_exact(tails) { result.is_exact() }
+
+  Range.sum_of(tails.map(tail => tail.total))
+}
+
+// Even an exact total can be divided in many ways, unless it's zero.
+pub spec fn all_exact(tails: [Tail]) -> Bool {
+  every tail in tails { tail.total.high.value() == 0 }
+}
+
+// What one unlisted owner really sells in each segment.
+pub spec data Seller { sales: SpecMap<Text, Integer> }
+
+pub spec fn Seller.of(self, segment: Text) -> Int {
+  if @sales.get(segment) is some(amount) { amount.value() } else { 0 }
+}
+
+// All of the unlisted owners. Their sales are divided by `scale`, so they needn't be whole.
+pub spec data Unlisted { sellers: List<Seller>, scale: Int }
+
+pub spec fn Unlisted.total_in(self, segment: Text) -> Int {
+  @sellers.sum(seller => seller.of(segment))
+}
+
+pub spec fn Unlisted.largest_in(self, segment: Text) -> Int { largest_among(@sellers, segment) }
+
+pub spec fn largest_among(sellers: [Seller], segment: Text) -> Int {
+  claim result >= 0 and every seller in sellers { seller.of(segment) <= result }
+  claim result == 0 or any seller in sellers { seller.of(segment) == result }
+
+  last = sellers.last() else return 0
+  max(largest_among(sellers[..sellers.size - 1], segment), last.of(segment))
+}
+
+pub spec fn Unlisted.fit(self, tails: [Tail]) -> Bool {
+  @scale > 0 and every tail in tails { @fit_one(tail) }
+}
+
+pub spec fn Unlisted.fit_one(self, tail: Tail) -> Bool {
+  tail.total.allows(@total_in(tail.segment), @scale)
+    and tail.one_at_least.value() * @scale <= @largest_in(tail.segment)
+    and @largest_in(tail.segment) <= tail.each_at_most.value() * @scale
+    and every seller in @sellers { seller.of(tail.segment) >= 0 }
+}
+
+// In a market that joins these tails' segments, each owner counts once.
+pub spec fn Unlisted.by_owner(self, tails: [Tail]) -> Sales {
+  Sales { amounts: @sellers.map(seller => seller.across(tails)), scale: @scale }
+}
+
+pub spec fn Seller.across(self, tails: [Tail]) -> Int { tails.sum(tail => @of(tail.segment)) }
+
+// It's one of the ways in which the tails' sales could be divided among owners.
+pub spec fn is_division(others: Sales, tails: [Tail]) -> Bool {
+  any unlisted: Unlisted { unlisted.fit(tails) and unlisted.by_owner(tails) == others }
+}
