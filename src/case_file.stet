@@ -7,10 +7,12 @@ import ./market { Figure, Market }
 import ./measures { monopoly }
 import ./ownership { Holding, Ownership }
 import ./range { Range }
+import ./tail { Tail }
 import ./verdict { Threshold }
 
 pub data Case {
   figures: List<Figure>,
+  tails: List<Tail>,
   places: Size,        // Every Range counts in units of this decimal place.
   merging: Set<Text>,  // the parties' ultimate owners
   markets: List<Market>,
@@ -36,14 +38,15 @@ pub fn Case.groups(self) -> List<Group> {
 }
 
 pub fn Case.segments_in_no_market(self) -> List<Text> {
-  left_out = @figures.filter(figure => not @markets.any(market => market.includes(figure)))
-  Set.of(left_out.map(figure => figure.segment)).keys()
+  segments = Set.of(@figures.map(figure => figure.segment) + @tails.map(tail => tail.segment))
+  segments.keys().filter(segment => not @markets.any(market => market.segments.has(segment)))
 }
 
 pub data Invalid { message: Text }
 
 type Name = Text where not key_of(it).is_empty(), "can't be blank"
 type Sales = Amount where not it.units.negative, "can't be negative"
+type Limit = Amount where it.units.sign() > 0, "must be above 0"
 type Points = Amount where is_points(it), "must be from 0 to 10000"
 
 fn is_points(amount: Amount) -> Bool {
@@ -52,6 +55,7 @@ fn is_points(amount: Amount) -> Bool {
 
 data File {
   sales: List<SalesEntry>,
+  others: List<OthersEntry> = [],
   groups: List<GroupEntry> = [],
   merger: List<Name>,
   markets: List<MarketEntry>,
@@ -61,6 +65,7 @@ data File {
     not thresholds.is_empty(), "needs at least one threshold"
 
 data SalesEntry { firm: Name, segment: Name, value: Sales?, low: Sales?, high: Sales? }
+data OthersEntry { segment: Name, value: Sales?, low: Sales?, high: Sales?, each_at_most: Limit }
 data GroupEntry { owner: Name, firms: List<Name> } where not firms.is_empty(), "needs a firm"
 data MarketEntry { name: Name, segments: List<Name> }
 
@@ -70,7 +75,9 @@ data ThresholdEntry { concentration_above: Points?, increase_above: Points? }
 File is Json
 
 pub fn read(source: [u8]) -> Case {
-  claim if succeeds { has_no_repeats(result.figures) }
+  claim if succeeds {
+    has_no_repeats(result.figures) and has_one_per_segment(result.tails)
+  }
 
   file = json.decode_strict<File>(source) catch e { fail Invalid { message: "{e}" } }
 
@@ -80,19 +87,23 @@ pub fn read(source: [u8]) -> Case {
     _ = segments.add(entry.segment)
   }
 
+  for entry in file.others { _ = segments.add(entry.segment) }
+
   // Only a name that owns another can do without sales of its own.
   for group in file.groups {
     if group.firms.any(firm => key_of(firm) != key_of(group.owner)) { _ = firms.add(group.owner) }
   }
 
   ownership = read_groups(file.groups, firms)
-  places = places_for(file.sales)
+  places = places_for(file)
   figures = read_figures(file.sales, places, firms, segments, ownership)
+  tails = read_tails(file.others, places, segments)
   Case {
     figures,
+    tails,
     places,
     merging: read_merger(file.merger, firms, ownership),
-    markets: read_markets(file.markets, segments, figures),
+    markets: read_markets(file.markets, segments, figures, tails),
     thresholds: file.thresholds.map(entry => Threshold {
       concentration_above: entry.concentration_above,
       increase_above: entry.increase_above,
@@ -148,10 +159,16 @@ fn read_groups(groups: [GroupEntry], firms: Names) -> Ownership {
 }
 
 // This is one more than any figure has, so that a tenth of any range is a whole number of units.
-fn places_for(entries: [SalesEntry]) -> Size {
+fn places_for(file: File) -> Size {
   var most: Size = 0
-  for entry in entries {
+  for entry in file.sales {
     for given in [entry.value, entry.low, entry.high] {
+      if given is some(amount) { most = max(most, amount.places) }
+    }
+  }
+
+  for entry in file.others {
+    for given in [entry.value, entry.low, entry.high, some(entry.each_at_most)] {
       if given is some(amount) { most = max(most, amount.places) }
     }
   }
@@ -187,7 +204,7 @@ fn read_figures(
     if seen.has((firm, segment)) { fail Invalid { message: "{place}: they're listed twice" } }
     seen.add((firm, segment))
 
-    sales = read_range(entry, places, place)
+    sales = read_range(entry.value, entry.low, entry.high, places, place)
     figures.push(Figure { firm, owner: ownership.owner_of(firm), segment, sales })
   }
 
@@ -203,8 +220,43 @@ spec fn has_no_repeats(figures: [Figure]) -> Bool {
   }
 }
 
-fn read_range(entry: SalesEntry, places: Size, place: Str) -> Range {
-  (low, high) = match (entry.value, entry.low, entry.high) {
+fn read_tails(entries: [OthersEntry], places: Size, segments: Names) -> List<Tail> {
+  // Each entry gives one tail, in its own segment.
+  claim if succeeds {
+    result.size == entries.size
+      and every i, tail in result { tail.segment == segments.find(entries[i].segment, "others") }
+  }
+
+  claim if succeeds { has_one_per_segment(result) }
+
+  var tails = List<Tail>(), seen = Set<Text>()
+  for entry in entries {
+    invariant every tail in tails { seen.has(tail.segment) }
+
+    segment = segments.find(entry.segment, "others")
+    place = "sales of the others in \"{segment}\""
+    if seen.has(segment) { fail Invalid { message: "{place}: they're listed twice" } }
+    seen.add(segment)
+
+    tails.push(Tail {
+      segment,
+      total: read_range(entry.value, entry.low, entry.high, places, place),
+      each_at_most: entry.each_at_most.units_at(places),
+      one_at_least: Integer.from_int(0),
+    })
+  }
+
+  tails
+}
+
+spec fn has_one_per_segment(tails: [Tail]) -> Bool {
+  every j in 0..tails.size {
+    every i in 0..j { tails[i].segment != tails[j].segment }
+  }
+}
+
+fn read_range(exact: Sales?, from: Sales?, to: Sales?, places: Size, place: Str) -> Range {
+  (low, high) = match (exact, from, to) {
     (some(value), none, none) => (value.units_at(places), value.units_at(places))
     (none, some(least), some(most)) => (least.units_at(places), most.units_at(places))
     else => fail Invalid { message: "{place}: give either a value, or a low and a high" }
@@ -234,7 +286,12 @@ fn read_merger(names: [Name], firms: Names, ownership: Ownership) -> Set<Text> {
   Set.of(parties.map(party => ownership.owner_of(party)))
 }
 
-fn read_markets(entries: [MarketEntry], segments: Names, figures: [Figure]) -> List<Market> {
+fn read_markets(
+  entries: [MarketEntry],
+  segments: Names,
+  figures: [Figure],
+  tails: [Tail],
+) -> List<Market> {
   var markets = List<Market>(), names = Names { kind: "market" }
   for entry in entries {
     name = unicode.trim(entry.name)
@@ -246,7 +303,9 @@ fn read_markets(entries: [MarketEntry], segments: Names, figures: [Figure]) -> L
       segments: Set.of(entry.segments.map(each => segments.find(each, place))),
     }
 
-    if not figures.any(figure => market.includes(figure) and not figure.sales.high.is_zero()) {
+    has_sales = figures.any(figure => market.includes(figure) and not figure.sales.high.is_zero())
+      or market.tails(tails).any(tail => not tail.total.high.is_zero())
+    if not has_sales {
       fail Invalid { message: "{place}: it has no sales, so it has no shares" }
     }
 

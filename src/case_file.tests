@@ -1,5 +1,5 @@
 import unicode
-import ./helpers { amount, exactly, range }
+import ./helpers { amount, exactly, range, tail_of }
 
 const valid = `
   {
@@ -32,6 +32,7 @@ test "a case is read into one unit, with each firm's owner" {
       Figure { firm: "Shop", owner: "Acme", segment: "north", sales: range(100, 200) },
       Figure { firm: "Bolt", owner: "Bolt", segment: "south", sales: exactly(0) },
     ],
+    tails: [],
     places: 2,
     merging: Set<Text>.of(["Acme", "Bolt"]),
     markets: [Market { name: "All", segments: Set<Text>.of(["north", "south"]) }],
@@ -111,6 +112,69 @@ test "a figure has to be one value or one range" {
   expect problem(`"low": 1,`, each("", `"low": 1, "value": 1,`))
     == "{place}: give either a value, or a low and a high"
   expect problem(`"low": 1`, `"low": -1`) == `"sales[1].low": can't be negative`
+}
+
+fn with_others(entries: Str) -> Text { "\"others\": [{entries}], \"groups\"" }
+
+fn problem_with_others(entries: Str) -> Text { problem(`"groups"`, with_others(entries)) }
+
+test "the others are read in order, into the case's unit, with the segments as in sales" {
+  case = changed(`"groups"`, with_others(`
+    {"segment": " East ", "value": 3, "each_at_most": 0.125},
+    {"segment": "NORTH", "low": 5, "high": 6, "each_at_most": 70}
+    `))
+  expect case.places == 4 and case.figures[0].sales == exactly(125_000)
+  expect case.tails
+    == [tail_of("East", exactly(30_000), 1250), tail_of("north", range(50_000, 60_000), 700_000)]
+  expect changed(`"groups"`, with_others("")) == read(valid)
+}
+
+test "the others' total is checked as a figure is" {
+  place = `sales of the others in "north"`
+  entry = `{"segment": "north", TOTAL "each_at_most": 1}`
+  expect problem_with_others(entry.replace("TOTAL", `"low": 2, "high": 1,`))
+    == "{place}: the low is above the high"
+  expect problem_with_others(
+    entry.replace("TOTAL", each("", `"low": 1,`, `"value": 1, "high": 1,`))
+  ) == "{place}: give either a value, or a low and a high"
+  expect problem_with_others(entry.replace("TOTAL", `"value": -1,`))
+    == `"others[0].value": can't be negative`
+  expect problem_with_others(entry.replace("TOTAL", `"value": 1, "firm": "Acme",`))
+    .contains("isn't allowed here")
+}
+
+test "a second entry for a segment's others is refused, however it's spelled" {
+  segment = each("north", "east")
+  entry = `{"segment": "NAME", "value": 1, "each_at_most": 1}`
+  expect problem_with_others(
+    "{entry.replace("NAME", segment)}, {entry.replace("NAME", segment.upper_ascii())}"
+  ) == "sales of the others in \"{segment}\": they're listed twice"
+}
+
+test "the others need a limit above zero" {
+  entry = `{"segment": "north", "value": 0, "each_at_most": 1}`
+  expect problem_with_others(entry.replace("1", each("0", "0.00", "-1")))
+    == `"others[0].each_at_most": must be above 0`
+  expect problem_with_others(entry.replace("1", "null")).contains("each_at_most")
+  expect problem_with_others(`{"segment": "north", "value": 0}`).contains("each_at_most")
+}
+
+test "the others' sales count as a market's" {
+  source = valid
+    .replace(`["north", "south"]`, `["south", "East"]`)
+    .replace(`"groups"`, with_others(`{"segment": "east", "low": 0, "high": 7, "each_at_most": 1}`))
+  expect read(source).markets[0].segments == Set<Text>.of(["south", "east"])
+  expect read(source).segments_in_no_market() == ["north"]
+  expect read(source.replace("7", "0")) fails Invalid {
+    message: `the market "All": it has no sales, so it has no shares`,
+  }
+}
+
+test "a segment with only others is left out after those from sales" {
+  source = valid.replace(`["north", "south"]`, `["north"]`).replace(`"groups"`, with_others(`
+    {"segment": "east", "value": 1, "each_at_most": 1}, {"segment": "South", "value": 1, "each_at_most": 1}
+    `))
+  expect read(source).segments_in_no_market() == ["south", "east"]
 }
 
 test "a misspelled name is refused" {

@@ -5,11 +5,13 @@ import ./hhi { Bound }
 import ./market { Figure }
 import ./requests { Request }
 import ./screening { Finding }
+import ./tail { Tail }
 
 data Report {
   // How the file was understood, since a slip in it can be valid and still change the answer.
   merging_owners: List<Text>,
   groups: List<Group>,
+  others: List<TailReport>?,
   segments_in_no_market: List<Text>,
 
   markets: List<MarketReport>,
@@ -25,6 +27,7 @@ data MarketReport {
   requests: List<RequestReport>,
 }
 
+data TailReport { segment: Text, low: Text, high: Text, each_at_most: Text }
 data BoundReport { low: Text, high: Text, is_tight: Bool }
 data FigureReport { firm: Text, segment: Text, low: Text, high: Text }
 data RequestReport { figure: FigureReport, settles_percent: Int, outcomes: List<OutcomeReport> }
@@ -36,6 +39,11 @@ pub fn write(case: Case, findings: [Finding]) -> Text {
   report = Report {
     merging_owners: case.merging.keys(),
     groups: case.groups(),
+    others: if case.tails.is_empty() {
+      none
+    } else {
+      case.tails.map(tail => tail_report(case, tail))
+    },
     segments_in_no_market: case.segments_in_no_market(),
     markets: findings.map(finding => market_report(case, finding)),
     most_worth_requesting: screening.first_request(findings)
@@ -43,6 +51,15 @@ pub fn write(case: Case, findings: [Finding]) -> Text {
   }
 
   "{json.encode(report)}\n"
+}
+
+fn tail_report(case: Case, tail: Tail) -> TailReport {
+  TailReport {
+    segment: tail.segment,
+    low: "{case.amount(tail.total.low)}",
+    high: "{case.amount(tail.total.high)}",
+    each_at_most: "{case.amount(tail.each_at_most)}",
+  }
 }
 
 fn market_report(case: Case, finding: Finding) -> MarketReport {

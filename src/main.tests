@@ -182,3 +182,87 @@ test "a file that's missing or invalid exits with 2" with scenarios {
     }
   })
 }
+
+// Alder and Birch merge in a market for milk, where each of the listed firms sells one value.
+fn milk_case(sales: [(Str, Int)], others: Str) -> Text {
+  template = `
+    {"sales": [SALES], "others": [OTHERS], "merger": ["Alder", "Birch"],
+     "markets": [{"name": "Milk", "segments": ["milk"]}],
+     "thresholds": [{"concentration_above": 1800, "increase_above": 100}]}
+    `
+  entries = sales.map(
+    ((firm, value)) => "\{\"firm\": \"{firm}\", \"segment\": \"milk\", \"value\": {value}}"
+  )
+  template.replace("SALES", entries.join(", ")).replace("OTHERS", others)
+}
+
+fn four_leaders(others: Str) -> Text {
+  milk_case([("Alder", 12), ("Birch", 8), ("Cedar", 15), ("Dunmore", 10)], others)
+}
+
+const small_firms = `{"segment": "milk", "low": 50, "high": 60, "each_at_most": 5}`
+
+test "a tail of small firms clears a market that one firm of its size would flag" with scenarios {
+  with_tool(() => {
+    expect run_command("-", input: four_leaders(small_firms)) == printed("""
+      Merger: Alder + Birch
+      Others in milk: 50 to 60, at most 5 each
+
+      Milk: clear
+        HHI before  483.44 to 867.60
+        HHI after   657.59 to 1080.34
+        Increase    174.14 to 212.75
+
+      Every market is settled, so no data is needed.
+      """)
+  })
+}
+
+test "a tail may have billions of firms, or none" with scenarios {
+  case = milk_case(
+    [("Alder", 3_000_000_000), ("Birch", 1_000_000_000), ("Cedar", 3_000_000_000)],
+    `
+      {"segment": "milk", "low": 1000000000, "high": 3000000000, "each_at_most": 0.5},
+      {"segment": "cream", "value": 0, "each_at_most": 5}
+      `,
+  )
+  with_tool(() => {
+    expect run_command("-", input: case.replace(`["milk"]`, `["milk", "cream"]`)) == printed("""
+      Merger: Alder + Birch
+      Others in milk: 1000000000 to 3000000000, at most 0.5 each
+      Others in cream: 0, at most 5 each
+
+      Milk: flagged
+        HHI before  1900.00 to 2968.76
+        HHI after   2500.00 to 3906.26
+        Increase    600.00 to 937.50
+        Crosses     HHI above 1800 with increase above 100
+
+      Every market is settled, so no data is needed.
+      """)
+  })
+}
+
+test "a tail that's listed twice, or has no limit, exits with 2" with scenarios {
+  twice = small_firms + `, {"segment": "MILK", "value": 10, "each_at_most": 2}`
+  with_tool(() => {
+    expect run_command("-", input: four_leaders(twice)) == CommandResult {
+      exit_code: 2,
+      stderr: "concentration: sales of the others in \"milk\": they're listed twice\n",
+    }
+
+    expect run_command("-", input: four_leaders(small_firms.replace("5}", "0}"))) == CommandResult {
+      exit_code: 2,
+      stderr: "concentration: \"others[0].each_at_most\": must be above 0\n",
+    }
+  })
+}
+
+test "JSON has a key for the others only if there are some" with scenarios {
+  with_tool(() => {
+    expect run_command("--json -", input: four_leaders(small_firms)).stdout.contains(
+      `"groups":[],"others":[{"segment":"milk","low":"50","high":"60","each_at_most":"5"}],"segments`
+    )
+    expect run_command("--json -", input: four_leaders("")).stdout.contains(`"groups":[],"segments`)
+  })
+}

@@ -1,10 +1,10 @@
 // Works out who sells how much in one definition of the market, and bounds the merger there.
-import big { Integer }
 import ./bounds
 import ./extremes { Extremes }
 import ./hhi { Bound }
-import ./measures { Merger, is_merger, is_within }
+import ./measures { Merger, is_within }
 import ./range { Range }
+import ./tail { Tail, is_division }
 import ./truth { Truth, owners_fit }
 import ./verdict { Effect }
 
@@ -15,10 +15,14 @@ pub data Market { name: Text, segments: Set<Text> }
 
 pub fn Market.includes(self, figure: Figure) -> Bool { @segments.has(figure.segment) }
 
-// A market's sales, with one range for each owner that has a figure there.
-pub data Lineup { parties: List<Range>, rivals: List<Range> }
+pub fn Market.tails(self, tails: [Tail]) -> List<Tail> {
+  tails.filter(each => @segments.has(each.segment))
+}
 
-pub fn Market.lineup(self, figures: [Figure], merging: Set<Text>) -> Lineup {
+// A market's sales, with one range for each owner that has a figure there, and its segments' tails.
+pub data Lineup { parties: List<Range>, rivals: List<Range>, tails: List<Tail> }
+
+pub fn Market.lineup(self, figures: [Figure], tails: [Tail], merging: Set<Text>) -> Lineup {
   // Each of the market's figures is counted once, on its owner's side of the merger.
   claim adds_up(
     result.parties,
@@ -29,25 +33,26 @@ pub fn Market.lineup(self, figures: [Figure], merging: Set<Text>) -> Lineup {
     figures.filter(figure => @segments.has(figure.segment) and not merging.has(figure.owner)),
   )
 
+  claim result.tails == tails.filter(each => @segments.has(each.segment))
+
   // Commonly owned firms count as one, and no others do.
   claim is_by_owner(result.parties, @side(figures, merging, true))
   claim is_by_owner(result.rivals, @side(figures, merging, false))
 
   // Whatever the figures really are, each owner's total is within its range.
   claim every truth: Truth {
-    merger = truth.merger(self, figures, merging)
-    if truth.fits(figures) and merger.has_sales() { result.allows(merger) }
+    merger = truth.merger(self, figures, tails, merging)
+    if truth.fits_all(figures, tails) and merger.has_sales() { result.allows(merger) }
   }
 
-  claim if figures.all(figure => not @segments.has(figure.segment) or figure.sales.is_exact()) {
-    result.is_exact()
-  }
+  claim if @is_exact(figures, tails) { result.is_exact() }
 
   parties = figures.filter(figure => @includes(figure) and merging.has(figure.owner))
   rivals = figures.filter(figure => @includes(figure) and not merging.has(figure.owner))
   lineup = Lineup {
     parties: sales_by_owner(parties).values(),
     rivals: sales_by_owner(rivals).values(),
+    tails: @tails(tails),
   }
 
   prove parties == @side(figures, merging, true) and rivals == @side(figures, merging, false)
@@ -86,6 +91,16 @@ fn sales_by_owner(figures: [Figure]) -> Map<Text, Range> {
 // The market's figures that belong to the parties, or to their rivals.
 pub spec fn Market.side(self, figures: [Figure], merging: Set<Text>, is_party: Bool) -> [Figure] {
   figures.filter(figure => @segments.has(figure.segment) and merging.has(figure.owner) == is_party)
+}
+
+// Each of the market's figures is one value, and its others sell nothing.
+pub spec fn Market.is_exact(self, figures: [Figure], tails: [Tail]) -> Bool {
+  every figure in figures {
+    not @segments.has(figure.segment) or figure.sales.low.value() == figure.sales.high.value()
+  }
+    and every each in tails {
+      not @segments.has(each.segment) or each.total.high.value() == 0
+    }
 }
 
 // Each of the figures' owners, once.
@@ -129,13 +144,20 @@ spec fn has_own_sales(owners: Map<Text, Range>, figures: [Figure], owner: Text) 
   is_sum_for(owners.get(owner) else Range.zero(), figures, owner)
 }
 
-// Each owner's sales are within its range, and something is sold.
+// Each listed owner's sales are within its range, the others divide the tails, and something is
+// sold.
 pub spec fn Lineup.allows(self, merger: Merger) -> Bool {
-  is_merger(merger.parties, merger.rivals, @parties, @rivals)
+  merger.parties.fit(@parties)
+    and merger.rivals.fit(@rivals)
+    and is_division(merger.others, @tails)
+    and merger.parties.scale == merger.rivals.scale
+    and merger.others.scale == merger.rivals.scale
+    and merger.has_sales()
 }
 
 pub spec fn Lineup.is_exact(self) -> Bool {
-  every owner in @parties + @rivals { owner.low.value() == owner.high.value() }
+  tail.all_exact(@tails)
+    and every owner in @parties + @rivals { owner.low.value() == owner.high.value() }
 }
 
 pub fn Lineup.concentration_before(self, max_splits: Size) -> Bound {
@@ -145,11 +167,7 @@ pub fn Lineup.concentration_before(self, max_splits: Size) -> Bound {
 
   claim if succeeds and @is_exact() { bounds.is_one_value(result) }
 
-  bounds.concentration(@parties + @rivals, no_others(), max_splits)
-}
-
-fn no_others() -> Extremes {
-  Extremes { leaders: [], dust: Integer.from_int(0), crowds: [] }
+  bounds.concentration(@parties + @rivals, Extremes.of(@tails), max_splits)
 }
 
 pub fn Lineup.after_merger(self) -> List<Range> {
@@ -162,7 +180,7 @@ pub fn Lineup.after_merger(self) -> List<Range> {
   // The parties become one owner, and each rival stays as it was.
   claim result.size == @rivals.size + 1 and @rivals.is_prefix_of(result)
   claim every merger: Merger {
-    if @allows(merger) { measures.is_market(merger.after(), result) }
+    if @allows(merger) { merger.listed_after().fit(result) }
   }
 
   merged = Range.sum_of(@parties)
@@ -185,13 +203,13 @@ pub fn Lineup.effect(self, max_splits: Size) -> Effect {
   }
 
   prove every merger: Merger {
-    merger.increase() == measures.increase_of(merger.parties, merger.rivals)
+    merger.increase() == measures.increase_of(merger.parties, merger.outsiders())
   } by {
     measures.increase_is_the_difference(merger)
   }
 
   Effect {
-    after: bounds.concentration(@after_merger(), no_others(), max_splits),
-    increase: bounds.increase(@parties, @rivals, max_splits),
+    after: bounds.concentration(@after_merger(), Extremes.of(@tails), max_splits),
+    increase: bounds.increase(@parties, @rivals + [tail.total_of(@tails)], max_splits),
   }
 }

@@ -1,4 +1,4 @@
-import ./helpers { between, exactly, range }
+import ./helpers { between, exactly, range, tail_of }
 
 fn figures() -> List<Figure> {
   [
@@ -11,20 +11,20 @@ fn figures() -> List<Figure> {
   ]
 }
 
-fn lineup(segments: [Text]) -> Lineup {
-  Market { name: "test", segments: Set.of(segments) }.lineup(
-    figures(),
-    Set<Text>.of(["Acme", "Bolt"]),
-  )
+fn lineup(segments: [Text], tails: [Tail] = []) -> Lineup {
+  Market { name: "test", segments: Set.of(segments) }.lineup(figures(), tails, Set<Text>.of([
+    "Acme", "Bolt",
+  ]))
 }
 
 test "commonly owned firms count as one" {
-  expect lineup(["north"]) == Lineup { parties: [exactly(30), exactly(20)], rivals: [exactly(50)] }
+  expect lineup(["north"])
+    == Lineup { parties: [exactly(30), exactly(20)], rivals: [exactly(50)], tails: [] }
 }
 
 test "a wider market adds up its segments, each of them once" {
   expect lineup(["north", "south", "north"])
-    == Lineup { parties: [range(31, 32), exactly(20)], rivals: [range(55, 65)] }
+    == Lineup { parties: [range(31, 32), exactly(20)], rivals: [range(55, 65)], tails: [] }
 }
 
 test "the parties become one owner" {
@@ -46,7 +46,24 @@ test "a rival's figures count as one owner, before the merger and after it" {
     Figure { firm: "Cove Direct", owner: "Cove", segment: "south", sales: exactly(10) },
   ]
   both = Market { name: "test", segments: Set<Text>.of(["north", "south"]) }
-  owners = both.lineup(split, Set<Text>.of(["Acme", "Bolt"]))
+  owners = both.lineup(split, [], Set<Text>.of(["Acme", "Bolt"]))
   expect owners.concentration_before(10) == between(4400, 4400)
   expect owners.effect(10) == Effect { after: between(5200, 5200), increase: between(800, 800) }
+}
+
+test "the others dilute the increase, but only in a market that has their segment" {
+  tails = [tail_of("south", exactly(700), 1), tail_of("north", exactly(100), 50)]
+  expect lineup(["north"], tails).effect(10)
+    == Effect { after: between(1250, 2500), increase: between(300, 300) }
+}
+
+test "an unlisted owner counts once in a market that joins its segments" {
+  // One owner may sell all 100, where two would make the index at most 2500.
+  tails = [tail_of("east", exactly(50), 50), tail_of("north", exactly(50), 50)]
+  expect lineup(["north", "east"], tails).effect(10).after == between(1250, 3750)
+}
+
+test "a market may have only others" {
+  expect lineup(["east"], [tail_of("east", range(10, 80), 5)]).effect(10)
+    == Effect { after: between(0, 5000), increase: between(0, 0) }
 }

@@ -40,14 +40,18 @@ pub spec fn Sales.concentration_with(self, dust: Int) -> Ratio {
   Ratio { numerator: monopoly * @squares(), denominator: market * market }
 }
 
-// A market's sales, by side. Both sides have the same scale.
-pub spec data Merger { parties: Sales, rivals: Sales }
+// A market's sales, by side. `others` are the rivals that aren't listed. All have the same scale.
+pub spec data Merger { parties: Sales, rivals: Sales, others: Sales }
 
-pub spec fn Merger.before(self) -> Sales {
+pub spec fn Merger.before(self) -> Sales { @listed_before().and_also(@others) }
+
+pub spec fn Merger.after(self) -> Sales { @listed_after().and_also(@others) }
+
+pub spec fn Merger.listed_before(self) -> Sales {
   Sales { amounts: @parties.amounts + @rivals.amounts, scale: @rivals.scale }
 }
 
-pub spec fn Merger.after(self) -> Sales {
+pub spec fn Merger.listed_after(self) -> Sales {
   Sales { amounts: @rivals.amounts + [@parties.total()], scale: @rivals.scale }
 }
 
@@ -60,10 +64,17 @@ pub spec fn Merger.increase(self) -> Ratio {
   }
 }
 
-pub spec fn Merger.has_sales(self) -> Bool { @parties.total() + @rivals.total() > 0 }
+pub spec fn Merger.has_sales(self) -> Bool {
+  @parties.total() + @rivals.total() + @others.total() > 0
+}
+
+// The increase depends only on the rivals' total, so the others can be taken as one of them.
+pub spec fn Merger.outsiders(self) -> Sales {
+  Sales { amounts: @rivals.amounts + [@others.total()], scale: @rivals.scale }
+}
 
 pub proof fn increase_is_the_difference(merger: Merger) {
-  claim merger.increase() == increase_of(merger.parties, merger.rivals)
+  claim merger.increase() == increase_of(merger.parties, merger.outsiders())
 }
 
 // Merging replaces the parties' squares with the square of their total.

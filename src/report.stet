@@ -6,6 +6,7 @@ import ./range { Range }
 import ./requests { Request }
 import ./rounding { RoundedBound }
 import ./screening { Finding }
+import ./tail { Tail }
 import ./verdict { Threshold }
 
 const requests_shown = 3
@@ -42,10 +43,22 @@ fn describe_case(case: Case) -> List<Text> {
     lines.push("Counted as {group.owner}: {group.firms.join(", ")}")
   }
 
+  for tail in case.tails { lines.push(describe_tail(case, tail)) }
+
   left_out = case.segments_in_no_market()
   if not left_out.is_empty() { lines.push("Segments in no market: {left_out.join(", ")}") }
 
   lines
+}
+
+fn describe_tail(case: Case, tail: Tail) -> Text {
+  total = if tail.total.is_exact() {
+    "{case.amount(tail.total.low)}"
+  } else {
+    describe_range(case, tail.total)
+  }
+
+  "Others in {tail.segment}: {total}, at most {case.amount(tail.each_at_most)} each"
 }
 
 fn describe_finding(case: Case, finding: Finding) -> List<Text> {

@@ -43,7 +43,7 @@ test "each measure is rounded against its own limits, in every threshold" {
     requests: [],
   }
 
-  case = Case { figures: [], places: 0, merging: Set(), markets: [], thresholds }
+  case = Case { figures: [], tails: [], places: 0, merging: Set(), markets: [], thresholds }
   expect describe_finding(case, finding)[1..4] == [
     "  HHI before  1000.0004 to 1700.01",
     "  HHI after   1800.004 to 1900.00",

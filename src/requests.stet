@@ -44,8 +44,10 @@ spec fn Request.promises(self, truth: Truth, promised: Verdict) -> Bool {
 // Whatever the other figures really are, the merger has the verdict that's promised for an answer.
 pub spec fn Request.keeps_promises(self, market: Market, case: Case) -> Bool {
   every truth: Truth, promised: Verdict {
-    merger = truth.merger(market, case.figures, case.merging)
-    if truth.fits(case.figures) and merger.has_sales() and @promises(truth, promised) {
+    merger = truth.merger(market, case.figures, case.tails, case.merging)
+    if truth.fits_all(case.figures, case.tails)
+        and merger.has_sales()
+        and @promises(truth, promised) {
       promised != :unresolved and promised.is_true_of(merger, case.thresholds)
     }
   }
@@ -114,11 +116,11 @@ fn try_each_part(
     invariant is_narrowed(narrowed, figures, at)
 
     narrowed[at].sales = part
-    effect = market.lineup(narrowed, case.merging).effect(max_splits)
+    effect = market.lineup(narrowed, case.tails, case.merging).effect(max_splits)
     decided = verdict.decide(effect, case.thresholds)
     prove every truth: Truth {
-      merger = truth.merger(market, case.figures, case.merging)
-      if truth.fits(case.figures)
+      merger = truth.merger(market, case.figures, case.tails, case.merging)
+      if truth.fits_all(case.figures, case.tails)
           and merger.has_sales()
           and part.allows(truth.of(figures[at]), truth.scale) {
         decided.is_true_of(merger, case.thresholds)

@@ -8,6 +8,7 @@ fn only_market() -> Market { Market { name: "All", segments: Set<Text>.of(["s"])
 fn case_of(figures: [Figure], increase_above: Str) -> Case {
   Case {
     figures,
+    tails: [],
     places: 0,
     merging: Set<Text>.of(["A", "B"]),
     markets: [only_market()],
@@ -16,7 +17,7 @@ fn case_of(figures: [Figure], increase_above: Str) -> Case {
 }
 
 fn ranked(case: Case) -> List<Request> {
-  effect = only_market().lineup(case.figures, case.merging).effect(100)
+  effect = only_market().lineup(case.figures, case.tails, case.merging).effect(100)
   rank(case, only_market(), effect, 100)
 }
 

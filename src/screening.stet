@@ -28,7 +28,7 @@ pub fn screen(case: Case, max_splits: Size) -> List<Finding> {
 fn screen_market(case: Case, market: Market, max_splits: Size) -> Finding {
   claim if succeeds { result.is_right_for(market, case) }
 
-  lineup = market.lineup(case.figures, case.merging)
+  lineup = market.lineup(case.figures, case.tails, case.merging)
   effect = lineup.effect(max_splits)
   decided = verdict.decide(effect, case.thresholds)
   Finding {
@@ -55,8 +55,8 @@ spec fn Finding.is_right_for(self, market: Market, case: Case) -> Bool {
 // Whatever the true sales are, they're inside the bounds and bear out the verdict.
 spec fn Finding.holds_for_any_sales(self, market: Market, case: Case) -> Bool {
   every truth: Truth {
-    merger = truth.merger(market, case.figures, case.merging)
-    if truth.fits(case.figures) and merger.has_sales() {
+    merger = truth.merger(market, case.figures, case.tails, case.merging)
+    if truth.fits_all(case.figures, case.tails) and merger.has_sales() {
       is_within(merger.before().concentration(), @before)
         and @effect.includes(merger)
         and @verdict.is_true_of(merger, case.thresholds)
@@ -66,9 +66,7 @@ spec fn Finding.holds_for_any_sales(self, market: Market, case: Case) -> Bool {
 
 // If a market's figures are all exact, each bound is one value.
 spec fn Finding.keeps_exact(self, market: Market, case: Case) -> Bool {
-  if case.figures.all(
-    figure => not market.segments.has(figure.segment) or figure.sales.is_exact()
-  ) {
+  if market.is_exact(case.figures, case.tails) {
     is_one_value(@before) and is_one_value(@effect.after) and is_one_value(@effect.increase)
   } else {
     true

@@ -4,9 +4,13 @@ import big { Integer }
 import ./market { Figure, Market, is_by_owner, owners_of }
 import ./measures { Merger, Sales }
 import ./range { Range }
+import ./tail { Seller, Tail, Unlisted }
 
-// Each firm's sales in each segment. They're divided by `scale`, so they needn't be whole.
-pub spec data Truth { sales: SpecMap<(Text, Text), Integer>, scale: Int }
+// Each firm's sales in each segment, and those of any number of owners that aren't listed. They're
+// divided by `scale`, so they needn't be whole.
+pub spec data Truth { sales: SpecMap<(Text, Text), Integer>, others: List<Seller>, scale: Int }
+
+pub spec fn Truth.unlisted(self) -> Unlisted { Unlisted { sellers: @others, scale: @scale } }
 
 pub spec fn Truth.of(self, figure: Figure) -> Int {
   if @sales.get((figure.firm, figure.segment)) is some(amount) { amount.value() } else { 0 }
@@ -16,11 +20,22 @@ pub spec fn Truth.fits(self, figures: [Figure]) -> Bool {
   @scale > 0 and every figure in figures { figure.sales.allows(@of(figure), @scale) }
 }
 
+pub spec fn Truth.fits_all(self, figures: [Figure], tails: [Tail]) -> Bool {
+  @fits(figures) and @unlisted().fit(tails)
+}
+
 // What each owner really sells in a market.
-pub spec fn Truth.merger(self, market: Market, figures: [Figure], merging: Set<Text>) -> Merger {
+pub spec fn Truth.merger(
+  self,
+  market: Market,
+  figures: [Figure],
+  tails: [Tail],
+  merging: Set<Text>,
+) -> Merger {
   Merger {
     parties: @by_owner(market.side(figures, merging, true)),
     rivals: @by_owner(market.side(figures, merging, false)),
+    others: @unlisted().by_owner(tails.filter(tail => market.segments.has(tail.segment))),
   }
 }
 

@@ -26,8 +26,8 @@ proof fn narrowing_keeps_truth(
   require truth.fits(case.figures), narrowed[at].sales.allows(truth.of(figures[at]), truth.scale)
 
   claim truth.fits(narrowed)
-  claim truth.merger(market, narrowed, case.merging)
-    == truth.merger(market, case.figures, case.merging)
+  claim truth.merger(market, narrowed, case.tails, case.merging)
+    == truth.merger(market, case.figures, case.tails, case.merging)
 
   prove truth.fits(figures)
   side_ignores_ranges(truth, market, case, narrowed, true)
