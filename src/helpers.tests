@@ -4,6 +4,7 @@ import ./crowd { Crowd }
 import ./exact { Amount, Fraction }
 import ./extremes { Extremes }
 import ./hhi { Bound }
+import ./missing { Missing }
 import ./range { Range }
 import ./tail { Tail }
 
@@ -33,4 +34,13 @@ pub fn is_same(a: Fraction, b: Fraction) -> Bool { not a.is_above(b) and not b.i
 
 pub fn between(low: Int, high: Int) -> Bound {
   Bound { low: fraction(low), high: fraction(high), is_tight: true }
+}
+
+// Returns a listed figure's firm, or else its question and its segment.
+pub fn name_of(figure: Missing?) -> Text {
+  match figure {
+    some(:listed(listed)) => listed.firm
+    some(:others(tail, question)) => "{question.name} in {tail.segment}"
+    none => "nothing"
+  }
 }

@@ -2,7 +2,7 @@
 import json { Json }
 import ./case_file { Case, Group }
 import ./hhi { Bound }
-import ./market { Figure }
+import ./missing { Missing }
 import ./requests { Request }
 import ./screening { Finding }
 import ./tail { Tail }
@@ -29,7 +29,7 @@ data MarketReport {
 
 data TailReport { segment: Text, low: Text, high: Text, each_at_most: Text }
 data BoundReport { low: Text, high: Text, is_tight: Bool }
-data FigureReport { firm: Text, segment: Text, low: Text, high: Text }
+data FigureReport { firm: Text?, others: Text?, segment: Text, low: Text, high: Text }
 data RequestReport { figure: FigureReport, settles_percent: Int, outcomes: List<OutcomeReport> }
 data OutcomeReport { low: Text, high: Text, verdict: Text }
 
@@ -46,7 +46,7 @@ pub fn write(case: Case, findings: [Finding]) -> Text {
     },
     segments_in_no_market: case.segments_in_no_market(),
     markets: findings.map(finding => market_report(case, finding)),
-    most_worth_requesting: screening.first_request(findings)
+    most_worth_requesting: screening.first_request(findings, case.tails)
       .map(figure => figure_report(case, figure)),
   }
 
@@ -77,12 +77,24 @@ fn bound_report(bound: Bound) -> BoundReport {
   BoundReport { low: "{bound.low}", high: "{bound.high}", is_tight: bound.is_tight }
 }
 
-fn figure_report(case: Case, figure: Figure) -> FigureReport {
-  FigureReport {
-    firm: figure.firm,
-    segment: figure.segment,
-    low: "{case.amount(figure.sales.low)}",
-    high: "{case.amount(figure.sales.high)}",
+fn figure_report(case: Case, figure: Missing) -> FigureReport {
+  low = "{case.amount(figure.sales().low)}"
+  high = "{case.amount(figure.sales().high)}"
+  match figure {
+    :listed(listed) => FigureReport {
+      firm: listed.firm,
+      others: none,
+      segment: listed.segment,
+      low,
+      high,
+    }
+    :others(tail, question) => FigureReport {
+      firm: none,
+      others: question.name,
+      segment: tail.segment,
+      low,
+      high,
+    }
   }
 }
 

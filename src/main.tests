@@ -266,3 +266,132 @@ test "JSON has a key for the others only if there are some" with scenarios {
     expect run_command("--json -", input: four_leaders("")).stdout.contains(`"groups":[],"segments`)
   })
 }
+
+test "the largest of the others can flag a market as well as clear it" with scenarios {
+  case = milk_case(
+    [("Alder", 20), ("Birch", 10), ("Cedar", 25)],
+    `{"segment": "milk", "value": 45, "each_at_most": 20}`,
+  )
+  with_tool(() => {
+    expect run_command("-", input: case) == printed("""
+      Merger: Alder + Birch
+      Others in milk: 45, at most 20 each
+
+      Milk: unresolved
+        HHI before  1125.00 to 1950.00
+        HHI after   1525.00 to 2350.00
+        Increase    400.00
+        May cross   HHI above 1800 with increase above 100
+        Ask for     the largest of the others in milk (0 to 20): 40% of that range would settle it
+                      clear if it's 0 to 6
+                      flagged if it's 18 to 20
+
+      Most worth requesting: the largest of the others in milk (0 to 20)
+      """)
+  })
+}
+
+test "the others' figures are ranked with the listed firms'" with scenarios {
+  case = milk_case(
+    [("Alder", 20), ("Birch", 10), ("Cedar", 25)],
+    `{"segment": "milk", "low": 20, "high": 70, "each_at_most": 6}`,
+  ).replace(`"value": 25`, `"low": 20, "high": 30`)
+  with_tool(() => {
+    expect run_command("-", input: case) == printed("""
+      Merger: Alder + Birch
+      Others in milk: 20 to 70, at most 6 each
+
+      Milk: unresolved
+        HHI before  625.00 to 2362.50
+        HHI after   902.77 to 2987.50
+        Increase    236.68 to 816.33
+        May cross   HHI above 1800 with increase above 100
+        Ask for     the others in milk (20 to 70): 60% of that range would settle it
+                      flagged if it's 20 to 30
+                      clear if it's 50 to 70
+        Ask for     Cedar in milk (20 to 30): would narrow the doubt by about 6%
+        Ask for     the largest of the others in milk (0 to 6): would narrow the doubt by about 4%
+
+      Most worth requesting: the others in milk (20 to 70)
+      """)
+  })
+}
+
+test "tails in several segments are joined by a market that has them all" with scenarios {
+  case = `
+    {"sales": [{"firm": "Alder", "segment": "milk", "value": 15},
+       {"firm": "Alder Farms", "segment": "oat drinks", "value": 5},
+       {"firm": "Birch", "segment": "milk", "value": 15},
+       {"firm": "Birch", "segment": "oat drinks", "value": 10},
+       {"firm": "Cedar", "segment": "milk", "value": 20}],
+     "others": [{"segment": "Milk", "value": 50, "each_at_most": 8},
+       {"segment": "oat drinks", "value": 35, "each_at_most": 15},
+       {"segment": "soy drinks", "low": 0, "high": 50, "each_at_most": 2.5},
+       {"segment": "juice", "value": 30, "each_at_most": 4}],
+     "groups": [{"owner": "Alder", "firms": ["Alder Farms"]}], "merger": ["Alder", "Birch"],
+     "markets": [{"name": "Milk", "segments": ["milk"]},
+       {"name": "Oat drinks", "segments": ["oat drinks"]},
+       {"name": "Both", "segments": ["milk", "oat drinks"]},
+       {"name": "All three", "segments": ["milk", "oat drinks", "soy drinks"]}],
+     "thresholds": [{"concentration_above": 1800, "increase_above": 100}]}
+    `
+  with_tool(() => {
+    expect run_command("-", input: case) == printed("""
+      Merger: Alder + Birch
+      Counted as Alder: Alder, Alder Farms
+      Others in milk: 50, at most 8 each
+      Others in oat drinks: 35, at most 15 each
+      Others in soy drinks: 0 to 50, at most 2.5 each
+      Others in juice: 30, at most 4 each
+      Segments in no market: juice
+
+      Milk: clear
+        HHI before  850.00 to 1238.00
+        HHI after   1300.00 to 1688.00
+        Increase    450.00
+
+      Oat drinks: unresolved
+        HHI before  500.00 to 2400.00
+        HHI after   900.00 to 2800.00
+        Increase    400.00
+        May cross   HHI above 1800 with increase above 100
+        Ask for     the largest of the others in oat drinks (0 to 15): 40% of that range would settle it
+                      clear if it's 0 to 6
+
+      Both: clear
+        HHI before  633.33 to 1265.78
+        HHI after   1077.77 to 1710.23
+        Increase    444.44
+
+      All three: clear
+        HHI before  356.25 to 1286.37
+        HHI after   606.25 to 1710.23
+        Increase    250.00 to 444.45
+
+      Most worth requesting: the largest of the others in oat drinks (0 to 15)
+      """)
+  })
+}
+
+test "JSON names a request about the others in place of a firm" with scenarios {
+  case = milk_case(
+    [("Alder", 2), ("Birch", 2)],
+    `{"segment": "milk", "low": 10, "high": 100, "each_at_most": 20}`,
+  ).replace(`1800, "increase_above": 100`, "2500")
+  expected = `
+    {"merging_owners":["Alder","Birch"],"groups":[],
+    "others":[{"segment":"milk","low":"10","high":"100","each_at_most":"20"}],
+    "segments_in_no_market":[],"markets":[{"name":"Milk","verdict":"unresolved",
+    "before":{"low":"1250/169","high":"21250/3","is_tight":true},
+    "after":{"low":"2500/169","high":"65000/9","is_tight":true},
+    "increase":{"low":"1250/169","high":"20000/49","is_tight":true},
+    "requests":[{"figure":{"others":"total","segment":"milk","low":"10","high":"100"},
+    "settles_percent":30,"outcomes":[{"low":"73","high":"100","verdict":"clear"}]},
+    {"figure":{"others":"largest","segment":"milk","low":"0","high":"20"},
+    "settles_percent":10,"outcomes":[{"low":"0","high":"2","verdict":"clear"}]}]}],
+    "most_worth_requesting":{"others":"total","segment":"milk","low":"10","high":"100"}}
+    `
+  with_tool(() => {
+    expect run_command("--json -", input: case) == printed(expected.replace("\n", ""))
+  })
+}

@@ -1,7 +1,7 @@
 // Writes the findings for a person to read.
 import printf
 import ./case_file { Case }
-import ./market { Figure }
+import ./missing { Missing }
 import ./range { Range }
 import ./requests { Request }
 import ./rounding { RoundedBound }
@@ -19,7 +19,7 @@ pub fn write(case: Case, findings: [Finding]) -> Text {
   }
 
   lines.push("")
-  lines.push(match screening.first_request(findings) {
+  lines.push(match screening.first_request(findings, case.tails) {
     some(figure) => "Most worth requesting: {describe_figure(case, figure)}"
     none => "Every market is settled, so no data is needed."
   })
@@ -104,8 +104,14 @@ fn describe_request(case: Case, request: Request) -> List<Text> {
   lines
 }
 
-fn describe_figure(case: Case, figure: Figure) -> Text {
-  "{figure.firm} in {figure.segment} ({describe_range(case, figure.sales)})"
+fn describe_figure(case: Case, figure: Missing) -> Text {
+  name = match figure {
+    :listed(listed) => "{listed.firm} in {listed.segment}"
+    :others(tail, :total) => "the others in {tail.segment}"
+    :others(tail, :largest) => "the largest of the others in {tail.segment}"
+  }
+
+  "{name} ({describe_range(case, figure.sales())})"
 }
 
 fn describe_range(case: Case, sales: Range) -> Text {

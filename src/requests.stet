@@ -5,9 +5,11 @@ part proofs/requests
 import big { Integer }
 import ./exact { Amount }
 import ./hhi { Bound }
-import ./market { Figure, Market, owners_of }
+import ./market { Figure, Lineup, Market, owners_of }
+import ./missing { Missing }
 import ./range { Range }
 import ./case_file { Case }
+import ./tail { Question, Tail }
 import ./truth { Truth }
 import ./verdict { Effect, Threshold, Verdict }
 
@@ -21,23 +23,27 @@ const max_splits_per_part = 20
 pub data Outcome { sales: Range, verdict: Verdict }
 
 pub data Request {
-  figure: Figure,
+  figure: Missing,
   outcomes: List<Outcome>,
   settled_parts: Int,
   narrowing: F64,  // the share of the undecided bounds' width that an answer removes, on average
+}
+
+fn Request.new(figure: Missing) -> Request {
+  Request { figure, outcomes: [], settled_parts: 0, narrowing: 0.0 }
 }
 
 pub fn Request.settled_percent(self) -> Int { 100 * @settled_parts / part_count }
 
 // Every answer gives the same verdict, so the market's outcome is known without asking.
 pub fn Request.is_foregone(self) -> Bool {
-  @outcomes.any(outcome => outcome.sales == @figure.sales)
+  @outcomes.any(outcome => outcome.sales == @figure.sales())
 }
 
 // The request says that the figure's true value would give the market this verdict.
 spec fn Request.promises(self, truth: Truth, promised: Verdict) -> Bool {
   any outcome in @outcomes {
-    outcome.verdict == promised and outcome.sales.allows(truth.of(@figure), truth.scale)
+    outcome.verdict == promised and outcome.sales.allows(@figure.true_answer(truth), truth.scale)
   }
 }
 
@@ -62,7 +68,7 @@ pub fn rank(case: Case, market: Market, whole: Effect, max_splits: Size) -> List
   // Each missing figure is requested, and no other is.
   claim if succeeds {
     every figure: Figure {
-      result.count(request => request.figure == figure)
+      result.count(request => request.figure == :listed(figure))
         == if market.segments.has(figure.segment) and not figure.sales.is_exact() {
           case.figures.count_of(figure)
         } else {
@@ -71,19 +77,39 @@ pub fn rank(case: Case, market: Market, whole: Effect, max_splits: Size) -> List
     }
   }
 
+  claim if succeeds {
+    every asked: Tail, question: Question {
+      result.count(request => request.figure == :others(asked, question))
+        == if market.segments.has(asked.segment) and not asked.range_of(question).is_exact() {
+          case.tails.count_of(asked)
+        } else {
+          0
+        }
+    }
+  }
+
+  claim if succeeds and result.is_empty() { market.is_exact(case.figures, case.tails) }
+
+  splits = min(max_splits, max_splits_per_part)
   figures = case.figures.filter(figure => market.includes(figure))
   var requests = List<Request>()
   for at, figure in figures {
     invariant every request in requests { request.keeps_promises(market, case) }
     invariant every other: Figure {
-      requests.count(request => request.figure == other)
+      requests.count(request => request.figure == :listed(other))
         == if other.sales.is_exact() { 0 } else { figures[..at].count_of(other) }
     }
 
     if figure.sales.is_exact() { continue }
-    requests.push(
-      try_each_part(case, market, figures, at, whole, min(max_splits, max_splits_per_part))
-    )
+    requests.push(try_each_part(case, market, figures, at, whole, splits))
+  }
+
+  lineup = market.lineup(case.figures, case.tails, case.merging)
+  for at, asked in lineup.tails {
+    for question in Question.all {
+      if asked.range_of(question).is_exact() { continue }
+      requests.push(try_each_answer(lineup, at, question, case.thresholds, whole, splits))
+    }
   }
 
   requests.sort_by(request => (-request.settled_parts, -request.narrowing))
@@ -103,14 +129,14 @@ fn try_each_part(
   proved require figures == case.figures.filter(figure => market.segments.has(figure.segment))
 
   claim if succeeds {
-    result.figure == figures[at] and result.keeps_promises(market, case)
+    result.figure == :listed(figures[at]) and result.keeps_promises(market, case)
   }
 
-  var request = Request { figure: figures[at], outcomes: [], settled_parts: 0, narrowing: 0.0 }
+  var request = Request(:listed(figures[at]))
   var narrowed = copy figures
   for part in parts(figures[at].sales) {
     // Each part only adds promises that are true.
-    invariant request.figure == figures[at] and request.keeps_promises(market, case)
+    invariant request.figure == :listed(figures[at]) and request.keeps_promises(market, case)
 
     // Only the one range ever changes.
     invariant is_narrowed(narrowed, figures, at)
@@ -131,6 +157,30 @@ fn try_each_part(
 
     request.record(part, decided)
     request.narrowing += narrowing(whole, effect, case.thresholds) / F64(part_count)
+  }
+
+  request
+}
+
+// The same, for a question about the tail at `at`. No listed owner's range changes.
+fn try_each_answer(
+  lineup: Lineup,
+  at: Size,
+  question: Question,
+  thresholds: [Threshold],
+  whole: Effect,
+  max_splits: Size,
+) -> Request {
+  require at < lineup.tails.size
+
+  asked = lineup.tails[at]
+  var request = Request(:others(asked, question))
+  var narrowed = copy lineup
+  for part in parts(asked.range_of(question)) {
+    narrowed.tails[at] = asked.given(question, part)
+    effect = narrowed.effect(max_splits)
+    request.record(part, verdict.decide(effect, thresholds))
+    request.narrowing += narrowing(whole, effect, thresholds) / F64(part_count)
   }
 
   request
@@ -170,7 +220,7 @@ fn Request.record(edit self, part: Range, part_verdict: Verdict) {
         == ((old self).promises(truth, promised)
           or (promised == part_verdict
             and promised != :unresolved
-            and part.allows(truth.of(@figure), truth.scale)))
+            and part.allows(@figure.true_answer(truth), truth.scale)))
     }
   }
 
@@ -219,12 +269,14 @@ fn share_removed(whole: Bound, part: Bound) -> F64 {
 }
 
 // Returns the figure that does most for all the markets together, given each one's requests.
-pub fn most_useful(requests: [Request]) -> Figure? {
-  var totals = Map<Figure, (Int, F64)>()
+pub fn most_useful(requests: [Request], tails: [Tail]) -> Missing? {
+  var totals = Map<Missing, (Int, F64)>()
   for request in requests {
     edit total = totals.get_or_insert(request.figure, (0, 0.0))
     total = (total.0 + request.settled_parts, total.1 + request.narrowing)
   }
 
-  totals.entry_list().max_by(entry => entry.value)?.key
+  totals.entry_list()
+    .sorted_by(entry => entry.key.tie_order(tails))
+    .max_by(entry => entry.value)?.key
 }

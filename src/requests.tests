@@ -1,4 +1,4 @@
-import ./helpers { amount, exactly, range }
+import ./helpers { amount, exactly, name_of, range, tail_of }
 
 fn figure(firm: Str, sales: Range) -> Figure { Figure { firm, owner: firm, segment: "s", sales } }
 
@@ -34,7 +34,7 @@ test "a request says which answers settle the market" {
 
 test "a party's narrow range can matter more than a rival's wide one" {
   figures = [figure("C", range(800, 900)), figure("A", exactly(100)), figure("B", range(10, 90))]
-  expect ranked(case_of(figures, "100")).map(request => request.figure.firm) == ["B", "C"]
+  expect ranked(case_of(figures, "100")).map(request => name_of(request.figure)) == ["B", "C"]
 }
 
 test "when no one answer is enough, the one that narrows the bound most is first" {
@@ -45,7 +45,7 @@ test "when no one answer is enough, the one that narrows the bound most is first
 
   requests = ranked(case_of(figures, "200"))
   expect requests.size == 8 and requests.all(request => request.outcomes.is_empty())
-  expect requests[0].figure.firm == "R5"
+  expect name_of(requests[0].figure) == "R5"
 }
 
 test "outcomes aren't joined across a part that's unresolved" {
@@ -58,7 +58,7 @@ test "outcomes aren't joined across a part that's unresolved" {
 }
 
 fn request(firm: Str, settled_parts: Int, narrowing: F64) -> Request {
-  Request { figure: figure(firm, range(1, 2)), outcomes: [], settled_parts, narrowing }
+  Request { figure: :listed(figure(firm, range(1, 2))), outcomes: [], settled_parts, narrowing }
 }
 
 test "a figure that helps two markets can beat the best of each" {
@@ -68,8 +68,61 @@ test "a figure that helps two markets can beat the best of each" {
     request("C", 5, 0.9),
     request("B", 4, 0.1),
   ]
-  expect most_useful(requests)?.firm == "B"
-  expect most_useful([request("A", 0, 0.2), request("B", 0, 0.3)])?.firm == "B"
-  expect most_useful([request("A", 1, 0.2), request("B", 1, 0.2)])?.firm == "A"
-  expect most_useful([]) is none
+  expect name_of(most_useful(requests, [])) == "B"
+  expect name_of(most_useful([request("A", 0, 0.2), request("B", 0, 0.3)], [])) == "B"
+  expect name_of(most_useful([request("A", 1, 0.2), request("B", 1, 0.2)], [])) == "A"
+  expect most_useful([], []) is none
+}
+
+// The index after the merger has to pass a limit, in a market that has each tail's segment.
+fn ranked_with(figures: [Figure], tails: [Tail], concentration_above: Str) -> List<Request> {
+  all = Market { name: "All", segments: Set.of(tails.map(each => each.segment) + ["s"]) }
+  limit = Threshold { concentration_above: amount(concentration_above), increase_above: none }
+  case = Case { ..case_of(figures, "0"), tails, markets: [all], thresholds: [limit] }
+  rank(case, all, all.lineup(case.figures, tails, case.merging).effect(100), 100)
+}
+
+test "a tail's total is requested if it's a range, and its largest unless it's zero" {
+  tails = [
+    tail_of("s", exactly(0), 50),
+    tail_of("t", exactly(30), 50),
+    tail_of("u", range(0, 90), 50),
+  ]
+  requests = ranked_with([figure("A", exactly(100))], tails, "4000")
+  expect requests
+      .map(request => (name_of(request.figure), request.figure.sales()))
+      .sorted_by(pair => pair.0[..])
+    == [
+      ("largest in t", range(0, 30)),
+      ("largest in u", range(0, 50)),
+      ("total in u", range(0, 90)),
+    ]
+}
+
+test "an answer for the largest sets a floor under the total" {
+  // With nobody else, A is a monopoly. Once another owner sells 10, the index is at most 8348.
+  requests = ranked_with([figure("A", exactly(100))], [tail_of("s", range(0, 100), 100)], "8400")
+  largest = requests.first_where(request => request.figure is :others(_, :largest))
+  expect largest?.outcomes == [Outcome { sales: range(10, 100), verdict: :clear }]
+}
+
+test "in a full tie, the others are in the order of their entries" {
+  tails = [tail_of("u", exactly(100), 50), tail_of("t", exactly(100), 50)]
+  expect ranked_with([figure("A", exactly(100))], tails, "3000")
+      .map(request => name_of(request.figure))
+    == ["largest in u", "largest in t"]
+}
+
+test "in a full tie across markets, the others follow the listed firms, with a total first" {
+  tails = [tail_of("u", range(0, 90), 50), tail_of("t", range(0, 90), 50)]
+  var requests = List<Request>()
+  for asked in reverse tails {
+    for question in reverse Question.all {
+      requests.push(Request { ..request("A", 3, 0.5), figure: :others(asked, question) })
+    }
+  }
+
+  requests.push(request("A", 3, 0.5))
+  expect [1, 2, 3, 4, 5].map(count => name_of(most_useful(requests[..count], tails)))
+    == ["largest in t", "total in t", "largest in u", "total in u", "A"]
 }

@@ -2,9 +2,11 @@
 import ./bounds { is_one_value }
 import ./case_file { Case }
 import ./hhi { Bound }
-import ./market { Figure, Market }
+import ./market { Market }
 import ./measures { is_within }
+import ./missing { Missing }
 import ./requests { Request }
+import ./tail { Tail }
 import ./truth { Truth }
 import ./verdict { Effect, Verdict }
 
@@ -49,6 +51,7 @@ spec fn Finding.is_right_for(self, market: Market, case: Case) -> Bool {
     and @verdict == verdict.decide(@effect, case.thresholds)
     and @holds_for_any_sales(market, case)
     and @keeps_exact(market, case)
+    and (@verdict == :unresolved) == not @requests.is_empty()
     and every request in @requests { request.keeps_promises(market, case) }
 }
 
@@ -75,8 +78,8 @@ spec fn Finding.keeps_exact(self, market: Market, case: Case) -> Bool {
 
 // Returns none if every market is settled. A market whose outcome is foregone would score highly
 // for a figure that can't change anything, so it counts only if no other is left.
-pub fn first_request(findings: [Finding]) -> Figure? {
+pub fn first_request(findings: [Finding], tails: [Tail]) -> Missing? {
   in_doubt = findings.filter(finding => not finding.requests.any(request => request.is_foregone()))
-  requests.most_useful(in_doubt.flat_map(finding => finding.requests))
-    else requests.most_useful(findings.flat_map(finding => finding.requests))
+  requests.most_useful(in_doubt.flat_map(finding => finding.requests), tails)
+    else requests.most_useful(findings.flat_map(finding => finding.requests), tails)
 }

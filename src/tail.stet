@@ -10,6 +10,52 @@ pub data Tail { segment: Text, total: Range, each_at_most: Integer, one_at_least
     and not one_at_least.negative
     and one_at_least.compare(total.low) <= 0
 
+// What can be asked about a tail: its total, or the sales of its largest owner.
+pub type Question = total | largest
+
+pub fn Tail.range_of(self, question: Question) -> Range {
+  // The true answer is in the range, so one of its parts will have it.
+  claim every unlisted: Unlisted {
+    if unlisted.scale > 0 and unlisted.fit_one(self) {
+      result.allows(unlisted.answer(question, @segment), unlisted.scale)
+    }
+  }
+
+  match question {
+    :total => @total
+    :largest => Range {
+      low: Integer.from_int(0),
+      high: if @each_at_most.compare(@total.high) < 0 { @each_at_most } else { @total.high },
+    }
+  }
+}
+
+// Returns what's known once the answer is in `part`, which is a part of the question's range.
+pub fn Tail.given(self, question: Question, part: Range) -> Tail {
+  claim result.segment == @segment
+  claim every unlisted: Unlisted {
+    if unlisted.scale > 0
+        and unlisted.fit_one(self)
+        and part.allows(unlisted.answer(question, @segment), unlisted.scale) {
+      unlisted.fit_one(result)
+    }
+  }
+
+  match question {
+    :total => Tail { ..self, total: part }
+    :largest => Tail {
+      segment: @segment,
+      total: if part.low.compare(@total.low) > 0 {
+        Range { ..@total, low: part.low }
+      } else {
+        @total
+      },
+      each_at_most: part.high,
+      one_at_least: part.low,
+    }
+  }
+}
+
 pub fn total_of(tails: [Tail]) -> Range {
   claim every others: Sales {
     if is_division(others, tails) { result.allows(others.total(), others.scale) }
@@ -40,6 +86,13 @@ pub spec fn Unlisted.total_in(self, segment: Text) -> Int {
 }
 
 pub spec fn Unlisted.largest_in(self, segment: Text) -> Int { largest_among(@sellers, segment) }
+
+pub spec fn Unlisted.answer(self, question: Question, segment: Text) -> Int {
+  match question {
+    :total => @total_in(segment)
+    :largest => @largest_in(segment)
+  }
+}
 
 pub spec fn largest_among(sellers: [Seller], segment: Text) -> Int {
   claim result >= 0 and every seller in sellers { seller.of(segment) <= result }
