@@ -3,6 +3,7 @@
 
 The model knows only the definitions. It adds up each owner's shares and squares them, at every
 corner of the ranges, at random points inside them, and where a numerical search ends up.
+Unlisted owners are written out one by one, as firms with names like U3.
 """
 import itertools
 import json
@@ -12,10 +13,14 @@ import re
 import subprocess
 from collections import Counter
 from fractions import Fraction
+from typing import NamedTuple
 
 rng = random.Random(1)
 MEASURES = ["before", "after", "increase"]
 LIMITED = {"concentration_above": "after", "increase_above": "increase"}
+
+# Stands for countless tiny firms, which add sales and no squares.
+COUNTLESS = "countless"
 
 # How often each kind of case came up, so that a change to the generator can't lose one unnoticed.
 seen = Counter()
@@ -87,6 +92,33 @@ def dominated_case():
     }
 
 
+def case_with_others():
+    """Segment w has only others. The limits aren't round, so that floats can tell a bound's side."""
+    sales = []
+    for firm, segment in itertools.product(["F0", "F1", "F2"], "xy"):
+        sales.append({"firm": firm, "segment": segment, "value": rng.choice([0, 2, rng.randint(1, 30), rng.randint(1, 30)])})
+    for entry in rng.sample(sales, rng.randint(0, 2)):
+        low = entry.pop("value")
+        entry.update(low=low, high=low + rng.randint(1, 20))
+    others = []
+    for segment in rng.sample("xyw", 3):
+        limit = rng.choice([2.5, 10, rng.randint(3, 30)])
+        low = rng.choice([0, 2 * limit, rng.randint(1, int(4 * limit))])
+        total = rng.choice([{"value": low}, {"low": low, "high": low + rng.randint(1, int(3 * limit))}])
+        if segment == "w" or rng.random() < 0.7:
+            others.append({"segment": segment, **total, "each_at_most": limit})
+    can_sell = {entry["segment"] for entry in sales + others if ends(entry)[1] > 0}
+    names = rng.sample([name for name in ["x", "y", "w", "xy", "xw", "xyw"] if can_sell & set(name)], 2)
+    return {
+        "sales": sales,
+        "others": others,
+        "groups": random_groups(["F0", "F1", "F2"]),
+        "merger": ["F0", "F1"],
+        "markets": [{"name": name, "segments": list(name)} for name in names],
+        "thresholds": [{key: limit / 2 + 0.137 for key, limit in random_threshold().items()}],
+    }
+
+
 def top(case, firm):
     for group in case["groups"]:
         if firm in group["firms"]:
@@ -99,6 +131,8 @@ def measure(case, point):
     merging, total = {top(case, firm) for firm in case["merger"]}, sum(point.values())
     shares_before, shares_after = Counter(), Counter()
     for (firm, _), sales in point.items():
+        if firm == COUNTLESS:
+            continue
         owner = top(case, firm)
         shares_before[owner] += 100 * sales / total
         shares_after["merged" if owner in merging else owner] += 100 * sales / total
@@ -119,7 +153,7 @@ def ends(entry):
 
 
 def key_of(figure):
-    return figure["firm"], figure["segment"]
+    return figure.get("firm") or figure["others"], figure["segment"]
 
 
 def run(case, *options):
@@ -181,24 +215,143 @@ def check_market(case, market):
                     assert verdict_at(case, measure(case, point)) == outcome["verdict"], key
 
 
+class Tail(NamedTuple):
+    segment: str
+    low: Fraction
+    high: Fraction
+    each_at_most: Fraction
+    one_at_least: Fraction = Fraction(0)
+
+    def totals(self):
+        """Returns its ends, and each total between them at which every owner is at its limit."""
+        filled = (n * self.each_at_most for n in range(self.high // self.each_at_most + 1))
+        return {self.low, self.high, *(total for total in filled if total >= self.low)}
+
+    def packed(self, total):
+        full, rest = divmod(total, self.each_at_most)
+        return {(f"U{n}", self.segment): amount for n, amount in enumerate([self.each_at_most] * full + [rest])}
+
+    def at_random(self):
+        left, amounts = anywhere(self.low, self.high), []
+        while left:
+            least = self.each_at_most / 2 if amounts else self.one_at_least
+            amounts.append(min(left, anywhere(least, self.each_at_most)))
+            left -= amounts[-1]
+        owners = rng.sample(range(len(amounts) + 2), len(amounts))
+        return {(f"U{n}", self.segment): amount for n, amount in zip(owners, amounts)}
+
+    def scattered(self, total):
+        return {("U0", self.segment): self.one_at_least, (COUNTLESS, self.segment): total - self.one_at_least}
+
+
+def anywhere(low, high):
+    return low + (high - low) * rng.randint(0, 12) / 12
+
+
+def joined(parts):
+    return {key: sales for part in parts for key, sales in part.items()}
+
+
+def bounds_with_others(case, ranges, tails):
+    """Returns each measure's least and greatest values, and tries random divisions against them."""
+    packings = [[tail.packed(total) for total in tail.totals()] for tail in tails]
+    corners = [dict(zip(ranges, corner)) for corner in itertools.product(*map(set, ranges.values()))]
+    uneven = [joined(parts) for parts in itertools.product(corners, *packings)]
+    measured = [measure(case, point) for point in uneven if any(point.values())]
+
+    def least(cost, totals):
+        others = {key: float(sales) for key, sales in joined(map(Tail.scattered, tails, totals)).items()}
+        return search(ranges, lambda point: cost(measure(case, point | others)))
+
+    lows, highs = [tail.low for tail in tails], [tail.high for tail in tails]
+    bounds = {name: (least(lambda at: at[name], highs), max(at[name] for at in measured)) for name in MEASURES[:2]}
+    can_merge = any(high for _, high in ranges.values())
+    greatest_increase = -least(lambda at: -at["increase"], lows) if can_merge else 0
+    bounds["increase"] = min(at["increase"] for at in measured), greatest_increase
+
+    for _ in range(3):
+        point = joined([{key: anywhere(*each) for key, each in ranges.items()}, *map(Tail.at_random, tails)])
+        if any(point.values()):
+            for name, value in measure(case, point).items():
+                assert bounds[name][0] - 1e-3 <= value <= bounds[name][1] + 1e-3, (name, point)
+    return bounds
+
+
+def verdict_of(case, bounds):
+    at_lows, at_highs = (verdict_at(case, {name: bounds[name][end] for name in MEASURES}) for end in (0, 1))
+    return at_lows if at_lows == at_highs else "unresolved"
+
+
+def check_market_with_others(case, market):
+    ranges = {key_of(e): ends(e) for e in case["sales"] if e["segment"] in market["name"]}
+    entries = [entry for entry in case["others"] if entry["segment"] in market["name"]]
+    tails = [Tail(entry["segment"], *ends(entry), Fraction(entry["each_at_most"])) for entry in entries]
+    seen["tails that are joined"] += len(tails) > 1
+    seen["a market of only others"] += not ranges
+
+    bounds = bounds_with_others(case, ranges, tails)
+    for name in MEASURES:
+        exact_end = 0 if name == "increase" else 1
+        assert market[name]["is_tight"] and ends(market[name])[exact_end] == bounds[name][exact_end], name
+        assert abs(ends(market[name])[1 - exact_end] - bounds[name][1 - exact_end]) < 1e-3, name
+    assert market["verdict"] == verdict_of(case, bounds)
+
+    missing = dict(ranges)
+    for tail in tails:
+        missing["total", tail.segment] = tail.low, tail.high
+        missing["largest", tail.segment] = 0, min(tail.each_at_most, tail.high)
+    missing = [(key, (low, high)) for key, (low, high) in missing.items() if low < high]
+    requested = [(key_of(request["figure"]), ends(request["figure"])) for request in market["requests"]]
+    assert sorted(requested) == (sorted(missing) if market["verdict"] == "unresolved" else [])
+    assert requested or market["verdict"] != "unresolved"
+
+    def given(tail, key, low, high):
+        if key == ("total", tail.segment):
+            return tail._replace(low=low, high=high)
+        if key == ("largest", tail.segment):
+            return tail._replace(low=max(tail.low, low), each_at_most=high, one_at_least=low)
+        return tail
+
+    # The model is slow, so it screens three of each request's tenths again.
+    for (key, (start, end)), request in zip(requested, market["requests"]):
+        for n in rng.sample(range(10), 3):
+            part = start + (end - start) * n / 10, start + (end - start) * (n + 1) / 10
+            narrowed = {each: part if each == key else ranges[each] for each in ranges}
+            verdict = verdict_of(case, bounds_with_others(case, narrowed, [given(tail, key, *part) for tail in tails]))
+            said = [each["verdict"] for each in request["outcomes"] if ends(each)[0] <= part[0] < ends(each)[1]]
+            assert (said or ["unresolved"]) == [verdict], (key, part)
+            seen[f"{verdict} by the {key[0]}"] += 1
+
+
 def check_reading(case, report):
     """Each report has to say who merges, whose sales count as another's, and what's left out."""
     merging = {top(case, firm) for firm in case["merger"]}
     owners = {entry["firm"]: top(case, entry["firm"]) for entry in case["sales"]}
     in_markets = {segment for market in case["markets"] for segment in market["segments"]}
-    left_out = {entry["segment"] for entry in case["sales"]} - in_markets
+    left_out = sorted({entry["segment"] for entry in case["sales"]} - in_markets)
+    others = case.get("others", [])
+    left_out += [entry["segment"] for entry in others if entry["segment"] not in [*in_markets, *left_out]]
     grouped = {owner for firm, owner in owners.items() if firm != owner}
     groups = {owner: [firm for firm in owners if owners[firm] == owner] for owner in grouped}
 
     assert set(report["merging_owners"]) == merging
     assert {group["owner"]: group["firms"] for group in report["groups"]} == groups
-    assert set(report["segments_in_no_market"]) == left_out
+    assert report["segments_in_no_market"] == left_out
+    assert ("others" in report) == bool(others)
+    for entry, shown in zip(others, report.get("others", []), strict=True):
+        assert (shown["segment"], ends(shown)) == (entry["segment"], ends(entry))
+        assert float(shown["each_at_most"]) == entry["each_at_most"]
 
     merger, *lines = run(case).split("\n\n")[0].splitlines()
     assert set(re.findall(r"[FH]\d", merger)) == merging and ("within" in merger) == (len(merging) == 1)
     expected = [f"Counted as {owner}: {', '.join(firms)}" for owner, firms in groups.items()]
-    expected += [f"Segments in no market: {segment}" for segment in left_out]
-    assert sorted(lines) == sorted(expected)
+    assert sorted(lines[: len(groups)]) == sorted(expected)
+    expected = []
+    for entry in others:
+        total = " to ".join(f"{entry[key]:g}" for key in ["value", "low", "high"] if key in entry)
+        expected.append(f"Others in {entry['segment']}: {total}, at most {entry['each_at_most']} each")
+    expected += [f"Segments in no market: {', '.join(left_out)}"] * bool(left_out)
+    assert lines[len(groups) :] == expected
 
 
 def percent_of_range(request, verdicts):
@@ -269,8 +422,7 @@ def check_text(case, report):
             seen["more than two places"] += bool(re.search(r"\.\d{3}", row))
 
         for bounds in exact, printed:
-            at_lows, at_highs = (verdict_at(case, {name: bounds[name][end] for name in MEASURES}) for end in (0, 1))
-            assert heading == f"{market['name']}: {at_lows if at_lows == at_highs else 'unresolved'}", text
+            assert heading == f"{market['name']}: {verdict_of(case, bounds)}", text
 
 
 count = int(os.environ.get("CASES", 80))
@@ -297,6 +449,24 @@ for _ in range(count):
         print(f"in the case {json.dumps(case)}")
         raise
 
+for _ in range(count // 2):
+    case = case_with_others()
+    try:
+        # A limit inside a bound leaves the market unresolved, and one near its low end can be passed.
+        if rng.random() < 0.7:
+            low, high = ends(json.loads(run(case, "--json"))["markets"][0]["after"])
+            limit = low + (high - low) * rng.choice([0.0137, 0.137, 0.637])
+            case["thresholds"] = [{"concentration_above": round(limit, 3)}]
+        report = json.loads(run(case, "--json"))
+        for market in report["markets"]:
+            check_market_with_others(case, market)
+        check_reading(case, report)
+        check_ranking(report)
+        check_text(case, report)
+    except Exception:
+        print(f"in the case {json.dumps(case)}")
+        raise
+
 KINDS = [
     "clear",
     "flagged",
@@ -312,5 +482,11 @@ KINDS = [
     "only foregone markets",
     "an answered request",
     "more than two places",
+    "tails that are joined",
+    "a market of only others",
+    "clear by the total",
+    "flagged by the total",
+    "clear by the largest",
+    "flagged by the largest",
 ]
 assert all(seen[kind] >= 10 for kind in KINDS), seen
