@@ -8,17 +8,22 @@ import subprocess
 rng = random.Random(2)
 
 
-def screen(ranges, concentration_above, party_count=2):
+def screen(ranges, concentration_above, party_count=2, tails=(), options=()):
     case = {
         "sales": [
             {"firm": f"F{n}", "segment": "s", "low": low, "high": high}
             for n, (low, high) in enumerate(ranges)
         ],
+        "others": [
+            {"segment": f"t{n}", "low": low, "high": high, "each_at_most": limit}
+            for n, (low, high, limit) in enumerate(tails)
+        ],
         "merger": [f"F{n}" for n in range(party_count)],
-        "markets": [{"name": "All", "segments": ["s"]}],
+        "markets": [{"name": "All", "segments": ["s", *(f"t{n}" for n in range(len(tails)))]}],
         "thresholds": [{"concentration_above": concentration_above}],
     }
-    output = subprocess.check_output([os.environ["PROGRAM"], "--json", "-"], input=json.dumps(case), text=True)
+    command = [os.environ["PROGRAM"], "--json", *options, "-"]
+    output = subprocess.check_output(command, input=json.dumps(case), text=True)
     return json.loads(output)["markets"][0]
 
 
@@ -45,3 +50,21 @@ for _ in range(30):
     ends = [0] + [rng.randint(1, 10 ** rng.randint(1, 40)) for _ in range(rng.randint(2, 12))]
     ranges = [sorted(rng.choices(ends, k=2)) for _ in range(rng.randint(2, 60))] + [(0, ends[1])]
     assert screen(ranges, 0, party_count=rng.randint(2, len(ranges)))["verdict"] == "flagged"
+
+# Two splits are enough for a tail, whether it may have ten firms, billions or far more.
+for firms in [10, 10**10, 10**4000]:
+    market = screen([(2, 2), (2, 2)], 2500, tails=[(10, 20 * firms, 20)], options=["--splits", "2"])
+    assert market["before"]["is_tight"] and market["before"]["high"] == "21250/3"
+    assert market["verdict"] == "unresolved" and len(market["requests"]) == 2
+
+# Fifty tails in one market, each of which may have millions or billions of firms.
+tails = [(rng.randint(0, 10**9), rng.randint(10**9, 10**10), rng.randint(1, 1000)) for _ in range(50)]
+market = screen([(5 * 10**10, 5 * 10**10)] * 2, 1000, tails=tails)
+assert market["verdict"] == "unresolved" and market["after"]["is_tight"] and len(market["requests"]) == 100
+
+# The checks have to accept Python's evidence for very unequal tails too, even if the splits run out.
+for _ in range(30):
+    ends = [0] + [rng.randint(1, 10 ** rng.randint(1, 20)) for _ in range(rng.randint(2, 12))]
+    ranges = [sorted(rng.choices(ends, k=2)) for _ in range(rng.randint(2, 12))] + [(0, ends[1])]
+    tails = [(*sorted(rng.choices(ends, k=2)), rng.choice(ends[1:])) for _ in range(rng.randint(1, 6))]
+    assert screen(ranges, 10_000, tails=tails)["verdict"] == "clear"
