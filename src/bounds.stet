@@ -89,7 +89,13 @@ fn is_least_concentration(
   }
 
   if end.numerator.negative { return false }
-  even.is_least_at(gap.concentration_over(end), owners + others.leaders, others.dust, level)
+  over = gap.concentration_over(end)
+  if not even.is_least_at(over, owners + others.leaders, others.dust, level) { return false }
+
+  // The gap is zero at that point, so the end is reached there, or approached if there's dust.
+  proof concentration_is_approached(end, over, owners + others.leaders, others.dust.value())
+  proof dust_is_least(end, over, owners, others)
+  true
 }
 
 fn is_greatest_concentration(
@@ -119,7 +125,9 @@ fn is_greatest_concentration(
     proof concentration_is_met(end, over, everyone)
   }
 
-  uneven.is_never_positive(over, owners, others.crowds, answer.splits)
+  if not uneven.is_never_positive(over, owners, others.crowds, answer.splits) { return false }
+  proof crowds_are_greatest(end, over, owners, others)
+  true
 }
 
 // Rivals only dilute the increase, so it's least when they're at their highs.

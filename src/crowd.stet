@@ -16,3 +16,40 @@ pub spec fn repeated<T: Exact>(item: T, count: Int) -> [T] {
 
   if count <= 0 { [] } else { repeated(item, count - 1) + [item] }
 }
+
+// One more crowd adds its size to the count of its range, and to the sums at the lows.
+pub proof fn one_more(owners: [Range], crowds: [Crowd], at: Int) {
+  require 0 <= at < crowds.size
+
+  spec before = owners + members(crowds[..at])
+  spec after = owners + members(crowds[..at + 1])
+  spec (sales, size) = (crowds[at].sales, crowds[at].size.value())
+  claim after == before + repeated(sales, size)
+  claim every range: Range {
+    after.count_of(range) == before.count_of(range) + if range == sales { size } else { 0 }
+  }
+
+  claim after.sum(owner => owner.low.value())
+    == before.sum(owner => owner.low.value()) + size * sales.low.value()
+  claim after.sum(owner => owner.low.value() * owner.low.value())
+    == before.sum(owner => owner.low.value() * owner.low.value())
+      + size * (sales.low.value() * sales.low.value())
+
+  prove crowds[..at + 1][..at] == crowds[..at]
+  repeated_ranges(sales, size)
+}
+
+proof fn repeated_ranges(sales: Range, size: Int) {
+  require size >= 0
+
+  spec all = repeated(sales, size)
+  claim every range: Range {
+    all.count_of(range) == if range == sales { size } else { 0 }
+  }
+
+  claim all.sum(owner => owner.low.value()) == size * sales.low.value()
+  claim all.sum(owner => owner.low.value() * owner.low.value())
+    == size * (sales.low.value() * sales.low.value())
+
+  if size > 0 { repeated_ranges(sales, size - 1) }
+}

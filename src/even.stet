@@ -19,8 +19,8 @@ pub fn is_least_at(gap: Gap, owners: [Range], dust: Integer, level: Fraction) ->
 
   scale = level.denominator
   point = owners.map(owner => owner.nearest_to(level))
-  var sums = Sums.of(point)
-  sums.total = sums.total.add(dust.mul(scale))
+  listed = Sums.of(point)
+  sums = Sums { ..listed, total: listed.total.add(dust.mul(scale)) }
   if dust.negative or sums.total.sign() <= 0 or not gap.is_zero_at(sums, scale) { return false }
 
   pull = gap.market_weight.mul(sums.total.add(gap.outside.mul(scale)))
@@ -45,9 +45,17 @@ pub fn is_least_at(gap: Gap, owners: [Range], dust: Integer, level: Fraction) ->
     )
     measures.total_is_in_range(sales, owners)
     mul_nonnegative(least.value() + pull.value() * gap.outside.value(), sales.scale)
-    tangent_is_linear(gap, at, sales, dust.value(), pull.value(), base_slope.value())
-    prove tangent(gap, at, sales, dust.value()) >= 0
-    tangent_is_below(gap, at, sales, dust.value())
+    total = sales.total() + dust.value() * sales.scale
+    tangent_is_linear(gap, at, sales, sums.total.value(), total, pull.value(), base_slope.value())
+    prove base_slope.value() * total
+      == base_slope.value() * sales.total() + base_slope.value() * dust.value() * sales.scale
+    prove tangent(gap, at, sales, sums.total.value(), total) >= 0
+    mul_nonnegative(dust.value(), sales.scale)
+    prove total >= 0
+    prove at.amounts.size == sales.amounts.size
+    prove sums.total.value() > 0
+    prove gap.at(sums.total.value(), at.squares(), at.scale) == 0
+    tangent_is_below(gap, at, sales, sums.total.value(), total)
   }
 
   true

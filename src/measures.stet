@@ -154,3 +154,16 @@ pub proof fn squares_are_in_range(sales: Sales, owners: [Range]) {
       and sales.squares() == rest.squares() + amount * amount
   }
 }
+
+pub proof fn sums_join(first: Sales, second: Sales) {
+  claim first.and_also(second).total() == first.total() + second.total()
+  claim first.and_also(second).squares() == first.squares() + second.squares()
+}
+
+pub proof fn sales_join(first: Sales, owners: [Range], second: Sales, more: [Range]) {
+  require first.fit(owners), second.fit(more), first.scale == second.scale
+
+  claim first.and_also(second).fit(owners + more)
+  claim first.and_also(second).total() == first.total() + second.total()
+  claim first.and_also(second).squares() == first.squares() + second.squares()
+}

@@ -73,14 +73,31 @@ pub fn is_zero_at_corner(
   point =
     List.filled_by(owners.size, at => if is_raised[at] { owners[at].high } else { owners[at].low })
   var sums = Sums.of(point)
+  spec var corner = Sales { amounts: point.map(amount => amount.value()), scale: 1 }
   for at, each_crowd in crowds {
+    invariant corner.scale == 1 and corner.fit(owners + members(crowds[..at]))
+    invariant corner.total() == sums.total.value() and corner.squares() == sums.squares.value()
+
     raised = raised_counts[at]
     lowered = each_crowd.size.sub(raised)
     if raised.negative or lowered.negative { return false }
     sums = sums.plus(raised, each_crowd.sales.high).plus(lowered, each_crowd.sales.low)
+    proof crowd.one_more(owners, crowds, at)
+    proof crowd_joins_corner(
+      corner,
+      owners + members(crowds[..at]),
+      each_crowd.sales,
+      raised.value(),
+      lowered.value(),
+    )
+    spec corner = corner.and_also(at_corner(each_crowd.sales, raised.value(), lowered.value()))
   }
 
-  sums.total.add(gap.outside).sign() > 0 and gap.is_zero_at(sums, Integer.from_int(1))
+  if sums.total.add(gap.outside).sign() <= 0 { return false }
+  if not gap.is_zero_at(sums, Integer.from_int(1)) { return false }
+
+  prove gap.is_met_by(corner, owners + members(crowds), 0)
+  true
 }
 
 fn sums_at_lows(owners: [Range], crowds: [Crowd]) -> Sums {
@@ -89,7 +106,15 @@ fn sums_at_lows(owners: [Range], crowds: [Crowd]) -> Sums {
   claim result.squares.value() == everyone.sum(owner => owner.low.value() * owner.low.value())
 
   var sums = Sums.of(owners.map(owner => owner.low))
-  for each_crowd in crowds { sums = sums.plus(each_crowd.size, each_crowd.sales.low) }
+  for at, each_crowd in crowds {
+    invariant sums.total.value() == (owners + members(crowds[..at])).sum(owner => owner.low.value())
+    invariant sums.squares.value()
+      == (owners + members(crowds[..at])).sum(owner => owner.low.value() * owner.low.value())
+
+    proof crowd.one_more(owners, crowds, at)
+    sums = sums.plus(each_crowd.size, each_crowd.sales.low)
+  }
+
   sums
 }
 
@@ -104,12 +129,23 @@ fn group_alike(owners: [Range], crowds: [Crowd]) -> (List<Range>, Cell) {
 
   zero = Integer.from_int(0)
   var sizes = Map<Range, Integer>()
-  for owner in owners { sizes[owner] = (sizes.get(owner) else zero).add_int(1) }
-  for each_crowd in crowds {
+  for at, owner in owners {
+    invariant are_counts(sizes, owners[..at])
+
+    sizes[owner] = (sizes.get(owner) else zero).add_int(1)
+  }
+
+  for at, each_crowd in crowds {
+    invariant are_counts(sizes, owners + members(crowds[..at]))
+
+    proof crowd.one_more(owners, crowds, at)
     sizes[each_crowd.sales] = (sizes.get(each_crowd.sales) else zero).add(each_crowd.size)
   }
 
   var groups = sizes.keys()
+  prove are_counts(sizes, everyone)
+  prove every owner in everyone { sizes.has(owner) }
+  prove every owner in everyone { groups.count_of(owner) == 1 }
   groups.sort_with((a, b) => a.low.add(a.high).compare(b.low.add(b.high)) > 0)
   spans =
     groups.map(group => Span { fewest: zero, most: sizes.get(group) else panic("it's a key") })

@@ -13,6 +13,87 @@ proof fn concentration_is_met(end: Fraction, over: Gap, owners: [Range]) {
   claim is_possible_concentration(end.value(), owners)
 }
 
+proof fn concentration_is_approached(end: Fraction, over: Gap, owners: [Range], dust: Int) {
+  require over.compares_concentration(end), over.reaches_zero(owners, dust)
+
+  claim is_approached_concentration(end.value(), owners, dust)
+}
+
+proof fn dust_is_least(end: Fraction, over: Gap, owners: [Range], others: Extremes) {
+  require over.compares_concentration(end)
+  require every sales: Sales {
+    if sales.fit(owners + others.leaders) { over.with_dust(sales, others.dust.value()) >= 0 }
+  }
+
+  claim every sales: Sales, theirs: Sales {
+    if is_market_with(sales, theirs, owners, others) {
+      not end.value().exceeds(sales.and_also(theirs).concentration())
+    }
+  } by {
+    leaders = at_ends(others.leaders, false, sales.scale)
+    squares_at_lows(others.leaders, sales.scale)
+    measures.sales_join(sales, owners, leaders, others.leaders)
+    measures.sums_join(sales, theirs)
+    most = sales.total() + leaders.total() + others.dust.value() * sales.scale
+    prove over.with_dust(sales.and_also(leaders), others.dust.value()) >= 0
+    prove over.total_weight.value() * (most * most)
+      <= over.squares_weight.value() * (sales.squares() + leaders.squares())
+    prove theirs.total() <= leaders.total() + others.dust.value() * sales.scale
+    rivals_dilute(over.total_weight.value(), sales.total() + theirs.total(), most)
+    mul_monotonic(
+      sales.squares() + leaders.squares(),
+      sales.squares() + theirs.squares(),
+      over.squares_weight.value(),
+    )
+    gap_compares(end, over, sales.and_also(theirs))
+  }
+}
+
+proof fn crowds_are_greatest(end: Fraction, over: Gap, owners: [Range], others: Extremes) {
+  require over.compares_concentration(end)
+  require every sales: Sales {
+    if sales.fit(owners + members(others.crowds)) { over.of(sales) <= 0 }
+  }
+
+  claim every sales: Sales, theirs: Sales {
+    if is_market_with(sales, theirs, owners, others) {
+      not sales.and_also(theirs).concentration().exceeds(end.value())
+    }
+  } by {
+    prove every packed: Sales {
+      if others.is_as_uneven_as(theirs, packed) { over.of(sales.and_also(theirs)) <= 0 }
+    } by {
+      measures.sales_join(sales, owners, packed, members(others.crowds))
+      measures.sums_join(sales, theirs)
+      prove over.of(sales.and_also(packed)) <= 0
+      mul_monotonic(
+        sales.and_also(theirs).squares(),
+        sales.and_also(packed).squares(),
+        over.squares_weight.value(),
+      )
+    }
+
+    gap_compares(end, over, sales.and_also(theirs))
+  }
+}
+
+proof fn gap_compares(end: Fraction, over: Gap, sales: Sales) {
+  require over.compares_concentration(end)
+
+  claim over.of(sales)
+    == over.squares_weight.value() * sales.squares()
+      - over.total_weight.value() * (sales.total() * sales.total())
+  claim sales.concentration().exceeds(end.value()) == (over.of(sales) > 0)
+  claim end.value().exceeds(sales.concentration()) == (over.of(sales) < 0)
+}
+
+proof fn squares_at_lows(owners: [Range], scale: Int) {
+  claim at_ends(owners, false, scale).squares()
+    == owners.sum(owner => owner.low.value() * owner.low.value()) * (scale * scale)
+
+  if not owners.is_empty() { squares_at_lows(owners[..owners.size - 1], scale) }
+}
+
 proof fn increase_is_met(
   end: Fraction,
   under: Gap,

@@ -26,11 +26,9 @@ proof fn differences_squared(a: [Int], b: [Int], p: Int, q: Int) {
   }
 }
 
-// The tangent plane at `at`, where it meets `sales`.
-spec fn tangent(gap: Gap, at: Sales, sales: Sales, dust: Int) -> Int {
+// The tangent plane at `at`, where it meets `sales`. `p` and `q` are their totals, with any dust.
+spec fn tangent(gap: Gap, at: Sales, sales: Sales, p: Int, q: Int) -> Int {
   outside = gap.outside.value()
-  p = at.total() + dust * at.scale
-  q = sales.total() + dust * sales.scale
   gap.squares_weight.value() * dot(at.amounts, sales.amounts)
     + gap.market_weight.value() * ((p + outside * at.scale) * (q + outside * sales.scale))
     - gap.total_weight.value() * (p * q)
@@ -40,29 +38,25 @@ proof fn tangent_is_linear(
   gap: Gap,
   at: Sales,
   sales: Sales,
-  dust: Int,
+  p: Int,
+  q: Int,
   pull: Int,
   base_slope: Int,
 ) {
-  spec total = at.total() + dust * at.scale
+  require pull == gap.market_weight.value() * (p + gap.outside.value() * at.scale)
+  require base_slope == pull - gap.total_weight.value() * p
 
-  require pull == gap.market_weight.value() * (total + gap.outside.value() * at.scale)
-  require base_slope == pull - gap.total_weight.value() * total
-
-  claim tangent(gap, at, sales, dust)
+  claim tangent(gap, at, sales, p, q)
     == gap.squares_weight.value() * dot(at.amounts, sales.amounts)
-      + base_slope * sales.total()
-      + (base_slope * dust + pull * gap.outside.value()) * sales.scale
+      + base_slope * q
+      + pull * gap.outside.value() * sales.scale
 }
 
-proof fn tangent_is_below(gap: Gap, at: Sales, sales: Sales, dust: Int) {
-  spec p = at.total() + dust * at.scale
-  spec q = sales.total() + dust * sales.scale
-
+proof fn tangent_is_below(gap: Gap, at: Sales, sales: Sales, p: Int, q: Int) {
   require at.amounts.size == sales.amounts.size, p > 0, q >= 0
-  require gap.with_dust(at, dust) == 0, tangent(gap, at, sales, dust) >= 0
+  require gap.at(p, at.squares(), at.scale) == 0, tangent(gap, at, sales, p, q) >= 0
 
-  claim gap.with_dust(sales, dust) >= 0
+  claim gap.at(q, sales.squares(), sales.scale) >= 0
 
   owners =
     p * p * sales.squares() - 2 * p * q * dot(at.amounts, sales.amounts) + q * q * at.squares()
@@ -70,8 +64,8 @@ proof fn tangent_is_below(gap: Gap, at: Sales, sales: Sales, dust: Int) {
   differences_squared(at.amounts, sales.amounts, p, q)
   mul_nonnegative(gap.squares_weight.value(), owners)
   mul_nonnegative(gap.market_weight.value(), market * market)
-  prove p * p * gap.with_dust(sales, dust) + q * q * gap.with_dust(at, dust)
+  prove p * p * gap.at(q, sales.squares(), sales.scale) + q * q * gap.at(p, at.squares(), at.scale)
     == gap.squares_weight.value() * owners
       + gap.market_weight.value() * (market * market)
-      + 2 * (p * q * tangent(gap, at, sales, dust))
+      + 2 * (p * q * tangent(gap, at, sales, p, q))
 }

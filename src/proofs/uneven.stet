@@ -87,3 +87,53 @@ proof fn price_bounds_curve(expanded: Expanded, price: Int, total: Int, squares:
   curve = expanded.curve.value()
   prove (2 * curve * total - price) * (2 * curve * total - price) >= 0
 }
+
+spec fn are_counts(sizes: Map<Range, Integer>, owners: [Range]) -> Bool {
+  every range: Range {
+    owners.count_of(range) == if sizes.get(range) is some(size) { size.value() } else { 0 }
+  }
+}
+
+// The sales of some owners who all have this range, and are each at one end of it.
+spec fn at_corner(range: Range, raised: Int, lowered: Int) -> Sales {
+  Sales {
+    amounts: crowd.repeated(range.high.value(), raised)
+      + crowd.repeated(range.low.value(), lowered),
+    scale: 1,
+  }
+}
+
+proof fn crowd_joins_corner(
+  corner: Sales,
+  owners: [Range],
+  range: Range,
+  raised: Int,
+  lowered: Int,
+) {
+  require corner.scale == 1, corner.fit(owners), raised >= 0, lowered >= 0
+
+  spec joined = corner.and_also(at_corner(range, raised, lowered))
+  spec (low, high) = (range.low.value(), range.high.value())
+  claim joined.fit(owners + crowd.repeated(range, raised + lowered))
+  claim joined.total() == corner.total() + raised * high + lowered * low
+  claim joined.squares() == corner.squares() + raised * (high * high) + lowered * (low * low)
+
+  prove at_corner(range, raised, lowered).fit(crowd.repeated(range, raised + lowered))
+  measures.sales_join(
+    corner,
+    owners,
+    at_corner(range, raised, lowered),
+    crowd.repeated(range, raised + lowered),
+  )
+  repeated_amounts(high, raised)
+  repeated_amounts(low, lowered)
+}
+
+proof fn repeated_amounts(amount: Int, count: Int) {
+  require count >= 0
+
+  claim crowd.repeated(amount, count).sum() == count * amount
+  claim crowd.repeated(amount, count).sum(each => each * each) == count * (amount * amount)
+
+  if count > 0 { repeated_amounts(amount, count - 1) }
+}
