@@ -4,7 +4,7 @@ import ./crowd { Crowd, members }
 import ./measures { Sales }
 import ./packing
 import ./range { Range }
-import ./tail { Tail, is_division }
+import ./tail { Tail, Unlisted, is_division }
 
 pub data Extremes {
   // At their most even, they're a few owners whose sales are exact, and countless tiny ones who
@@ -24,11 +24,31 @@ pub fn Extremes.of(tails: [Tail]) -> Extremes {
   claim if tail.all_exact(tails) { result.is_empty() }
 
   leaders = tails.map(each => Range { low: each.one_at_least, high: each.one_at_least })
-  Extremes {
+  extremes = Extremes {
     leaders,
     dust: tail.total_of(tails).high.sub(Range.sum_of(leaders).high),
     crowds: packing.crowds(tails),
   }
+
+  prove every unlisted: Unlisted {
+    if unlisted.fit(tails) { extremes.cover(unlisted.by_owner(tails)) }
+  } by {
+    places = members(extremes.crowds)
+    tail.segments_add_up(unlisted, tails)
+    prove extremes.leaders.sum(leader => leader.low.value() * leader.low.value())
+      == tails.sum(each => each.one_at_least.value() * each.one_at_least.value())
+    prove extremes.leaders.sum(leader => leader.low.value()) + extremes.dust.value()
+      == tails.sum(each => each.total.high.value())
+    prove tails.sum(each => each.total.low.value()) >= 0
+    prove extremes.is_as_even_as(unlisted.by_owner(tails))
+    packing.packing_is_worst(unlisted, tails, places)
+    prove extremes.is_as_uneven_as(
+      unlisted.by_owner(tails),
+      packing.packed(unlisted, tails, places.size),
+    )
+  }
+
+  extremes
 }
 
 // However much the others really sell, it's between the two extremes.

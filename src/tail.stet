@@ -1,4 +1,6 @@
 // What's known of the owners that a case doesn't list, and what the claims mean by their sales.
+part proofs/tail
+
 import big { Integer }
 import ./measures { Sales }
 import ./range { Range }
@@ -61,9 +63,19 @@ pub fn total_of(tails: [Tail]) -> Range {
     if is_division(others, tails) { result.allows(others.total(), others.scale) }
   }
 
-  claim if all_exact(tails) { result.is_exact() }
+  claim result.high.value() == tails.sum(tail => tail.total.high.value())
+  claim if all_exact(tails) { result.is_exact() and result.high.is_zero() }
 
-  Range.sum_of(tails.map(tail => tail.total))
+  total = Range.sum_of(tails.map(tail => tail.total))
+  prove every unlisted: Unlisted {
+    if unlisted.fit(tails) {
+      total.allows(unlisted.by_owner(tails).total(), unlisted.scale)
+    }
+  } by {
+    segments_add_up(unlisted, tails)
+  }
+
+  total
 }
 
 // Even an exact total can be divided in many ways, unless it's zero.
