@@ -65,6 +65,14 @@ pub fn Market.lineup(self, figures: [Figure], tails: [Tail], merging: Set<Text>)
     owners_fit(truth, rivals, lineup.rivals)
   }
 
+  prove every truth: Truth {
+    if truth.fits_all(figures, tails) {
+      is_division(truth.unlisted().by_owner(lineup.tails), lineup.tails)
+    }
+  } by {
+    prove truth.unlisted().fit(lineup.tails)
+  }
+
   proof exact_figures_add_up(lineup.parties, parties)
   proof exact_figures_add_up(lineup.rivals, rivals)
   lineup

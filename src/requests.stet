@@ -9,7 +9,7 @@ import ./market { Figure, Lineup, Market, owners_of }
 import ./missing { Missing }
 import ./range { Range }
 import ./case_file { Case }
-import ./tail { Question, Tail }
+import ./tail { Question, Tail, Unlisted, is_division }
 import ./truth { Truth }
 import ./verdict { Effect, Threshold, Verdict }
 
@@ -59,6 +59,25 @@ pub spec fn Request.keeps_promises(self, market: Market, case: Case) -> Bool {
   }
 }
 
+// Each tail's total is requested if it's a range, and its largest owner unless nothing is sold.
+spec fn asks_each_question(requests: [Request], tails: [Tail]) -> Bool {
+  every asked: Tail, question: Question {
+    times_asked(requests, asked, question)
+      == if is_open(asked, question) { tails.count_of(asked) } else { 0 }
+  }
+}
+
+spec fn is_open(asked: Tail, question: Question) -> Bool {
+  match question {
+    :total => asked.total.low.value() < asked.total.high.value()
+    :largest => asked.total.high.value() > 0
+  }
+}
+
+spec fn times_asked(requests: [Request], asked: Tail, question: Question) -> Int {
+  requests.count(request => request.figure == :others(asked, question))
+}
+
 // Returns a request for each of an unresolved market's missing figures, with the best first.
 pub fn rank(case: Case, market: Market, whole: Effect, max_splits: Size) -> List<Request> {
   claim if succeeds {
@@ -78,23 +97,20 @@ pub fn rank(case: Case, market: Market, whole: Effect, max_splits: Size) -> List
   }
 
   claim if succeeds {
-    every asked: Tail, question: Question {
-      result.count(request => request.figure == :others(asked, question))
-        == if market.segments.has(asked.segment) and not asked.range_of(question).is_exact() {
-          case.tails.count_of(asked)
-        } else {
-          0
-        }
-    }
+    asks_each_question(result, case.tails.filter(each => market.segments.has(each.segment)))
   }
 
+  // So there's something to request, unless the market's bounds are single values.
   claim if succeeds and result.is_empty() { market.is_exact(case.figures, case.tails) }
 
   splits = min(max_splits, max_splits_per_part)
   figures = case.figures.filter(figure => market.includes(figure))
   var requests = List<Request>()
   for at, figure in figures {
-    invariant every request in requests { request.keeps_promises(market, case) }
+    invariant every request in requests {
+      request.figure is :listed(_) and request.keeps_promises(market, case)
+    }
+
     invariant every other: Figure {
       requests.count(request => request.figure == :listed(other))
         == if other.sales.is_exact() { 0 } else { figures[..at].count_of(other) }
@@ -104,15 +120,23 @@ pub fn rank(case: Case, market: Market, whole: Effect, max_splits: Size) -> List
     requests.push(try_each_part(case, market, figures, at, whole, splits))
   }
 
-  lineup = market.lineup(case.figures, case.tails, case.merging)
-  for at, asked in lineup.tails {
-    for question in Question.all {
-      if asked.range_of(question).is_exact() { continue }
-      requests.push(try_each_answer(lineup, at, question, case.thresholds, whole, splits))
+  spec listed = requests
+  about_others = ask_about_others(case, market, whole, splits)
+  spec unlisted = about_others
+  requests.append(about_others)
+  requests.sort_by(request => (-request.settled_parts, -request.narrowing))
+  spec tails = case.tails.filter(each => market.segments.has(each.segment))
+  proof ranking_keeps_questions(listed, unlisted, requests, tails)
+  prove if requests.is_empty() { market.is_exact(case.figures, case.tails) } by {
+    prove every each in tails {
+      times_asked(requests, each, :largest) == 0 and each.total.high.value() == 0
+    }
+
+    prove every figure in figures {
+      listed.count(request => request.figure == :listed(figure)) == 0 and figure.sales.is_exact()
     }
   }
 
-  requests.sort_by(request => (-request.settled_parts, -request.narrowing))
   requests
 }
 
@@ -162,25 +186,100 @@ fn try_each_part(
   request
 }
 
-// The same, for a question about the tail at `at`. No listed owner's range changes.
+// Returns the requests about the market's tails, in the order of their entries, each total first.
+fn ask_about_others(case: Case, market: Market, whole: Effect, max_splits: Size) -> List<Request> {
+  claim if succeeds {
+    every request in result {
+      request.figure is :others(_, _) and request.keeps_promises(market, case)
+    }
+  }
+
+  claim if succeeds {
+    asks_each_question(result, case.tails.filter(each => market.segments.has(each.segment)))
+  }
+
+  lineup = market.lineup(case.figures, case.tails, case.merging)
+  var requests = List<Request>()
+  for at, asked in lineup.tails {
+    invariant every request in requests {
+      request.figure is :others(_, _) and request.keeps_promises(market, case)
+    }
+
+    invariant asks_each_question(requests, lineup.tails[..at])
+
+    spec earlier = requests
+    if not asked.range_of(:total).is_exact() {
+      requests.push(try_each_answer(case, market, lineup, at, :total, whole, max_splits))
+    }
+
+    prove every other: Tail, question: Question {
+      times_asked(requests, other, question)
+        == times_asked(earlier, other, question)
+          + if other == asked and question == :total and is_open(asked, :total) { 1 } else { 0 }
+    }
+
+    spec with_total = requests
+    if not asked.range_of(:largest).is_exact() {
+      requests.push(try_each_answer(case, market, lineup, at, :largest, whole, max_splits))
+    }
+
+    prove every other: Tail, question: Question {
+      times_asked(requests, other, question)
+        == times_asked(with_total, other, question)
+          + if other == asked and question == :largest and is_open(asked, :largest) { 1 } else { 0 }
+    }
+
+    prove every other: Tail {
+      lineup.tails[..at + 1].count_of(other)
+        == lineup.tails[..at].count_of(other) + if other == asked { 1 } else { 0 }
+    }
+  }
+
+  requests
+}
+
+// As `try_each_part`, for a question about the tail at `at`. No listed owner's range changes.
 fn try_each_answer(
+  case: Case,
+  market: Market,
   lineup: Lineup,
   at: Size,
   question: Question,
-  thresholds: [Threshold],
   whole: Effect,
   max_splits: Size,
 ) -> Request {
   require at < lineup.tails.size
+  proved require is_lineup_of(lineup, market, case)
+
+  claim if succeeds {
+    result.figure == :others(lineup.tails[at], question) and result.keeps_promises(market, case)
+  }
 
   asked = lineup.tails[at]
   var request = Request(:others(asked, question))
-  var narrowed = copy lineup
   for part in parts(asked.range_of(question)) {
+    // Each part only adds promises that are true.
+    invariant request.figure == :others(asked, question) and request.keeps_promises(market, case)
+
+    var narrowed = copy lineup
     narrowed.tails[at] = asked.given(question, part)
     effect = narrowed.effect(max_splits)
-    request.record(part, verdict.decide(effect, thresholds))
-    request.narrowing += narrowing(whole, effect, thresholds) / F64(part_count)
+    decided = verdict.decide(effect, case.thresholds)
+    prove every truth: Truth {
+      merger = truth.merger(market, case.figures, case.tails, case.merging)
+      if truth.fits_all(case.figures, case.tails)
+          and merger.has_sales()
+          and part.allows(truth.unlisted().answer(question, asked.segment), truth.scale) {
+        decided.is_true_of(merger, case.thresholds)
+      }
+    } by {
+      prove truth.unlisted().fit(lineup.tails)
+      answer_keeps_division(truth.unlisted(), lineup.tails, narrowed.tails, at)
+      prove narrowed.allows(truth.merger(market, case.figures, case.tails, case.merging))
+    }
+
+    request.record(part, decided)
+    request.narrowing += narrowing(whole, effect, case.thresholds) / F64(part_count)
   }
 
   request

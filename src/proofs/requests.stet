@@ -92,3 +92,43 @@ proof fn owners_ignore_ranges(truth: Truth, a: [Figure], b: [Figure]) {
     owners_ignore_ranges(truth, a[..a.size - 1], b[..b.size - 1])
   }
 }
+
+spec fn is_lineup_of(lineup: Lineup, market: Market, case: Case) -> Bool {
+  lineup.tails == case.tails.filter(each => market.segments.has(each.segment))
+    and every truth: Truth {
+      merger = truth.merger(market, case.figures, case.tails, case.merging)
+      if truth.fits_all(case.figures, case.tails) and merger.has_sales() { lineup.allows(merger) }
+    }
+}
+
+// If the true answer is in the part that's tried, the true division is still among those screened.
+proof fn answer_keeps_division(unlisted: Unlisted, tails: [Tail], narrowed: [Tail], at: Int) {
+  require 0 <= at < tails.size, narrowed.size == tails.size, unlisted.fit(tails)
+  require every i in 0..tails.size { i == at or narrowed[i] == tails[i] }
+  require narrowed[at].segment == tails[at].segment, unlisted.fit_one(narrowed[at])
+
+  claim is_division(unlisted.by_owner(tails), narrowed)
+
+  prove unlisted.fit(narrowed)
+  prove every seller in unlisted.sellers { seller.across(narrowed) == seller.across(tails) }
+  prove unlisted.by_owner(narrowed) == unlisted.by_owner(tails)
+}
+
+proof fn ranking_keeps_questions(
+  listed: [Request],
+  unlisted: [Request],
+  ranked: [Request],
+  tails: [Tail],
+) {
+  require every request in listed { request.figure is :listed(_) }
+  require asks_each_question(unlisted, tails), is_permutation(ranked, listed + unlisted)
+
+  claim asks_each_question(ranked, tails)
+
+  prove every asked: Tail, question: Question {
+    times_asked(ranked, asked, question) == times_asked(unlisted, asked, question)
+  } by {
+    prove times_asked(listed, asked, question) == 0
+    prove times_asked(ranked, asked, question) == times_asked(listed + unlisted, asked, question)
+  }
+}
