@@ -121,8 +121,6 @@ fn is_greatest_concentration(
     ) {
       return false
     }
-
-    proof concentration_is_met(end, over, everyone)
   }
 
   if not uneven.is_never_positive(over, owners, others.crowds, answer.splits) { return false }
@@ -203,7 +201,6 @@ fn is_greatest_increase(end: Fraction, parties: [Range], rivals: [Range], level:
   } by {
     measures.total_is_in_range(ours, parties)
     measures.total_is_in_range(theirs, rivals)
-    prove under.of(ours) >= 0
     rivals_dilute(
       end.numerator.value(),
       ours.total() + outside.value() * ours.scale,

@@ -35,7 +35,6 @@ pub proof fn one_more(owners: [Range], crowds: [Crowd], at: Int) {
     == before.sum(owner => owner.low.value() * owner.low.value())
       + size * (sales.low.value() * sales.low.value())
 
-  prove crowds[..at + 1][..at] == crowds[..at]
   repeated_ranges(sales, size)
 }
 

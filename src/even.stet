@@ -47,14 +47,8 @@ pub fn is_least_at(gap: Gap, owners: [Range], dust: Integer, level: Fraction) ->
     mul_nonnegative(least.value() + pull.value() * gap.outside.value(), sales.scale)
     total = sales.total() + dust.value() * sales.scale
     tangent_is_linear(gap, at, sales, sums.total.value(), total, pull.value(), base_slope.value())
-    prove base_slope.value() * total
-      == base_slope.value() * sales.total() + base_slope.value() * dust.value() * sales.scale
     prove tangent(gap, at, sales, sums.total.value(), total) >= 0
-    mul_nonnegative(dust.value(), sales.scale)
-    prove total >= 0
-    prove at.amounts.size == sales.amounts.size
     prove sums.total.value() > 0
-    prove gap.at(sums.total.value(), at.squares(), at.scale) == 0
     tangent_is_below(gap, at, sales, sums.total.value(), total)
   }
 

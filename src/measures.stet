@@ -150,8 +150,6 @@ pub proof fn squares_are_in_range(sales: Sales, owners: [Range]) {
     squares_are_in_range(rest, owners[..owners.size - 1])
     total_is_in_range(rest, owners[..owners.size - 1])
     prove amount >= 0
-    prove sales.total() == rest.total() + amount
-      and sales.squares() == rest.squares() + amount * amount
   }
 }
 

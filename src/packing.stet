@@ -45,11 +45,11 @@ pub fn crowds(tails: [Tail]) -> List<Crowd> {
 
   var layers = List<Layer>()
   for at, each in tails {
+    // The layers so far add up to each place's share of the tails so far.
     invariant are_layers_of(layers, tails[..at])
 
     more = layers_of(each)
     proof layers_join(layers, more, tails[..at], each)
-    prove tails[..at + 1] == tails[..at] + [each]
     layers.append(more)
   }
 

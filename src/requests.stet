@@ -201,10 +201,6 @@ fn ask_about_others(case: Case, market: Market, whole: Effect, max_splits: Size)
   lineup = market.lineup(case.figures, case.tails, case.merging)
   var requests = List<Request>()
   for at, asked in lineup.tails {
-    invariant every request in requests {
-      request.figure is :others(_, _) and request.keeps_promises(market, case)
-    }
-
     invariant asks_each_question(requests, lineup.tails[..at])
 
     spec earlier = requests
@@ -275,7 +271,6 @@ fn try_each_answer(
     } by {
       prove truth.unlisted().fit(lineup.tails)
       answer_keeps_division(truth.unlisted(), lineup.tails, narrowed.tails, at)
-      prove narrowed.allows(truth.merger(market, case.figures, case.tails, case.merging))
     }
 
     request.record(part, decided)

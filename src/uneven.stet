@@ -24,12 +24,6 @@ pub fn is_never_positive(gap: Gap, owners: [Range], crowds: [Crowd], splits: [Sp
       if sales.fit(everyone) { gap.of(sales) <= 0 }
     } by {
       measures.squares_are_in_range(sales, everyone)
-      product_grows(
-        gap.squares_weight.value(),
-        sales.squares(),
-        gap.total_weight.value(),
-        sales.total() * sales.total(),
-      )
     }
 
     return true
@@ -82,7 +76,6 @@ pub fn is_zero_at_corner(
     lowered = each_crowd.size.sub(raised)
     if raised.negative or lowered.negative { return false }
     sums = sums.plus(raised, each_crowd.sales.high).plus(lowered, each_crowd.sales.low)
-    proof crowd.one_more(owners, crowds, at)
     proof crowd_joins_corner(
       corner,
       owners + members(crowds[..at]),

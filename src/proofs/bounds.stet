@@ -7,12 +7,6 @@ proof fn rivals_dilute(weight: Int, smaller: Int, larger: Int) {
   claim weight * (smaller * smaller) <= weight * (larger * larger)
 }
 
-proof fn concentration_is_met(end: Fraction, over: Gap, owners: [Range]) {
-  require over.compares_concentration(end), over.reaches_zero(owners, 0)
-
-  claim is_possible_concentration(end.value(), owners)
-}
-
 proof fn concentration_is_approached(end: Fraction, over: Gap, owners: [Range], dust: Int) {
   require over.compares_concentration(end), over.reaches_zero(owners, dust)
 
@@ -38,7 +32,6 @@ proof fn dust_is_least(end: Fraction, over: Gap, owners: [Range], others: Extrem
     prove over.with_dust(sales.and_also(leaders), others.dust.value()) >= 0
     prove over.total_weight.value() * (most * most)
       <= over.squares_weight.value() * (sales.squares() + leaders.squares())
-    prove theirs.total() <= leaders.total() + others.dust.value() * sales.scale
     rivals_dilute(over.total_weight.value(), sales.total() + theirs.total(), most)
     mul_monotonic(
       sales.squares() + leaders.squares(),
@@ -64,7 +57,6 @@ proof fn crowds_are_greatest(end: Fraction, over: Gap, owners: [Range], others: 
       if others.is_as_uneven_as(theirs, packed) { over.of(sales.and_also(theirs)) <= 0 }
     } by {
       measures.sales_join(sales, owners, packed, members(others.crowds))
-      measures.sums_join(sales, theirs)
       prove over.of(sales.and_also(packed)) <= 0
       mul_monotonic(
         sales.and_also(theirs).squares(),

@@ -57,33 +57,18 @@ proof fn share_by_division(total: Integer, limit: Int, division: big.Division, p
   require total.value() == full * limit + remainder, 0 <= remainder < limit
 
   claim divides_as(total, limit, division, place)
-
-  if place.index < full { mul_monotonic(place.index + 1, full, limit) }
-  if place.index > full { mul_monotonic(full + 1, place.index, limit) }
 }
 
 proof fn layers_join(layers: [Layer], more: [Layer], tails: [Tail], next: Tail) {
   require are_layers_of(layers, tails), are_layers_of(more, [next])
 
   claim are_layers_of(layers + more, tails + [next])
-
-  prove every place: Place {
-    low_of(layers + more, place) == low_of(layers, place) + low_of(more, place)
-      and high_of(layers + more, place) == high_of(layers, place) + high_of(more, place)
-      and low_at(tails + [next], place) == low_at(tails, place) + low_at([next], place)
-      and high_at(tails + [next], place) == high_at(tails, place) + high_at([next], place)
-  }
 }
 
 proof fn order_is_ignored(layers: [Layer], sorted: [Layer], tails: [Tail]) {
   require are_layers_of(layers, tails), is_permutation(sorted, layers)
 
   claim are_layers_of(sorted, tails)
-
-  prove every place: Place {
-    low_of(sorted, place) == low_of(layers, place)
-      and high_of(sorted, place) == high_of(layers, place)
-  }
 }
 
 proof fn ended_layers_add_nothing(layers: [Layer], place: Place) {
@@ -118,9 +103,7 @@ proof fn crowd_is_stacked(stacked: [Crowd], next: Crowd, layers: [Layer], at: In
     next.sales.low.value() == low_of(layers, Place { index })
       and next.sales.high.value() == high_of(layers, Place { index })
   } by {
-    ended_layers_add_nothing(layers[..at], Place { index })
     longer_layers_add_all(layers[at..], Place { index })
-    prove layers == layers[..at] + layers[at..]
   }
 }
 
@@ -130,18 +113,6 @@ proof fn stack_is_line(places: [Range], layers: [Layer], tails: [Tail]) {
   claim is_line(places, tails)
 
   ended_layers_add_nothing(layers, Place { index: places.size })
-  nothing_is_left(tails, Place { index: places.size })
-}
-
-proof fn nothing_is_left(tails: [Tail], place: Place) {
-  claim high_at(tails, place) >= 0
-  claim if high_at(tails, place) == 0 {
-    every each in tails {
-      each.total.high.value() <= place.index * each.each_at_most.value()
-    }
-  }
-
-  if not tails.is_empty() { nothing_is_left(tails[..tails.size - 1], place) }
 }
 
 // What a place has once these owners' sales are packed.
@@ -221,8 +192,6 @@ proof fn spreading_adds_squares(a: Int, b: Int, larger: Int, smaller: Int) {
   require a + b == larger + smaller, larger >= a, larger >= b
 
   claim a * a + b * b <= larger * larger + smaller * smaller
-
-  mul_nonnegative(larger - a, larger - b)
 }
 
 // So pouring an owner's sales into the first `count` places loses no sales, and no squares.
@@ -237,14 +206,14 @@ proof fn pour(unlisted: Unlisted, seller: Seller, tails: [Tail], count: Int) {
   claim before.total() + sold == after.total() + left
   claim before.squares() + sold * sold <= after.squares() + left * left
 
-  if count == 0 {
-    prove left == sold
-  } else {
+  if count > 0 {
     place = Place { index: count - 1 }
     pour(unlisted, seller, tails, count - 1)
     pour_one_place(unlisted, seller, tails, place)
     packed_grows(unlisted, tails, count)
     packed_grows(with_seller(unlisted, seller), tails, count)
+
+    // This is where squares are gained: two amounts become a larger one and a smaller one.
     spreading_adds_squares(
       packed_at(unlisted, tails, place),
       carried_to(unlisted, seller, tails, place),
@@ -283,7 +252,6 @@ proof fn nobody_packs_nothing(unlisted: Unlisted, tails: [Tail], count: Int) {
 
   if count > 0 {
     nobody_packs_nothing(unlisted, tails, count - 1)
-    packed_grows(unlisted, tails, count)
     prove every each in tails {
       (count - 1) * (each.each_at_most.value() * unlisted.scale) >= 0
     }
@@ -307,15 +275,10 @@ proof fn pour_everyone(unlisted: Unlisted, tails: [Tail], count: Int) {
   if unlisted.sellers.last() is some(last) {
     earlier = Unlisted { ..unlisted, sellers: unlisted.sellers[..unlisted.sellers.size - 1] }
     prove with_seller(earlier, last) == unlisted
-    prove is_within_limits(last, tails, unlisted.scale)
-    prove every each in tails { earlier.total_in(each.segment) >= 0 } by {
-      prove every seller in earlier.sellers { seller.of(each.segment) >= 0 }
-    }
 
     pour_everyone(earlier, tails, count)
     pour(earlier, last, tails, count)
     prove carried_to(earlier, last, tails, Place { index: count }) == 0
-    prove unlisted.by_owner(tails).amounts == earlier.by_owner(tails).amounts + [last.across(tails)]
   } else {
     nobody_packs_nothing(unlisted, tails, count)
   }
@@ -325,10 +288,6 @@ proof fn share_scales(total: Int, limit: Int, place: Place, scale: Int) {
   require scale > 0
 
   claim share(total * scale, limit * scale, place) == share(total, limit, place) * scale
-
-  left = total - place.index * limit
-  prove total * scale - place.index * (limit * scale) == left * scale
-  if left <= limit { mul_monotonic(left, limit, scale) } else { mul_monotonic(limit, left, scale) }
 }
 
 proof fn place_is_in_range(unlisted: Unlisted, tails: [Tail], place: Place) {
@@ -339,7 +298,6 @@ proof fn place_is_in_range(unlisted: Unlisted, tails: [Tail], place: Place) {
 
   if tails.last() is some(last) {
     place_is_in_range(unlisted, tails[..tails.size - 1], place)
-    prove unlisted.fit_one(last)
     share_scales(last.total.low.value(), last.each_at_most.value(), place, unlisted.scale)
     share_scales(last.total.high.value(), last.each_at_most.value(), place, unlisted.scale)
   }
@@ -359,13 +317,5 @@ pub proof fn packing_is_worst(unlisted: Unlisted, tails: [Tail], places: [Range]
     place_is_in_range(unlisted, tails, Place { index })
   }
 
-  prove every each in tails {
-    unlisted.total_in(each.segment) <= places.size * (each.each_at_most.value() * unlisted.scale)
-  } by {
-    prove unlisted.fit_one(each)
-    mul_monotonic(each.total.high.value(), places.size * each.each_at_most.value(), unlisted.scale)
-  }
-
-  prove every seller in unlisted.sellers { is_within_limits(seller, tails, unlisted.scale) }
   pour_everyone(unlisted, tails, places.size)
 }

@@ -14,19 +14,13 @@ pub proof fn segments_add_up(unlisted: Unlisted, tails: [Tail]) {
     earlier = tails[..tails.size - 1]
     segments_add_up(unlisted, earlier)
     prove unlisted.fit_one(last)
-    prove every seller in unlisted.sellers { seller.across(earlier) >= 0 } by {
-      prove every tail in earlier { seller.of(tail.segment) >= 0 }
-    }
 
-    prove tails == earlier + [last]
     one_more_segment(unlisted, earlier, last)
     least = last.one_at_least.value() * scale
     mul_nonnegative(
       unlisted.largest_in(last.segment) - least,
       unlisted.largest_in(last.segment) + least,
     )
-  } else {
-    prove others.total() == 0 and others.squares() >= 0
   }
 }
 
@@ -47,8 +41,6 @@ proof fn one_more_segment(unlisted: Unlisted, tails: [Tail], next: Tail) {
     (had, sold) = (last.across(tails), last.of(next.segment))
     one_more_segment(earlier, tails, next)
     prove last.across(tails + [next]) == had + sold
-    prove before.amounts == earlier.by_owner(tails).amounts + [had]
-    prove after.amounts == earlier.by_owner(tails + [next]).amounts + [had + sold]
     prove largest == max(earlier.largest_in(next.segment), sold)
     mul_nonnegative(had, sold)
   }

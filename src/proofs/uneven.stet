@@ -118,7 +118,6 @@ proof fn crowd_joins_corner(
   claim joined.total() == corner.total() + raised * high + lowered * low
   claim joined.squares() == corner.squares() + raised * (high * high) + lowered * (low * low)
 
-  prove at_corner(range, raised, lowered).fit(crowd.repeated(range, raised + lowered))
   measures.sales_join(
     corner,
     owners,
