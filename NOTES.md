@@ -1,7 +1,7 @@
 # Notes
 
 ## Open questions about the spec
-- **How should an analyst enter the answer to a request for the largest of the others?** `each_at_most` takes its upper end, but no key says that one owner sells at least so much, which is the part that can flag a market. For now, that owner has to be moved from `others` to `sales`.
+- **How should an analyst enter the answer to a request for the largest of the others?** `each_at_most` takes its upper end, but no key says that one owner sells at least so much, which is the part that can flag a market. For now, that owner has to be moved from `others` to `sales`, with its sales in every segment.
 
 ## Rules that must always hold
 1. A market is cleared or flagged only when its entire bound supports that verdict.

@@ -17,47 +17,71 @@ Part of that report is:
                     flagged if it's 40 to 76
                     clear if it's 148 to 256
 
-- `--json` prints exact fractions and every data request. Like the text, it begins with how the file was understood: `merging_owners`, `groups` and `segments_in_no_market`. Read those, since a misspelled owner or segment can be valid and still change a verdict. It has no `most_worth_requesting` if every market is settled.
+- `--json` prints exact fractions and every data request. Like the text, it begins with how the file was understood: `merging_owners`, `groups`, `others` if there are any, and `segments_in_no_market`. Read those, since a misspelled owner or segment can be valid and still change a verdict. It has no `most_worth_requesting` if every market is settled.
 - `--splits N` limits how often the ranges are split for each bound (1,000 by default). A bound that reaches the limit still holds, and the report says that it may be wider than it has to be.
 - `-` in place of the file reads standard input.
 
 It exits with 0 whatever the verdicts, 2 for a bad file or option, 1 if a bound fails its check, and 3 if output can't be written. A closed pipe ends it quietly with 141, and it exits with 101 if Python's process dies.
 
 ## The case file
-[examples/dairies.json](examples/dairies.json) has every part.
+[examples/dairies.json](examples/dairies.json) has every part but `others`, which is shown below.
 
 | Key | What it lists |
 |-|-|
 | `sales` | A `firm` and a `segment`, with a `value`, or a `low` and a `high`. Give each firm's own sales, without its subsidiaries', in segments that don't overlap. |
+| `others` | A `segment`, the unlisted firms' combined sales there (a `value`, or a `low` and a `high`), and `each_at_most`, the most that any one of their owners sells there. This key is optional. |
 | `groups` | An `owner` and its `firms`, which may own others in turn. This key is optional. |
 | `merger` | Two or more firms or owners. |
 | `markets` | A `name`, and the `segments` that the market includes. |
 | `thresholds` | `concentration_above` (after the merger), `increase_above`, or both. A merger crosses a threshold if it's strictly above each limit there, and crossing any one threshold flags it. |
 
+### A tail of unlisted firms
+In [examples/tail.json](examples/tail.json), three firms are listed, and the rest sell 45, none of them more than 20:
+
+    "others": [{"segment": "milk", "value": 45, "each_at_most": 20}]
+
+There may be any number of them. None is a party or shares an owner with a listed firm, and one that sells in several segments counts once in a market that joins them. The bounds cover every way of dividing their sales, so even an exact total leaves a range:
+
+    Others in milk: 45, at most 20 each
+
+    Milk: unresolved
+      HHI before  1125.00 to 1950.00
+      HHI after   1525.00 to 2350.00
+      Increase    400.00
+      May cross   HHI above 1800 with increase above 100
+      Ask for     the largest of the others in milk (0 to 20): 40% of that range would settle it
+                    clear if it's 0 to 6
+                    flagged if it's 18 to 20
+
+An answer of 18 to 20 means that one unlisted owner sells at least 18, and none more than 20. If their total is a range, that's requested too. In `--json`, these figures have `"others":"largest"` or `"others":"total"` in place of `firm`.
+
 ## How it works
 Python bounds each measure in exact fractions (src/hhi.py), and gives its evidence: where it found each end, and how it split the ranges. Stet reads the case, checks that evidence (src/bounds.stet) and decides. To rank requests, it cuts each missing figure's range into tenths and screens the market again for each. The figure with the most tenths that settle a market comes first, and a tie goes to the one that narrows the undecided bounds most. A tenth counts only if all of it settles the market within 20 splits, whatever higher limit `--splits` gives, so an answer that a request doesn't list may settle it too. An unresolved market takes about 3 seconds with 100 missing figures, and 25 with 300. The time grows with the square of that number.
 
+The others are least concentrated as countless tiny firms, and most concentrated when as few owners as possible sell all that they may, with the same owners first in every segment (src/packing.stet). Owners with the same range are searched as one crowd, so billions of them take about as long as ten. An unresolved market with 100 tails takes about 10 seconds. If a market joins tails whose limits differ a millionfold or more, the splits can run out, and the report says so.
+
 ## What's proved, checked and tested
-The proofs about a market start from the case once it's been read, and end at the numbers that go into a report. "Whatever the true sales are" means any whole or fractional sales within your ranges, as long as something is sold in the market. src/truth.stet and src/measures.stet define them.
+The proofs about a market start from the case once it's been read, and end at the numbers that go into a report. "Whatever the true sales are" means any whole or fractional sales within your ranges, with any number of unlisted owners and any division of their sales within your limits, as long as something is sold in the market. src/truth.stet, src/tail.stet and src/measures.stet define them.
 
 **Checked on every call, by a check that's proved to be enough.** Nothing is proved about the Python. If one of its answers fails the check, the program exits with 1 and shows no verdict.
 - Whatever the true sales are, the HHI before, the HHI after and the increase are inside their bounds, even if the search ran out of splits.
-- If Python calls a bound tight, some sales within the owners' ranges reach each of its ends.
-- When every figure in a market is exact, its upper and lower bounds are equal.
+- If Python calls a bound tight in a market with no others, some sales within the owners' ranges reach each of its ends.
+- When every figure in a market is exact, and any others there have a total of 0, its upper and lower bounds are equal.
 
 **Proved,** for every answer that passes that check:
 - Whatever the true sales are, a market that's clear crosses no threshold, and one that's flagged crosses one. The same goes for every concentration and increase within its bounds. It's unresolved only if the low ends cross none and the high ends cross one.
-- If a request says that some answers would clear or flag a market, and the true figure is among them, then the merger really does cross no threshold, or cross one, whatever the other figures are within their ranges.
-- The ranking has one request for each of the market's missing figures. The parts of a range run from one end to the other with no gaps, and are equal to within a unit.
-- A firm has the same ultimate owner as the firm that owns it, and a firm that nobody owns stays its own owner. No firm has two figures in one segment.
+- If a request says that some answers would clear or flag a market, and the true figure is among them, then the merger really does cross no threshold, or cross one, whatever the other figures are within their ranges. That includes a request for the others' total, or for their largest.
+- An unresolved market has at least one request, and a settled one has none. The ranking has one request for each of the market's missing figures, including the others' total if it's a range, and their largest unless their total is 0. The parts of a range run from one end to the other with no gaps, and are equal to within a unit.
+- A firm has the same ultimate owner as the firm that owns it, and a firm that nobody owns stays its own owner. No firm has two figures in one segment, and no segment has two entries in `others`.
 - The step that reads `sales` gives each entry one figure, with its firm, its segment and that firm's ultimate owner. The step that reads `merger` gives the owners of the firms that it names. Putting those steps together into a case is only tested.
-- A market is screened with one range for each owner, which is the sum of that owner's figures there. After the merger, the parties are one owner and their rivals are as they were.
+- A market is screened with one range for each listed owner, which is the sum of that owner's figures there. After the merger, the parties are one owner and their rivals are as they were.
 - A range is rounded outward, and never to one value. Each rounded end is on the same side of each of its limits as the exact one, so the rounded numbers give the same verdict.
 
 **Only tested:**
 - That Python's answers pass the check, and that the default number of splits makes a small market's bounds tight.
-- Reading the file: its numbers, groups, markets and thresholds, matching its names, and what's refused.
-- That a range is cut into ten parts, that an unresolved market's requests reach the report with the right percentages, and that screening again with one number for an answer gives the verdict that was promised.
+- That a tight bound in a market with others is the narrowest. Its ends are checked against the others' most even and most uneven sales, but it isn't proved that real divisions reach or approach those.
+- Reading the file: its numbers, others, groups, markets and thresholds, matching its names, and what's refused.
+- That a range is cut into ten parts, that an unresolved market's requests reach the report with the right percentages, and that screening again with one number for a listed firm's answer gives the verdict that was promised.
 - The order of the requests, and which figure is most worth requesting.
 - Writing the text and the JSON, including how the file was understood, which number goes on which line, and that a rounded number is within 0.01 of the exact one.
 
