@@ -216,8 +216,20 @@ pub fn Lineup.effect(self, max_splits: Size) -> Effect {
     measures.increase_is_the_difference(merger)
   }
 
+  listed = @after_merger()
+  others = Extremes.of(@tails)
+  outsiders = @rivals + [tail.total_of(@tails)]
+
+  // Each true merger is among the sales that both bounds cover. The proof is slow without this.
+  prove every merger: Merger {
+    if @allows(merger) {
+      bounds.is_market_with(merger.listed_after(), merger.others, listed, others)
+        and measures.is_merger(merger.parties, merger.outsiders(), @parties, outsiders)
+    }
+  }
+
   Effect {
-    after: bounds.concentration(@after_merger(), Extremes.of(@tails), max_splits),
-    increase: bounds.increase(@parties, @rivals + [tail.total_of(@tails)], max_splits),
+    after: bounds.concentration(listed, others, max_splits),
+    increase: bounds.increase(@parties, outsiders, max_splits),
   }
 }
