@@ -264,7 +264,11 @@ def bounds_with_others(case, ranges, tails):
         return search(ranges, lambda point: cost(measure(case, point | others)))
 
     lows, highs = [tail.low for tail in tails], [tail.high for tail in tails]
-    bounds = {name: (least(lambda at: at[name], highs), max(at[name] for at in measured)) for name in MEASURES[:2]}
+    bounds = {}
+    for name in "before", "after":
+        # The low end is a float, whose rounding mustn't lift a single value over a limit that it equals.
+        values = [at[name] for at in measured]
+        bounds[name] = min(least(lambda at: at[name], highs), *values), max(values)
     can_merge = any(high for _, high in ranges.values())
     greatest_increase = -least(lambda at: -at["increase"], lows) if can_merge else 0
     bounds["increase"] = min(at["increase"] for at in measured), greatest_increase
