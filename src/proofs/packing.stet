@@ -252,9 +252,6 @@ proof fn nobody_packs_nothing(unlisted: Unlisted, tails: [Tail], count: Int) {
 
   if count > 0 {
     nobody_packs_nothing(unlisted, tails, count - 1)
-    prove every each in tails {
-      (count - 1) * (each.each_at_most.value() * unlisted.scale) >= 0
-    }
 
     prove packed_at(unlisted, tails, Place { index: count - 1 }) == 0
   }
