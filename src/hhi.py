@@ -118,11 +118,11 @@ def uneven_path(start, crowds):
     The chord is never below the square, and meets it at both ends. Taking the steepest chords first
     gives the greatest sum for each total, so no real sales have a greater sum of squares.
     """
-    point = start
+    total, squares = start
     for low, high, size in steepest_first(crowds):
-        leg = Leg(*point, 1, low + high, 0, low, (high - low) * size)
-        yield leg
-        point = leg.at(leg.length)
+        slope, length = low + high, (high - low) * size
+        yield Leg(total, squares, 1, slope, 0, low, length)
+        total, squares = total + length, squares + slope * length
 
 
 def best_when_even(score, ranges):
@@ -150,7 +150,7 @@ class Cell(NamedTuple):
 
 
 def explore(score, crowds, raised, number):
-    start = sum(low * size for low, _, size in crowds), sum(low * low * size for low, _, size in crowds)
+    start = sum([low * size for low, _, size in crowds]), sum([low * low * size for low, _, size in crowds])
     legs = list(uneven_path(start, crowds))
     ceiling, walked = score.best_corner(start, legs)
     split_at = peak_level = None
@@ -171,8 +171,8 @@ def split(cell):
     Listed owners are halved. A crowd could need thousands of halvings, so it's cut at the peak.
     """
     low, high = cell.split_at
-    rest = [each for each in cell.crowds if each[:2] != cell.split_at]
-    size = sum(each[2] for each in cell.crowds if each[:2] == cell.split_at)
+    rest = [each for each in cell.crowds if each[0] != low or each[1] != high]
+    size = sum([each[2] for each in cell.crowds if each[0] == low and each[1] == high])
     are_listed = size == len(cell.crowds) - len(rest)
     count = (size + 1) // 2 if are_listed else (cell.peak_level - low) // (high - low) + 1
 
