@@ -1,11 +1,11 @@
 # Notes
 
 ## Open questions about the spec
-- **How should an analyst enter the answer to a request for the largest of the others?** `each_at_most` takes its upper end, but no key says that one owner sells at least so much, which is the part that can flag a market. For now, that owner has to be moved from `others` to `sales`, with its sales in every segment.
+- **What should be requested when a market is unresolved, and every total and largest in it is already one value?** Others of "40, at most 12 each, one at least 12" still leave 28 to divide. A largest that's been entered mustn't be asked for again, but rule 7 needs a request. For now, just such a market asks for each of the others, owner by owner. That answer is entered by moving them to `sales`.
 
 ## Rules that must always hold
 1. A market is cleared or flagged only when its entire bound supports that verdict.
-2. Whatever the true sales are, within the ranges that I gave, the true concentration and increase are inside the bounds. That holds however many unlisted owners there are, and however their sales are divided within what I gave.
+2. Whatever the true sales are, within the ranges that I gave, the true concentration and increase are inside the bounds. That holds however many unlisted owners there are, and however their sales are divided within what I gave, including `one_at_least`.
 3. Commonly owned firms count as one, and no sales are counted twice or left out.
 4. When every figure is exact, the upper and lower bounds are equal. An entry in `others` counts as exact only if its total is 0.
 5. When a data request says that an answer would clear or flag a market, it would. That includes a request about the others.
@@ -24,7 +24,10 @@
 - The bounds are the narrowest that cover every total and division of the others. At the low end they add sales and no squares. An end that can only be approached counts as tight, and a verdict goes by that end.
 - A segment may have only others, whose sales count as the market's. It's spelled as in `sales` if it's there. If it's in no market, it's named after those from `sales`.
 - A second entry in `others` for a segment is refused, and so is an `each_at_most` that's missing or not above 0.
-- An entry in `others` has up to two missing figures: its total, if that's a range, and its largest owner's sales, from 0 to the lesser of `each_at_most` and the total's high, unless that's 0. An answer of 3 to 3.5 for the largest means that one owner sells at least 3 there, so the total is at least 3, and that none sells more than 3.5.
+- `one_at_least` says that one unlisted owner sells at least that much in the segment. Those of two segments may or may not be the same owner. A 0 is the same as leaving it out, and neither report shows it.
+- A `one_at_least` above the total's low becomes that low, in both reports and in requests. One that's negative, above `each_at_most` or above the total's high is refused.
+- An entry in `others` has up to two missing figures: its total, and its largest owner's sales, from `one_at_least` to the lesser of `each_at_most` and the total's high. Neither is requested if its range is one value. An answer of 3 to 3.5 for the largest means that one owner sells at least 3 there, so the total is at least 3, and that none sells more than 3.5.
+- An unresolved market with no missing figure requests each of the others, once for each entry whose total isn't 0. That request promises no verdict, and counts as settling and narrowing nothing.
 - Both reports list the entries of `others` in order, after the groups. If there are none, or the list is empty, neither mentions them.
 - Names match whatever their case, their spacing and any invisible characters, and are printed as they were first spelled. Accents and punctuation count, and so does the dot of a Turkish i, so "IŞIK" isn't "Işık".
 - A figure that's listed twice, an unknown key, an unknown name in `merger`, `firms` or `segments`, a circle of owners and a market whose sales are all zero are refused. A firm with no sales needs a figure of 0, unless it owns another.
@@ -34,4 +37,4 @@
 - A number may have up to 5,000 digits, and an exponent of up to 5,000 either way.
 - Bounds are printed to two places, rounded outward, and one value is rounded to the nearest. Either gets more places if it needs them to show which side of a limit it's on.
 - The text report shows a market's three best requests. The figure most worth requesting has the most settling tenths over all the unresolved markets, and a full tie goes to the listed firm that's requested first. If a request shows that every answer gives a market the same verdict, that market counts only when no other is in doubt.
-- In a full tie, in one market or across them, the others follow the listed firms, in the order of their entries, with a total before its largest.
+- In a full tie, in one market or across them, the others follow the listed firms, in the order of their entries, with a total before its largest, and a request for each of them last.
