@@ -65,7 +65,16 @@ data File {
     not thresholds.is_empty(), "needs at least one threshold"
 
 data SalesEntry { firm: Name, segment: Name, value: Sales?, low: Sales?, high: Sales? }
-data OthersEntry { segment: Name, value: Sales?, low: Sales?, high: Sales?, each_at_most: Limit }
+
+data OthersEntry {
+  segment: Name,
+  value: Sales?,
+  low: Sales?,
+  high: Sales?,
+  each_at_most: Limit,
+  one_at_least: Sales?,
+}
+
 data GroupEntry { owner: Name, firms: List<Name> } where not firms.is_empty(), "needs a firm"
 data MarketEntry { name: Name, segments: List<Name> }
 
@@ -168,7 +177,13 @@ fn places_for(file: File) -> Size {
   }
 
   for entry in file.others {
-    for given in [entry.value, entry.low, entry.high, some(entry.each_at_most)] {
+    for given in [
+      entry.value,
+      entry.low,
+      entry.high,
+      some(entry.each_at_most),
+      entry.one_at_least,
+    ] {
       if given is some(amount) { most = max(most, amount.places) }
     }
   }
@@ -238,15 +253,25 @@ fn read_tails(entries: [OthersEntry], places: Size, segments: Names) -> List<Tai
     if seen.has(segment) { fail Invalid { message: "{place}: they're listed twice" } }
     seen.add(segment)
 
-    tails.push(Tail {
-      segment,
-      total: read_range(entry.value, entry.low, entry.high, places, place),
-      each_at_most: entry.each_at_most.units_at(places),
-      one_at_least: Integer.from_int(0),
-    })
+    tails.push(read_tail(entry, segment, places, place))
   }
 
   tails
+}
+
+fn read_tail(entry: OthersEntry, segment: Str, places: Size, place: Str) -> Tail {
+  total = read_range(entry.value, entry.low, entry.high, places, place)
+  each_at_most = entry.each_at_most.units_at(places)
+  one_at_least = entry.one_at_least?.units_at(places) else Integer.from_int(0)
+  if one_at_least.compare(each_at_most) > 0 {
+    fail Invalid { message: "{place}: one_at_least is above each_at_most" }
+  }
+
+  if one_at_least.compare(total.high) > 0 {
+    fail Invalid { message: "{place}: one_at_least is above the most that they sell in all" }
+  }
+
+  Tail { segment, total: total.at_least(one_at_least), each_at_most, one_at_least }
 }
 
 spec fn has_one_per_segment(tails: [Tail]) -> Bool {

@@ -159,6 +159,35 @@ test "the others need a limit above zero" {
   expect problem_with_others(`{"segment": "north", "value": 0}`).contains("each_at_most")
 }
 
+fn one_at_least(least: Str, each_at_most: Str) -> Text {
+  entry = `{"segment": "north", "low": 5, "high": 9, "each_at_most": MOST, "one_at_least": LEAST}`
+  entry.replace("LEAST", least).replace("MOST", each_at_most)
+}
+
+fn tails_of(entries: Str) -> List<Tail> { changed(`"groups"`, with_others(entries)).tails }
+
+test "one_at_least is read into the case's unit, and raises a low that's below it" {
+  expect tails_of(one_at_least("0.125", "7"))
+    == [tail_of("north", range(50_000, 90_000), 70_000, 1250)]
+  expect tails_of(one_at_least("7", "7")) == [tail_of("north", range(700, 900), 700, 700)]
+  expect tails_of(one_at_least("9", "20")) == [tail_of("north", exactly(900), 2000, 900)]
+}
+
+test "a one_at_least of 0 is the same as none" {
+  expect tails_of(one_at_least(each("0", "0.0", "-0"), "7"))
+    == tails_of(`{"segment": "north", "low": 5, "high": 9, "each_at_most": 7}`)
+}
+
+test "a one_at_least that no owner could sell is refused" {
+  place = `sales of the others in "north"`
+  expect problem_with_others(one_at_least("-0.001", "7"))
+    == `"others[0].one_at_least": can't be negative`
+  expect problem_with_others(one_at_least("7.001", "7"))
+    == "{place}: one_at_least is above each_at_most"
+  expect problem_with_others(one_at_least("9.001", "20"))
+    == "{place}: one_at_least is above the most that they sell in all"
+}
+
 test "the others' sales count as a market's" {
   source = valid
     .replace(`["north", "south"]`, `["south", "East"]`)

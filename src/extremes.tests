@@ -3,7 +3,7 @@ import ./exact { Fraction }
 import ./helpers { crowd_of, exactly, fraction, is_same, range, tail_of, whole }
 
 test "at their most even, the others are dust at their high totals" {
-  known = Tail { ..tail_of("b", range(3, 9), 4), one_at_least: whole(3) }
+  known = tail_of("b", range(3, 9), 4, one_at_least: 3)
   others = Extremes.of([tail_of("a", range(50, 60), 5), known])
   expect others.leaders == [exactly(0), exactly(3)] and others.dust == whole(66)
 }
@@ -34,7 +34,15 @@ test "only a total of zero leaves nothing to divide" {
 }
 
 type Small = Int where 0 <= it <= 2
-data Drawn { low: Small, width: Small, limit: Small }
+data Drawn { low: Small, width: Small, limit: Small, least: Small }
+
+// Not every draw of `least` could be sold, so it's cut down to one that can.
+fn Drawn.one_at_least(self) -> Int { min(@least, min(@limit + 1, @low + @width)) }
+
+fn Drawn.tail(self, segment: Str) -> Tail {
+  least = @one_at_least()
+  tail_of(segment, range(max(@low, least), @low + @width), @limit + 1, least)
+}
 
 // Returns every way for four owners to divide a tail in whole numbers.
 fn divisions(drawn: Drawn) -> List<List<Int>> {
@@ -43,7 +51,9 @@ fn divisions(drawn: Drawn) -> List<List<Int>> {
     all = all.flat_map(sales => List.filled_by(drawn.limit + 2, next => sales + [next]))
   }
 
-  all.filter(sales => drawn.low <= sales.sum() <= drawn.low + drawn.width)
+  all
+    .filter(sales => drawn.low <= sales.sum() <= drawn.low + drawn.width)
+    .filter(sales => sales.any(amount => amount >= drawn.one_at_least()))
 }
 
 test "the high end is the greatest of every division of two segments" (
@@ -61,10 +71,8 @@ test "the high end is the greatest of every division of two segments" (
     }
   }
 
-  tails = [("a", a), ("b", b)].map(
-    ((name, drawn)) => tail_of(name, range(drawn.low, drawn.low + drawn.width), drawn.limit + 1)
-  )
-  bound = bounds.concentration([exactly(listed + 1)], Extremes.of(tails), 1000)
+  others = Extremes.of([a.tail("a"), b.tail("b")])
+  bound = bounds.concentration([exactly(listed + 1)], others, 1000)
   expect values.all(value => value.is_above(bound.low) or is_same(value, bound.low))
   expect values.all(value => not value.is_above(bound.high))
   expect bound.is_tight and values.any(value => is_same(value, bound.high))

@@ -26,8 +26,8 @@ pub fn crowd_of(size: Int, sales: Range) -> Crowd { Crowd { sales, size: whole(s
 
 pub fn nobody() -> Extremes { Extremes.of([]) }
 
-pub fn tail_of(segment: Str, total: Range, each_at_most: Int) -> Tail {
-  Tail { segment, total, each_at_most: whole(each_at_most), one_at_least: whole(0) }
+pub fn tail_of(segment: Str, total: Range, each_at_most: Int, one_at_least: Int = 0) -> Tail {
+  Tail { segment, total, each_at_most: whole(each_at_most), one_at_least: whole(one_at_least) }
 }
 
 pub fn is_same(a: Fraction, b: Fraction) -> Bool { not a.is_above(b) and not b.is_above(a) }

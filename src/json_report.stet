@@ -27,7 +27,7 @@ data MarketReport {
   requests: List<RequestReport>,
 }
 
-data TailReport { segment: Text, low: Text, high: Text, each_at_most: Text }
+data TailReport { segment: Text, low: Text, high: Text, each_at_most: Text, one_at_least: Text? }
 data BoundReport { low: Text, high: Text, is_tight: Bool }
 data FigureReport { firm: Text?, others: Text?, segment: Text, low: Text, high: Text }
 data RequestReport { figure: FigureReport, settles_percent: Int, outcomes: List<OutcomeReport> }
@@ -59,6 +59,11 @@ fn tail_report(case: Case, tail: Tail) -> TailReport {
     low: "{case.amount(tail.total.low)}",
     high: "{case.amount(tail.total.high)}",
     each_at_most: "{case.amount(tail.each_at_most)}",
+    one_at_least: if tail.one_at_least.is_zero() {
+      none
+    } else {
+      "{case.amount(tail.one_at_least)}"
+    },
   }
 }
 

@@ -395,3 +395,51 @@ test "JSON names a request about the others in place of a firm" with scenarios {
     expect run_command("--json -", input: case) == printed(expected.replace("\n", ""))
   })
 }
+
+// The listed firms sell 60, and the threshold's limit on the index is the caller's.
+fn three_leaders(others: Str, concentration_above: Str) -> Text {
+  milk_case([("Alder", 20), ("Birch", 10), ("Cedar", 30)], others)
+    .replace("1800", concentration_above)
+}
+
+const one_sells_15 = `{"segment": "milk", "value": 40, "each_at_most": 25, "one_at_least": 15}`
+
+test "knowing that one of the others is large can flag a market" with scenarios {
+  with_tool(() => {
+    expect run_command("-", input: three_leaders(one_sells_15, "2000")) == printed("""
+      Merger: Alder + Birch
+      Others in milk: 40, at most 25 each, one at least 15
+
+      Milk: flagged
+        HHI before  1625.00 to 2250.00
+        HHI after   2025.00 to 2650.00
+        Increase    400.00
+        Crosses     HHI above 2000 with increase above 100
+
+      Every market is settled, so no data is needed.
+      """)
+  })
+}
+
+test "a one_at_least that's out of range exits with 2" with scenarios {
+  others = each(
+    one_sells_15.replace("15", "25.5"),
+    one_sells_15.replace("15", "21").replace(`"value": 40`, `"low": 10, "high": 20`),
+    one_sells_15.replace("15", "-1"),
+  )
+  with_tool(() => {
+    refused = run_command("-", input: three_leaders(others, "2000"))
+    expect refused.exit_code == 2 and refused.stdout == ""
+    expect refused.stderr.contains("one_at_least")
+  })
+}
+
+test "JSON has one_at_least only if it's above 0" with scenarios {
+  others =
+    one_sells_15 + `, {"segment": "cream", "value": 10, "each_at_most": 2, "one_at_least": 0}`
+  with_tool(() => {
+    report = run_command("--json -", input: three_leaders(others, "2000")).stdout
+    expect report.contains(`"each_at_most":"25","one_at_least":"15"},`)
+    expect report.contains(`"each_at_most":"2"}]`)
+  })
+}

@@ -22,6 +22,11 @@ pub fn Range.nearest_to(self, level: Fraction) -> Integer {
 
 pub fn Range.is_exact(self) -> Bool { @low.compare(@high) == 0 }
 
+// Leaves out the sales below `least`, which can't be above the high.
+pub fn Range.at_least(self, least: Integer) -> Range {
+  if least.compare(@low) > 0 { Range { low: least, high: @high } } else { self }
+}
+
 pub fn Range.zero() -> Range {
   Range { low: Integer.from_int(0), high: Integer.from_int(0) }
 }

@@ -58,7 +58,9 @@ fn describe_tail(case: Case, tail: Tail) -> Text {
     describe_range(case, tail.total)
   }
 
-  "Others in {tail.segment}: {total}, at most {case.amount(tail.each_at_most)} each"
+  line = "Others in {tail.segment}: {total}, at most {case.amount(tail.each_at_most)} each"
+  if tail.one_at_least.is_zero() { return line }
+  "{line}, one at least {case.amount(tail.one_at_least)}"
 }
 
 fn describe_finding(case: Case, finding: Finding) -> List<Text> {

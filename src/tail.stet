@@ -5,12 +5,13 @@ import big { Integer }
 import ./measures { Sales }
 import ./range { Range }
 
-// Any number of unlisted owners share `total` in one segment. Only an answer to a request says that
-// one of them sells at least so much, so `one_at_least` is zero in a case as it's read.
+// Any number of unlisted owners share `total` in one segment. The largest of them sells from
+// `one_at_least` to `each_at_most` there.
 pub data Tail { segment: Text, total: Range, each_at_most: Integer, one_at_least: Integer }
   where each_at_most.sign() > 0
     and not one_at_least.negative
     and one_at_least.compare(total.low) <= 0
+    and one_at_least.compare(each_at_most) <= 0
 
 // What can be asked about a tail: its total, or the sales of its largest owner.
 pub type Question = total | largest
@@ -47,11 +48,7 @@ pub fn Tail.given(self, question: Question, part: Range) -> Tail {
     :total => Tail { ..self, total: part }
     :largest => Tail {
       segment: @segment,
-      total: if part.low.compare(@total.low) > 0 {
-        Range { ..@total, low: part.low }
-      } else {
-        @total
-      },
+      total: @total.at_least(part.low),
       each_at_most: part.high,
       one_at_least: part.low,
     }
