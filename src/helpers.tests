@@ -41,6 +41,7 @@ pub fn name_of(figure: Missing?) -> Text {
   match figure {
     some(:listed(listed)) => listed.firm
     some(:others(tail, question)) => "{question.name} in {tail.segment}"
+    some(:each_of(tail)) => "each in {tail.segment}"
     none => "nothing"
   }
 }

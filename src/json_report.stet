@@ -100,6 +100,7 @@ fn figure_report(case: Case, figure: Missing) -> FigureReport {
       low,
       high,
     }
+    :each_of(tail) => FigureReport { firm: none, others: "each", segment: tail.segment, low, high }
   }
 }
 

@@ -443,3 +443,140 @@ test "JSON has one_at_least only if it's above 0" with scenarios {
     expect report.contains(`"each_at_most":"2"}]`)
   })
 }
+
+test "the largest of the others is requested from one_at_least up" with scenarios {
+  case = three_leaders(one_sells_15.replace("15", "7.5"), "2300")
+  with_tool(() => {
+    expect run_command("-", input: case) == printed("""
+      Merger: Alder + Birch
+      Others in milk: 40, at most 25 each, one at least 7.5
+
+      Milk: unresolved
+        HHI before  1456.25 to 2250.00
+        HHI after   1856.25 to 2650.00
+        Increase    400.00
+        May cross   HHI above 2300 with increase above 100
+        Ask for     the largest of the others in milk (7.5 to 25): 40% of that range would settle it
+                      clear if it's 7.5 to 12.75
+                      flagged if it's 23.25 to 25
+
+      Most worth requesting: the largest of the others in milk (7.5 to 25)
+      """)
+  })
+}
+
+test "one_at_least raises the total's low, in JSON and in its requests" with scenarios {
+  others = `
+    {"segment": "milk", "low": 0, "high": 40, "each_at_most": 50, "one_at_least": 20},
+    {"segment": "cream", "value": 10, "each_at_most": 2, "one_at_least": 0}
+    `
+  case = three_leaders(others, "2800")
+    .replace(`"value": 30}`, `"value": 30}, {"firm": "Alder", "segment": "cream", "value": 5}`)
+  expected = `
+    {"merging_owners":["Alder","Birch"],"groups":[],
+    "others":[{"segment":"milk","low":"20","high":"40","each_at_most":"50","one_at_least":"20"},
+    {"segment":"cream","low":"10","high":"10","each_at_most":"2"}],
+    "segments_in_no_market":["cream"],"markets":[{"name":"Milk","verdict":"unresolved",
+    "before":{"low":"1800/1","high":"3000/1","is_tight":true},
+    "after":{"low":"2200/1","high":"6875/2","is_tight":true},
+    "increase":{"low":"400/1","high":"625/1","is_tight":true},
+    "requests":[{"figure":{"others":"total","segment":"milk","low":"20","high":"40"},
+    "settles_percent":40,"outcomes":[{"low":"20","high":"28","verdict":"flagged"}]},
+    {"figure":{"others":"largest","segment":"milk","low":"20","high":"40"},
+    "settles_percent":40,"outcomes":[{"low":"32","high":"40","verdict":"flagged"}]}]}],
+    "most_worth_requesting":{"others":"total","segment":"milk","low":"20","high":"40"}}
+    `
+  with_tool(() => {
+    expect run_command("--json -", input: case) == printed(expected.replace("\n", ""))
+  })
+}
+
+test "a largest that's been entered isn't requested again" with scenarios {
+  others = `{"segment": "milk", "low": 30, "high": 50, "each_at_most": 12, "one_at_least": 12}`
+  case = three_leaders(others, "2300").replace(`"value": 30`, `"low": 20, "high": 40`)
+  with_tool(() => {
+    expect run_command("-", input: case) == printed("""
+      Merger: Alder + Birch
+      Others in milk: 30 to 50, at most 12 each, one at least 12
+
+      Milk: unresolved
+        HHI before  1044.00 to 2424.00
+        HHI after   1444.00 to 2824.00
+        Increase    277.77 to 625.00
+        May cross   HHI above 2300 with increase above 100
+        Ask for     the others in milk (30 to 50): 20% of that range would settle it
+                      clear if it's 46 to 50
+        Ask for     Cedar in milk (20 to 40): would narrow the doubt by about 23%
+
+      Most worth requesting: the others in milk (30 to 50)
+      """)
+  })
+}
+
+test "the large owners in two segments may or may not be the same" with scenarios {
+  case = `
+    {"sales": [{"firm": "Alder", "segment": "milk", "value": 20},
+       {"firm": "Birch", "segment": "milk", "value": 10},
+       {"firm": "Cedar", "segment": "milk", "value": 30},
+       {"firm": "Birch", "segment": "oat drinks", "value": 10},
+       {"firm": "Elm", "segment": "oat drinks", "value": 30}],
+     "others": [{"segment": "milk", "value": 40, "each_at_most": 25, "one_at_least": 15},
+       {"segment": "oat drinks", "low": 10, "high": 60, "each_at_most": 30, "one_at_least": 20}],
+     "merger": ["Alder", "Birch"],
+     "markets": [{"name": "Milk", "segments": ["milk"]},
+       {"name": "Milk and substitutes", "segments": ["milk", "oat drinks"]}],
+     "thresholds": [{"concentration_above": 1800, "increase_above": 100}]}
+    `
+  with_tool(() => {
+    expect run_command("-", input: case) == printed("""
+      Merger: Alder + Birch
+      Others in milk: 40, at most 25 each, one at least 15
+      Others in oat drinks: 20 to 60, at most 30 each, one at least 20
+
+      Milk: flagged
+        HHI before  1625.00 to 2250.00
+        HHI after   2025.00 to 2650.00
+        Increase    400.00
+        Crosses     HHI above 1800 with increase above 100
+
+      Milk and substitutes: unresolved
+        HHI before  806.25 to 2024.23
+        HHI after   1006.25 to 2301.04
+        Increase    200.00 to 312.50
+        May cross   HHI above 1800 with increase above 100
+        Ask for     the others in oat drinks (20 to 60): would narrow the doubt by about 25%
+        Ask for     the largest of the others in milk (15 to 25): would narrow the doubt by about 13%
+        Ask for     the largest of the others in oat drinks (20 to 30): would narrow the doubt by about 8%
+
+      Most worth requesting: the others in oat drinks (20 to 60)
+      """)
+  })
+}
+
+test "a market that's unresolved with its total and largest known still has a request"
+    with scenarios {
+  others = `{"segment": "milk", "value": 40, "each_at_most": 12, "one_at_least": 12}`
+  with_tool(() => {
+    expect run_command("-", input: three_leaders(others, "2000")) == printed("""
+      Merger: Alder + Birch
+      Others in milk: 40, at most 12 each, one at least 12
+
+      Milk: unresolved
+        HHI before  1544.00 to 1848.00
+        HHI after   1944.00 to 2248.00
+        Increase    400.00
+        May cross   HHI above 2000 with increase above 100
+        Ask for     each of the others in milk (0 to 12): only who sells what is still in doubt
+
+      Most worth requesting: each of the others in milk (0 to 12)
+      """)
+
+    figure = `{"others":"each","segment":"milk","low":"0","high":"12"}`
+    ending = `
+      "requests":[{"figure":FIGURE,"settles_percent":0,"outcomes":[]}]}],"most_worth_requesting":FIGURE}
+      `
+    expect run_command("--json -", input: three_leaders(others, "2000")).stdout
+      .trim()
+      .ends_with(ending.replace("FIGURE", figure))
+  })
+}

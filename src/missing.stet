@@ -1,16 +1,21 @@
 // The figures that an analyst can be asked for.
+import big { Integer }
 import ./market { Figure }
 import ./range { Range }
 import ./tail { Question, Tail }
 import ./truth { Truth }
 
-pub type Missing = listed(Figure) | others(tail: Tail, question: Question)
+pub type Missing =
+  | listed(Figure)
+  | others(tail: Tail, question: Question)
+  | each_of(Tail)  // what every one of a tail's owners sells
 
 // Returns the range that its answer is in.
 pub fn Missing.sales(self) -> Range {
   match self {
     :listed(figure) => figure.sales
     :others(tail, question) => tail.range_of(question)
+    :each_of(tail) => Range { ..tail.range_of(:largest), low: Integer.from_int(0) }
   }
 }
 
@@ -18,6 +23,9 @@ pub spec fn Missing.true_answer(self, truth: Truth) -> Int {
   match self {
     :listed(figure) => truth.of(figure)
     :others(tail, question) => truth.unlisted().answer(question, tail.segment)
+
+    // They're all in a range from zero just when the largest is.
+    :each_of(tail) => truth.unlisted().largest_in(tail.segment)
   }
 }
 
@@ -25,6 +33,11 @@ pub spec fn Missing.true_answer(self, truth: Truth) -> Int {
 pub fn Missing.tie_order(self, tails: [Tail]) -> (Int, Int) {
   match self {
     :listed(_) => (0, 0)
-    :others(tail, question) => (1 + (tails.find(tail) else panic("it's the case's")), Int(question))
+    :others(tail, question) => (entry_number(tails, tail), Int(question))
+    :each_of(tail) => (entry_number(tails, tail), Question.all.size)
   }
+}
+
+fn entry_number(tails: [Tail], tail: Tail) -> Int {
+  1 + (tails.find(tail) else panic("it's the case's"))
 }

@@ -90,7 +90,9 @@ fn describe_finding(case: Case, finding: Finding) -> List<Text> {
 
 fn describe_request(case: Case, request: Request) -> List<Text> {
   percent = (100.0 * request.narrowing).to_fixed(0)
-  worth = if request.settled_parts > 0 {
+  worth = if request.figure is :each_of(_) {
+    "only who sells what is still in doubt"
+  } else if request.settled_parts > 0 {
     "{request.settled_percent()}% of that range would settle it"
   } else {
     "would narrow the doubt by about {percent}%"
@@ -111,6 +113,7 @@ fn describe_figure(case: Case, figure: Missing) -> Text {
     :listed(listed) => "{listed.firm} in {listed.segment}"
     :others(tail, :total) => "the others in {tail.segment}"
     :others(tail, :largest) => "the largest of the others in {tail.segment}"
+    :each_of(tail) => "each of the others in {tail.segment}"
   }
 
   "{name} ({describe_range(case, figure.sales())})"

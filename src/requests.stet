@@ -59,7 +59,7 @@ pub spec fn Request.keeps_promises(self, market: Market, case: Case) -> Bool {
   }
 }
 
-// Each tail's total is requested if it's a range, and its largest owner unless nothing is sold.
+// Each tail's total and its largest owner's sales are requested, unless they're one value.
 spec fn asks_each_question(requests: [Request], tails: [Tail]) -> Bool {
   every asked: Tail, question: Question {
     times_asked(requests, asked, question)
@@ -70,7 +70,8 @@ spec fn asks_each_question(requests: [Request], tails: [Tail]) -> Bool {
 spec fn is_open(asked: Tail, question: Question) -> Bool {
   match question {
     :total => asked.total.low.value() < asked.total.high.value()
-    :largest => asked.total.high.value() > 0
+    :largest =>
+      asked.one_at_least.value() < min(asked.each_at_most.value(), asked.total.high.value())
   }
 }
 
@@ -127,17 +128,25 @@ pub fn rank(case: Case, market: Market, whole: Effect, max_splits: Size) -> List
   requests.sort_by(request => (-request.settled_parts, -request.narrowing))
   spec tails = case.tails.filter(each => market.segments.has(each.segment))
   proof ranking_keeps_questions(listed, unlisted, requests, tails)
-  prove if requests.is_empty() { market.is_exact(case.figures, case.tails) } by {
-    prove every each in tails {
-      times_asked(requests, each, :largest) == 0 and each.total.high.value() == 0
-    }
+  if not requests.is_empty() { return requests }
 
-    prove every figure in figures {
-      listed.count(request => request.figure == :listed(figure)) == 0 and figure.sales.is_exact()
-    }
+  prove every figure in figures {
+    listed.count(request => request.figure == :listed(figure)) == 0 and figure.sales.is_exact()
   }
 
-  requests
+  ask_for_each_owner(market.tails(case.tails))
+}
+
+// Even with every total and largest known, the rest can be divided in many ways, and the owners in
+// two segments may or may not be the same. Only their own figures can then settle the market.
+fn ask_for_each_owner(tails: [Tail]) -> List<Request> {
+  claim every request in result {
+    request.figure is :each_of(_) and request.outcomes.is_empty()
+  }
+
+  claim result.is_empty() == tail.all_exact(tails)
+
+  tails.filter(each => not each.total.high.is_zero()).map(each => Request(:each_of(each)))
 }
 
 // `figures` are the market's, and the request is for the one at `at`.

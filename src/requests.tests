@@ -99,6 +99,33 @@ test "a tail's total is requested if it's a range, and its largest unless it's z
     ]
 }
 
+test "the largest is requested from one_at_least, unless that leaves one value" {
+  tails = [
+    tail_of("s", exactly(60), 50, one_at_least: 20),
+    tail_of("t", exactly(30), 50, one_at_least: 30),
+    tail_of("u", range(50, 90), 50, one_at_least: 50),
+  ]
+  requests = ranked_with([figure("A", exactly(100))], tails, "3000")
+  expect requests
+      .map(request => (name_of(request.figure), request.figure.sales()))
+      .sorted_by(pair => pair.0[..])
+    == [("largest in s", range(20, 50)), ("total in u", range(50, 90))]
+}
+
+test "each of the others is requested only when no other figure is missing" {
+  // One owner sells 50 in t, and one in u. The index is 3750 if they differ, and 5000 if not.
+  tails = [
+    tail_of("u", exactly(50), 80, one_at_least: 50),
+    tail_of("s", exactly(0), 50),
+    tail_of("t", exactly(50), 50, one_at_least: 50),
+  ]
+  expect ranked_with([figure("A", exactly(100))], tails, "4000")
+    == [Request(:each_of(tails[0])), Request(:each_of(tails[2]))]
+  expect ranked_with([figure("A", range(100, 110))], tails, "4000")
+      .map(request => name_of(request.figure))
+    == ["A"]
+}
+
 test "an answer for the largest sets a floor under the total" {
   // With nobody else, A is a monopoly. Once another owner sells 10, the index is at most 8348.
   requests = ranked_with([figure("A", exactly(100))], [tail_of("s", range(0, 100), 100)], "8400")
@@ -125,4 +152,11 @@ test "in a full tie across markets, the others follow the listed firms, with a t
   requests.push(request("A", 3, 0.5))
   expect [1, 2, 3, 4, 5].map(count => name_of(most_useful(requests[..count], tails)))
     == ["largest in t", "total in t", "largest in u", "total in u", "A"]
+}
+
+test "a request for each of the others yields to any figure that helps another market" {
+  tails = [tail_of("u", exactly(90), 50, 50), tail_of("t", exactly(90), 50, 50)]
+  requests: List<Request> = [Request(:each_of(tails[1])), Request(:each_of(tails[0]))]
+  expect name_of(most_useful(requests, tails)) == "each in u"
+  expect name_of(most_useful(requests + [request("A", 0, each(0.0, 0.1))], tails)) == "A"
 }

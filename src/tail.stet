@@ -27,7 +27,7 @@ pub fn Tail.range_of(self, question: Question) -> Range {
   match question {
     :total => @total
     :largest => Range {
-      low: Integer.from_int(0),
+      low: @one_at_least,
       high: if @each_at_most.compare(@total.high) < 0 { @each_at_most } else { @total.high },
     }
   }
