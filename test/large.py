@@ -15,8 +15,8 @@ def screen(ranges, concentration_above, party_count=2, tails=(), options=()):
             for n, (low, high) in enumerate(ranges)
         ],
         "others": [
-            {"segment": f"t{n}", "low": low, "high": high, "each_at_most": limit}
-            for n, (low, high, limit) in enumerate(tails)
+            {"segment": f"t{n}", **dict(zip(["low", "high", "each_at_most", "one_at_least"], tail))}
+            for n, tail in enumerate(tails)
         ],
         "merger": [f"F{n}" for n in range(party_count)],
         "markets": [{"name": "All", "segments": ["s", *(f"t{n}" for n in range(len(tails)))]}],
@@ -67,4 +67,22 @@ for _ in range(30):
     ends = [0] + [rng.randint(1, 10 ** rng.randint(1, 20)) for _ in range(rng.randint(2, 12))]
     ranges = [sorted(rng.choices(ends, k=2)) for _ in range(rng.randint(2, 12))] + [(0, ends[1])]
     tails = [(*sorted(rng.choices(ends, k=2)), rng.choice(ends[1:])) for _ in range(rng.randint(1, 6))]
+    assert screen(ranges, 10_000, tails=tails)["verdict"] == "clear"
+
+# Fifty tails again, each with a large owner. Half of those are known exactly, and aren't requested.
+tails = [(10**9, rng.randint(2 * 10**9, 10**10), 1000 + n, 1000 + n - n % 2) for n in range(50)]
+market = screen([(5 * 10**10, 5 * 10**10)] * 2, 1000, tails=tails)
+assert market["verdict"] == "unresolved" and market["after"]["is_tight"] and len(market["requests"]) == 75
+
+# Two thousand segments have one owner each. They may all be the same, or all be different.
+market = screen([(0, 0)] * 2, 1800, tails=[(0, 10**30, 10**31, 10**30)] * 2000)
+assert (market["before"]["low"], market["before"]["high"]) == ("5/1", "10000/1")
+assert [request["figure"]["others"] for request in market["requests"]] == ["each"] * 2000
+
+# The checks have to accept large owners of any size, even when they leave nothing for tiny firms.
+for _ in range(30):
+    ends = [0] + [rng.randint(1, 10 ** rng.randint(1, 20)) for _ in range(rng.randint(2, 12))]
+    ranges = [sorted(rng.choices(ends, k=2)) for _ in range(rng.randint(2, 12))] + [(0, ends[1])]
+    tails = [(*sorted(rng.choices(ends, k=2)), rng.choice(ends[1:])) for _ in range(rng.randint(1, 6))]
+    tails = [(*tail, rng.choice([end for end in ends if end <= min(tail[1:])])) for tail in tails]
     assert screen(ranges, 10_000, tails=tails)["verdict"] == "clear"

@@ -220,7 +220,12 @@ class Tail(NamedTuple):
     low: Fraction
     high: Fraction
     each_at_most: Fraction
-    one_at_least: Fraction = Fraction(0)
+    one_at_least: Fraction
+
+    @staticmethod
+    def read(entry):
+        (low, high), least = ends(entry), Fraction(entry.get("one_at_least", 0))
+        return Tail(entry["segment"], max(low, least), high, Fraction(entry["each_at_most"]), least)
 
     def totals(self):
         """Returns its ends, and each total between them at which every owner is at its limit."""
@@ -241,7 +246,9 @@ class Tail(NamedTuple):
         return {(f"U{n}", self.segment): amount for n, amount in zip(owners, amounts)}
 
     def scattered(self, total):
-        return {("U0", self.segment): self.one_at_least, (COUNTLESS, self.segment): total - self.one_at_least}
+        """The large owners of two segments add the least when they aren't the same."""
+        large = f"U{self.segment}", self.segment
+        return {large: self.one_at_least, (COUNTLESS, self.segment): total - self.one_at_least}
 
 
 def anywhere(low, high):
@@ -289,9 +296,10 @@ def verdict_of(case, bounds):
 def check_market_with_others(case, market):
     ranges = {key_of(e): ends(e) for e in case["sales"] if e["segment"] in market["name"]}
     entries = [entry for entry in case["others"] if entry["segment"] in market["name"]]
-    tails = [Tail(entry["segment"], *ends(entry), Fraction(entry["each_at_most"])) for entry in entries]
+    tails = [Tail.read(entry) for entry in entries]
     seen["tails that are joined"] += len(tails) > 1
     seen["a market of only others"] += not ranges
+    seen["large owners in two segments"] += sum(tail.one_at_least > 0 for tail in tails) > 1
 
     bounds = bounds_with_others(case, ranges, tails)
     for name in MEASURES:
@@ -303,8 +311,11 @@ def check_market_with_others(case, market):
     missing = dict(ranges)
     for tail in tails:
         missing["total", tail.segment] = tail.low, tail.high
-        missing["largest", tail.segment] = 0, min(tail.each_at_most, tail.high)
+        missing["largest", tail.segment] = tail.one_at_least, min(tail.each_at_most, tail.high)
     missing = [(key, (low, high)) for key, (low, high) in missing.items() if low < high]
+    if not missing:
+        missing = [(("each", tail.segment), (0, min(tail.each_at_most, tail.high))) for tail in tails if tail.high]
+        seen["only the division in doubt"] += market["verdict"] == "unresolved"
     requested = [(key_of(request["figure"]), ends(request["figure"])) for request in market["requests"]]
     assert sorted(requested) == (sorted(missing) if market["verdict"] == "unresolved" else [])
     assert requested or market["verdict"] != "unresolved"
@@ -318,6 +329,9 @@ def check_market_with_others(case, market):
 
     # The model is slow, so it screens three of each request's tenths again.
     for (key, (start, end)), request in zip(requested, market["requests"]):
+        if key[0] == "each":
+            assert not request["outcomes"]
+            continue
         for n in rng.sample(range(10), 3):
             part = start + (end - start) * n / 10, start + (end - start) * (n + 1) / 10
             narrowed = {each: part if each == key else ranges[each] for each in ranges}
@@ -343,17 +357,20 @@ def check_reading(case, report):
     assert report["segments_in_no_market"] == left_out
     assert ("others" in report) == bool(others)
     for entry, shown in zip(others, report.get("others", []), strict=True):
-        assert (shown["segment"], ends(shown)) == (entry["segment"], ends(entry))
-        assert float(shown["each_at_most"]) == entry["each_at_most"]
+        limits = [Fraction(shown.get(key, 0)) for key in ["each_at_most", "one_at_least"]]
+        assert Tail(shown["segment"], *ends(shown), *limits) == Tail.read(entry)
+        assert ("one_at_least" in shown) == (entry.get("one_at_least", 0) > 0)
+        seen["a low that's raised"] += ends(shown) != ends(entry)
 
     merger, *lines = run(case).split("\n\n")[0].splitlines()
     assert set(re.findall(r"[FH]\d", merger)) == merging and ("within" in merger) == (len(merging) == 1)
     expected = [f"Counted as {owner}: {', '.join(firms)}" for owner, firms in groups.items()]
     assert sorted(lines[: len(groups)]) == sorted(expected)
     expected = []
-    for entry in others:
-        total = " to ".join(f"{entry[key]:g}" for key in ["value", "low", "high"] if key in entry)
-        expected.append(f"Others in {entry['segment']}: {total}, at most {entry['each_at_most']} each")
+    for tail in map(Tail.read, others):
+        total = " to ".join(f"{float(end):g}" for end in sorted({tail.low, tail.high}))
+        floor = f", one at least {float(tail.one_at_least):g}" if tail.one_at_least else ""
+        expected.append(f"Others in {tail.segment}: {total}, at most {float(tail.each_at_most):g} each{floor}")
     expected += [f"Segments in no market: {', '.join(left_out)}"] * bool(left_out)
     assert lines[len(groups) :] == expected
 
@@ -402,6 +419,22 @@ def check_an_answer(case, report):
     seen["an answered request"] += 1
 
 
+def check_answers_for_largest(case, report):
+    """Enters the first tenth of each range that a request names, and screens the market again."""
+    for at, market in enumerate(report["markets"]):
+        for request in market["requests"]:
+            if request["figure"].get("others") != "largest":
+                continue
+            segment, (start, end) = request["figure"]["segment"], ends(request["figure"])
+            for outcome in request["outcomes"]:
+                low = ends(outcome)[0]
+                answer = {"one_at_least": float(low), "each_at_most": float(low + (end - start) / 10)}
+                others = [entry | answer if entry["segment"] == segment else entry for entry in case["others"]]
+                again = json.loads(run({**case, "others": others}, "--json"))
+                assert again["markets"][at]["verdict"] == outcome["verdict"], answer
+                seen["an answer for the largest"] += 1
+
+
 def check_text(case, report):
     """Moves each limit to just beside an end of a bound, where rounding could cross it."""
 
@@ -429,32 +462,7 @@ def check_text(case, report):
             assert heading == f"{market['name']}: {verdict_of(case, bounds)}", text
 
 
-count = int(os.environ.get("CASES", 80))
-for _ in range(count):
-    case = random_case()
-    try:
-        report = json.loads(run(case, "--json"))
-        for market in report["markets"]:
-            seen[market["verdict"]] += 1
-            check_market(case, market)
-        check_reading(case, report)
-        check_ranking(report)
-        check_an_answer(case, report)
-        check_text(case, report)
-    except Exception:
-        print(f"in the case {json.dumps(case)}")
-        raise
-
-for _ in range(count):
-    case = dominated_case()
-    try:
-        check_ranking(json.loads(run(case, "--json")))
-    except Exception:
-        print(f"in the case {json.dumps(case)}")
-        raise
-
-for _ in range(count // 2):
-    case = case_with_others()
+def check_case_with_others(case):
     try:
         # A limit inside a bound leaves the market unresolved, and one near its low end can be passed.
         if rng.random() < 0.7:
@@ -466,10 +474,12 @@ for _ in range(count // 2):
             check_market_with_others(case, market)
         check_reading(case, report)
         check_ranking(report)
+        check_answers_for_largest(case, report)
         check_text(case, report)
     except Exception:
         print(f"in the case {json.dumps(case)}")
         raise
+
 
 KINDS = [
     "clear",
@@ -492,5 +502,36 @@ KINDS = [
     "flagged by the total",
     "clear by the largest",
     "flagged by the largest",
+    "an answer for the largest",
 ]
-assert all(seen[kind] >= 10 for kind in KINDS), seen
+
+count = int(os.environ.get("CASES", 80))
+
+if __name__ == "__main__":
+    for _ in range(count):
+        case = random_case()
+        try:
+            report = json.loads(run(case, "--json"))
+            for market in report["markets"]:
+                seen[market["verdict"]] += 1
+                check_market(case, market)
+            check_reading(case, report)
+            check_ranking(report)
+            check_an_answer(case, report)
+            check_text(case, report)
+        except Exception:
+            print(f"in the case {json.dumps(case)}")
+            raise
+
+    for _ in range(count):
+        case = dominated_case()
+        try:
+            check_ranking(json.loads(run(case, "--json")))
+        except Exception:
+            print(f"in the case {json.dumps(case)}")
+            raise
+
+    for _ in range(count // 2):
+        check_case_with_others(case_with_others())
+
+    assert all(seen[kind] >= 10 for kind in KINDS), seen
