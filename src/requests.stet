@@ -85,7 +85,7 @@ pub fn rank(case: Case, market: Market, whole: Effect, max_splits: Size) -> List
     every request in result { request.keeps_promises(market, case) }
   }
 
-  // Each missing figure is requested, and no other is.
+  // Each missing figure is requested, and none that's known is.
   claim if succeeds {
     every figure: Figure {
       result.count(request => request.figure == :listed(figure))
@@ -99,6 +99,11 @@ pub fn rank(case: Case, market: Market, whole: Effect, max_splits: Size) -> List
 
   claim if succeeds {
     asks_each_question(result, case.tails.filter(each => market.segments.has(each.segment)))
+  }
+
+  // Each of the others is requested only if no such figure is missing.
+  claim if succeeds and any request in result { request.figure is :each_of(_) } {
+    every request in result { request.figure is :each_of(_) }
   }
 
   // So there's something to request, unless the market's bounds are single values.
