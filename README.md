@@ -29,7 +29,7 @@ It exits with 0 whatever the verdicts, 2 for a bad file or option, 1 if a bound 
 | Key | What it lists |
 |-|-|
 | `sales` | A `firm` and a `segment`, with a `value`, or a `low` and a `high`. Give each firm's own sales, without its subsidiaries', in segments that don't overlap. |
-| `others` | A `segment`, the unlisted firms' combined sales there (a `value`, or a `low` and a `high`), and `each_at_most`, the most that any one of their owners sells there. This key is optional. |
+| `others` | A `segment`, the unlisted firms' combined sales there (a `value`, or a `low` and a `high`), and `each_at_most`, the most that any one of their owners sells there. An entry may add `one_at_least`, if one of those owners is known to sell at least that much there. `others` is optional. |
 | `groups` | An `owner` and its `firms`, which may own others in turn. This key is optional. |
 | `merger` | Two or more firms or owners. |
 | `markets` | A `name`, and the `segments` that the market includes. |
@@ -53,15 +53,34 @@ There may be any number of them. None is a party or shares an owner with a liste
                     clear if it's 0 to 6
                     flagged if it's 18 to 20
 
-An answer of 18 to 20 means that one unlisted owner sells at least 18, and none more than 20. If their total is a range, that's requested too. In `--json`, these figures have `"others":"largest"` or `"others":"total"` in place of `firm`.
+If their total is a range, that's requested too. In `--json`, these figures have `"others":"largest"` or `"others":"total"` in place of `firm`.
+
+### Entering the answer
+Say that the answer is 18 to 20: one unlisted owner sells at least 18, and none more than 20. [examples/tail_answered.json](examples/tail_answered.json) has its low end as `one_at_least`, and its high end as `each_at_most`:
+
+    "others": [{"segment": "milk", "value": 45, "each_at_most": 20, "one_at_least": 18}]
+
+That flags the market, as the request said it would:
+
+    Others in milk: 45, at most 20 each, one at least 18
+
+    Milk: flagged
+      HHI before  1449.00 to 1950.00
+      HHI after   1849.00 to 2350.00
+      Increase    400.00
+      Crosses     HHI above 1800 with increase above 100
+
+`one_at_least` can't be negative, or above `each_at_most` or the total's high. If it's above the total's low, it becomes that low. The owners that it describes in two segments may or may not be the same. If a market is still unresolved, the largest is requested from `one_at_least` up, unless that leaves one value.
+
+A market can stay unresolved with every figure, total and largest known, since the rest can still be divided in many ways. It then asks for "each of the others", which is `"others":"each"` in `--json`. Enter those owners in `sales`, and take their sales off the others' total. `one_at_least` and `each_at_most` then describe the owners that are left.
 
 ## How it works
 Python bounds each measure in exact fractions (src/hhi.py), and gives its evidence: where it found each end, and how it split the ranges. Stet reads the case, checks that evidence (src/bounds.stet) and decides. To rank requests, it cuts each missing figure's range into tenths and screens the market again for each. The figure with the most tenths that settle a market comes first, and a tie goes to the one that narrows the undecided bounds most. A tenth counts only if all of it settles the market within 20 splits, whatever higher limit `--splits` gives, so an answer that a request doesn't list may settle it too. An unresolved market takes about 3 seconds with 100 missing figures, and 25 with 300. The time grows with the square of that number.
 
-The others are least concentrated as countless tiny firms, and most concentrated when as few owners as possible sell all that they may, with the same owners first in every segment (src/packing.stet). Owners with the same range are searched as one crowd, so billions of them take about as long as ten. An unresolved market with 100 tails takes about 10 seconds. If a market joins tails whose limits differ a millionfold or more, the splits can run out, and the report says so.
+The others are least concentrated as countless tiny firms, beside a separate owner for each `one_at_least`, and most concentrated when as few owners as possible sell all that they may, with the same owners first in every segment (src/packing.stet). Owners with the same range are searched as one crowd, so billions of them take about as long as ten. An unresolved market with 100 tails takes about 10 seconds. If a market joins tails whose limits differ a millionfold or more, the splits can run out, and the report says so.
 
 ## What's proved, checked and tested
-The proofs about a market start from the case once it's been read, and end at the numbers that go into a report. "Whatever the true sales are" means any whole or fractional sales within your ranges, with any number of unlisted owners and any division of their sales within your limits, as long as something is sold in the market. src/truth.stet, src/tail.stet and src/measures.stet define them.
+The proofs about a market start from the case once it's been read, and end at the numbers that go into a report. "Whatever the true sales are" means any whole or fractional sales within your ranges, with any number of unlisted owners and any division of their sales within your limits, including `one_at_least`, as long as something is sold in the market. src/truth.stet, src/tail.stet and src/measures.stet define them.
 
 **Checked on every call, by a check that's proved to be enough.** Nothing is proved about the Python. If one of its answers fails the check, the program exits with 1 and shows no verdict.
 - Whatever the true sales are, the HHI before, the HHI after and the increase are inside their bounds, even if the search ran out of splits.
@@ -71,7 +90,7 @@ The proofs about a market start from the case once it's been read, and end at th
 **Proved,** for every answer that passes that check:
 - Whatever the true sales are, a market that's clear crosses no threshold, and one that's flagged crosses one. The same goes for every concentration and increase within its bounds. It's unresolved only if the low ends cross none and the high ends cross one.
 - If a request says that some answers would clear or flag a market, and the true figure is among them, then the merger really does cross no threshold, or cross one, whatever the other figures are within their ranges. That includes a request for the others' total, or for their largest.
-- An unresolved market has at least one request, and a settled one has none. The ranking has one request for each of the market's missing figures, including the others' total if it's a range, and their largest unless their total is 0. The parts of a range run from one end to the other with no gaps, and are equal to within a unit.
+- An unresolved market has at least one request, and a settled one has none. The ranking has one request for each of the market's missing figures, including the others' total and their largest, and none for a figure whose range is one value. It asks for each of the others only if no such figure is missing. The parts of a range run from one end to the other with no gaps, and are equal to within a unit.
 - A firm has the same ultimate owner as the firm that owns it, and a firm that nobody owns stays its own owner. No firm has two figures in one segment, and no segment has two entries in `others`.
 - The step that reads `sales` gives each entry one figure, with its firm, its segment and that firm's ultimate owner. The step that reads `merger` gives the owners of the firms that it names. Putting those steps together into a case is only tested.
 - A market is screened with one range for each listed owner, which is the sum of that owner's figures there. After the merger, the parties are one owner and their rivals are as they were.
@@ -80,9 +99,9 @@ The proofs about a market start from the case once it's been read, and end at th
 **Only tested:**
 - That Python's answers pass the check, and that the default number of splits makes a small market's bounds tight.
 - That a tight bound in a market with others is the narrowest. Its ends are checked against the others' most even and most uneven sales, but it isn't proved that real divisions reach or approach those.
-- Reading the file: its numbers, others, groups, markets and thresholds, matching its names, and what's refused.
+- Reading the file: its numbers, others (including `one_at_least`, and the low that it raises), groups, markets and thresholds, matching its names, and what's refused.
 - That a range is cut into ten parts, that an unresolved market's requests reach the report with the right percentages, and that screening again with one number for a listed firm's answer gives the verdict that was promised.
 - The order of the requests, and which figure is most worth requesting.
 - Writing the text and the JSON, including how the file was understood, which number goes on which line, and that a rounded number is within 0.01 of the exact one.
 
-test/model.py compares the built program with a slow model on random cases, and covers most of those. How much an answer would "narrow the doubt", and the refusals, are tested on examples.
+test/model.py and test/one_at_least.py compare the built program with a slow model on random cases, and cover most of those. How much an answer would "narrow the doubt", and the refusals, are tested on examples.
