@@ -80,17 +80,19 @@ Python bounds each measure in exact fractions (src/hhi.py), and gives its eviden
 The others are least concentrated as countless tiny firms, beside a separate owner for each `one_at_least`, and most concentrated when as few owners as possible sell all that they may, with the same owners first in every segment (src/packing.stet). Owners with the same range are searched as one crowd, so billions of them take about as long as ten. An unresolved market with 100 tails takes about 10 seconds. If a market joins tails whose limits differ a millionfold or more, the splits can run out, and the report says so.
 
 ## What's proved, checked and tested
-The proofs about a market start from the case once it's been read, and end at the numbers that go into a report. "Whatever the true sales are" means any whole or fractional sales within your ranges, with any number of unlisted owners and any division of their sales within your limits, including `one_at_least`, as long as something is sold in the market. src/truth.stet, src/tail.stet and src/measures.stet define them.
+The proofs about a market start from the case once it's been read, and end at the numbers that go into a report. "Whatever the true sales are" means any whole or fractional sales within your ranges, with any number of unlisted owners and any division of their sales within your limits, including `one_at_least`, as long as something is sold in the market. src/truth.stet, src/tail.stet and src/measures.stet define them. The proofs take your word for who is who: names that don't match are different firms, and an owner with a figure in `sales` isn't among the others in any segment.
 
 **Checked on every call, by a check that's proved to be enough.** Nothing is proved about the Python. If one of its answers fails the check, the program exits with 1 and shows no verdict.
 - Whatever the true sales are, the HHI before, the HHI after and the increase are inside their bounds, even if the search ran out of splits.
-- If Python calls a bound tight in a market with no others, some sales within the owners' ranges reach each of its ends.
+- In a market with no others, some sales within the owners' ranges reach each end of a tight bound. A bound is tight unless the report says that more `--splits` may narrow it.
 - When every figure in a market is exact, and any others there have a total of 0, its upper and lower bounds are equal.
 
 **Proved,** for every answer that passes that check:
 - Whatever the true sales are, a market that's clear crosses no threshold, and one that's flagged crosses one. The same goes for every concentration and increase within its bounds. It's unresolved only if the low ends cross none and the high ends cross one.
-- If a request says that some answers would clear or flag a market, and the true figure is among them, then the merger really does cross no threshold, or cross one, whatever the other figures are within their ranges. That includes a request for the others' total, or for their largest.
-- An unresolved market has at least one request, and a settled one has none. The ranking has one request for each of the market's missing figures, including the others' total and their largest, and none for a figure whose range is one value. It asks for each of the others only if no such figure is missing. The parts of a range run from one end to the other with no gaps, and are equal to within a unit.
+- If a request says that some answers would clear or flag a market, and the true figure is among them, then the merger really does cross no threshold, or cross one, whatever the other figures are within their ranges. That includes a request for the others' total, or for their largest. It isn't proved that the next report gives that verdict: if you enter the answer as a range, the market can stay unresolved (see [REVIEWS.md](REVIEWS.md)).
+- An unresolved market has at least one request, and a settled one has none.
+- The step that ranks a market's requests makes one for each missing figure, including the others' total and their largest, and none for a figure whose range is one value. It asks for "each of the others" only if no such figure is missing.
+- The step that cuts a range into parts covers it from one end to the other, with no gaps.
 - A firm has the same ultimate owner as the firm that owns it, and a firm that nobody owns stays its own owner. No firm has two figures in one segment, and no segment has two entries in `others`.
 - The step that reads `sales` gives each entry one figure, with its firm, its segment and that firm's ultimate owner. The step that reads `merger` gives the owners of the firms that it names. Putting those steps together into a case is only tested.
 - A market is screened with one range for each listed owner, which is the sum of that owner's figures there. After the merger, the parties are one owner and their rivals are as they were.
@@ -100,7 +102,8 @@ The proofs about a market start from the case once it's been read, and end at th
 - That Python's answers pass the check, and that the default number of splits makes a small market's bounds tight.
 - That a tight bound in a market with others is the narrowest. Its ends are checked against the others' most even and most uneven sales, but it isn't proved that real divisions reach or approach those.
 - Reading the file: its numbers, others (including `one_at_least`, and the low that it raises), groups, markets and thresholds, matching its names, and what's refused.
-- That a range is cut into ten parts, that an unresolved market's requests reach the report with the right percentages, and that screening again with one number for a listed firm's answer gives the verdict that was promised.
+- That a range's parts are exact tenths, that a request lists the tenths that settle its market, and that the ranked requests reach the report with the right percentages.
+- That entering one number as a listed firm's answer gives the verdict that was promised.
 - The order of the requests, and which figure is most worth requesting.
 - Writing the text and the JSON, including how the file was understood, which number goes on which line, and that a rounded number is within 0.01 of the exact one.
 
