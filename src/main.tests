@@ -580,3 +580,70 @@ test "a market that's unresolved with its total and largest known still has a re
       .ends_with(ending.replace("FIGURE", figure))
   })
 }
+
+test "a firm is one firm, with or without spaces in its name" with scenarios {
+  case = `
+    {"sales": [{"firm": "Alder", "segment": "milk", "value": 20},
+       {"firm": "Birch", "segment": "milk", "value": 10},
+       {"firm": "P&G", "segment": "milk", "value": 18},
+       {"firm": "P & G", "segment": "cream", "value": 18}],
+     "others": [{"segment": "milk", "value": 34, "each_at_most": 2}],
+     "merger": ["Alder", "Birch"], "markets": [{"name": "Dairy", "segments": ["milk", "cream"]}],
+     "thresholds": [{"concentration_above": 1800, "increase_above": 100}]}
+    `
+  with_tool(() => {
+    expect run_command("-", input: case) == printed("""
+      Merger: Alder + Birch
+      Others in milk: 34, at most 2 each
+
+      Dairy: flagged
+        HHI before  1796.00 to 1864.00
+        HHI after   2196.00 to 2264.00
+        Increase    400.00
+        Crosses     HHI above 1800 with increase above 100
+
+      Every market is settled, so no data is needed.
+      """)
+  })
+}
+
+test "a control character, an apostrophe or a dash splits no name, but a period does"
+    with scenarios {
+  case = `
+    {"sales": [{"firm": "Alder", "segment": "milk", "value": 20},
+       {"firm": "Birch", "segment": "milk", "value": 10},
+       {"firm": "Cedar", "segment": "milk", "value": 10},
+       {"firm": "Cedar\u007f", "segment": "ice cream", "value": 10},
+       {"firm": "O'Hara", "segment": "milk", "value": 10},
+       {"firm": "O\u2019Hara", "segment": "icecream", "value": 10},
+       {"firm": "Co-op", "segment": "milk", "value": 10},
+       {"firm": "Co\u2011op", "segment": "ice\u0000 cream", "value": 10},
+       {"firm": "Elm Co", "segment": "milk", "value": 5},
+       {"firm": "Elm Co.", "segment": "ice cream", "value": 5}],
+     "merger": ["Alder", "Birch"], "markets": [{"name": "Dairy", "segments": ["milk", "ice cream"]}],
+     "thresholds": [{"concentration_above": 2100, "increase_above": 100}]}
+    `
+  with_tool(() => {
+    expect run_command("-", input: case) == printed("""
+      Merger: Alder + Birch
+
+      Dairy: flagged
+        HHI before  1750.00
+        HHI after   2150.00
+        Increase    400.00
+        Crosses     HHI above 2100 with increase above 100
+
+      Every market is settled, so no data is needed.
+      """)
+  })
+}
+
+test "a name that has only ignored characters exits with 2" with scenarios {
+  case = milk_case([("Alder", 20), ("Birch", 10), ("Cedar", 25), (`\u0007 `, 3)], "")
+  with_tool(() => {
+    expect run_command("-", input: case) == CommandResult {
+      exit_code: 2,
+      stderr: "concentration: \"sales[3].firm\": can't be blank\n",
+    }
+  })
+}
