@@ -1,3 +1,4 @@
+import random
 import unicode
 import ./helpers { amount, exactly, range, tail_of }
 
@@ -98,6 +99,73 @@ test "an invisible character makes no difference to a name, and isn't one by its
     expect read(two_words.replace("~", "{unseen} {unseen} ")) == plain
     expect problem(`"All"`, "\"{unseen} \"") == `"markets[0].name": can't be blank`
   }
+}
+
+fn ignored_characters() -> List<List<Text>> {
+  ["White_Space", "Cc", "Default_Ignorable_Code_Point"].map(property => characters(property))
+}
+
+test "any ignored character, or nothing, can stand for a space, and none is a name by itself" {
+  plain = read(two_words.replace("~", " "))
+  for ignored in ignored_characters().flat_map(kind => kind) + [""] {
+    expect read(two_words.replace("~", ignored)) == plain
+    expect problem(`"All"`, "\"{ignored}\"") == `"markets[0].name": can't be blank`
+  }
+}
+
+// A name is in each place where names are matched, and has a `|` on either side.
+const every_mention = `
+  {
+    "sales": [
+      {"firm": "|O'Hara & Co|", "segment": "|goat's milk|", "value": 1},
+      {"firm": "|O'Hara & Co|", "segment": "|ice-cream|", "value": 2},
+      {"firm": "|Co-op|", "segment": "|goat's milk|", "value": 4},
+      {"firm": "|Café 7-9|", "segment": "|goat's milk|", "value": 8},
+      {"firm": "|Café 7-9|", "segment": "|ice-cream|", "low": 16, "high": 32},
+      {"firm": "|Elm|", "segment": "|ice-cream|", "value": 64}
+    ],
+    "others": [{"segment": "|ice-cream|", "value": 128, "each_at_most": 3}],
+    "groups": [
+      {"owner": "|Farmers' Fund|", "firms": ["|O'Hara & Co|"]},
+      {"owner": "|Farmers' Fund|", "firms": ["|Co-op|"]}
+    ],
+    "merger": ["|Farmers' Fund|", "|Elm|"],
+    "markets": [{"name": "All", "segments": ["|goat's milk|", "|ice-cream|"]}],
+    "thresholds": [{"increase_above": 100}]
+  }
+  `
+
+fn respelled(name: Str, ignored: [List<Text>], edit rng: random.Rng) -> Text {
+  var spelling = ""
+  for character in name.chars {
+    alike: List<Text> = match character {
+      ' ' => [" ", ""]
+      '\'' => ["'", `\u2018`, `\u2019`]
+      '-' => ["-", `\u2010`, `\u2011`, `\u2012`, `\u2013`, `\u2014`, `\u2015`]
+      else => ["{unicode.lower_char(character)}", "{unicode.upper_char(character)}"]
+    }
+
+    spelling.add(alike[rng.below(alike.size)])
+    while rng.below(4) == 0 {
+      kind = ignored[rng.below(ignored.size)]
+      spelling.add(kind[rng.below(kind.size)])
+    }
+  }
+
+  spelling
+}
+
+test "however each mention of a name is spelled, the same sales are screened" (seed: u64) {
+  ignored = ignored_characters()
+  var rng = random.new(seed), source = ""
+  for at, piece in every_mention.split('|').list() {
+    source.add(if at % 2 == 0 { piece } else { respelled(piece, ignored, edit rng) })
+  }
+
+  case = read(source)
+  lineup = case.markets[0].lineup(case.figures, case.tails, case.merging)
+  expect lineup.parties == [exactly(70), exactly(640)] and lineup.rivals == [range(240, 400)]
+  expect lineup.tails.map(tail => tail.total) == [exactly(1280)]
 }
 
 test "names that look different are different firms" {
