@@ -11,6 +11,7 @@
 5. When a data request says that an answer would clear or flag a market, it would. That includes a request about the others.
 6. Rounding never changes a verdict, and never makes a range look narrower than it is.
 7. An unresolved market always has something to request.
+8. Spellings that differ only in case, spaces, control characters, invisible characters, or the apostrophes and dashes that README.md lists never change a bound or a verdict.
 
 ## Other rules
 - A market's "entire bound" is the pair of bounds that the report prints. It stays unresolved if they straddle a threshold, even when no single set of sales crosses it, or a request shows that every answer would clear it.
@@ -29,7 +30,7 @@
 - An entry in `others` has up to two missing figures: its total, and its largest owner's sales, from `one_at_least` to the lesser of `each_at_most` and the total's high. Neither is requested if its range is one value. An answer of 3 to 3.5 for the largest means that one owner sells at least 3 there, so the total is at least 3, and that none sells more than 3.5.
 - An unresolved market with no missing figure requests each of the others, once for each entry whose total isn't 0. That request promises no verdict, and counts as settling and narrowing nothing.
 - Both reports list the entries of `others` in order, after the groups. If there are none, or the list is empty, neither mentions them.
-- Names match whatever their case, their spacing and any invisible characters, and are printed as they were first spelled. Accents and punctuation count, and so does the dot of a Turkish i, so "IŞIK" isn't "Işık".
+- Names are printed as they were first spelled. The dot of a Turkish i counts, as an accent does, so "IŞIK" isn't "Işık".
 - A figure that's listed twice, an unknown key, an unknown name in `merger`, `firms` or `segments`, a circle of owners and a market whose sales are all zero are refused. A firm with no sales needs a figure of 0, unless it owns another.
 - A segment that a market lists twice counts once. Both reports name any segment that's in no market.
 - If every range in a market starts at zero, the bounds cover the cases in which something is sold.

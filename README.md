@@ -35,6 +35,11 @@ It exits with 0 whatever the verdicts, 2 for a bad file or option, 1 if a bound 
 | `markets` | A `name`, and the `segments` that the market includes. |
 | `thresholds` | `concentration_above` (after the merger), `increase_above`, or both. A merger crosses a threshold if it's strictly above each limit there, and crossing any one threshold flags it. |
 
+### Names
+Wherever names are matched, case, spaces, control characters and invisible characters are ignored, so "P&G" is "P & G" and "AcmeCo" is "Acme Co". The curly apostrophes (U+2018 and U+2019) match the straight one, and the dashes U+2010 to U+2015 match the hyphen. A name that has only ignored characters is refused as blank.
+
+Accents and other punctuation still count, so "Elm Co." isn't "Elm Co". Those would be two firms, which can clear a market that should be flagged.
+
 ### A tail of unlisted firms
 In [examples/tail.json](examples/tail.json), three firms are listed, and the rest sell 45, none of them more than 20:
 

@@ -120,15 +120,26 @@ pub fn read(source: [u8]) -> Case {
   }
 }
 
-// Two names are the same if they differ only in case, in spacing or in invisible characters, all of
-// which come along when a name is pasted from a document.
+// Two names are the same if they differ only in case, in spaces, in characters that can't be seen,
+// or in the form of an apostrophe or a dash, all of which change when a name is typed or pasted.
 fn key_of(name: Str) -> Text {
-  var visible = ""
+  var kept = ""
   for character in name.chars {
-    if not unicode.is_default_ignorable(character) { visible.push_char(character) }
+    if is_ignored(character) { continue }
+    kept.push_char(match character {
+      '\u{2018}' | '\u{2019}' => '\''
+      '\u{2010}'..='\u{2015}' => '-'
+      else => character
+    })
   }
 
-  unicode.name_key(unicode.words(visible).join(" "))
+  unicode.name_key(kept)
+}
+
+fn is_ignored(character: Char) -> Bool {
+  character.is_space()
+    or unicode.category(character) is :control
+    or unicode.is_default_ignorable(character)
 }
 
 // Gives each name the spelling that it first had, so that "ACME " can't pass for a second firm.

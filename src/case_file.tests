@@ -169,7 +169,7 @@ test "however each mention of a name is spelled, the same sales are screened" (s
 }
 
 test "names that look different are different firms" {
-  other = each("AcmeCo", "Acme-Co", "Acme Co.", "Acmé Co", "Co Acme")
+  other = each("Acme'Co", "Acme-Co", "Acme Co.", "Acmé Co", "Co Acme")
   case = read(two_words.replace(`"firm": "Acme~Co"`, "\"firm\": \"{other}\"").replace("~", " "))
   expect case.figures.map(figure => figure.owner) == ["Big Fund", other, "Big Fund", "Bolt Co"]
 }
