@@ -647,3 +647,22 @@ test "a name that has only ignored characters exits with 2" with scenarios {
     }
   })
 }
+
+// Every figure, total and largest is known, in a market that joins these segments.
+fn dairy_case(others: Str, segments: Str) -> Text {
+  milk_case([("Alder", 20), ("Birch", 10), ("Cedar", 25)], others)
+    .replace(`"Milk", "segments": ["milk"]`, "\"Dairy\", \"segments\": {segments}")
+}
+
+test "each of the others is requested with their sales in every other segment" with scenarios {
+  others = `
+    {"segment": "cream", "value": 10, "each_at_most": 10, "one_at_least": 10},
+    {"segment": "milk", "value": 35, "each_at_most": 8, "one_at_least": 8}
+    `
+  case = dairy_case(others, `["milk", "cream"]`).replace("1800", "1900")
+  with_tool(() => {
+    expect run_command("-", input: case).stdout.contains(
+      "each of the others in cream (0 to 10), with their sales in every other segment: only who"
+    )
+  })
+}
