@@ -13,6 +13,7 @@ import re
 import subprocess
 from collections import Counter
 from fractions import Fraction
+from math import ceil, floor
 from typing import NamedTuple
 
 rng = random.Random(1)
@@ -433,6 +434,35 @@ def check_answers_for_largest(case, report):
                 again = json.loads(run({**case, "others": others}, "--json"))
                 assert again["markets"][at]["verdict"] == outcome["verdict"], answer
                 seen["an answer for the largest"] += 1
+
+
+def check_answers_for_each_owner(case):
+    """Enters just what the text asks for, from some true sales, which the next bounds must cover."""
+    tails = [Tail.read(entry) for entry in case["others"]]
+    asked = re.findall(r"each of the others in (\w) \(.*\)(, with their sales in every other segment)?", run(case))
+    for segment, elsewhere in sorted(set(asked)):
+        listed = {key_of(entry): anywhere(*ends(entry)) for entry in case["sales"]}
+        unlisted = joined(rng.choice([tail.packed(tail.high), tail.at_random()]) for tail in tails)
+        owners = {owner for (owner, where), sales in unlisted.items() if where == segment and sales}
+        answer = {key: sales for key, sales in unlisted.items() if key[0] in owners and (elsewhere or key[1] == segment)}
+
+        # A twelfth has no exact decimal, so each figure is entered to the thousandths around it.
+        def entry(where, sales, **more):
+            return {"segment": where, "low": floor(sales * 1000) / 1000, "high": ceil(sales * 1000) / 1000, **more}
+
+        moved = [entry(where, sales, firm=owner) for (owner, where), sales in answer.items()]
+        others = []
+        for tail in tails:
+            left = sum(sales for key, sales in unlisted.items() if key[1] == tail.segment and key not in answer)
+            others.append(entry(tail.segment, left, each_at_most=float(tail.each_at_most)))
+
+        again = json.loads(run({**case, "sales": case["sales"] + moved, "others": others}, "--json"))
+        for market in again["markets"]:
+            truth = {key: sales for key, sales in (listed | unlisted).items() if key[1] in market["name"]}
+            for name, value in measure(case, truth).items():
+                assert ends(market[name])[0] <= value <= ends(market[name])[1], (name, case, moved)
+        assert bool(elsewhere) == any(tail.high for tail in tails if tail.segment != segment), case
+        seen["owners who may sell elsewhere"] += bool(elsewhere)
 
 
 def check_text(case, report):

@@ -1,6 +1,6 @@
 #!/usr/bin/env python3
 """Compares the built program with the slow model, on random cases that have `one_at_least`."""
-from model import case_with_others, check_case_with_others, count, ends, rng, seen
+from model import case_with_others, check_answers_for_each_owner, check_case_with_others, count, ends, rng, seen
 
 
 def most_for_one(entry):
@@ -31,12 +31,15 @@ for _ in range(count):
     check_case_with_others(partly_answered_case())
 
 for _ in range(count // 2):
-    check_case_with_others(answered_case())
+    case = answered_case()
+    check_case_with_others(case)
+    check_answers_for_each_owner(case)
 
 KINDS = [
     "large owners in two segments",
     "a low that's raised",
     "only the division in doubt",
+    "owners who may sell elsewhere",
     "an answer for the largest",
     "clear by the total",
     "flagged by the total",
