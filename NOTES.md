@@ -1,7 +1,7 @@
 # Notes
 
 ## Open questions about the spec
-- **What should be requested when a market is unresolved, and every total and largest in it is already one value?** Others of "40, at most 12 each, one at least 12" still leave 28 to divide. A largest that's been entered mustn't be asked for again, but rule 7 needs a request. For now, just such a market asks for each of the others, owner by owner. That answer is entered by moving them to `sales`.
+None.
 
 ## Rules that must always hold
 1. A market is cleared or flagged only when its entire bound supports that verdict.
@@ -28,7 +28,7 @@
 - `one_at_least` says that one unlisted owner sells at least that much in the segment. Those of two segments may or may not be the same owner. A 0 is the same as leaving it out, and neither report shows it.
 - A `one_at_least` above the total's low becomes that low, in both reports and in requests. One that's negative, above `each_at_most` or above the total's high is refused.
 - An entry in `others` has up to two missing figures: its total, and its largest owner's sales, from `one_at_least` to the lesser of `each_at_most` and the total's high. Neither is requested if its range is one value. An answer of 3 to 3.5 for the largest means that one owner sells at least 3 there, so the total is at least 3, and that none sells more than 3.5.
-- An unresolved market with no missing figure requests each of the others, once for each entry whose total isn't 0. That request promises no verdict, and counts as settling and narrowing nothing.
+- Only an unresolved market with no missing figure requests each of the others, once for each entry whose total isn't 0. That request promises no verdict, and counts as settling and narrowing nothing.
 - Both reports list the entries of `others` in order, after the groups. If there are none, or the list is empty, neither mentions them.
 - Names are printed as they were first spelled. The dot of a Turkish i counts, as an accent does, so "IŞIK" isn't "Işık".
 - A figure that's listed twice, an unknown key, an unknown name in `merger`, `firms` or `segments`, a circle of owners and a market whose sales are all zero are refused. A firm with no sales needs a figure of 0, unless it owns another.

@@ -79,6 +79,8 @@ That flags the market, as the request said it would:
 
 A market can stay unresolved with every figure, total and largest known, since the rest can still be divided in many ways. It then asks for "each of the others", which is `"others":"each"` in `--json`. Enter those owners in `sales`, and take their sales off the others' total. `one_at_least` and `each_at_most` then describe the owners that are left.
 
+**Move an owner out of the others in every segment at once.** An owner with a figure in `sales` is taken to be none of the others anywhere. Any sales that you leave among them count as someone else's, which can clear a market that should be flagged. So if the file has another entry in `others` whose total can be above 0, the text asks for them "with their sales in every other segment". `--json` doesn't add those words, but the same holds.
+
 ## How it works
 Python bounds each measure in exact fractions (src/hhi.py), and gives its evidence: where it found each end, and how it split the ranges. Stet reads the case, checks that evidence (src/bounds.stet) and decides. To rank requests, it cuts each missing figure's range into tenths and screens the market again for each. The figure with the most tenths that settle a market comes first, and a tie goes to the one that narrows the undecided bounds most. A tenth counts only if all of it settles the market within 20 splits, whatever higher limit `--splits` gives, so an answer that a request doesn't list may settle it too. An unresolved market takes about 3 seconds with 100 missing figures, and 25 with 300. The time grows with the square of that number.
 

@@ -648,7 +648,7 @@ test "a name that has only ignored characters exits with 2" with scenarios {
   })
 }
 
-// Every figure, total and largest is known, in a market that joins these segments.
+// The listed firms sell 55 in milk, and the market joins these segments.
 fn dairy_case(others: Str, segments: Str) -> Text {
   milk_case([("Alder", 20), ("Birch", 10), ("Cedar", 25)], others)
     .replace(`"Milk", "segments": ["milk"]`, "\"Dairy\", \"segments\": {segments}")
@@ -664,5 +664,20 @@ test "each of the others is requested with their sales in every other segment" w
     expect run_command("-", input: case).stdout.contains(
       "each of the others in cream (0 to 10), with their sales in every other segment: only who"
     )
+  })
+}
+
+test "their other sales are requested if there can be any, even outside the market" with scenarios {
+  (in_cream, ending) = each(("0", ""), ("1", ", with their sales in every other segment"))
+  others = `
+    {"segment": "cream", "low": 0, "high": HIGH, "each_at_most": 10},
+    {"segment": "milk", "value": 45, "each_at_most": 12, "one_at_least": 12}
+    `
+  case = dairy_case(others.replace("HIGH", in_cream), `["milk"]`)
+  with_tool(() => {
+    lines = run_command("-", input: case).stdout.lines()
+    figure = "each of the others in milk (0 to 12){ending}"
+    expect lines.has("  Ask for     {figure}: only who sells what is still in doubt")
+    expect lines.last() == "Most worth requesting: {figure}"
   })
 }

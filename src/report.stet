@@ -116,7 +116,15 @@ fn describe_figure(case: Case, figure: Missing) -> Text {
     :each_of(tail) => "each of the others in {tail.segment}"
   }
 
-  "{name} ({describe_range(case, figure.sales())})"
+  described = "{name} ({describe_range(case, figure.sales())})"
+
+  // Once an owner is listed, it's no longer among the others in any segment.
+  if figure is :each_of(asked)
+      and case.tails.any(tail => tail != asked and not tail.total.high.is_zero()) {
+    return "{described}, with their sales in every other segment"
+  }
+
+  described
 }
 
 fn describe_range(case: Case, sales: Range) -> Text {
