@@ -681,3 +681,99 @@ test "their other sales are requested if there can be any, even outside the mark
     expect lines.last() == "Most worth requesting: {figure}"
   })
 }
+
+// Large others raise the index as they dilute the increase, so the two pull apart.
+fn six_firms(others: Str) -> Text {
+  milk_case(
+    [("Alder", 11), ("Birch", 2), ("Cedar", 11), ("Dunmore", 10), ("Elm", 10), ("Fir", 10)],
+    others,
+  )
+}
+
+const up_to_20 = `{"segment": "milk", "low": 0, "high": 20, "each_at_most": 20}`
+
+test "ranges aren't joined if the whole would leave the market unresolved" with scenarios {
+  with_tool(() => {
+    expect run_command("-", input: six_firms(up_to_20)) == printed("""
+      Merger: Alder + Birch
+      Others in milk: 0 to 20, at most 20 each
+
+      Milk: unresolved
+        HHI before  997.07 to 1872.43
+        HHI after   1077.42 to 2023.32
+        Increase    80.35 to 150.90
+        May cross   HHI above 1800 with increase above 100
+        Ask for     the others in milk (0 to 20): 80% of that range would settle it
+                      flagged if it's 0 to 2
+                      clear if it's 6 to 18
+                      clear if it's 18 to 20
+        Ask for     the largest of the others in milk (0 to 20): 70% of that range would settle it
+                      clear if it's 6 to 18
+                      clear if it's 18 to 20
+
+      Most worth requesting: the others in milk (0 to 20)
+      """)
+  })
+}
+
+test "entering a whole range gives the verdict that was promised" with scenarios {
+  answered = up_to_20.replace("20}", `18, "one_at_least": 6}`)
+  with_tool(() => {
+    expect run_command("-", input: six_firms(answered)) == printed("""
+      Merger: Alder + Birch
+      Others in milk: 6 to 20, at most 18 each, one at least 6
+
+      Milk: clear
+        HHI before  1062.81 to 1678.25
+        HHI after   1143.17 to 1763.12
+        Increase    80.35 to 122.23
+
+      Every market is settled, so no data is needed.
+      """)
+  })
+}
+
+test "a market that every tenth clears counts last, even if they make two ranges" with scenarios {
+  others = `
+    {"segment": "milk", "low": 0, "high": 20, "each_at_most": 20, "one_at_least": 6},
+    {"segment": "juice", "value": 45, "each_at_most": 20}
+    `
+  in_juice = `
+    , {"firm": "Alder", "segment": "juice", "value": 20},
+    {"firm": "Birch", "segment": "juice", "value": 10},
+    {"firm": "Cedar", "segment": "juice", "value": 25}], "others"
+    `
+  case = six_firms(others)
+    .replace(`], "others"`, in_juice)
+    .replace(`["milk"]}`, `["milk"]}, {"name": "Juice", "segments": ["juice"]}`)
+  with_tool(() => {
+    expect run_command("-", input: case) == printed("""
+      Merger: Alder + Birch
+      Others in milk: 6 to 20, at most 20 each, one at least 6
+      Others in juice: 45, at most 20 each
+
+      Milk: unresolved
+        HHI before  1062.81 to 1727.54
+        HHI after   1143.17 to 1807.89
+        Increase    80.35 to 122.23
+        May cross   HHI above 1800 with increase above 100
+        Ask for     the others in milk (6 to 20): 100% of that range would settle it
+                      clear if it's 6 to 18.6
+                      clear if it's 18.6 to 20
+        Ask for     the largest of the others in milk (6 to 20): 100% of that range would settle it
+                      clear if it's 6 to 18.6
+                      clear if it's 18.6 to 20
+
+      Juice: unresolved
+        HHI before  1125.00 to 1950.00
+        HHI after   1525.00 to 2350.00
+        Increase    400.00
+        May cross   HHI above 1800 with increase above 100
+        Ask for     the largest of the others in juice (0 to 20): 40% of that range would settle it
+                      clear if it's 0 to 6
+                      flagged if it's 18 to 20
+
+      Most worth requesting: the largest of the others in juice (0 to 20)
+      """)
+  })
+}
