@@ -8,13 +8,14 @@ None.
 2. Whatever the true sales are, within the ranges that I gave, the true concentration and increase are inside the bounds. That holds however many unlisted owners there are, and however their sales are divided within what I gave, including `one_at_least`.
 3. Commonly owned firms count as one, and no sales are counted twice or left out.
 4. When every figure is exact, the upper and lower bounds are equal. An entry in `others` counts as exact only if its total is 0.
-5. When a data request says that an answer would clear or flag a market, it would. That includes a request about the others.
+5. When a data request says that an answer would clear or flag a market, it would. That includes a request about the others. If I enter a whole range that it lists, the next report gives the promised verdict, unless its splits run out.
 6. Rounding never changes a verdict, and never makes a range look narrower than it is.
 7. An unresolved market always has something to request.
 8. Spellings that differ only in case, spaces, control characters, invisible characters, or the apostrophes and dashes that README.md lists never change a bound or a verdict.
 
 ## Other rules
 - A market's "entire bound" is the pair of bounds that the report prints. It stays unresolved if they straddle a threshold, even when no single set of sales crosses it, or a request shows that every answer would clear it.
+- Going up from a figure's low end, a settling tenth joins the range just before it only if their bounds, taken together, still give that verdict. Otherwise it starts a new range. That changes no percentage or rank.
 - A market that's already clear or flagged gets no data requests. If every market is settled, `--json` has no `most_worth_requesting`.
 - Naming a subsidiary in the merger brings in its whole group, so the sale of one subsidiary can't be described.
 - A firm that two owners both list is refused, whether it's a joint venture or is listed by both its parent and its parent's owner.
@@ -37,5 +38,5 @@ None.
 - If the parties already have one owner, the increase is zero, and the report says why.
 - A number may have up to 5,000 digits, and an exponent of up to 5,000 either way.
 - Bounds are printed to two places, rounded outward, and one value is rounded to the nearest. Either gets more places if it needs them to show which side of a limit it's on.
-- The text report shows a market's three best requests. The figure most worth requesting has the most settling tenths over all the unresolved markets, and a full tie goes to the listed firm that's requested first. If a request shows that every answer gives a market the same verdict, that market counts only when no other is in doubt.
+- The text report shows a market's three best requests. The figure most worth requesting has the most settling tenths over all the unresolved markets, and a full tie goes to the listed firm that's requested first. If all ten tenths of a figure give a market the same verdict, that market counts only when no other is in doubt.
 - In a full tie, in one market or across them, the others follow the listed firms, in the order of their entries, with a total before its largest, and a request for each of them last.

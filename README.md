@@ -75,6 +75,8 @@ That flags the market, as the request said it would:
       Increase    400.00
       Crosses     HHI above 1800 with increase above 100
 
+Each range that a request lists gives its verdict when you enter all of it, unless the splits run out. Two ranges with one verdict may touch, as in "clear if it's 6 to 18" and "clear if it's 18 to 20". An answer that spans both can then leave the market unresolved, since its HHI and its increase are bounded separately.
+
 `one_at_least` can't be negative, or above `each_at_most` or the total's high. If it's above the total's low, it becomes that low. The owners that it describes in two segments may or may not be the same. If a market is still unresolved, the largest is requested from `one_at_least` up, unless that leaves one value.
 
 A market can stay unresolved with every figure, total and largest known, since the rest can still be divided in many ways. It then asks for "each of the others", which is `"others":"each"` in `--json`. Enter those owners in `sales`, and take their sales off the others' total. `one_at_least` and `each_at_most` then describe the owners that are left.
@@ -96,7 +98,7 @@ The proofs about a market start from the case once it's been read, and end at th
 
 **Proved,** for every answer that passes that check:
 - Whatever the true sales are, a market that's clear crosses no threshold, and one that's flagged crosses one. The same goes for every concentration and increase within its bounds. It's unresolved only if the low ends cross none and the high ends cross one.
-- If a request says that some answers would clear or flag a market, and the true figure is among them, then the merger really does cross no threshold, or cross one, whatever the other figures are within their ranges. That includes a request for the others' total, or for their largest. It isn't proved that the next report gives that verdict: if you enter the answer as a range, the market can stay unresolved (see [REVIEWS.md](REVIEWS.md)).
+- If a request says that some answers would clear or flag a market, and the true figure is among them, then the merger really does cross no threshold, or cross one, whatever the other figures are within their ranges. That includes a request for the others' total, or for their largest.
 - An unresolved market has at least one request, and a settled one has none.
 - The step that ranks a market's requests makes one for each missing figure, including the others' total and their largest, and none for a figure whose range is one value. It asks for "each of the others" only if no such figure is missing.
 - The step that cuts a range into parts covers it from one end to the other, with no gaps.
@@ -110,8 +112,8 @@ The proofs about a market start from the case once it's been read, and end at th
 - That a tight bound in a market with others is the narrowest. Its ends are checked against the others' most even and most uneven sales, but it isn't proved that real divisions reach or approach those.
 - Reading the file: its numbers, others (including `one_at_least`, and the low that it raises), groups, markets and thresholds, matching its names, and what's refused.
 - That a range's parts are exact tenths, that a request lists the tenths that settle its market, and that the ranked requests reach the report with the right percentages.
-- That entering one number as a listed firm's answer gives the verdict that was promised.
+- That the next report gives the promised verdict if you enter a range that a request lists, or one number in it for a listed firm, and that tenths are joined wherever they can be.
 - The order of the requests, and which figure is most worth requesting.
 - Writing the text and the JSON, including how the file was understood, which number goes on which line, and that a rounded number is within 0.01 of the exact one.
 
-test/model.py and test/one_at_least.py compare the built program with a slow model on random cases, and cover most of those. How much an answer would "narrow the doubt", and the refusals, are tested on examples.
+test/model.py and test/one_at_least.py compare the built program with a slow model on random cases, and cover most of those. test/answers.py enters every range that's listed for random cases. How much an answer would "narrow the doubt", and the refusals, are tested on examples.

@@ -128,7 +128,7 @@ test "a figure that decides a market comes before one that can't matter" with sc
     `
   with_tool(() => {
     lines = run_command("-", input: case).stdout.lines().map(line => line.trim())
-    expect lines.has("clear if it's 20 to 200")
+    expect lines.has("clear if it's 20 to 74") and lines.has("clear if it's 74 to 200")
     expect lines.has("flagged if it's 5 to 10.5") and lines.has("clear if it's 16 to 60")
     expect lines.last() == "Most worth requesting: D in t (5 to 60)"
   })

@@ -19,12 +19,17 @@ const part_count = 10
 // can only leave a part unresolved, and never gives it a wrong verdict.
 const max_splits_per_part = 20
 
-// Any answer within `sales` gives the market this verdict, which is clear or flagged.
-pub data Outcome { sales: Range, verdict: Verdict }
+// With all of `sales` as the answer, the market has these bounds and this verdict.
+pub data Outcome { sales: Range, effect: Effect, verdict: Verdict }
+
+fn Outcome.new(take sales: Range, take effect: Effect, thresholds: [Threshold]) -> Outcome {
+  decided = verdict.decide(effect, thresholds)
+  Outcome { sales, effect, verdict: decided }
+}
 
 pub data Request {
   figure: Missing,
-  outcomes: List<Outcome>,
+  outcomes: List<Outcome>,  // only those that are clear or flagged
   settled_parts: Int,
   narrowing: F64,  // the share of the undecided bounds' width that an answer removes, on average
 }
@@ -35,10 +40,9 @@ fn Request.new(figure: Missing) -> Request {
 
 pub fn Request.settled_percent(self) -> Int { 100 * @settled_parts / part_count }
 
-// Every answer gives the same verdict, so the market's outcome is known without asking.
-pub fn Request.is_foregone(self) -> Bool {
-  @outcomes.any(outcome => outcome.sales == @figure.sales())
-}
+// Every answer gives the same verdict, so the market's outcome is known without asking. Neighboring
+// parts share an end, so they can't settle it in different ways.
+pub fn Request.is_foregone(self) -> Bool { @settled_parts == part_count }
 
 // The request says that the figure's true value would give the market this verdict.
 spec fn Request.promises(self, truth: Truth, promised: Verdict) -> Bool {
@@ -181,19 +185,19 @@ fn try_each_part(
 
     narrowed[at].sales = part
     effect = market.lineup(narrowed, case.tails, case.merging).effect(max_splits)
-    decided = verdict.decide(effect, case.thresholds)
+    outcome = Outcome(part, effect, case.thresholds)
     prove every truth: Truth {
       merger = truth.merger(market, case.figures, case.tails, case.merging)
       if truth.fits_all(case.figures, case.tails)
           and merger.has_sales()
           and part.allows(truth.of(figures[at]), truth.scale) {
-        decided.is_true_of(merger, case.thresholds)
+        outcome.verdict.is_true_of(merger, case.thresholds)
       }
     } by {
       narrowing_keeps_truth(truth, market, case, narrowed, at)
     }
 
-    request.record(part, decided)
+    request.record(outcome, case.thresholds)
     request.narrowing += narrowing(whole, effect, case.thresholds) / F64(part_count)
   }
 
@@ -274,20 +278,20 @@ fn try_each_answer(
     var narrowed = copy lineup
     narrowed.tails[at] = asked.given(question, part)
     effect = narrowed.effect(max_splits)
-    decided = verdict.decide(effect, case.thresholds)
+    outcome = Outcome(part, effect, case.thresholds)
     prove every truth: Truth {
       merger = truth.merger(market, case.figures, case.tails, case.merging)
       if truth.fits_all(case.figures, case.tails)
           and merger.has_sales()
           and part.allows(truth.unlisted().answer(question, asked.segment), truth.scale) {
-        decided.is_true_of(merger, case.thresholds)
+        outcome.verdict.is_true_of(merger, case.thresholds)
       }
     } by {
       prove truth.unlisted().fit(lineup.tails)
       answer_keeps_division(truth.unlisted(), lineup.tails, narrowed.tails, at)
     }
 
-    request.record(part, decided)
+    request.record(outcome, case.thresholds)
     request.narrowing += narrowing(whole, effect, case.thresholds) / F64(part_count)
   }
 
@@ -318,31 +322,37 @@ fn parts(sales: Range) -> List<Range> {
   List.filled_by(part_count, index => Range { low: cuts[index], high: cuts[index + 1] })
 }
 
-// Parts come in rising order, and neighbors with the same verdict are joined.
-fn Request.record(edit self, part: Range, part_verdict: Verdict) {
+// Parts come in rising order. One joins the outcome before it only if their bounds together still
+// give their verdict, which they may not: one can be clear by its index, and one by its increase.
+fn Request.record(edit self, part: Outcome, thresholds: [Threshold]) {
   // A settled part is added to what's promised, and nothing else is.
   claim @figure == old @figure
   claim every truth: Truth, promised: Verdict {
     if truth.scale > 0 {
       @promises(truth, promised)
         == ((old self).promises(truth, promised)
-          or (promised == part_verdict
+          or (promised == part.verdict
             and promised != :unresolved
-            and part.allows(@figure.true_answer(truth), truth.scale)))
+            and part.sales.allows(@figure.true_answer(truth), truth.scale)))
     }
   }
 
-  if part_verdict is :unresolved { return }
+  if part.verdict is :unresolved { return }
   @settled_parts += 1
 
   if edit @outcomes.last() is some(last)
-      and last.verdict == part_verdict
-      and last.sales.high == part.low {
+      and last.verdict == part.verdict
+      and last.sales.high == part.sales.low {
     // allow(slow-guard): it compares two numbers, once for each part.
-    last.sales = Range { low: last.sales.low, high: part.high }
-  } else {
-    @outcomes.push(Outcome { sales: part, verdict: part_verdict })
+    sales = Range { low: last.sales.low, high: part.sales.high }
+    joined = Outcome(sales, last.effect.joined(part.effect), thresholds)
+    if joined.verdict == part.verdict {
+      last = joined
+      return
+    }
   }
+
+  @outcomes.push(part)
 }
 
 // Only a bound that straddles the limit of a threshold in doubt stands in the way of a verdict.

@@ -21,15 +21,16 @@ fn ranked(case: Case) -> List<Request> {
   rank(case, only_market(), effect, 100)
 }
 
+fn Request.answers(self) -> List<(Range, Verdict)> {
+  @outcomes.map(outcome => (outcome.sales, outcome.verdict))
+}
+
 test "a request says which answers settle the market" {
   // The increase is 2,000,000 / (20 + C)^2, which is above 200 while C is below 80.
   figures = [figure("A", exactly(10)), figure("B", exactly(10)), figure("C", range(30, 130))]
   [request] = ranked(case_of(figures, "200")) else panic("one figure is missing")
   expect request.settled_parts == 9
-  expect request.outcomes == [
-    Outcome { sales: range(30, 70), verdict: :flagged },
-    Outcome { sales: range(80, 130), verdict: :clear },
-  ]
+  expect request.answers() == [(range(30, 70), :flagged), (range(80, 130), :clear)]
 }
 
 test "a party's narrow range can matter more than a rival's wide one" {
@@ -51,10 +52,8 @@ test "when no one answer is enough, the one that narrows the bound most is first
 test "outcomes aren't joined across a part that's unresolved" {
   // The increase peaks at 1250, where B is 40, so the middle of B's range stays in doubt.
   figures = [figure("A", exactly(10)), figure("B", range(0, 200)), figure("C", exactly(30))]
-  expect ranked(case_of(figures, "1240"))[0].outcomes == [
-    Outcome { sales: range(0, 20), verdict: :clear },
-    Outcome { sales: range(60, 200), verdict: :clear },
-  ]
+  expect ranked(case_of(figures, "1240"))[0].answers()
+    == [(range(0, 20), :clear), (range(60, 200), :clear)]
 }
 
 fn request(firm: Str, settled_parts: Int, narrowing: F64) -> Request {
@@ -130,7 +129,7 @@ test "an answer for the largest sets a floor under the total" {
   // With nobody else, A is a monopoly. Once another owner sells 10, the index is at most 8348.
   requests = ranked_with([figure("A", exactly(100))], [tail_of("s", range(0, 100), 100)], "8400")
   largest = requests.first_where(request => request.figure is :others(_, :largest))
-  expect largest?.outcomes == [Outcome { sales: range(10, 100), verdict: :clear }]
+  expect largest?.answers() == [(range(10, 100), :clear)]
 }
 
 test "in a full tie, the others are in the order of their entries" {

@@ -9,6 +9,19 @@ pub data Threshold { concentration_above: Amount?, increase_above: Amount? }
 // What a merger does to a market: the concentration after it, and how much of that is new.
 pub data Effect { after: Bound, increase: Bound }
 
+// Returns the bounds for sales that may be those of either.
+pub fn Effect.joined(self, other: Effect) -> Effect {
+  Effect { after: span(@after, other.after), increase: span(@increase, other.increase) }
+}
+
+fn span(a: Bound, b: Bound) -> Bound {
+  Bound {
+    low: if a.low.is_above(b.low) { b.low } else { a.low },
+    high: if b.high.is_above(a.high) { b.high } else { a.high },
+    is_tight: a.is_tight and b.is_tight,
+  }
+}
+
 pub type Verdict = clear | flagged | unresolved
 
 pub fn decide(effect: Effect, thresholds: [Threshold]) -> Verdict {

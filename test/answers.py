@@ -7,17 +7,17 @@ from model import LIMITED, check_ranking, count, ends, key_of, measure, rng, run
 
 def case_near_its_limits():
     """A large rival, listed or not, passes the limit on the index near where the increase drops below its own."""
-    sales = [{"firm": f"F{n}", "segment": "x", "value": rng.randint(5, 25)} for n in range(rng.randint(2, 5))]
+    sales = [{"firm": f"F{n}", "segment": "x", "value": rng.randint(5, 25)} for n in range(rng.randint(4, 6))]
     case = {"sales": sales, "others": [], "groups": [], "merger": ["F0", "F1"]}
-    low, high = rng.randint(0, 30), rng.randint(100, 300)
-    point = {key_of(entry): entry["value"] for entry in sales} | {("R", "x"): rng.randint(40, 90)}
+    low, high = rng.randint(0, 30), rng.randint(200, 300)
+    point = {key_of(entry): entry["value"] for entry in sales} | {("R", "x"): rng.randint(100, 160)}
     rival = {"segment": "x", "low": low, "high": high}
     if rng.random() < 0.4:
         sales.append({"firm": "R", **rival})
     else:
         case["others"].append({**rival, "each_at_most": high, "one_at_least": rng.choice([0, low])})
 
-    values, margin = measure(case, point), rng.choice([0.7, 0.85, 1.15, 1.3])
+    values, margin = measure(case, point), rng.choice([0.7, 0.8, 1.15, 1.2])
     limits = [{key: min(round(values[name] * margin), 10_000)} for key, name in LIMITED.items()]
     thresholds = limits if margin < 1 else [limits[0] | limits[1]]
     return {**case, "markets": [{"name": "x", "segments": ["x"]}], "thresholds": thresholds}
@@ -51,6 +51,7 @@ for _ in range(count):
     for request in report["markets"][0]["requests"]:
         check_request(case, request)
 
-# Both low ends fall as the others' total rises, so its flagged tenths can always be joined.
-KINDS = [("clear", "listed"), ("clear", "total"), ("clear", "largest"), ("flagged", "listed"), ("flagged", "largest")]
+# The others' flagged tenths can always be joined: both low ends fall as their total rises, and their
+# largest doesn't move the increase's.
+KINDS = [("clear", "listed"), ("clear", "total"), ("clear", "largest"), ("flagged", "listed")]
 assert all(seen[kind] >= 10 for kind in KINDS), seen
