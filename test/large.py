@@ -4,11 +4,12 @@ import json
 import os
 import random
 import subprocess
+from fractions import Fraction
 
 rng = random.Random(2)
 
 
-def screen(ranges, concentration_above, party_count=2, tails=(), options=()):
+def screen(ranges, concentration_above, party_count=2, tails=(), options=(), timeout=None):
     case = {
         "sales": [
             {"firm": f"F{n}", "segment": "s", "low": low, "high": high}
@@ -23,7 +24,7 @@ def screen(ranges, concentration_above, party_count=2, tails=(), options=()):
         "thresholds": [{"concentration_above": concentration_above}],
     }
     command = [os.environ["PROGRAM"], "--json", *options, "-"]
-    output = subprocess.check_output(command, input=json.dumps(case), text=True)
+    output = subprocess.check_output(command, input=json.dumps(case), text=True, timeout=timeout)
     return json.loads(output)["markets"][0]
 
 
@@ -35,6 +36,14 @@ assert market["verdict"] == "unresolved" and market["after"]["is_tight"] and len
 # Twenty thousand firms whose sales are exact, and too large for a machine word.
 market = screen([(10**30, 10**30)] * 20_000, 1800)
 assert market["verdict"] == "clear" and market["before"]["low"] == market["before"]["high"] == "1/2"
+
+# Twenty thousand small ranges use all of their splits, which has to take seconds and not minutes.
+rivals = [(1 + n % 10, 2 + n % 10 + n % 19) for n in range(20_000)]
+market = screen([(30, 30), (20, 20), *rivals], 1800, timeout=60)
+assert market["verdict"] == "clear"
+assert (market["before"]["low"], market["after"]["low"]) == ("4782790000/9348822999", "4794790000/9364482999")
+assert Fraction(market["before"]["high"]) <= Fraction(2250000, 2361287)
+assert Fraction(market["after"]["high"]) <= Fraction(2250000, 2360087)
 
 # Ranges with one midpoint make the highest concentration a subset-sum problem.
 widths = [rng.randint(1, 10**6) for _ in range(50)]
