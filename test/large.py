@@ -95,3 +95,21 @@ for _ in range(30):
     tails = [(*sorted(rng.choices(ends, k=2)), rng.choice(ends[1:])) for _ in range(rng.randint(1, 6))]
     tails = [(*tail, rng.choice([end for end in ends if end <= min(tail[1:])])) for tail in tails]
     assert screen(ranges, 10_000, tails=tails)["verdict"] == "clear"
+
+
+# Each search has to be quick among twenty thousand ranges, whether few or thousands of them differ,
+# and whether they're rivals or parties. With one midpoint, no range is any steeper than another.
+def small_range(most):
+    low = rng.randint(1, most)
+    return low, low + rng.randint(1, 2 * most)
+
+
+def range_around(midpoint):
+    width = rng.randint(1, midpoint)
+    return midpoint - width, midpoint + width
+
+
+for draw, size in [(small_range, 10), (small_range, 40), (range_around, 100)]:
+    ranges = [draw(size) for _ in range(20_000)]
+    assert screen(ranges, 1800, tails=[(100, 900, 7)], timeout=60)["verdict"] == "clear"
+    assert screen(ranges, 1800, party_count=20_000, timeout=60)["verdict"] == "flagged"
