@@ -9,16 +9,17 @@ as uneven. So each end of a bound is found on a path from all the lows to all th
   If the best point is partway up a range, that range is split and each part is searched again.
 
 Unlisted owners come as dust on the even path, which adds sales and no squares, and as crowds on the
-uneven one. A crowd is any number of owners with the same range, and takes one leg.
+uneven one. A crowd is any number of owners with the same range, and a listed owner is a crowd of one.
 
 Each answer comes with the evidence that Stet needs to check it.
 """
 from __future__ import annotations
 
 import heapq
-from collections import Counter
+from bisect import bisect_right
+from collections import Counter, defaultdict
 from fractions import Fraction
-from itertools import pairwise
+from itertools import accumulate, pairwise
 from typing import NamedTuple
 
 import stet
@@ -58,6 +59,11 @@ class Score(NamedTuple):
 
     def at(self, total, squares):
         return Fraction(self.numerator(total, squares), (total + self.outside) ** 2)
+
+    def is_falling(self, total, squares, slope):
+        """Says whether it falls from here, if each unit of sales adds `slope` to the squares."""
+        gain = 2 * self.total_weight * total + self.squares_weight * slope
+        return gain * (total + self.outside) < 2 * self.numerator(total, squares)
 
     def best_corner(self, start, legs):
         """Returns the greatest score at an end of a leg, and the most legs that lead to it."""
@@ -107,22 +113,30 @@ def even_path(ranges):
             point = leg.at(leg.length)
 
 
-def steepest_first(crowds):
-    """Sorts the crowds whose range isn't exact. Each is (low, high, how many owners it has)."""
-    return sorted([each for each in crowds if each[0] < each[1]], key=lambda each: -each[0] - each[1])
+class Tier(NamedTuple):
+    """Crowds whose chords are equally steep. They take one leg, so a search passes them in one step."""
+
+    slope: int
+    crowds: list[tuple[int, int, int]]  # each is (low, high, how many owners it has)
+    offsets: list[int]  # how far along the leg each crowd starts, and then where the last one ends
+
+    @staticmethod
+    def of(slope, crowds):
+        lengths = [(high - low) * size for low, high, size in crowds]
+        return Tier(slope, crowds, list(accumulate(lengths, initial=0)))
 
 
-def uneven_path(start, crowds):
-    """Yields a leg for each crowd that isn't exact, on which each square is replaced by its chord.
+def uneven_path(crowds):
+    """Returns the tiers of the crowds that aren't exact, where each square is replaced by its chord.
 
     The chord is never below the square, and meets it at both ends. Taking the steepest chords first
     gives the greatest sum for each total, so no real sales have a greater sum of squares.
     """
-    total, squares = start
-    for low, high, size in steepest_first(crowds):
-        slope, length = low + high, (high - low) * size
-        yield Leg(total, squares, 1, slope, 0, low, length)
-        total, squares = total + length, squares + slope * length
+    by_slope = defaultdict(list)
+    for low, high, size in crowds:
+        if low < high:
+            by_slope[low + high].append((low, high, size))
+    return [Tier.of(slope, by_slope[slope]) for slope in sorted(by_slope, reverse=True)]
 
 
 def best_when_even(score, ranges):
@@ -141,47 +155,60 @@ class Cell(NamedTuple):
 
     negated_ceiling: Fraction
     needs_split: bool
-    crowds: list[tuple[int, int, int]]
-    split_at: tuple[int, int] | None
     number: int
+    start: tuple[int, int]  # the total and the squares, with every owner at its low
+    tiers: list[Tier]
     raised: list[tuple[int, int, int]]  # the owners that splits have put at their highs
-    walked: int  # how many legs lead to its best corner
-    peak_level: Fraction | None  # how far along the leg of `split_at` its ceiling is
+    walked: tuple[int, int]  # how many tiers lead to its ceiling, and how many crowds of the next
+    partway: Fraction  # how much more the next crowd sells there than at its low
+
+    def walked_crowds(self):
+        at, passed = self.walked
+        crowds = [crowd for tier in self.tiers[:at] for crowd in tier.crowds]
+        return crowds + self.tiers[at].crowds[:passed] if passed else crowds
 
 
-def explore(score, crowds, raised, number):
-    start = sum([low * size for low, _, size in crowds]), sum([low * low * size for low, _, size in crowds])
-    legs = list(uneven_path(start, crowds))
-    ceiling, walked = score.best_corner(start, legs)
-    split_at = peak_level = None
-    for leg in legs:
-        peak = score.peak(leg)
-        if peak is not None and peak[0] > ceiling:
-            (ceiling, peak_level), split_at = peak, (leg.level, leg.slope - leg.level)
-    return Cell(-ceiling, split_at is not None, crowds, split_at, number, raised, walked, peak_level)
+def explore(score, start, tiers, raised, number):
+    """The chords get flatter along the path, so once the score falls, it never rises again."""
+    total, squares = start
+    for at, (slope, _, offsets) in enumerate(tiers):
+        end = total + offsets[-1], squares + slope * offsets[-1]
+        if score.is_falling(*end, slope):
+            leg = Leg(total, squares, 1, slope, 0, 0, offsets[-1])
+            ceiling, offset = score.peak(leg) or (score.at(total, squares), 0)
+            passed = bisect_right(offsets, offset) - 1
+            partway = offset - offsets[passed]
+            return Cell(-ceiling, partway > 0, number, start, tiers, raised, (at, passed), partway)
+        total, squares = end
+    return Cell(-score.at(total, squares), False, number, start, tiers, raised, (len(tiers), 0), 0)
 
 
 def split(cell):
-    """Returns a count and two parts of a cell, one of which has its best score.
+    """Returns a split and the two parts of a cell, one of which has its best score.
 
     The score is quasiconvex, so it's greatest with each owner at an end of its range. Owners with
     the same range are interchangeable, so only the number at the high end matters. The parts are
-    that fewer than the count are there, and that at least so many are. Each is (crowds, raised).
+    that fewer than the count are there, and that at least so many are. Each is (start, tiers,
+    raised), and shares all but one of its tiers with the cell.
 
     Listed owners are halved. A crowd could need thousands of halvings, so it's cut at the peak.
     """
-    low, high = cell.split_at
-    rest = [each for each in cell.crowds if each[0] != low or each[1] != high]
-    size = sum([each[2] for each in cell.crowds if each[0] == low and each[1] == high])
-    are_listed = size == len(cell.crowds) - len(rest)
-    count = (size + 1) // 2 if are_listed else (cell.peak_level - low) // (high - low) + 1
+    at, passed = cell.walked
+    slope, crowds, _ = cell.tiers[at]
+    low, high, _ = crowds[passed]
+    rest = [each for each in crowds if each[0] != low]
+    size = sum([each[2] for each in crowds if each[0] == low])
+    are_listed = size == len(crowds) - len(rest)
+    count = (size + 1) // 2 if are_listed else cell.partway // (high - low) + 1
 
-    def owners(how_many, *ends):
-        return [(*ends, 1)] * how_many if are_listed or how_many == 0 else [(*ends, how_many)]
+    def tiers_with(undecided):
+        owners = [(low, high, 1)] * undecided if are_listed or undecided == 0 else [(low, high, undecided)]
+        return [*cell.tiers[:at], Tier.of(slope, rest + owners), *cell.tiers[at + 1 :]]
 
-    fewer = owners(count - 1, low, high) + owners(size - count + 1, low, low)
-    at_least = owners(count, high, high) + owners(size - count, low, high)
-    return count, [(rest + fewer, cell.raised), (rest + at_least, cell.raised + [(low, high, count)])]
+    (total, squares), rise = cell.start, (high - low) * count
+    fewer = cell.start, tiers_with(count - 1), cell.raised
+    at_least = (total + rise, squares + slope * rise), tiers_with(size - count), [*cell.raised, (low, high, count)]
+    return Split(cell.number, Range(low, high), count), [fewer, at_least]
 
 
 def count_raised(crowds, raised):
@@ -210,15 +237,22 @@ def one_each(ranges):
 
 def best_when_uneven(score, crowds, max_splits):
     """Searches for the greatest value of a score that rises with the squares."""
-    cells, splits = [explore(score, crowds, raised=[], number=0)], []
+    start = sum([low * size for low, _, size in crowds]), sum([low * low * size for low, _, size in crowds])
+    tiers = uneven_path(crowds)
+    if start[0] + score.outside == 0:
+        # One owner may be the only seller. A search would miss that, on a leg that starts from nothing.
+        low, high, _ = tiers[0].crowds[0]
+        return Search(score.at(high, high * high), True, [], count_raised(crowds, [(low, high, 1)]))
+
+    cells, splits = [explore(score, start, tiers, raised=[], number=0)], []
     while cells[0].needs_split and len(splits) < max_splits:
         cell = heapq.heappop(cells)
-        count, parts = split(cell)
-        splits.append(Split(cell.number, Range(*cell.split_at), count))
+        made, parts = split(cell)
+        splits.append(made)
         for part, number in zip(parts, [cell.number, len(splits)]):
             heapq.heappush(cells, explore(score, *part, number))
     best = cells[0]
-    raised = count_raised(crowds, best.raised + steepest_first(best.crowds)[: best.walked])
+    raised = count_raised(crowds, best.raised + best.walked_crowds())
     return Search(-best.negated_ceiling, not best.needs_split, splits, raised)
 
 
@@ -237,12 +271,7 @@ def concentration(owners: list[Range], others: Extremes, max_splits: int) -> Ans
     negated_low, level = best_when_even(Score(squares_weight=-1, outside=others.dust), owners + others.leaders)
 
     crowds = one_each(owners) + [(*crowd.sales, crowd.size) for crowd in others.crowds]
-    if any(low > 0 for low, _, _ in crowds):
-        search = best_when_uneven(Score(squares_weight=1), crowds, max_splits)
-    else:
-        # One owner may be the only seller. A search would miss that, on a leg that starts from nothing.
-        low, high, _ = steepest_first(crowds)[0]
-        search = Search(1, is_tight=True, splits=[], raised=count_raised(crowds, [(low, high, 1)]))
+    search = best_when_uneven(Score(squares_weight=1), crowds, max_splits)
 
     # A search that stopped early can leave a ceiling above a monopoly, which no market exceeds.
     return answer(-negated_low, min(search.ceiling, 1), level, search, len(owners))
