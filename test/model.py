@@ -561,7 +561,7 @@ if __name__ == "__main__":
             print(f"in the case {json.dumps(case)}")
             raise
 
-    for _ in range(count // 2):
+    for _ in range(count * 3 // 4):
         check_case_with_others(case_with_others())
 
     assert all(seen[kind] >= 10 for kind in KINDS), seen
