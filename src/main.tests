@@ -661,9 +661,21 @@ test "each of the others is requested with their sales in every other segment" w
     `
   case = dairy_case(others, `["milk", "cream"]`).replace("1800", "1900")
   with_tool(() => {
-    expect run_command("-", input: case).stdout.contains(
-      "each of the others in cream (0 to 10), with their sales in every other segment: only who"
-    )
+    expect run_command("-", input: case) == printed("""
+      Merger: Alder + Birch
+      Others in cream: 10, at most 10 each, one at least 10
+      Others in milk: 35, at most 8 each, one at least 8
+
+      Dairy: unresolved
+        HHI before  1289.00 to 1650.00
+        HHI after   1689.00 to 2050.00
+        Increase    400.00
+        May cross   HHI above 1900 with increase above 100
+        Ask for     each of the others in milk (0 to 8), with their sales in every other segment: only who sells what is still in doubt
+        Ask for     each of the others in cream (0 to 10), with their sales in every other segment: only who sells what is still in doubt
+
+      Most worth requesting: each of the others in milk (0 to 8), with their sales in every other segment
+      """)
   })
 }
 
@@ -679,6 +691,40 @@ test "their other sales are requested if there can be any, even outside the mark
     figure = "each of the others in milk (0 to 12){ending}"
     expect lines.has("  Ask for     {figure}: only who sells what is still in doubt")
     expect lines.last() == "Most worth requesting: {figure}"
+  })
+}
+
+test "each of the others is requested first where they sell most" with scenarios {
+  others = `
+    {"segment": "cream", "value": 0.01, "each_at_most": 0.01, "one_at_least": 0.01},
+    {"segment": "whey", "value": 0.01, "each_at_most": 0.01, "one_at_least": 0.01},
+    {"segment": "kefir", "value": 0.01, "each_at_most": 0.01, "one_at_least": 0.01},
+    {"segment": "milk", "value": 45, "each_at_most": 12, "one_at_least": 12}
+    `
+  case = dairy_case(others, `["milk", "cream", "whey", "kefir"]`)
+  expected = `
+    {"merging_owners":["Alder","Birch"],"groups":[],
+    "others":[{"segment":"cream","low":"0.01","high":"0.01","each_at_most":"0.01","one_at_least":"0.01"},
+    {"segment":"whey","low":"0.01","high":"0.01","each_at_most":"0.01","one_at_least":"0.01"},
+    {"segment":"kefir","low":"0.01","high":"0.01","each_at_most":"0.01","one_at_least":"0.01"},
+    {"segment":"milk","low":"45","high":"45","each_at_most":"12","one_at_least":"12"}],
+    "segments_in_no_market":[],"markets":[{"name":"Dairy","verdict":"unresolved",
+    "before":{"low":"126900030000/100060009","high":"163872090000/100060009","is_tight":true},
+    "after":{"low":"166900030000/100060009","high":"203872090000/100060009","is_tight":true},
+    "increase":{"low":"40000000000/100060009","high":"40000000000/100060009","is_tight":true},
+    "requests":[
+    {"figure":{"others":"each","segment":"milk","low":"0","high":"12"},
+    "settles_percent":0,"outcomes":[]},
+    {"figure":{"others":"each","segment":"cream","low":"0","high":"0.01"},
+    "settles_percent":0,"outcomes":[]},
+    {"figure":{"others":"each","segment":"whey","low":"0","high":"0.01"},
+    "settles_percent":0,"outcomes":[]},
+    {"figure":{"others":"each","segment":"kefir","low":"0","high":"0.01"},
+    "settles_percent":0,"outcomes":[]}]}],
+    "most_worth_requesting":{"others":"each","segment":"milk","low":"0","high":"12"}}
+    `
+  with_tool(() => {
+    expect run_command("--json -", input: case) == printed(expected.replace("\n", ""))
   })
 }
 
