@@ -159,3 +159,46 @@ test "a request for each of the others yields to any figure that helps another m
   expect name_of(most_useful(requests, tails)) == "each in u"
   expect name_of(most_useful(requests + [request("A", 0, each(0.0, 0.1))], tails)) == "A"
 }
+
+// An entry whose total and largest are known. Few values are drawn, so that some products tie.
+type Few = Int where 1 <= it <= 4
+data Known { largest: Few, rest: Few }
+type Entries = List<Known> where 1 <= it.size <= 5
+
+test "requests for each of the others go by total times largest, after any other kind" (
+  entries: Entries,
+  question: Question,
+) {
+  tails = List.filled_by(entries.size, at => {
+    Known { largest, rest } = entries[at]
+    tail_of("t{at}", exactly(largest + rest), largest, one_at_least: largest)
+  })
+
+  expected = List
+    .filled_by(entries.size, at => at)
+    .sorted_by(at => (-(entries[at].largest + entries[at].rest) * entries[at].largest, at))
+    .map(at => "each in t{at}")
+  requests = ranked_with([], tails, "5000")
+  expect requests.map(request => name_of(request.figure)) == expected
+
+  // It makes no difference which market asks first, or how many do.
+  across_markets = requests.reversed() + requests[1..]
+  expect name_of(most_useful(across_markets, tails)) == expected[0]
+
+  last = tail_of("u", range(0, 1), 1)
+  useless = Request(:others(last, question))
+  expect most_useful(across_markets + [useless], tails + [last]) == useless.figure
+}
+
+test "products that a float couldn't tell apart are still in order" {
+  tails = [tail_of("u", exactly(1 << 60), 7, 7), tail_of("t", exactly((1 << 60) + 1), 7, 7)]
+  requests = ranked_with([], tails, "0")
+  expect requests.map(request => name_of(request.figure)) == ["each in t", "each in u"]
+  expect name_of(most_useful(requests, tails)) == "each in t"
+}
+
+test "a limit above the total adds nothing to an entry's product" {
+  tails = [tail_of("u", exactly(5), 900, 5), tail_of("t", exactly(9), 3, 3)]
+  expect ranked_with([], tails, "3000").map(request => name_of(request.figure))
+    == ["each in t", "each in u"]
+}
