@@ -39,4 +39,5 @@ None.
 - A number may have up to 5,000 digits, and an exponent of up to 5,000 either way.
 - Bounds are printed to two places, rounded outward, and one value is rounded to the nearest. Either gets more places if it needs them to show which side of a limit it's on.
 - The text report shows a market's three best requests. The figure most worth requesting has the most settling tenths over all the unresolved markets, and a full tie goes to the listed firm that's requested first. If all ten tenths of a figure give a market the same verdict, that market counts only when no other is in doubt.
-- In a full tie, in one market or across them, the others follow the listed firms, in the order of their entries, with a total before its largest, and a request for each of them last.
+- In a full tie, in one market or across them, the others follow the listed firms, in the order of their entries, with a total before its largest.
+- Requests for each of the others come after every other kind. They go by the entry's total times its largest owner's sales, greatest first, and equal ones by their entries. The figure most worth requesting uses that order too, however many markets ask for each.

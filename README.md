@@ -79,7 +79,7 @@ Each range that a request lists gives its verdict when you enter all of it, unle
 
 `one_at_least` can't be negative, or above `each_at_most` or the total's high. If it's above the total's low, it becomes that low. The owners that it describes in two segments may or may not be the same. If a market is still unresolved, the largest is requested from `one_at_least` up, unless that leaves one value.
 
-A market can stay unresolved with every figure, total and largest known, since the rest can still be divided in many ways. It then asks for "each of the others", which is `"others":"each"` in `--json`. Enter those owners in `sales`, and take their sales off the others' total. `one_at_least` and `each_at_most` then describe the owners that are left.
+A market can stay unresolved with every figure, total and largest known, since the rest can still be divided in many ways. It then asks for "each of the others", which is `"others":"each"` in `--json`, starting with the entry whose total times its largest is greatest. Enter those owners in `sales`, and take their sales off the others' total. `one_at_least` and `each_at_most` then describe the owners that are left.
 
 **Move an owner out of the others in every segment at once.** An owner with a figure in `sales` is taken to be none of the others anywhere. Any sales that you leave among them count as someone else's, which can clear a market that should be flagged. So if the file has another entry in `others` whose total can be above 0, the text asks for them "with their sales in every other segment". `--json` doesn't add those words, but the same holds.
 

@@ -155,7 +155,8 @@ fn ask_for_each_owner(tails: [Tail]) -> List<Request> {
 
   claim result.is_empty() == tail.all_exact(tails)
 
-  tails.filter(each => not each.total.high.is_zero()).map(each => Request(:each_of(each)))
+  selling = tails.filter(each => not each.total.high.is_zero())
+  missing.weightiest_first(selling).map(each => Request(:each_of(each)))
 }
 
 // `figures` are the market's, and the request is for the one at `at`.
@@ -394,7 +395,8 @@ pub fn most_useful(requests: [Request], tails: [Tail]) -> Missing? {
     total = (total.0 + request.settled_parts, total.1 + request.narrowing)
   }
 
+  by_weight = missing.weightiest_first(tails)
   totals.entry_list()
-    .sorted_by(entry => entry.key.tie_order(tails))
+    .sorted_by(entry => entry.key.tie_order(tails, by_weight))
     .max_by(entry => entry.value)?.key
 }
