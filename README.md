@@ -101,6 +101,7 @@ The proofs about a market start from the case once it's been read, and end at th
 **Proved,** for every answer that passes that check:
 - Whatever the true sales are, a market that's clear crosses no threshold, and one that's flagged crosses one. The same goes for every concentration and increase within its bounds. It's unresolved only if the low ends cross none and the high ends cross one.
 - If a request says that some answers would clear or flag a market, and the true figure is among them, then the merger really does cross no threshold, or cross one, whatever the other figures are within their ranges. That includes a request for the others' total, or for their largest.
+- Each range that a request lists has one pair of bounds that covers every answer in it, and every concentration and increase within those bounds gives the promised verdict. That the next report finds bounds as narrow is only tested.
 - An unresolved market has at least one request, and a settled one has none.
 - The step that ranks a market's requests makes one for each missing figure, including the others' total and their largest, and none for a figure whose range is one value. It asks for "each of the others" only if no such figure is missing.
 - The step that cuts a range into parts covers it from one end to the other, with no gaps.

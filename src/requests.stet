@@ -6,6 +6,7 @@ import big { Integer }
 import ./exact { Amount }
 import ./hhi { Bound }
 import ./market { Figure, Lineup, Market, owners_of }
+import ./measures { Merger }
 import ./missing { Missing }
 import ./range { Range }
 import ./case_file { Case }
@@ -60,6 +61,32 @@ pub spec fn Request.keeps_promises(self, market: Market, case: Case) -> Bool {
         and @promises(truth, promised) {
       promised != :unresolved and promised.is_true_of(merger, case.thresholds)
     }
+  } and @settles_whole_ranges(market, case)
+}
+
+// It isn't enough that each answer in a range has the verdict. Bounds that cover them all give it.
+spec fn Request.settles_whole_ranges(self, market: Market, case: Case) -> Bool {
+  every outcome in @outcomes {
+    outcome.verdict != :unresolved and outcome.is_right_for(@figure, market, case)
+  }
+}
+
+spec fn Outcome.is_right_for(self, figure: Missing, market: Market, case: Case) -> Bool {
+  opaque
+
+  @verdict.holds_across(@effect, case.thresholds)
+    and every truth: Truth { @covers(truth, figure, market, case) }
+}
+
+// If the true answer is in the outcome's range, the true merger is within its bounds.
+spec fn Outcome.covers(self, truth: Truth, figure: Missing, market: Market, case: Case) -> Bool {
+  merger = truth.merger(market, case.figures, case.tails, case.merging)
+  if truth.fits_all(case.figures, case.tails)
+      and merger.has_sales()
+      and @sales.allows(figure.true_answer(truth), truth.scale) {
+    @effect.includes(merger)
+  } else {
+    true
   }
 }
 
@@ -179,7 +206,7 @@ fn try_each_part(
   var narrowed = copy figures
   for part in parts(figures[at].sales) {
     // Each part only adds promises that are true.
-    invariant request.figure == :listed(figures[at]) and request.keeps_promises(market, case)
+    invariant request.figure == :listed(figures[at]) and request.settles_whole_ranges(market, case)
 
     // Only the one range ever changes.
     invariant is_narrowed(narrowed, figures, at)
@@ -192,16 +219,18 @@ fn try_each_part(
       if truth.fits_all(case.figures, case.tails)
           and merger.has_sales()
           and part.allows(truth.of(figures[at]), truth.scale) {
-        outcome.verdict.is_true_of(merger, case.thresholds)
+        effect.includes(merger)
       }
     } by {
       narrowing_keeps_truth(truth, market, case, narrowed, at)
     }
 
-    request.record(outcome, case.thresholds)
+    proof outcome_is_right(outcome, request.figure, market, case)
+    request.record(outcome, case)
     request.narrowing += narrowing(whole, effect, case.thresholds) / F64(part_count)
   }
 
+  proof whole_ranges_keep_promises(request, market, case)
   request
 }
 
@@ -274,7 +303,8 @@ fn try_each_answer(
   var request = Request(:others(asked, question))
   for part in parts(asked.range_of(question)) {
     // Each part only adds promises that are true.
-    invariant request.figure == :others(asked, question) and request.keeps_promises(market, case)
+    invariant request.figure == :others(asked, question)
+      and request.settles_whole_ranges(market, case)
 
     var narrowed = copy lineup
     narrowed.tails[at] = asked.given(question, part)
@@ -285,17 +315,19 @@ fn try_each_answer(
       if truth.fits_all(case.figures, case.tails)
           and merger.has_sales()
           and part.allows(truth.unlisted().answer(question, asked.segment), truth.scale) {
-        outcome.verdict.is_true_of(merger, case.thresholds)
+        effect.includes(merger)
       }
     } by {
       prove truth.unlisted().fit(lineup.tails)
       answer_keeps_division(truth.unlisted(), lineup.tails, narrowed.tails, at)
     }
 
-    request.record(outcome, case.thresholds)
+    proof outcome_is_right(outcome, request.figure, market, case)
+    request.record(outcome, case)
     request.narrowing += narrowing(whole, effect, case.thresholds) / F64(part_count)
   }
 
+  proof whole_ranges_keep_promises(request, market, case)
   request
 }
 
@@ -325,7 +357,7 @@ fn parts(sales: Range) -> List<Range> {
 
 // Parts come in rising order. One joins the outcome before it only if their bounds together still
 // give their verdict, which they may not: one can be clear by its index, and one by its increase.
-fn Request.record(edit self, part: Outcome, thresholds: [Threshold]) {
+fn Request.record(edit self, part: Outcome, case: Case) {
   // A settled part is added to what's promised, and nothing else is.
   claim @figure == old @figure
   claim every truth: Truth, promised: Verdict {
@@ -338,6 +370,12 @@ fn Request.record(edit self, part: Outcome, thresholds: [Threshold]) {
     }
   }
 
+  claim every market: Market {
+    if (old self).settles_whole_ranges(market, case) and part.is_right_for(@figure, market, case) {
+      @settles_whole_ranges(market, case)
+    }
+  }
+
   if part.verdict is :unresolved { return }
   @settled_parts += 1
 
@@ -346,8 +384,9 @@ fn Request.record(edit self, part: Outcome, thresholds: [Threshold]) {
       and last.sales.high == part.sales.low {
     // allow(slow-guard): it compares two numbers, once for each part.
     sales = Range { low: last.sales.low, high: part.sales.high }
-    joined = Outcome(sales, last.effect.joined(part.effect), thresholds)
+    joined = Outcome(sales, last.effect.joined(part.effect), case.thresholds)
     if joined.verdict == part.verdict {
+      proof joining_keeps_right(last, part, joined, @figure, case)
       last = joined
       return
     }

@@ -11,10 +11,22 @@ pub data Effect { after: Bound, increase: Bound }
 
 // Returns the bounds for sales that may be those of either.
 pub fn Effect.joined(self, other: Effect) -> Effect {
+  claim every merger: Merger {
+    if merger.has_sales() and (@includes(merger) or other.includes(merger)) {
+      result.includes(merger)
+    }
+  }
+
   Effect { after: span(@after, other.after), increase: span(@increase, other.increase) }
 }
 
 fn span(a: Bound, b: Bound) -> Bound {
+  claim every value: Ratio {
+    if value.denominator > 0 and (is_within(value, a) or is_within(value, b)) {
+      is_within(value, result)
+    }
+  }
+
   Bound {
     low: if a.low.is_above(b.low) { b.low } else { a.low },
     high: if b.high.is_above(a.high) { b.high } else { a.high },
@@ -27,14 +39,7 @@ pub type Verdict = clear | flagged | unresolved
 pub fn decide(effect: Effect, thresholds: [Threshold]) -> Verdict {
   // Whatever the true values are, within the bounds, a cleared merger crosses no threshold and a
   // flagged one crosses some.
-  claim every after: Ratio, increase: Ratio {
-    if after.denominator > 0
-        and increase.denominator > 0
-        and is_within(after, effect.after)
-        and is_within(increase, effect.increase) {
-      result.is_borne_out(after, increase, thresholds)
-    }
-  }
+  claim result.holds_across(effect, thresholds)
 
   claim every merger: Merger {
     if merger.has_sales() and effect.includes(merger) { result.is_true_of(merger, thresholds) }
@@ -81,6 +86,18 @@ pub spec fn Verdict.is_borne_out(
     :clear => not thresholds.any(threshold => crosses(threshold, after, increase))
     :flagged => thresholds.any(threshold => crosses(threshold, after, increase))
     :unresolved => true
+  }
+}
+
+// Any concentration and any increase within the bounds bear it out, even if no sales give both.
+pub spec fn Verdict.holds_across(self, effect: Effect, thresholds: [Threshold]) -> Bool {
+  every after: Ratio, increase: Ratio {
+    if after.denominator > 0
+        and increase.denominator > 0
+        and is_within(after, effect.after)
+        and is_within(increase, effect.increase) {
+      @is_borne_out(after, increase, thresholds)
+    }
   }
 }
 
