@@ -133,8 +133,6 @@ proof fn outcome_is_right(outcome: Outcome, figure: Missing, market: Market, cas
   claim outcome.is_right_for(figure, market, case)
     == (outcome.verdict.holds_across(outcome.effect, case.thresholds)
       and every truth: Truth { outcome.covers(truth, figure, market, case) })
-
-  unfold outcome.is_right_for(figure, market, case)
 }
 
 proof fn joining_keeps_right(a: Outcome, b: Outcome, joined: Outcome, figure: Missing, case: Case) {
@@ -151,10 +149,6 @@ proof fn joining_keeps_right(a: Outcome, b: Outcome, joined: Outcome, figure: Mi
     if a.is_right_for(figure, market, case) and b.is_right_for(figure, market, case) {
       joined.is_right_for(figure, market, case)
     }
-  } by {
-    outcome_is_right(a, figure, market, case)
-    outcome_is_right(b, figure, market, case)
-    outcome_is_right(joined, figure, market, case)
   }
 }
 
