@@ -84,9 +84,9 @@ A market can stay unresolved with every figure, total and largest known, since t
 **Move an owner out of the others in every segment at once.** An owner with a figure in `sales` is taken to be none of the others anywhere. Any sales that you leave among them count as someone else's, which can clear a market that should be flagged. So if the file has another entry in `others` whose total can be above 0, the text asks for them "with their sales in every other segment". `--json` doesn't add those words, but the same holds.
 
 ## How it works
-Python bounds each measure in exact fractions (src/hhi.py), and gives its evidence: where it found each end, and how it split the ranges. Stet reads the case, checks that evidence (src/bounds.stet) and decides. To rank requests, it cuts each missing figure's range into tenths and screens the market again for each. The figure with the most tenths that settle a market comes first, and a tie goes to the one that narrows the undecided bounds most. A tenth counts only if all of it settles the market within 20 splits, whatever higher limit `--splits` gives, so an answer that a request doesn't list may settle it too. An unresolved market takes about 3 seconds with 100 missing figures, and 25 with 300. The time grows with the square of that number.
+Python bounds each measure in exact fractions (src/hhi.py), and gives its evidence: where it found each end, and how it split the ranges. Stet reads the case, checks that evidence (src/bounds.stet) and decides. To rank requests, it cuts each missing figure's range into tenths and screens the market again for each. The figure with the most tenths that settle a market comes first, and a tie goes to the one that narrows the undecided bounds most. A tenth counts only if all of it settles the market within 20 splits, whatever higher limit `--splits` gives, so an answer that a request doesn't list may settle it too. An unresolved market takes about 2 seconds with 100 missing figures, and 15 with 300. The time grows with the square of that number.
 
-A settled market with 20,000 small ranges takes about a second. If over 10,000 of them differ and the splits run out, it takes 5 to 30 seconds and a gigabyte or more, mostly to check the evidence. A lower `--splits` cuts both.
+A settled market with 20,000 small ranges takes about a second, or several if they share one midpoint. If over 10,000 of them differ and the splits run out, it takes 5 to 30 seconds and a gigabyte or more. A lower `--splits` cuts both.
 
 The others are least concentrated as countless tiny firms, beside a separate owner for each `one_at_least`, and most concentrated when as few owners as possible sell all that they may, with the same owners first in every segment (src/packing.stet). Owners with the same range are searched as one crowd, so billions of them take about as long as ten. An unresolved market with 100 tails takes about 10 seconds. If a market joins tails whose limits differ a millionfold or more, the splits can run out, and the report says so.
 
