@@ -17,7 +17,7 @@ Part of that report is:
                     flagged if it's 40 to 76
                     clear if it's 148 to 256
 
-- `--json` prints exact fractions and every data request. Like the text, it begins with how the file was understood: `merging_owners`, `groups`, `others` if there are any, and `segments_in_no_market`. Read those, since a misspelled owner or segment can be valid and still change a verdict. It has no `most_worth_requesting` if every market is settled.
+- `--json` prints exact fractions and every data request, where the text shows a market's three best. Like the text, it begins with how the file was understood: `merging_owners`, `groups`, `others` if there are any, and `segments_in_no_market`. Read those, since a misspelled owner or segment can be valid and still change a verdict. It has no `most_worth_requesting` if every market is settled.
 - `--splits N` limits how often the ranges are split for each bound (1,000 by default). A bound that reaches the limit still holds, and the report says that it may be wider than it has to be.
 - `-` in place of the file reads standard input.
 
@@ -82,6 +82,12 @@ Each range that a request lists gives its verdict when you enter all of it, unle
 A market can stay unresolved with every figure, total and largest known, since the rest can still be divided in many ways. It then asks for "each of the others", which is `"others":"each"` in `--json`, starting with the entry whose total times its largest is greatest. Enter those owners in `sales`, and take their sales off the others' total. `one_at_least` and `each_at_most` then describe the owners that are left.
 
 **Move an owner out of the others in every segment at once.** An owner with a figure in `sales` is taken to be none of the others anywhere. Any sales that you leave among them count as someone else's, which can clear a market that should be flagged. So if the file has another entry in `others` whose total can be above 0, the text asks for them "with their sales in every other segment". `--json` doesn't add those words, but the same holds.
+
+## Limits
+- A threshold with only `concentration_above` can flag a market in which neither party sells. The report doesn't point that out.
+- An exact tie between two requests can go to the later figure, since narrowing is compared in floating point.
+- A missing figure that narrows almost nothing is still requested in place of each of the others.
+- A list in place of a number, such as `"value": [10, 20]`, is refused with the words "must be a string". Write a range with `low` and `high`.
 
 ## How it works
 Python bounds each measure in exact fractions (src/hhi.py), and gives its evidence: where it found each end, and how it split the ranges. Stet reads the case, checks that evidence (src/bounds.stet) and decides. To rank requests, it cuts each missing figure's range into tenths and screens the market again for each. The figure with the most tenths that settle a market comes first, and a tie goes to the one that narrows the undecided bounds most. A tenth counts only if all of it settles the market within 20 splits, whatever higher limit `--splits` gives, so an answer that a request doesn't list may settle it too. An unresolved market takes about 2 seconds with 100 missing figures, and 15 with 300. The time grows with the square of that number.
