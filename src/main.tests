@@ -1,5 +1,6 @@
 // These tests run the real main, and the real Python, on a simulated machine.
 import server/scenarios { CommandResult, run_command }
+import ./case_writer { CaseFile, Group, Market, Others, Threshold, sells, sells_between }
 
 const dairies: [u8] = embed "../examples/dairies.json"
 
@@ -8,6 +9,9 @@ fn with_tool(scene: fn()) {
 }
 
 fn printed(lines: Str) -> CommandResult { CommandResult { stdout: "{lines}\n" } }
+
+// A JSON report is one line, which the tests break to fit the page.
+fn one_line(lines: Str) -> Text { lines.replace("\n", "") }
 
 test "the example has a market with each verdict" with scenarios {
   with_tool(() => {
@@ -42,21 +46,16 @@ test "the example has a market with each verdict" with scenarios {
   })
 }
 
-// Three firms sell 50, 30 and 20, and one more figure is outside the market.
-fn small_case(groups: Str, market: Str = "All") -> Text {
-  template = `
-    {"sales": [
-       {"firm": "A", "segment": "s", "value": 50}, {"firm": "B", "segment": "s", "value": 30},
-       {"firm": "C", "segment": "s", "value": 20}, {"firm": "C", "segment": "t", "value": 9}],
-     "merger": ["B", "C"], "thresholds": [{"increase_above": 100}],
-     "groups": [GROUPS], "markets": [{"name": "MARKET", "segments": ["s"]}]}
-    `
-  template.replace("GROUPS", groups).replace("MARKET", market)
-}
-
 test "exact figures give single values" with scenarios {
+  case = CaseFile {
+    sales: [sells("A", "s", 50), sells("B", "s", 30), sells("C", "s", 20), sells("C", "t", 9)],
+    merger: ["B", "C"],
+    markets: [Market { name: "All", segments: ["s"] }],
+    thresholds: [Threshold { increase_above: 100 }],
+  }
+
   with_tool(() => {
-    expect run_command("-", input: small_case("")) == printed("""
+    expect run_command("-", input: case.text()) == printed("""
       Merger: B + C
       Segments in no market: t
 
@@ -72,8 +71,16 @@ test "exact figures give single values" with scenarios {
 }
 
 test "a merger inside one group changes nothing" with scenarios {
+  case = CaseFile {
+    sales: [sells("A", "s", 50), sells("B", "s", 30), sells("C", "s", 20), sells("C", "t", 9)],
+    groups: [Group { owner: "H", firms: ["B", "C"] }],
+    merger: ["B", "C"],
+    markets: [Market { name: "All", segments: ["s"] }],
+    thresholds: [Threshold { increase_above: 100 }],
+  }
+
   with_tool(() => {
-    expect run_command("-", input: small_case(`{"owner": "H", "firms": ["B", "C"]}`)) == printed("""
+    expect run_command("-", input: case.text()) == printed("""
       Merger: within H, which already owns every party
       Counted as H: B, C
       Segments in no market: t
@@ -89,8 +96,19 @@ test "a merger inside one group changes nothing" with scenarios {
 }
 
 test "JSON has the exact bounds and the requests" with scenarios {
-  // B's 30 becomes a range, over which the increase is 400,000 B / (70 + B)^2.
-  case = small_case("").replace(`"value": 30`, `"low": 0, "high": 5`)
+  // Over B's range, the increase is 400,000 B / (70 + B)^2.
+  case = CaseFile {
+    sales: [
+      sells("A", "s", 50),
+      sells_between("B", "s", 0, 5),
+      sells("C", "s", 20),
+      sells("C", "t", 9),
+    ],
+    merger: ["B", "C"],
+    markets: [Market { name: "All", segments: ["s"] }],
+    thresholds: [Threshold { increase_above: 100 }],
+  }
+
   expected = `
     {"merging_owners":["B","C"],"groups":[],"segments_in_no_market":["t"],
     "markets":[{"name":"All","verdict":"unresolved",
@@ -102,14 +120,21 @@ test "JSON has the exact bounds and the requests" with scenarios {
     "most_worth_requesting":{"firm":"B","segment":"s","low":"0","high":"5"}}
     `
   with_tool(() => {
-    expect run_command("--json -", input: case) == printed(expected.replace("\n", ""))
+    expect run_command("--json -", input: case.text()) == printed(one_line(expected))
   })
 }
 
 test "JSON says who was counted together, and which sales were left out" with scenarios {
-  case = small_case(`{"owner": "H", "firms": ["B", "C"]}`)
+  case = CaseFile {
+    sales: [sells("A", "s", 50), sells("B", "s", 30), sells("C", "s", 20), sells("C", "t", 9)],
+    groups: [Group { owner: "H", firms: ["B", "C"] }],
+    merger: ["B", "C"],
+    markets: [Market { name: "All", segments: ["s"] }],
+    thresholds: [Threshold { increase_above: 100 }],
+  }
+
   with_tool(() => {
-    report = run_command("--json -", input: case).stdout
+    report = run_command("--json -", input: case.text()).stdout
     expect report.contains(`"merging_owners":["H"]`)
     expect report.contains(`"groups":[{"owner":"H","firms":["B","C"]}]`)
     expect report.contains(`"segments_in_no_market":["t"]`)
@@ -118,16 +143,22 @@ test "JSON says who was counted together, and which sales were left out" with sc
 
 test "a figure that decides a market comes before one that can't matter" with scenarios {
   // In S, the increase passes 500 only if C is small, and the index passes 7000 only if it's large.
-  case = `
-    {"sales": [{"firm": "A", "segment": "s", "value": 10}, {"firm": "B", "segment": "s", "value": 10},
-       {"firm": "C", "segment": "s", "low": 20, "high": 200},
-       {"firm": "A", "segment": "t", "value": 60}, {"firm": "B", "segment": "t", "value": 5},
-       {"firm": "D", "segment": "t", "low": 5, "high": 60}],
-     "merger": ["A", "B"], "thresholds": [{"concentration_above": 7000, "increase_above": 500}],
-     "markets": [{"name": "S", "segments": ["s"]}, {"name": "T", "segments": ["t"]}]}
-    `
+  case = CaseFile {
+    sales: [
+      sells("A", "s", 10),
+      sells("B", "s", 10),
+      sells_between("C", "s", 20, 200),
+      sells("A", "t", 60),
+      sells("B", "t", 5),
+      sells_between("D", "t", 5, 60),
+    ],
+    merger: ["A", "B"],
+    markets: [Market { name: "S", segments: ["s"] }, Market { name: "T", segments: ["t"] }],
+    thresholds: [Threshold { concentration_above: 7000, increase_above: 500 }],
+  }
+
   with_tool(() => {
-    lines = run_command("-", input: case).stdout.lines().map(line => line.trim())
+    lines = run_command("-", input: case.text()).stdout.lines().map(line => line.trim())
     expect lines.has("clear if it's 20 to 74") and lines.has("clear if it's 74 to 200")
     expect lines.has("flagged if it's 5 to 10.5") and lines.has("clear if it's 16 to 60")
     expect lines.last() == "Most worth requesting: D in t (5 to 60)"
@@ -136,15 +167,16 @@ test "a figure that decides a market comes before one that can't matter" with sc
 
 test "with no splits, a market that splitting would clear stays unresolved" with scenarios {
   // The merged firm and its rival each sell 10 to 30, so the index is at most 6250.
-  case = `
-    {"sales": [{"firm": "A", "segment": "s", "low": 5, "high": 25},
-       {"firm": "B", "segment": "s", "value": 5}, {"firm": "C", "segment": "s", "low": 10, "high": 30}],
-     "merger": ["A", "B"], "thresholds": [{"concentration_above": 6250}],
-     "markets": [{"name": "All", "segments": ["s"]}]}
-    `
+  case = CaseFile {
+    sales: [sells_between("A", "s", 5, 25), sells("B", "s", 5), sells_between("C", "s", 10, 30)],
+    merger: ["A", "B"],
+    markets: [Market { name: "All", segments: ["s"] }],
+    thresholds: [Threshold { concentration_above: 6250 }],
+  }
+
   with_tool(() => {
-    expect run_command("-", input: case).stdout.lines().has("All: clear")
-    lines = run_command("--splits 0 -", input: case).stdout.lines()
+    expect run_command("-", input: case.text()).stdout.lines().has("All: clear")
+    lines = run_command("--splits 0 -", input: case.text()).stdout.lines()
     expect lines.has("All: unresolved")
     expect lines.has("  HHI after   5000.00 to 6666.67 (more --splits may narrow this)")
   })
@@ -152,59 +184,70 @@ test "with no splits, a market that splitting would clear stays unresolved" with
 
 test "a firm is one firm, even with a no-break space pasted into its name" with scenarios {
   // North Star sells 41 in all, so the increase is 820. With only its first figure, it would be 20.
-  case = `
-    {"sales": [{"firm": "North Star", "segment": "s", "value": 1},
-       {"firm": "North\u00a0Star", "segment": "t", "value": 40},
-       {"firm": "B", "segment": "s", "value": 10}, {"firm": "C", "segment": "s", "value": 49}],
-     "merger": ["North Star", "B"], "thresholds": [{"increase_above": 100}],
-     "markets": [{"name": "All", "segments": ["s", "t"]}]}
-    `
+  case = CaseFile {
+    sales: [
+      sells("North Star", "s", 1),
+      sells("North\u{a0}Star", "t", 40),
+      sells("B", "s", 10),
+      sells("C", "s", 49),
+    ],
+    merger: ["North Star", "B"],
+    markets: [Market { name: "All", segments: ["s", "t"] }],
+    thresholds: [Threshold { increase_above: 100 }],
+  }
+
   with_tool(() => {
-    lines = run_command("-", input: case).stdout.lines()
+    lines = run_command("-", input: case.text()).stdout.lines()
     expect lines.has("All: flagged") and lines.has("  Increase    820.00")
   })
 }
 
 test "a name can't add a line to the report" with scenarios {
+  case = CaseFile {
+    sales: [sells("A", "s", 50), sells("B", "s", 30), sells("C", "s", 20), sells("C", "t", 9)],
+    merger: ["B", "C"],
+    markets: [Market { name: "All: clear\nOther", segments: ["s"] }],
+    thresholds: [Threshold { increase_above: 100 }],
+  }
+
   with_tool(() => {
-    report = run_command("-", input: small_case("", market: `All: clear\nOther`)).stdout
+    report = run_command("-", input: case.text()).stdout
     expect not report.lines().has("All: clear")
   })
 }
 
 test "a file that's missing or invalid exits with 2" with scenarios {
+  case = CaseFile {
+    sales: [sells("A", "s", 50), sells("B", "s", 30), sells("C", "s", 20), sells("C", "t", 9)],
+    groups: [Group { owner: "H", firms: ["Z"] }],
+    merger: ["B", "C"],
+    markets: [Market { name: "All", segments: ["s"] }],
+    thresholds: [Threshold { increase_above: 100 }],
+  }
+
   with_tool(() => {
     expect run_command("x")
       == CommandResult { exit_code: 2, stderr: "concentration: \"x\": no such file or folder\n" }
-    expect run_command("-", input: small_case(`{"owner": "H", "firms": ["Z"]}`)) == CommandResult {
+    expect run_command("-", input: case.text()) == CommandResult {
       exit_code: 2,
       stderr: "concentration: the group \"H\": the firm \"Z\" has no sales listed\n",
     }
   })
 }
 
-// Alder and Birch merge in a market for milk, where each of the listed firms sells one value.
-fn milk_case(sales: [(Str, Int)], others: Str) -> Text {
-  template = `
-    {"sales": [SALES], "others": [OTHERS], "merger": ["Alder", "Birch"],
-     "markets": [{"name": "Milk", "segments": ["milk"]}],
-     "thresholds": [{"concentration_above": 1800, "increase_above": 100}]}
-    `
-  entries = sales.map(
-    ((firm, value)) => "\{\"firm\": \"{firm}\", \"segment\": \"milk\", \"value\": {value}}"
-  )
-  template.replace("SALES", entries.join(", ")).replace("OTHERS", others)
-}
-
-fn four_leaders(others: Str) -> Text {
-  milk_case([("Alder", 12), ("Birch", 8), ("Cedar", 15), ("Dunmore", 10)], others)
-}
-
-const small_firms = `{"segment": "milk", "low": 50, "high": 60, "each_at_most": 5}`
-
 test "a tail of small firms clears a market that one firm of its size would flag" with scenarios {
+  case = CaseFile {
+    sales: [
+      sells("Alder", "milk", 12),
+      sells("Birch", "milk", 8),
+      sells("Cedar", "milk", 15),
+      sells("Dunmore", "milk", 10),
+    ],
+    others: [Others { segment: "milk", low: 50, high: 60, each_at_most: 5 }],
+  }
+
   with_tool(() => {
-    expect run_command("-", input: four_leaders(small_firms)) == printed("""
+    expect run_command("-", input: case.text()) == printed("""
       Merger: Alder + Birch
       Others in milk: 50 to 60, at most 5 each
 
@@ -219,15 +262,21 @@ test "a tail of small firms clears a market that one firm of its size would flag
 }
 
 test "a tail may have billions of firms, or none" with scenarios {
-  case = milk_case(
-    [("Alder", 3_000_000_000), ("Birch", 1_000_000_000), ("Cedar", 3_000_000_000)],
-    `
-      {"segment": "milk", "low": 1000000000, "high": 3000000000, "each_at_most": 0.5},
-      {"segment": "cream", "value": 0, "each_at_most": 5}
-      `,
-  )
+  case = CaseFile {
+    sales: [
+      sells("Alder", "milk", 3_000_000_000),
+      sells("Birch", "milk", 1_000_000_000),
+      sells("Cedar", "milk", 3_000_000_000),
+    ],
+    others: [
+      Others { segment: "milk", low: 1_000_000_000, high: 3_000_000_000, each_at_most: 0.5 },
+      Others { segment: "cream", value: 0, each_at_most: 5 },
+    ],
+    markets: [Market { name: "Milk", segments: ["milk", "cream"] }],
+  }
+
   with_tool(() => {
-    expect run_command("-", input: case.replace(`["milk"]`, `["milk", "cream"]`)) == printed("""
+    expect run_command("-", input: case.text()) == printed("""
       Merger: Alder + Birch
       Others in milk: 1000000000 to 3000000000, at most 0.5 each
       Others in cream: 0, at most 5 each
@@ -244,14 +293,31 @@ test "a tail may have billions of firms, or none" with scenarios {
 }
 
 test "a tail that's listed twice, or has no limit, exits with 2" with scenarios {
-  twice = small_firms + `, {"segment": "MILK", "value": 10, "each_at_most": 2}`
+  twice = CaseFile {
+    sales: [
+      sells("Alder", "milk", 12),
+      sells("Birch", "milk", 8),
+      sells("Cedar", "milk", 15),
+      sells("Dunmore", "milk", 10),
+    ],
+    others: [
+      Others { segment: "milk", low: 50, high: 60, each_at_most: 5 },
+      Others { segment: "MILK", value: 10, each_at_most: 2 },
+    ],
+  }
+
+  no_limit = CaseFile {
+    ..twice,
+    others: [Others { segment: "milk", low: 50, high: 60, each_at_most: 0 }],
+  }
+
   with_tool(() => {
-    expect run_command("-", input: four_leaders(twice)) == CommandResult {
+    expect run_command("-", input: twice.text()) == CommandResult {
       exit_code: 2,
       stderr: "concentration: sales of the others in \"milk\": they're listed twice\n",
     }
 
-    expect run_command("-", input: four_leaders(small_firms.replace("5}", "0}"))) == CommandResult {
+    expect run_command("-", input: no_limit.text()) == CommandResult {
       exit_code: 2,
       stderr: "concentration: \"others[0].each_at_most\": must be above 0\n",
     }
@@ -259,21 +325,35 @@ test "a tail that's listed twice, or has no limit, exits with 2" with scenarios 
 }
 
 test "JSON has a key for the others only if there are some" with scenarios {
+  case = CaseFile {
+    sales: [
+      sells("Alder", "milk", 12),
+      sells("Birch", "milk", 8),
+      sells("Cedar", "milk", 15),
+      sells("Dunmore", "milk", 10),
+    ],
+    others: [Others { segment: "milk", low: 50, high: 60, each_at_most: 5 }],
+  }
+
+  empty_list = CaseFile { ..case, others: [] }
+
   with_tool(() => {
-    expect run_command("--json -", input: four_leaders(small_firms)).stdout.contains(
+    expect run_command("--json -", input: case.text()).stdout.contains(
       `"groups":[],"others":[{"segment":"milk","low":"50","high":"60","each_at_most":"5"}],"segments`
     )
-    expect run_command("--json -", input: four_leaders("")).stdout.contains(`"groups":[],"segments`)
+    expect run_command("--json -", input: empty_list.text()).stdout
+      .contains(`"groups":[],"segments`)
   })
 }
 
 test "the largest of the others can flag a market as well as clear it" with scenarios {
-  case = milk_case(
-    [("Alder", 20), ("Birch", 10), ("Cedar", 25)],
-    `{"segment": "milk", "value": 45, "each_at_most": 20}`,
-  )
+  case = CaseFile {
+    sales: [sells("Alder", "milk", 20), sells("Birch", "milk", 10), sells("Cedar", "milk", 25)],
+    others: [Others { segment: "milk", value: 45, each_at_most: 20 }],
+  }
+
   with_tool(() => {
-    expect run_command("-", input: case) == printed("""
+    expect run_command("-", input: case.text()) == printed("""
       Merger: Alder + Birch
       Others in milk: 45, at most 20 each
 
@@ -292,12 +372,17 @@ test "the largest of the others can flag a market as well as clear it" with scen
 }
 
 test "the others' figures are ranked with the listed firms'" with scenarios {
-  case = milk_case(
-    [("Alder", 20), ("Birch", 10), ("Cedar", 25)],
-    `{"segment": "milk", "low": 20, "high": 70, "each_at_most": 6}`,
-  ).replace(`"value": 25`, `"low": 20, "high": 30`)
+  case = CaseFile {
+    sales: [
+      sells("Alder", "milk", 20),
+      sells("Birch", "milk", 10),
+      sells_between("Cedar", "milk", 20, 30),
+    ],
+    others: [Others { segment: "milk", low: 20, high: 70, each_at_most: 6 }],
+  }
+
   with_tool(() => {
-    expect run_command("-", input: case) == printed("""
+    expect run_command("-", input: case.text()) == printed("""
       Merger: Alder + Birch
       Others in milk: 20 to 70, at most 6 each
 
@@ -318,25 +403,31 @@ test "the others' figures are ranked with the listed firms'" with scenarios {
 }
 
 test "tails in several segments are joined by a market that has them all" with scenarios {
-  case = `
-    {"sales": [{"firm": "Alder", "segment": "milk", "value": 15},
-       {"firm": "Alder Farms", "segment": "oat drinks", "value": 5},
-       {"firm": "Birch", "segment": "milk", "value": 15},
-       {"firm": "Birch", "segment": "oat drinks", "value": 10},
-       {"firm": "Cedar", "segment": "milk", "value": 20}],
-     "others": [{"segment": "Milk", "value": 50, "each_at_most": 8},
-       {"segment": "oat drinks", "value": 35, "each_at_most": 15},
-       {"segment": "soy drinks", "low": 0, "high": 50, "each_at_most": 2.5},
-       {"segment": "juice", "value": 30, "each_at_most": 4}],
-     "groups": [{"owner": "Alder", "firms": ["Alder Farms"]}], "merger": ["Alder", "Birch"],
-     "markets": [{"name": "Milk", "segments": ["milk"]},
-       {"name": "Oat drinks", "segments": ["oat drinks"]},
-       {"name": "Both", "segments": ["milk", "oat drinks"]},
-       {"name": "All three", "segments": ["milk", "oat drinks", "soy drinks"]}],
-     "thresholds": [{"concentration_above": 1800, "increase_above": 100}]}
-    `
+  case = CaseFile {
+    sales: [
+      sells("Alder", "milk", 15),
+      sells("Alder Farms", "oat drinks", 5),
+      sells("Birch", "milk", 15),
+      sells("Birch", "oat drinks", 10),
+      sells("Cedar", "milk", 20),
+    ],
+    others: [
+      Others { segment: "Milk", value: 50, each_at_most: 8 },
+      Others { segment: "oat drinks", value: 35, each_at_most: 15 },
+      Others { segment: "soy drinks", low: 0, high: 50, each_at_most: 2.5 },
+      Others { segment: "juice", value: 30, each_at_most: 4 },
+    ],
+    groups: [Group { owner: "Alder", firms: ["Alder Farms"] }],
+    markets: [
+      Market { name: "Milk", segments: ["milk"] },
+      Market { name: "Oat drinks", segments: ["oat drinks"] },
+      Market { name: "Both", segments: ["milk", "oat drinks"] },
+      Market { name: "All three", segments: ["milk", "oat drinks", "soy drinks"] },
+    ],
+  }
+
   with_tool(() => {
-    expect run_command("-", input: case) == printed("""
+    expect run_command("-", input: case.text()) == printed("""
       Merger: Alder + Birch
       Counted as Alder: Alder, Alder Farms
       Others in milk: 50, at most 8 each
@@ -374,10 +465,12 @@ test "tails in several segments are joined by a market that has them all" with s
 }
 
 test "JSON names a request about the others in place of a firm" with scenarios {
-  case = milk_case(
-    [("Alder", 2), ("Birch", 2)],
-    `{"segment": "milk", "low": 10, "high": 100, "each_at_most": 20}`,
-  ).replace(`1800, "increase_above": 100`, "2500")
+  case = CaseFile {
+    sales: [sells("Alder", "milk", 2), sells("Birch", "milk", 2)],
+    others: [Others { segment: "milk", low: 10, high: 100, each_at_most: 20 }],
+    thresholds: [Threshold { concentration_above: 2500 }],
+  }
+
   expected = `
     {"merging_owners":["Alder","Birch"],"groups":[],
     "others":[{"segment":"milk","low":"10","high":"100","each_at_most":"20"}],
@@ -392,21 +485,19 @@ test "JSON names a request about the others in place of a firm" with scenarios {
     "most_worth_requesting":{"others":"total","segment":"milk","low":"10","high":"100"}}
     `
   with_tool(() => {
-    expect run_command("--json -", input: case) == printed(expected.replace("\n", ""))
+    expect run_command("--json -", input: case.text()) == printed(one_line(expected))
   })
 }
 
-// The listed firms sell 60, and the threshold's limit on the index is the caller's.
-fn three_leaders(others: Str, concentration_above: Str) -> Text {
-  milk_case([("Alder", 20), ("Birch", 10), ("Cedar", 30)], others)
-    .replace("1800", concentration_above)
-}
-
-const one_sells_15 = `{"segment": "milk", "value": 40, "each_at_most": 25, "one_at_least": 15}`
-
 test "knowing that one of the others is large can flag a market" with scenarios {
+  case = CaseFile {
+    sales: [sells("Alder", "milk", 20), sells("Birch", "milk", 10), sells("Cedar", "milk", 30)],
+    others: [Others { segment: "milk", value: 40, each_at_most: 25, one_at_least: 15 }],
+    thresholds: [Threshold { concentration_above: 2000, increase_above: 100 }],
+  }
+
   with_tool(() => {
-    expect run_command("-", input: three_leaders(one_sells_15, "2000")) == printed("""
+    expect run_command("-", input: case.text()) == printed("""
       Merger: Alder + Birch
       Others in milk: 40, at most 25 each, one at least 15
 
@@ -423,31 +514,49 @@ test "knowing that one of the others is large can flag a market" with scenarios 
 
 test "a one_at_least that's out of range exits with 2" with scenarios {
   others = each(
-    one_sells_15.replace("15", "25.5"),
-    one_sells_15.replace("15", "21").replace(`"value": 40`, `"low": 10, "high": 20`),
-    one_sells_15.replace("15", "-1"),
+    Others { segment: "milk", value: 40, each_at_most: 25, one_at_least: 25.5 },
+    Others { segment: "milk", low: 10, high: 20, each_at_most: 25, one_at_least: 21 },
+    Others { segment: "milk", value: 40, each_at_most: 25, one_at_least: -1 },
   )
+  case = CaseFile {
+    sales: [sells("Alder", "milk", 20), sells("Birch", "milk", 10), sells("Cedar", "milk", 30)],
+    others: [others],
+    thresholds: [Threshold { concentration_above: 2000, increase_above: 100 }],
+  }
+
   with_tool(() => {
-    refused = run_command("-", input: three_leaders(others, "2000"))
+    refused = run_command("-", input: case.text())
     expect refused.exit_code == 2 and refused.stdout == ""
     expect refused.stderr.contains("one_at_least")
   })
 }
 
 test "JSON has one_at_least only if it's above 0" with scenarios {
-  others =
-    one_sells_15 + `, {"segment": "cream", "value": 10, "each_at_most": 2, "one_at_least": 0}`
+  case = CaseFile {
+    sales: [sells("Alder", "milk", 20), sells("Birch", "milk", 10), sells("Cedar", "milk", 30)],
+    others: [
+      Others { segment: "milk", value: 40, each_at_most: 25, one_at_least: 15 },
+      Others { segment: "cream", value: 10, each_at_most: 2, one_at_least: 0 },
+    ],
+    thresholds: [Threshold { concentration_above: 2000, increase_above: 100 }],
+  }
+
   with_tool(() => {
-    report = run_command("--json -", input: three_leaders(others, "2000")).stdout
+    report = run_command("--json -", input: case.text()).stdout
     expect report.contains(`"each_at_most":"25","one_at_least":"15"},`)
     expect report.contains(`"each_at_most":"2"}]`)
   })
 }
 
 test "the largest of the others is requested from one_at_least up" with scenarios {
-  case = three_leaders(one_sells_15.replace("15", "7.5"), "2300")
+  case = CaseFile {
+    sales: [sells("Alder", "milk", 20), sells("Birch", "milk", 10), sells("Cedar", "milk", 30)],
+    others: [Others { segment: "milk", value: 40, each_at_most: 25, one_at_least: 7.5 }],
+    thresholds: [Threshold { concentration_above: 2300, increase_above: 100 }],
+  }
+
   with_tool(() => {
-    expect run_command("-", input: case) == printed("""
+    expect run_command("-", input: case.text()) == printed("""
       Merger: Alder + Birch
       Others in milk: 40, at most 25 each, one at least 7.5
 
@@ -466,12 +575,20 @@ test "the largest of the others is requested from one_at_least up" with scenario
 }
 
 test "one_at_least raises the total's low, in JSON and in its requests" with scenarios {
-  others = `
-    {"segment": "milk", "low": 0, "high": 40, "each_at_most": 50, "one_at_least": 20},
-    {"segment": "cream", "value": 10, "each_at_most": 2, "one_at_least": 0}
-    `
-  case = three_leaders(others, "2800")
-    .replace(`"value": 30}`, `"value": 30}, {"firm": "Alder", "segment": "cream", "value": 5}`)
+  case = CaseFile {
+    sales: [
+      sells("Alder", "milk", 20),
+      sells("Birch", "milk", 10),
+      sells("Cedar", "milk", 30),
+      sells("Alder", "cream", 5),
+    ],
+    others: [
+      Others { segment: "milk", low: 0, high: 40, each_at_most: 50, one_at_least: 20 },
+      Others { segment: "cream", value: 10, each_at_most: 2, one_at_least: 0 },
+    ],
+    thresholds: [Threshold { concentration_above: 2800, increase_above: 100 }],
+  }
+
   expected = `
     {"merging_owners":["Alder","Birch"],"groups":[],
     "others":[{"segment":"milk","low":"20","high":"40","each_at_most":"50","one_at_least":"20"},
@@ -487,15 +604,23 @@ test "one_at_least raises the total's low, in JSON and in its requests" with sce
     "most_worth_requesting":{"others":"total","segment":"milk","low":"20","high":"40"}}
     `
   with_tool(() => {
-    expect run_command("--json -", input: case) == printed(expected.replace("\n", ""))
+    expect run_command("--json -", input: case.text()) == printed(one_line(expected))
   })
 }
 
 test "a largest that's been entered isn't requested again" with scenarios {
-  others = `{"segment": "milk", "low": 30, "high": 50, "each_at_most": 12, "one_at_least": 12}`
-  case = three_leaders(others, "2300").replace(`"value": 30`, `"low": 20, "high": 40`)
+  case = CaseFile {
+    sales: [
+      sells("Alder", "milk", 20),
+      sells("Birch", "milk", 10),
+      sells_between("Cedar", "milk", 20, 40),
+    ],
+    others: [Others { segment: "milk", low: 30, high: 50, each_at_most: 12, one_at_least: 12 }],
+    thresholds: [Threshold { concentration_above: 2300, increase_above: 100 }],
+  }
+
   with_tool(() => {
-    expect run_command("-", input: case) == printed("""
+    expect run_command("-", input: case.text()) == printed("""
       Merger: Alder + Birch
       Others in milk: 30 to 50, at most 12 each, one at least 12
 
@@ -514,21 +639,26 @@ test "a largest that's been entered isn't requested again" with scenarios {
 }
 
 test "the large owners in two segments may or may not be the same" with scenarios {
-  case = `
-    {"sales": [{"firm": "Alder", "segment": "milk", "value": 20},
-       {"firm": "Birch", "segment": "milk", "value": 10},
-       {"firm": "Cedar", "segment": "milk", "value": 30},
-       {"firm": "Birch", "segment": "oat drinks", "value": 10},
-       {"firm": "Elm", "segment": "oat drinks", "value": 30}],
-     "others": [{"segment": "milk", "value": 40, "each_at_most": 25, "one_at_least": 15},
-       {"segment": "oat drinks", "low": 10, "high": 60, "each_at_most": 30, "one_at_least": 20}],
-     "merger": ["Alder", "Birch"],
-     "markets": [{"name": "Milk", "segments": ["milk"]},
-       {"name": "Milk and substitutes", "segments": ["milk", "oat drinks"]}],
-     "thresholds": [{"concentration_above": 1800, "increase_above": 100}]}
-    `
+  case = CaseFile {
+    sales: [
+      sells("Alder", "milk", 20),
+      sells("Birch", "milk", 10),
+      sells("Cedar", "milk", 30),
+      sells("Birch", "oat drinks", 10),
+      sells("Elm", "oat drinks", 30),
+    ],
+    others: [
+      Others { segment: "milk", value: 40, each_at_most: 25, one_at_least: 15 },
+      Others { segment: "oat drinks", low: 10, high: 60, each_at_most: 30, one_at_least: 20 },
+    ],
+    markets: [
+      Market { name: "Milk", segments: ["milk"] },
+      Market { name: "Milk and substitutes", segments: ["milk", "oat drinks"] },
+    ],
+  }
+
   with_tool(() => {
-    expect run_command("-", input: case) == printed("""
+    expect run_command("-", input: case.text()) == printed("""
       Merger: Alder + Birch
       Others in milk: 40, at most 25 each, one at least 15
       Others in oat drinks: 20 to 60, at most 30 each, one at least 20
@@ -555,9 +685,14 @@ test "the large owners in two segments may or may not be the same" with scenario
 
 test "a market that's unresolved with its total and largest known still has a request"
     with scenarios {
-  others = `{"segment": "milk", "value": 40, "each_at_most": 12, "one_at_least": 12}`
+  case = CaseFile {
+    sales: [sells("Alder", "milk", 20), sells("Birch", "milk", 10), sells("Cedar", "milk", 30)],
+    others: [Others { segment: "milk", value: 40, each_at_most: 12, one_at_least: 12 }],
+    thresholds: [Threshold { concentration_above: 2000, increase_above: 100 }],
+  }
+
   with_tool(() => {
-    expect run_command("-", input: three_leaders(others, "2000")) == printed("""
+    expect run_command("-", input: case.text()) == printed("""
       Merger: Alder + Birch
       Others in milk: 40, at most 12 each, one at least 12
 
@@ -571,28 +706,29 @@ test "a market that's unresolved with its total and largest known still has a re
       Most worth requesting: each of the others in milk (0 to 12)
       """)
 
-    figure = `{"others":"each","segment":"milk","low":"0","high":"12"}`
     ending = `
-      "requests":[{"figure":FIGURE,"settles_percent":0,"outcomes":[]}]}],"most_worth_requesting":FIGURE}
+      "requests":[{"figure":{"others":"each","segment":"milk","low":"0","high":"12"},
+      "settles_percent":0,"outcomes":[]}]}],
+      "most_worth_requesting":{"others":"each","segment":"milk","low":"0","high":"12"}}
       `
-    expect run_command("--json -", input: three_leaders(others, "2000")).stdout
-      .trim()
-      .ends_with(ending.replace("FIGURE", figure))
+    expect run_command("--json -", input: case.text()).stdout.trim().ends_with(one_line(ending))
   })
 }
 
 test "a firm is one firm, with or without spaces in its name" with scenarios {
-  case = `
-    {"sales": [{"firm": "Alder", "segment": "milk", "value": 20},
-       {"firm": "Birch", "segment": "milk", "value": 10},
-       {"firm": "P&G", "segment": "milk", "value": 18},
-       {"firm": "P & G", "segment": "cream", "value": 18}],
-     "others": [{"segment": "milk", "value": 34, "each_at_most": 2}],
-     "merger": ["Alder", "Birch"], "markets": [{"name": "Dairy", "segments": ["milk", "cream"]}],
-     "thresholds": [{"concentration_above": 1800, "increase_above": 100}]}
-    `
+  case = CaseFile {
+    sales: [
+      sells("Alder", "milk", 20),
+      sells("Birch", "milk", 10),
+      sells("P&G", "milk", 18),
+      sells("P & G", "cream", 18),
+    ],
+    others: [Others { segment: "milk", value: 34, each_at_most: 2 }],
+    markets: [Market { name: "Dairy", segments: ["milk", "cream"] }],
+  }
+
   with_tool(() => {
-    expect run_command("-", input: case) == printed("""
+    expect run_command("-", input: case.text()) == printed("""
       Merger: Alder + Birch
       Others in milk: 34, at most 2 each
 
@@ -609,22 +745,25 @@ test "a firm is one firm, with or without spaces in its name" with scenarios {
 
 test "a control character, an apostrophe or a dash splits no name, but a period does"
     with scenarios {
-  case = `
-    {"sales": [{"firm": "Alder", "segment": "milk", "value": 20},
-       {"firm": "Birch", "segment": "milk", "value": 10},
-       {"firm": "Cedar", "segment": "milk", "value": 10},
-       {"firm": "Cedar\u007f", "segment": "ice cream", "value": 10},
-       {"firm": "O'Hara", "segment": "milk", "value": 10},
-       {"firm": "O\u2019Hara", "segment": "icecream", "value": 10},
-       {"firm": "Co-op", "segment": "milk", "value": 10},
-       {"firm": "Co\u2011op", "segment": "ice\u0000 cream", "value": 10},
-       {"firm": "Elm Co", "segment": "milk", "value": 5},
-       {"firm": "Elm Co.", "segment": "ice cream", "value": 5}],
-     "merger": ["Alder", "Birch"], "markets": [{"name": "Dairy", "segments": ["milk", "ice cream"]}],
-     "thresholds": [{"concentration_above": 2100, "increase_above": 100}]}
-    `
+  case = CaseFile {
+    sales: [
+      sells("Alder", "milk", 20),
+      sells("Birch", "milk", 10),
+      sells("Cedar", "milk", 10),
+      sells("Cedar\u{7f}", "ice cream", 10),
+      sells("O'Hara", "milk", 10),
+      sells("O\u{2019}Hara", "icecream", 10),
+      sells("Co-op", "milk", 10),
+      sells("Co\u{2011}op", "ice\u{0} cream", 10),
+      sells("Elm Co", "milk", 5),
+      sells("Elm Co.", "ice cream", 5),
+    ],
+    markets: [Market { name: "Dairy", segments: ["milk", "ice cream"] }],
+    thresholds: [Threshold { concentration_above: 2100, increase_above: 100 }],
+  }
+
   with_tool(() => {
-    expect run_command("-", input: case) == printed("""
+    expect run_command("-", input: case.text()) == printed("""
       Merger: Alder + Birch
 
       Dairy: flagged
@@ -639,29 +778,36 @@ test "a control character, an apostrophe or a dash splits no name, but a period 
 }
 
 test "a name that has only ignored characters exits with 2" with scenarios {
-  case = milk_case([("Alder", 20), ("Birch", 10), ("Cedar", 25), (`\u0007 `, 3)], "")
+  case = CaseFile {
+    sales: [
+      sells("Alder", "milk", 20),
+      sells("Birch", "milk", 10),
+      sells("Cedar", "milk", 25),
+      sells("\u{7} ", "milk", 3),
+    ],
+  }
+
   with_tool(() => {
-    expect run_command("-", input: case) == CommandResult {
+    expect run_command("-", input: case.text()) == CommandResult {
       exit_code: 2,
       stderr: "concentration: \"sales[3].firm\": can't be blank\n",
     }
   })
 }
 
-// The listed firms sell 55 in milk, and the market joins these segments.
-fn dairy_case(others: Str, segments: Str) -> Text {
-  milk_case([("Alder", 20), ("Birch", 10), ("Cedar", 25)], others)
-    .replace(`"Milk", "segments": ["milk"]`, "\"Dairy\", \"segments\": {segments}")
-}
-
 test "each of the others is requested with their sales in every other segment" with scenarios {
-  others = `
-    {"segment": "cream", "value": 10, "each_at_most": 10, "one_at_least": 10},
-    {"segment": "milk", "value": 35, "each_at_most": 8, "one_at_least": 8}
-    `
-  case = dairy_case(others, `["milk", "cream"]`).replace("1800", "1900")
+  case = CaseFile {
+    sales: [sells("Alder", "milk", 20), sells("Birch", "milk", 10), sells("Cedar", "milk", 25)],
+    others: [
+      Others { segment: "cream", value: 10, each_at_most: 10, one_at_least: 10 },
+      Others { segment: "milk", value: 35, each_at_most: 8, one_at_least: 8 },
+    ],
+    markets: [Market { name: "Dairy", segments: ["milk", "cream"] }],
+    thresholds: [Threshold { concentration_above: 1900, increase_above: 100 }],
+  }
+
   with_tool(() => {
-    expect run_command("-", input: case) == printed("""
+    expect run_command("-", input: case.text()) == printed("""
       Merger: Alder + Birch
       Others in cream: 10, at most 10 each, one at least 10
       Others in milk: 35, at most 8 each, one at least 8
@@ -680,14 +826,18 @@ test "each of the others is requested with their sales in every other segment" w
 }
 
 test "their other sales are requested if there can be any, even outside the market" with scenarios {
-  (in_cream, ending) = each(("0", ""), ("1", ", with their sales in every other segment"))
-  others = `
-    {"segment": "cream", "low": 0, "high": HIGH, "each_at_most": 10},
-    {"segment": "milk", "value": 45, "each_at_most": 12, "one_at_least": 12}
-    `
-  case = dairy_case(others.replace("HIGH", in_cream), `["milk"]`)
+  (in_cream, ending) = each((0.0, ""), (1.0, ", with their sales in every other segment"))
+  case = CaseFile {
+    sales: [sells("Alder", "milk", 20), sells("Birch", "milk", 10), sells("Cedar", "milk", 25)],
+    others: [
+      Others { segment: "cream", low: 0, high: in_cream, each_at_most: 10 },
+      Others { segment: "milk", value: 45, each_at_most: 12, one_at_least: 12 },
+    ],
+    markets: [Market { name: "Dairy", segments: ["milk"] }],
+  }
+
   with_tool(() => {
-    lines = run_command("-", input: case).stdout.lines()
+    lines = run_command("-", input: case.text()).stdout.lines()
     figure = "each of the others in milk (0 to 12){ending}"
     expect lines.has("  Ask for     {figure}: only who sells what is still in doubt")
     expect lines.last() == "Most worth requesting: {figure}"
@@ -695,13 +845,17 @@ test "their other sales are requested if there can be any, even outside the mark
 }
 
 test "each of the others is requested first where they sell most" with scenarios {
-  others = `
-    {"segment": "cream", "value": 0.01, "each_at_most": 0.01, "one_at_least": 0.01},
-    {"segment": "whey", "value": 0.01, "each_at_most": 0.01, "one_at_least": 0.01},
-    {"segment": "kefir", "value": 0.01, "each_at_most": 0.01, "one_at_least": 0.01},
-    {"segment": "milk", "value": 45, "each_at_most": 12, "one_at_least": 12}
-    `
-  case = dairy_case(others, `["milk", "cream", "whey", "kefir"]`)
+  case = CaseFile {
+    sales: [sells("Alder", "milk", 20), sells("Birch", "milk", 10), sells("Cedar", "milk", 25)],
+    others: [
+      Others { segment: "cream", value: 0.01, each_at_most: 0.01, one_at_least: 0.01 },
+      Others { segment: "whey", value: 0.01, each_at_most: 0.01, one_at_least: 0.01 },
+      Others { segment: "kefir", value: 0.01, each_at_most: 0.01, one_at_least: 0.01 },
+      Others { segment: "milk", value: 45, each_at_most: 12, one_at_least: 12 },
+    ],
+    markets: [Market { name: "Dairy", segments: ["milk", "cream", "whey", "kefir"] }],
+  }
+
   expected = `
     {"merging_owners":["Alder","Birch"],"groups":[],
     "others":[{"segment":"cream","low":"0.01","high":"0.01","each_at_most":"0.01","one_at_least":"0.01"},
@@ -724,23 +878,26 @@ test "each of the others is requested first where they sell most" with scenarios
     "most_worth_requesting":{"others":"each","segment":"milk","low":"0","high":"12"}}
     `
   with_tool(() => {
-    expect run_command("--json -", input: case) == printed(expected.replace("\n", ""))
+    expect run_command("--json -", input: case.text()) == printed(one_line(expected))
   })
 }
 
-// Large others raise the index as they dilute the increase, so the two pull apart.
-fn six_firms(others: Str) -> Text {
-  milk_case(
-    [("Alder", 11), ("Birch", 2), ("Cedar", 11), ("Dunmore", 10), ("Elm", 10), ("Fir", 10)],
-    others,
-  )
-}
-
-const up_to_20 = `{"segment": "milk", "low": 0, "high": 20, "each_at_most": 20}`
-
 test "ranges aren't joined if the whole would leave the market unresolved" with scenarios {
+  // Large others raise the index as they dilute the increase, so the two pull apart.
+  case = CaseFile {
+    sales: [
+      sells("Alder", "milk", 11),
+      sells("Birch", "milk", 2),
+      sells("Cedar", "milk", 11),
+      sells("Dunmore", "milk", 10),
+      sells("Elm", "milk", 10),
+      sells("Fir", "milk", 10),
+    ],
+    others: [Others { segment: "milk", low: 0, high: 20, each_at_most: 20 }],
+  }
+
   with_tool(() => {
-    expect run_command("-", input: six_firms(up_to_20)) == printed("""
+    expect run_command("-", input: case.text()) == printed("""
       Merger: Alder + Birch
       Others in milk: 0 to 20, at most 20 each
 
@@ -763,9 +920,21 @@ test "ranges aren't joined if the whole would leave the market unresolved" with 
 }
 
 test "entering a whole range gives the verdict that was promised" with scenarios {
-  answered = up_to_20.replace("20}", `18, "one_at_least": 6}`)
+  // The test above promises that the market is clear if the largest of the others sells 6 to 18.
+  case = CaseFile {
+    sales: [
+      sells("Alder", "milk", 11),
+      sells("Birch", "milk", 2),
+      sells("Cedar", "milk", 11),
+      sells("Dunmore", "milk", 10),
+      sells("Elm", "milk", 10),
+      sells("Fir", "milk", 10),
+    ],
+    others: [Others { segment: "milk", low: 0, high: 20, each_at_most: 18, one_at_least: 6 }],
+  }
+
   with_tool(() => {
-    expect run_command("-", input: six_firms(answered)) == printed("""
+    expect run_command("-", input: case.text()) == printed("""
       Merger: Alder + Birch
       Others in milk: 6 to 20, at most 18 each, one at least 6
 
@@ -780,20 +949,30 @@ test "entering a whole range gives the verdict that was promised" with scenarios
 }
 
 test "a market that every tenth clears counts last, even if they make two ranges" with scenarios {
-  others = `
-    {"segment": "milk", "low": 0, "high": 20, "each_at_most": 20, "one_at_least": 6},
-    {"segment": "juice", "value": 45, "each_at_most": 20}
-    `
-  in_juice = `
-    , {"firm": "Alder", "segment": "juice", "value": 20},
-    {"firm": "Birch", "segment": "juice", "value": 10},
-    {"firm": "Cedar", "segment": "juice", "value": 25}], "others"
-    `
-  case = six_firms(others)
-    .replace(`], "others"`, in_juice)
-    .replace(`["milk"]}`, `["milk"]}, {"name": "Juice", "segments": ["juice"]}`)
+  case = CaseFile {
+    sales: [
+      sells("Alder", "milk", 11),
+      sells("Birch", "milk", 2),
+      sells("Cedar", "milk", 11),
+      sells("Dunmore", "milk", 10),
+      sells("Elm", "milk", 10),
+      sells("Fir", "milk", 10),
+      sells("Alder", "juice", 20),
+      sells("Birch", "juice", 10),
+      sells("Cedar", "juice", 25),
+    ],
+    others: [
+      Others { segment: "milk", low: 0, high: 20, each_at_most: 20, one_at_least: 6 },
+      Others { segment: "juice", value: 45, each_at_most: 20 },
+    ],
+    markets: [
+      Market { name: "Milk", segments: ["milk"] },
+      Market { name: "Juice", segments: ["juice"] },
+    ],
+  }
+
   with_tool(() => {
-    expect run_command("-", input: case) == printed("""
+    expect run_command("-", input: case.text()) == printed("""
       Merger: Alder + Birch
       Others in milk: 6 to 20, at most 20 each, one at least 6
       Others in juice: 45, at most 20 each
