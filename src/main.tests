@@ -13,6 +13,8 @@ fn printed(lines: Str) -> CommandResult { CommandResult { stdout: "{lines}\n" } 
 // A JSON report is one line, which the tests break to fit the page.
 fn one_line(lines: Str) -> Text { lines.replace("\n", "") }
 
+// ---- Bounds and verdicts ----
+
 test "the example has a market with each verdict" with scenarios {
   with_tool(() => {
     expect run_command("in") == printed("""
@@ -70,6 +72,25 @@ test "exact figures give single values" with scenarios {
   })
 }
 
+test "with no splits, a market that splitting would clear stays unresolved" with scenarios {
+  // The merged firm and its rival each sell 10 to 30, so the index is at most 6250.
+  case = CaseFile {
+    sales: [sells_between("A", "s", 5, 25), sells("B", "s", 5), sells_between("C", "s", 10, 30)],
+    merger: ["A", "B"],
+    markets: [Market { name: "All", segments: ["s"] }],
+    thresholds: [Threshold { concentration_above: 6250 }],
+  }
+
+  with_tool(() => {
+    expect run_command("-", input: case.text()).stdout.lines().has("All: clear")
+    lines = run_command("--splits 0 -", input: case.text()).stdout.lines()
+    expect lines.has("All: unresolved")
+    expect lines.has("  HHI after   5000.00 to 6666.67 (more --splits may narrow this)")
+  })
+}
+
+// ---- Groups ----
+
 test "a merger inside one group changes nothing" with scenarios {
   case = CaseFile {
     sales: [sells("A", "s", 50), sells("B", "s", 30), sells("C", "s", 20), sells("C", "t", 9)],
@@ -95,90 +116,33 @@ test "a merger inside one group changes nothing" with scenarios {
   })
 }
 
-test "JSON has the exact bounds and the requests" with scenarios {
-  // Over B's range, the increase is 400,000 B / (70 + B)^2.
+// ---- Names ----
+
+test "a firm is one firm, with or without spaces in its name" with scenarios {
   case = CaseFile {
     sales: [
-      sells("A", "s", 50),
-      sells_between("B", "s", 0, 5),
-      sells("C", "s", 20),
-      sells("C", "t", 9),
+      sells("Alder", "milk", 20),
+      sells("Birch", "milk", 10),
+      sells("P&G", "milk", 18),
+      sells("P & G", "cream", 18),
     ],
-    merger: ["B", "C"],
-    markets: [Market { name: "All", segments: ["s"] }],
-    thresholds: [Threshold { increase_above: 100 }],
-  }
-
-  expected = `
-    {"merging_owners":["B","C"],"groups":[],"segments_in_no_market":["t"],
-    "markets":[{"name":"All","verdict":"unresolved",
-    "before":{"low":"5200/1","high":"290000/49","is_tight":true},
-    "after":{"low":"50000/9","high":"290000/49","is_tight":true},
-    "increase":{"low":"0/1","high":"3200/9","is_tight":true},
-    "requests":[{"figure":{"firm":"B","segment":"s","low":"0","high":"5"},"settles_percent":90,
-    "outcomes":[{"low":"0","high":"1","verdict":"clear"},{"low":"1.5","high":"5","verdict":"flagged"}]}]}],
-    "most_worth_requesting":{"firm":"B","segment":"s","low":"0","high":"5"}}
-    `
-  with_tool(() => {
-    expect run_command("--json -", input: case.text()) == printed(one_line(expected))
-  })
-}
-
-test "JSON says who was counted together, and which sales were left out" with scenarios {
-  case = CaseFile {
-    sales: [sells("A", "s", 50), sells("B", "s", 30), sells("C", "s", 20), sells("C", "t", 9)],
-    groups: [Group { owner: "H", firms: ["B", "C"] }],
-    merger: ["B", "C"],
-    markets: [Market { name: "All", segments: ["s"] }],
-    thresholds: [Threshold { increase_above: 100 }],
+    others: [Others { segment: "milk", value: 34, each_at_most: 2 }],
+    markets: [Market { name: "Dairy", segments: ["milk", "cream"] }],
   }
 
   with_tool(() => {
-    report = run_command("--json -", input: case.text()).stdout
-    expect report.contains(`"merging_owners":["H"]`)
-    expect report.contains(`"groups":[{"owner":"H","firms":["B","C"]}]`)
-    expect report.contains(`"segments_in_no_market":["t"]`)
-  })
-}
+    expect run_command("-", input: case.text()) == printed("""
+      Merger: Alder + Birch
+      Others in milk: 34, at most 2 each
 
-test "a figure that decides a market comes before one that can't matter" with scenarios {
-  // In S, the increase passes 500 only if C is small, and the index passes 7000 only if it's large.
-  case = CaseFile {
-    sales: [
-      sells("A", "s", 10),
-      sells("B", "s", 10),
-      sells_between("C", "s", 20, 200),
-      sells("A", "t", 60),
-      sells("B", "t", 5),
-      sells_between("D", "t", 5, 60),
-    ],
-    merger: ["A", "B"],
-    markets: [Market { name: "S", segments: ["s"] }, Market { name: "T", segments: ["t"] }],
-    thresholds: [Threshold { concentration_above: 7000, increase_above: 500 }],
-  }
+      Dairy: flagged
+        HHI before  1796.00 to 1864.00
+        HHI after   2196.00 to 2264.00
+        Increase    400.00
+        Crosses     HHI above 1800 with increase above 100
 
-  with_tool(() => {
-    lines = run_command("-", input: case.text()).stdout.lines().map(line => line.trim())
-    expect lines.has("clear if it's 20 to 74") and lines.has("clear if it's 74 to 200")
-    expect lines.has("flagged if it's 5 to 10.5") and lines.has("clear if it's 16 to 60")
-    expect lines.last() == "Most worth requesting: D in t (5 to 60)"
-  })
-}
-
-test "with no splits, a market that splitting would clear stays unresolved" with scenarios {
-  // The merged firm and its rival each sell 10 to 30, so the index is at most 6250.
-  case = CaseFile {
-    sales: [sells_between("A", "s", 5, 25), sells("B", "s", 5), sells_between("C", "s", 10, 30)],
-    merger: ["A", "B"],
-    markets: [Market { name: "All", segments: ["s"] }],
-    thresholds: [Threshold { concentration_above: 6250 }],
-  }
-
-  with_tool(() => {
-    expect run_command("-", input: case.text()).stdout.lines().has("All: clear")
-    lines = run_command("--splits 0 -", input: case.text()).stdout.lines()
-    expect lines.has("All: unresolved")
-    expect lines.has("  HHI after   5000.00 to 6666.67 (more --splits may narrow this)")
+      Every market is settled, so no data is needed.
+      """)
   })
 }
 
@@ -202,6 +166,40 @@ test "a firm is one firm, even with a no-break space pasted into its name" with 
   })
 }
 
+test "a control character, an apostrophe or a dash splits no name, but a period does"
+    with scenarios {
+  case = CaseFile {
+    sales: [
+      sells("Alder", "milk", 20),
+      sells("Birch", "milk", 10),
+      sells("Cedar", "milk", 10),
+      sells("Cedar\u{7f}", "ice cream", 10),
+      sells("O'Hara", "milk", 10),
+      sells("O\u{2019}Hara", "icecream", 10),
+      sells("Co-op", "milk", 10),
+      sells("Co\u{2011}op", "ice\u{0} cream", 10),
+      sells("Elm Co", "milk", 5),
+      sells("Elm Co.", "ice cream", 5),
+    ],
+    markets: [Market { name: "Dairy", segments: ["milk", "ice cream"] }],
+    thresholds: [Threshold { concentration_above: 2100, increase_above: 100 }],
+  }
+
+  with_tool(() => {
+    expect run_command("-", input: case.text()) == printed("""
+      Merger: Alder + Birch
+
+      Dairy: flagged
+        HHI before  1750.00
+        HHI after   2150.00
+        Increase    400.00
+        Crosses     HHI above 2100 with increase above 100
+
+      Every market is settled, so no data is needed.
+      """)
+  })
+}
+
 test "a name can't add a line to the report" with scenarios {
   case = CaseFile {
     sales: [sells("A", "s", 50), sells("B", "s", 30), sells("C", "s", 20), sells("C", "t", 9)],
@@ -216,24 +214,7 @@ test "a name can't add a line to the report" with scenarios {
   })
 }
 
-test "a file that's missing or invalid exits with 2" with scenarios {
-  case = CaseFile {
-    sales: [sells("A", "s", 50), sells("B", "s", 30), sells("C", "s", 20), sells("C", "t", 9)],
-    groups: [Group { owner: "H", firms: ["Z"] }],
-    merger: ["B", "C"],
-    markets: [Market { name: "All", segments: ["s"] }],
-    thresholds: [Threshold { increase_above: 100 }],
-  }
-
-  with_tool(() => {
-    expect run_command("x")
-      == CommandResult { exit_code: 2, stderr: "concentration: \"x\": no such file or folder\n" }
-    expect run_command("-", input: case.text()) == CommandResult {
-      exit_code: 2,
-      stderr: "concentration: the group \"H\": the firm \"Z\" has no sales listed\n",
-    }
-  })
-}
+// ---- Unlisted firms ----
 
 test "a tail of small firms clears a market that one firm of its size would flag" with scenarios {
   case = CaseFile {
@@ -288,116 +269,6 @@ test "a tail may have billions of firms, or none" with scenarios {
         Crosses     HHI above 1800 with increase above 100
 
       Every market is settled, so no data is needed.
-      """)
-  })
-}
-
-test "a tail that's listed twice, or has no limit, exits with 2" with scenarios {
-  twice = CaseFile {
-    sales: [
-      sells("Alder", "milk", 12),
-      sells("Birch", "milk", 8),
-      sells("Cedar", "milk", 15),
-      sells("Dunmore", "milk", 10),
-    ],
-    others: [
-      Others { segment: "milk", low: 50, high: 60, each_at_most: 5 },
-      Others { segment: "MILK", value: 10, each_at_most: 2 },
-    ],
-  }
-
-  no_limit = CaseFile {
-    ..twice,
-    others: [Others { segment: "milk", low: 50, high: 60, each_at_most: 0 }],
-  }
-
-  with_tool(() => {
-    expect run_command("-", input: twice.text()) == CommandResult {
-      exit_code: 2,
-      stderr: "concentration: sales of the others in \"milk\": they're listed twice\n",
-    }
-
-    expect run_command("-", input: no_limit.text()) == CommandResult {
-      exit_code: 2,
-      stderr: "concentration: \"others[0].each_at_most\": must be above 0\n",
-    }
-  })
-}
-
-test "JSON has a key for the others only if there are some" with scenarios {
-  case = CaseFile {
-    sales: [
-      sells("Alder", "milk", 12),
-      sells("Birch", "milk", 8),
-      sells("Cedar", "milk", 15),
-      sells("Dunmore", "milk", 10),
-    ],
-    others: [Others { segment: "milk", low: 50, high: 60, each_at_most: 5 }],
-  }
-
-  empty_list = CaseFile { ..case, others: [] }
-
-  with_tool(() => {
-    expect run_command("--json -", input: case.text()).stdout.contains(
-      `"groups":[],"others":[{"segment":"milk","low":"50","high":"60","each_at_most":"5"}],"segments`
-    )
-    expect run_command("--json -", input: empty_list.text()).stdout
-      .contains(`"groups":[],"segments`)
-  })
-}
-
-test "the largest of the others can flag a market as well as clear it" with scenarios {
-  case = CaseFile {
-    sales: [sells("Alder", "milk", 20), sells("Birch", "milk", 10), sells("Cedar", "milk", 25)],
-    others: [Others { segment: "milk", value: 45, each_at_most: 20 }],
-  }
-
-  with_tool(() => {
-    expect run_command("-", input: case.text()) == printed("""
-      Merger: Alder + Birch
-      Others in milk: 45, at most 20 each
-
-      Milk: unresolved
-        HHI before  1125.00 to 1950.00
-        HHI after   1525.00 to 2350.00
-        Increase    400.00
-        May cross   HHI above 1800 with increase above 100
-        Ask for     the largest of the others in milk (0 to 20): 40% of that range would settle it
-                      clear if it's 0 to 6
-                      flagged if it's 18 to 20
-
-      Most worth requesting: the largest of the others in milk (0 to 20)
-      """)
-  })
-}
-
-test "the others' figures are ranked with the listed firms'" with scenarios {
-  case = CaseFile {
-    sales: [
-      sells("Alder", "milk", 20),
-      sells("Birch", "milk", 10),
-      sells_between("Cedar", "milk", 20, 30),
-    ],
-    others: [Others { segment: "milk", low: 20, high: 70, each_at_most: 6 }],
-  }
-
-  with_tool(() => {
-    expect run_command("-", input: case.text()) == printed("""
-      Merger: Alder + Birch
-      Others in milk: 20 to 70, at most 6 each
-
-      Milk: unresolved
-        HHI before  625.00 to 2362.50
-        HHI after   902.77 to 2987.50
-        Increase    236.68 to 816.33
-        May cross   HHI above 1800 with increase above 100
-        Ask for     the others in milk (20 to 70): 60% of that range would settle it
-                      flagged if it's 20 to 30
-                      clear if it's 50 to 70
-        Ask for     Cedar in milk (20 to 30): would narrow the doubt by about 6%
-        Ask for     the largest of the others in milk (0 to 6): would narrow the doubt by about 4%
-
-      Most worth requesting: the others in milk (20 to 70)
       """)
   })
 }
@@ -464,31 +335,6 @@ test "tails in several segments are joined by a market that has them all" with s
   })
 }
 
-test "JSON names a request about the others in place of a firm" with scenarios {
-  case = CaseFile {
-    sales: [sells("Alder", "milk", 2), sells("Birch", "milk", 2)],
-    others: [Others { segment: "milk", low: 10, high: 100, each_at_most: 20 }],
-    thresholds: [Threshold { concentration_above: 2500 }],
-  }
-
-  expected = `
-    {"merging_owners":["Alder","Birch"],"groups":[],
-    "others":[{"segment":"milk","low":"10","high":"100","each_at_most":"20"}],
-    "segments_in_no_market":[],"markets":[{"name":"Milk","verdict":"unresolved",
-    "before":{"low":"1250/169","high":"21250/3","is_tight":true},
-    "after":{"low":"2500/169","high":"65000/9","is_tight":true},
-    "increase":{"low":"1250/169","high":"20000/49","is_tight":true},
-    "requests":[{"figure":{"others":"total","segment":"milk","low":"10","high":"100"},
-    "settles_percent":30,"outcomes":[{"low":"73","high":"100","verdict":"clear"}]},
-    {"figure":{"others":"largest","segment":"milk","low":"0","high":"20"},
-    "settles_percent":10,"outcomes":[{"low":"0","high":"2","verdict":"clear"}]}]}],
-    "most_worth_requesting":{"others":"total","segment":"milk","low":"10","high":"100"}}
-    `
-  with_tool(() => {
-    expect run_command("--json -", input: case.text()) == printed(one_line(expected))
-  })
-}
-
 test "knowing that one of the others is large can flag a market" with scenarios {
   case = CaseFile {
     sales: [sells("Alder", "milk", 20), sells("Birch", "milk", 10), sells("Cedar", "milk", 30)],
@@ -508,132 +354,6 @@ test "knowing that one of the others is large can flag a market" with scenarios 
         Crosses     HHI above 2000 with increase above 100
 
       Every market is settled, so no data is needed.
-      """)
-  })
-}
-
-test "a one_at_least that's out of range exits with 2" with scenarios {
-  others = each(
-    Others { segment: "milk", value: 40, each_at_most: 25, one_at_least: 25.5 },
-    Others { segment: "milk", low: 10, high: 20, each_at_most: 25, one_at_least: 21 },
-    Others { segment: "milk", value: 40, each_at_most: 25, one_at_least: -1 },
-  )
-  case = CaseFile {
-    sales: [sells("Alder", "milk", 20), sells("Birch", "milk", 10), sells("Cedar", "milk", 30)],
-    others: [others],
-    thresholds: [Threshold { concentration_above: 2000, increase_above: 100 }],
-  }
-
-  with_tool(() => {
-    refused = run_command("-", input: case.text())
-    expect refused.exit_code == 2 and refused.stdout == ""
-    expect refused.stderr.contains("one_at_least")
-  })
-}
-
-test "JSON has one_at_least only if it's above 0" with scenarios {
-  case = CaseFile {
-    sales: [sells("Alder", "milk", 20), sells("Birch", "milk", 10), sells("Cedar", "milk", 30)],
-    others: [
-      Others { segment: "milk", value: 40, each_at_most: 25, one_at_least: 15 },
-      Others { segment: "cream", value: 10, each_at_most: 2, one_at_least: 0 },
-    ],
-    thresholds: [Threshold { concentration_above: 2000, increase_above: 100 }],
-  }
-
-  with_tool(() => {
-    report = run_command("--json -", input: case.text()).stdout
-    expect report.contains(`"each_at_most":"25","one_at_least":"15"},`)
-    expect report.contains(`"each_at_most":"2"}]`)
-  })
-}
-
-test "the largest of the others is requested from one_at_least up" with scenarios {
-  case = CaseFile {
-    sales: [sells("Alder", "milk", 20), sells("Birch", "milk", 10), sells("Cedar", "milk", 30)],
-    others: [Others { segment: "milk", value: 40, each_at_most: 25, one_at_least: 7.5 }],
-    thresholds: [Threshold { concentration_above: 2300, increase_above: 100 }],
-  }
-
-  with_tool(() => {
-    expect run_command("-", input: case.text()) == printed("""
-      Merger: Alder + Birch
-      Others in milk: 40, at most 25 each, one at least 7.5
-
-      Milk: unresolved
-        HHI before  1456.25 to 2250.00
-        HHI after   1856.25 to 2650.00
-        Increase    400.00
-        May cross   HHI above 2300 with increase above 100
-        Ask for     the largest of the others in milk (7.5 to 25): 40% of that range would settle it
-                      clear if it's 7.5 to 12.75
-                      flagged if it's 23.25 to 25
-
-      Most worth requesting: the largest of the others in milk (7.5 to 25)
-      """)
-  })
-}
-
-test "one_at_least raises the total's low, in JSON and in its requests" with scenarios {
-  case = CaseFile {
-    sales: [
-      sells("Alder", "milk", 20),
-      sells("Birch", "milk", 10),
-      sells("Cedar", "milk", 30),
-      sells("Alder", "cream", 5),
-    ],
-    others: [
-      Others { segment: "milk", low: 0, high: 40, each_at_most: 50, one_at_least: 20 },
-      Others { segment: "cream", value: 10, each_at_most: 2, one_at_least: 0 },
-    ],
-    thresholds: [Threshold { concentration_above: 2800, increase_above: 100 }],
-  }
-
-  expected = `
-    {"merging_owners":["Alder","Birch"],"groups":[],
-    "others":[{"segment":"milk","low":"20","high":"40","each_at_most":"50","one_at_least":"20"},
-    {"segment":"cream","low":"10","high":"10","each_at_most":"2"}],
-    "segments_in_no_market":["cream"],"markets":[{"name":"Milk","verdict":"unresolved",
-    "before":{"low":"1800/1","high":"3000/1","is_tight":true},
-    "after":{"low":"2200/1","high":"6875/2","is_tight":true},
-    "increase":{"low":"400/1","high":"625/1","is_tight":true},
-    "requests":[{"figure":{"others":"total","segment":"milk","low":"20","high":"40"},
-    "settles_percent":40,"outcomes":[{"low":"20","high":"28","verdict":"flagged"}]},
-    {"figure":{"others":"largest","segment":"milk","low":"20","high":"40"},
-    "settles_percent":40,"outcomes":[{"low":"32","high":"40","verdict":"flagged"}]}]}],
-    "most_worth_requesting":{"others":"total","segment":"milk","low":"20","high":"40"}}
-    `
-  with_tool(() => {
-    expect run_command("--json -", input: case.text()) == printed(one_line(expected))
-  })
-}
-
-test "a largest that's been entered isn't requested again" with scenarios {
-  case = CaseFile {
-    sales: [
-      sells("Alder", "milk", 20),
-      sells("Birch", "milk", 10),
-      sells_between("Cedar", "milk", 20, 40),
-    ],
-    others: [Others { segment: "milk", low: 30, high: 50, each_at_most: 12, one_at_least: 12 }],
-    thresholds: [Threshold { concentration_above: 2300, increase_above: 100 }],
-  }
-
-  with_tool(() => {
-    expect run_command("-", input: case.text()) == printed("""
-      Merger: Alder + Birch
-      Others in milk: 30 to 50, at most 12 each, one at least 12
-
-      Milk: unresolved
-        HHI before  1044.00 to 2424.00
-        HHI after   1444.00 to 2824.00
-        Increase    277.77 to 625.00
-        May cross   HHI above 2300 with increase above 100
-        Ask for     the others in milk (30 to 50): 20% of that range would settle it
-                      clear if it's 46 to 50
-        Ask for     Cedar in milk (20 to 40): would narrow the doubt by about 23%
-
-      Most worth requesting: the others in milk (30 to 50)
       """)
   })
 }
@@ -683,6 +403,91 @@ test "the large owners in two segments may or may not be the same" with scenario
   })
 }
 
+// ---- Requests for the others' total and their largest ----
+
+test "the largest of the others can flag a market as well as clear it" with scenarios {
+  case = CaseFile {
+    sales: [sells("Alder", "milk", 20), sells("Birch", "milk", 10), sells("Cedar", "milk", 25)],
+    others: [Others { segment: "milk", value: 45, each_at_most: 20 }],
+  }
+
+  with_tool(() => {
+    expect run_command("-", input: case.text()) == printed("""
+      Merger: Alder + Birch
+      Others in milk: 45, at most 20 each
+
+      Milk: unresolved
+        HHI before  1125.00 to 1950.00
+        HHI after   1525.00 to 2350.00
+        Increase    400.00
+        May cross   HHI above 1800 with increase above 100
+        Ask for     the largest of the others in milk (0 to 20): 40% of that range would settle it
+                      clear if it's 0 to 6
+                      flagged if it's 18 to 20
+
+      Most worth requesting: the largest of the others in milk (0 to 20)
+      """)
+  })
+}
+
+test "the largest of the others is requested from one_at_least up" with scenarios {
+  case = CaseFile {
+    sales: [sells("Alder", "milk", 20), sells("Birch", "milk", 10), sells("Cedar", "milk", 30)],
+    others: [Others { segment: "milk", value: 40, each_at_most: 25, one_at_least: 7.5 }],
+    thresholds: [Threshold { concentration_above: 2300, increase_above: 100 }],
+  }
+
+  with_tool(() => {
+    expect run_command("-", input: case.text()) == printed("""
+      Merger: Alder + Birch
+      Others in milk: 40, at most 25 each, one at least 7.5
+
+      Milk: unresolved
+        HHI before  1456.25 to 2250.00
+        HHI after   1856.25 to 2650.00
+        Increase    400.00
+        May cross   HHI above 2300 with increase above 100
+        Ask for     the largest of the others in milk (7.5 to 25): 40% of that range would settle it
+                      clear if it's 7.5 to 12.75
+                      flagged if it's 23.25 to 25
+
+      Most worth requesting: the largest of the others in milk (7.5 to 25)
+      """)
+  })
+}
+
+test "a largest that's been entered isn't requested again" with scenarios {
+  case = CaseFile {
+    sales: [
+      sells("Alder", "milk", 20),
+      sells("Birch", "milk", 10),
+      sells_between("Cedar", "milk", 20, 40),
+    ],
+    others: [Others { segment: "milk", low: 30, high: 50, each_at_most: 12, one_at_least: 12 }],
+    thresholds: [Threshold { concentration_above: 2300, increase_above: 100 }],
+  }
+
+  with_tool(() => {
+    expect run_command("-", input: case.text()) == printed("""
+      Merger: Alder + Birch
+      Others in milk: 30 to 50, at most 12 each, one at least 12
+
+      Milk: unresolved
+        HHI before  1044.00 to 2424.00
+        HHI after   1444.00 to 2824.00
+        Increase    277.77 to 625.00
+        May cross   HHI above 2300 with increase above 100
+        Ask for     the others in milk (30 to 50): 20% of that range would settle it
+                      clear if it's 46 to 50
+        Ask for     Cedar in milk (20 to 40): would narrow the doubt by about 23%
+
+      Most worth requesting: the others in milk (30 to 50)
+      """)
+  })
+}
+
+// ---- Requests for each of the others ----
+
 test "a market that's unresolved with its total and largest known still has a request"
     with scenarios {
   case = CaseFile {
@@ -712,86 +517,6 @@ test "a market that's unresolved with its total and largest known still has a re
       "most_worth_requesting":{"others":"each","segment":"milk","low":"0","high":"12"}}
       `
     expect run_command("--json -", input: case.text()).stdout.trim().ends_with(one_line(ending))
-  })
-}
-
-test "a firm is one firm, with or without spaces in its name" with scenarios {
-  case = CaseFile {
-    sales: [
-      sells("Alder", "milk", 20),
-      sells("Birch", "milk", 10),
-      sells("P&G", "milk", 18),
-      sells("P & G", "cream", 18),
-    ],
-    others: [Others { segment: "milk", value: 34, each_at_most: 2 }],
-    markets: [Market { name: "Dairy", segments: ["milk", "cream"] }],
-  }
-
-  with_tool(() => {
-    expect run_command("-", input: case.text()) == printed("""
-      Merger: Alder + Birch
-      Others in milk: 34, at most 2 each
-
-      Dairy: flagged
-        HHI before  1796.00 to 1864.00
-        HHI after   2196.00 to 2264.00
-        Increase    400.00
-        Crosses     HHI above 1800 with increase above 100
-
-      Every market is settled, so no data is needed.
-      """)
-  })
-}
-
-test "a control character, an apostrophe or a dash splits no name, but a period does"
-    with scenarios {
-  case = CaseFile {
-    sales: [
-      sells("Alder", "milk", 20),
-      sells("Birch", "milk", 10),
-      sells("Cedar", "milk", 10),
-      sells("Cedar\u{7f}", "ice cream", 10),
-      sells("O'Hara", "milk", 10),
-      sells("O\u{2019}Hara", "icecream", 10),
-      sells("Co-op", "milk", 10),
-      sells("Co\u{2011}op", "ice\u{0} cream", 10),
-      sells("Elm Co", "milk", 5),
-      sells("Elm Co.", "ice cream", 5),
-    ],
-    markets: [Market { name: "Dairy", segments: ["milk", "ice cream"] }],
-    thresholds: [Threshold { concentration_above: 2100, increase_above: 100 }],
-  }
-
-  with_tool(() => {
-    expect run_command("-", input: case.text()) == printed("""
-      Merger: Alder + Birch
-
-      Dairy: flagged
-        HHI before  1750.00
-        HHI after   2150.00
-        Increase    400.00
-        Crosses     HHI above 2100 with increase above 100
-
-      Every market is settled, so no data is needed.
-      """)
-  })
-}
-
-test "a name that has only ignored characters exits with 2" with scenarios {
-  case = CaseFile {
-    sales: [
-      sells("Alder", "milk", 20),
-      sells("Birch", "milk", 10),
-      sells("Cedar", "milk", 25),
-      sells("\u{7} ", "milk", 3),
-    ],
-  }
-
-  with_tool(() => {
-    expect run_command("-", input: case.text()) == CommandResult {
-      exit_code: 2,
-      stderr: "concentration: \"sales[3].firm\": can't be blank\n",
-    }
   })
 }
 
@@ -844,43 +569,7 @@ test "their other sales are requested if there can be any, even outside the mark
   })
 }
 
-test "each of the others is requested first where they sell most" with scenarios {
-  case = CaseFile {
-    sales: [sells("Alder", "milk", 20), sells("Birch", "milk", 10), sells("Cedar", "milk", 25)],
-    others: [
-      Others { segment: "cream", value: 0.01, each_at_most: 0.01, one_at_least: 0.01 },
-      Others { segment: "whey", value: 0.01, each_at_most: 0.01, one_at_least: 0.01 },
-      Others { segment: "kefir", value: 0.01, each_at_most: 0.01, one_at_least: 0.01 },
-      Others { segment: "milk", value: 45, each_at_most: 12, one_at_least: 12 },
-    ],
-    markets: [Market { name: "Dairy", segments: ["milk", "cream", "whey", "kefir"] }],
-  }
-
-  expected = `
-    {"merging_owners":["Alder","Birch"],"groups":[],
-    "others":[{"segment":"cream","low":"0.01","high":"0.01","each_at_most":"0.01","one_at_least":"0.01"},
-    {"segment":"whey","low":"0.01","high":"0.01","each_at_most":"0.01","one_at_least":"0.01"},
-    {"segment":"kefir","low":"0.01","high":"0.01","each_at_most":"0.01","one_at_least":"0.01"},
-    {"segment":"milk","low":"45","high":"45","each_at_most":"12","one_at_least":"12"}],
-    "segments_in_no_market":[],"markets":[{"name":"Dairy","verdict":"unresolved",
-    "before":{"low":"126900030000/100060009","high":"163872090000/100060009","is_tight":true},
-    "after":{"low":"166900030000/100060009","high":"203872090000/100060009","is_tight":true},
-    "increase":{"low":"40000000000/100060009","high":"40000000000/100060009","is_tight":true},
-    "requests":[
-    {"figure":{"others":"each","segment":"milk","low":"0","high":"12"},
-    "settles_percent":0,"outcomes":[]},
-    {"figure":{"others":"each","segment":"cream","low":"0","high":"0.01"},
-    "settles_percent":0,"outcomes":[]},
-    {"figure":{"others":"each","segment":"whey","low":"0","high":"0.01"},
-    "settles_percent":0,"outcomes":[]},
-    {"figure":{"others":"each","segment":"kefir","low":"0","high":"0.01"},
-    "settles_percent":0,"outcomes":[]}]}],
-    "most_worth_requesting":{"others":"each","segment":"milk","low":"0","high":"12"}}
-    `
-  with_tool(() => {
-    expect run_command("--json -", input: case.text()) == printed(one_line(expected))
-  })
-}
+// ---- The ranges that a request lists ----
 
 test "ranges aren't joined if the whole would leave the market unresolved" with scenarios {
   // Large others raise the index as they dilute the increase, so the two pull apart.
@@ -948,6 +637,101 @@ test "entering a whole range gives the verdict that was promised" with scenarios
   })
 }
 
+// ---- The order of requests ----
+
+test "the others' figures are ranked with the listed firms'" with scenarios {
+  case = CaseFile {
+    sales: [
+      sells("Alder", "milk", 20),
+      sells("Birch", "milk", 10),
+      sells_between("Cedar", "milk", 20, 30),
+    ],
+    others: [Others { segment: "milk", low: 20, high: 70, each_at_most: 6 }],
+  }
+
+  with_tool(() => {
+    expect run_command("-", input: case.text()) == printed("""
+      Merger: Alder + Birch
+      Others in milk: 20 to 70, at most 6 each
+
+      Milk: unresolved
+        HHI before  625.00 to 2362.50
+        HHI after   902.77 to 2987.50
+        Increase    236.68 to 816.33
+        May cross   HHI above 1800 with increase above 100
+        Ask for     the others in milk (20 to 70): 60% of that range would settle it
+                      flagged if it's 20 to 30
+                      clear if it's 50 to 70
+        Ask for     Cedar in milk (20 to 30): would narrow the doubt by about 6%
+        Ask for     the largest of the others in milk (0 to 6): would narrow the doubt by about 4%
+
+      Most worth requesting: the others in milk (20 to 70)
+      """)
+  })
+}
+
+test "each of the others is requested first where they sell most" with scenarios {
+  case = CaseFile {
+    sales: [sells("Alder", "milk", 20), sells("Birch", "milk", 10), sells("Cedar", "milk", 25)],
+    others: [
+      Others { segment: "cream", value: 0.01, each_at_most: 0.01, one_at_least: 0.01 },
+      Others { segment: "whey", value: 0.01, each_at_most: 0.01, one_at_least: 0.01 },
+      Others { segment: "kefir", value: 0.01, each_at_most: 0.01, one_at_least: 0.01 },
+      Others { segment: "milk", value: 45, each_at_most: 12, one_at_least: 12 },
+    ],
+    markets: [Market { name: "Dairy", segments: ["milk", "cream", "whey", "kefir"] }],
+  }
+
+  expected = `
+    {"merging_owners":["Alder","Birch"],"groups":[],
+    "others":[{"segment":"cream","low":"0.01","high":"0.01","each_at_most":"0.01","one_at_least":"0.01"},
+    {"segment":"whey","low":"0.01","high":"0.01","each_at_most":"0.01","one_at_least":"0.01"},
+    {"segment":"kefir","low":"0.01","high":"0.01","each_at_most":"0.01","one_at_least":"0.01"},
+    {"segment":"milk","low":"45","high":"45","each_at_most":"12","one_at_least":"12"}],
+    "segments_in_no_market":[],"markets":[{"name":"Dairy","verdict":"unresolved",
+    "before":{"low":"126900030000/100060009","high":"163872090000/100060009","is_tight":true},
+    "after":{"low":"166900030000/100060009","high":"203872090000/100060009","is_tight":true},
+    "increase":{"low":"40000000000/100060009","high":"40000000000/100060009","is_tight":true},
+    "requests":[
+    {"figure":{"others":"each","segment":"milk","low":"0","high":"12"},
+    "settles_percent":0,"outcomes":[]},
+    {"figure":{"others":"each","segment":"cream","low":"0","high":"0.01"},
+    "settles_percent":0,"outcomes":[]},
+    {"figure":{"others":"each","segment":"whey","low":"0","high":"0.01"},
+    "settles_percent":0,"outcomes":[]},
+    {"figure":{"others":"each","segment":"kefir","low":"0","high":"0.01"},
+    "settles_percent":0,"outcomes":[]}]}],
+    "most_worth_requesting":{"others":"each","segment":"milk","low":"0","high":"12"}}
+    `
+  with_tool(() => {
+    expect run_command("--json -", input: case.text()) == printed(one_line(expected))
+  })
+}
+
+test "a figure that decides a market comes before one that can't matter" with scenarios {
+  // In S, the increase passes 500 only if C is small, and the index passes 7000 only if it's large.
+  case = CaseFile {
+    sales: [
+      sells("A", "s", 10),
+      sells("B", "s", 10),
+      sells_between("C", "s", 20, 200),
+      sells("A", "t", 60),
+      sells("B", "t", 5),
+      sells_between("D", "t", 5, 60),
+    ],
+    merger: ["A", "B"],
+    markets: [Market { name: "S", segments: ["s"] }, Market { name: "T", segments: ["t"] }],
+    thresholds: [Threshold { concentration_above: 7000, increase_above: 500 }],
+  }
+
+  with_tool(() => {
+    lines = run_command("-", input: case.text()).stdout.lines().map(line => line.trim())
+    expect lines.has("clear if it's 20 to 74") and lines.has("clear if it's 74 to 200")
+    expect lines.has("flagged if it's 5 to 10.5") and lines.has("clear if it's 16 to 60")
+    expect lines.last() == "Most worth requesting: D in t (5 to 60)"
+  })
+}
+
 test "a market that every tenth clears counts last, even if they make two ranges" with scenarios {
   case = CaseFile {
     sales: [
@@ -1000,5 +784,241 @@ test "a market that every tenth clears counts last, even if they make two ranges
 
       Most worth requesting: the largest of the others in juice (0 to 20)
       """)
+  })
+}
+
+// ---- The JSON report ----
+
+test "JSON has the exact bounds and the requests" with scenarios {
+  // Over B's range, the increase is 400,000 B / (70 + B)^2.
+  case = CaseFile {
+    sales: [
+      sells("A", "s", 50),
+      sells_between("B", "s", 0, 5),
+      sells("C", "s", 20),
+      sells("C", "t", 9),
+    ],
+    merger: ["B", "C"],
+    markets: [Market { name: "All", segments: ["s"] }],
+    thresholds: [Threshold { increase_above: 100 }],
+  }
+
+  expected = `
+    {"merging_owners":["B","C"],"groups":[],"segments_in_no_market":["t"],
+    "markets":[{"name":"All","verdict":"unresolved",
+    "before":{"low":"5200/1","high":"290000/49","is_tight":true},
+    "after":{"low":"50000/9","high":"290000/49","is_tight":true},
+    "increase":{"low":"0/1","high":"3200/9","is_tight":true},
+    "requests":[{"figure":{"firm":"B","segment":"s","low":"0","high":"5"},"settles_percent":90,
+    "outcomes":[{"low":"0","high":"1","verdict":"clear"},{"low":"1.5","high":"5","verdict":"flagged"}]}]}],
+    "most_worth_requesting":{"firm":"B","segment":"s","low":"0","high":"5"}}
+    `
+  with_tool(() => {
+    expect run_command("--json -", input: case.text()) == printed(one_line(expected))
+  })
+}
+
+test "JSON says who was counted together, and which sales were left out" with scenarios {
+  case = CaseFile {
+    sales: [sells("A", "s", 50), sells("B", "s", 30), sells("C", "s", 20), sells("C", "t", 9)],
+    groups: [Group { owner: "H", firms: ["B", "C"] }],
+    merger: ["B", "C"],
+    markets: [Market { name: "All", segments: ["s"] }],
+    thresholds: [Threshold { increase_above: 100 }],
+  }
+
+  with_tool(() => {
+    report = run_command("--json -", input: case.text()).stdout
+    expect report.contains(`"merging_owners":["H"]`)
+    expect report.contains(`"groups":[{"owner":"H","firms":["B","C"]}]`)
+    expect report.contains(`"segments_in_no_market":["t"]`)
+  })
+}
+
+test "JSON has a key for the others only if there are some" with scenarios {
+  case = CaseFile {
+    sales: [
+      sells("Alder", "milk", 12),
+      sells("Birch", "milk", 8),
+      sells("Cedar", "milk", 15),
+      sells("Dunmore", "milk", 10),
+    ],
+    others: [Others { segment: "milk", low: 50, high: 60, each_at_most: 5 }],
+  }
+
+  empty_list = CaseFile { ..case, others: [] }
+
+  with_tool(() => {
+    expect run_command("--json -", input: case.text()).stdout.contains(
+      `"groups":[],"others":[{"segment":"milk","low":"50","high":"60","each_at_most":"5"}],"segments`
+    )
+    expect run_command("--json -", input: empty_list.text()).stdout
+      .contains(`"groups":[],"segments`)
+  })
+}
+
+test "JSON names a request about the others in place of a firm" with scenarios {
+  case = CaseFile {
+    sales: [sells("Alder", "milk", 2), sells("Birch", "milk", 2)],
+    others: [Others { segment: "milk", low: 10, high: 100, each_at_most: 20 }],
+    thresholds: [Threshold { concentration_above: 2500 }],
+  }
+
+  expected = `
+    {"merging_owners":["Alder","Birch"],"groups":[],
+    "others":[{"segment":"milk","low":"10","high":"100","each_at_most":"20"}],
+    "segments_in_no_market":[],"markets":[{"name":"Milk","verdict":"unresolved",
+    "before":{"low":"1250/169","high":"21250/3","is_tight":true},
+    "after":{"low":"2500/169","high":"65000/9","is_tight":true},
+    "increase":{"low":"1250/169","high":"20000/49","is_tight":true},
+    "requests":[{"figure":{"others":"total","segment":"milk","low":"10","high":"100"},
+    "settles_percent":30,"outcomes":[{"low":"73","high":"100","verdict":"clear"}]},
+    {"figure":{"others":"largest","segment":"milk","low":"0","high":"20"},
+    "settles_percent":10,"outcomes":[{"low":"0","high":"2","verdict":"clear"}]}]}],
+    "most_worth_requesting":{"others":"total","segment":"milk","low":"10","high":"100"}}
+    `
+  with_tool(() => {
+    expect run_command("--json -", input: case.text()) == printed(one_line(expected))
+  })
+}
+
+test "JSON has one_at_least only if it's above 0" with scenarios {
+  case = CaseFile {
+    sales: [sells("Alder", "milk", 20), sells("Birch", "milk", 10), sells("Cedar", "milk", 30)],
+    others: [
+      Others { segment: "milk", value: 40, each_at_most: 25, one_at_least: 15 },
+      Others { segment: "cream", value: 10, each_at_most: 2, one_at_least: 0 },
+    ],
+    thresholds: [Threshold { concentration_above: 2000, increase_above: 100 }],
+  }
+
+  with_tool(() => {
+    report = run_command("--json -", input: case.text()).stdout
+    expect report.contains(`"each_at_most":"25","one_at_least":"15"},`)
+    expect report.contains(`"each_at_most":"2"}]`)
+  })
+}
+
+test "one_at_least raises the total's low, in JSON and in its requests" with scenarios {
+  case = CaseFile {
+    sales: [
+      sells("Alder", "milk", 20),
+      sells("Birch", "milk", 10),
+      sells("Cedar", "milk", 30),
+      sells("Alder", "cream", 5),
+    ],
+    others: [
+      Others { segment: "milk", low: 0, high: 40, each_at_most: 50, one_at_least: 20 },
+      Others { segment: "cream", value: 10, each_at_most: 2, one_at_least: 0 },
+    ],
+    thresholds: [Threshold { concentration_above: 2800, increase_above: 100 }],
+  }
+
+  expected = `
+    {"merging_owners":["Alder","Birch"],"groups":[],
+    "others":[{"segment":"milk","low":"20","high":"40","each_at_most":"50","one_at_least":"20"},
+    {"segment":"cream","low":"10","high":"10","each_at_most":"2"}],
+    "segments_in_no_market":["cream"],"markets":[{"name":"Milk","verdict":"unresolved",
+    "before":{"low":"1800/1","high":"3000/1","is_tight":true},
+    "after":{"low":"2200/1","high":"6875/2","is_tight":true},
+    "increase":{"low":"400/1","high":"625/1","is_tight":true},
+    "requests":[{"figure":{"others":"total","segment":"milk","low":"20","high":"40"},
+    "settles_percent":40,"outcomes":[{"low":"20","high":"28","verdict":"flagged"}]},
+    {"figure":{"others":"largest","segment":"milk","low":"20","high":"40"},
+    "settles_percent":40,"outcomes":[{"low":"32","high":"40","verdict":"flagged"}]}]}],
+    "most_worth_requesting":{"others":"total","segment":"milk","low":"20","high":"40"}}
+    `
+  with_tool(() => {
+    expect run_command("--json -", input: case.text()) == printed(one_line(expected))
+  })
+}
+
+// ---- Refusals ----
+
+test "a file that's missing or invalid exits with 2" with scenarios {
+  case = CaseFile {
+    sales: [sells("A", "s", 50), sells("B", "s", 30), sells("C", "s", 20), sells("C", "t", 9)],
+    groups: [Group { owner: "H", firms: ["Z"] }],
+    merger: ["B", "C"],
+    markets: [Market { name: "All", segments: ["s"] }],
+    thresholds: [Threshold { increase_above: 100 }],
+  }
+
+  with_tool(() => {
+    expect run_command("x")
+      == CommandResult { exit_code: 2, stderr: "concentration: \"x\": no such file or folder\n" }
+    expect run_command("-", input: case.text()) == CommandResult {
+      exit_code: 2,
+      stderr: "concentration: the group \"H\": the firm \"Z\" has no sales listed\n",
+    }
+  })
+}
+
+test "a name that has only ignored characters exits with 2" with scenarios {
+  case = CaseFile {
+    sales: [
+      sells("Alder", "milk", 20),
+      sells("Birch", "milk", 10),
+      sells("Cedar", "milk", 25),
+      sells("\u{7} ", "milk", 3),
+    ],
+  }
+
+  with_tool(() => {
+    expect run_command("-", input: case.text()) == CommandResult {
+      exit_code: 2,
+      stderr: "concentration: \"sales[3].firm\": can't be blank\n",
+    }
+  })
+}
+
+test "a tail that's listed twice, or has no limit, exits with 2" with scenarios {
+  twice = CaseFile {
+    sales: [
+      sells("Alder", "milk", 12),
+      sells("Birch", "milk", 8),
+      sells("Cedar", "milk", 15),
+      sells("Dunmore", "milk", 10),
+    ],
+    others: [
+      Others { segment: "milk", low: 50, high: 60, each_at_most: 5 },
+      Others { segment: "MILK", value: 10, each_at_most: 2 },
+    ],
+  }
+
+  no_limit = CaseFile {
+    ..twice,
+    others: [Others { segment: "milk", low: 50, high: 60, each_at_most: 0 }],
+  }
+
+  with_tool(() => {
+    expect run_command("-", input: twice.text()) == CommandResult {
+      exit_code: 2,
+      stderr: "concentration: sales of the others in \"milk\": they're listed twice\n",
+    }
+
+    expect run_command("-", input: no_limit.text()) == CommandResult {
+      exit_code: 2,
+      stderr: "concentration: \"others[0].each_at_most\": must be above 0\n",
+    }
+  })
+}
+
+test "a one_at_least that's out of range exits with 2" with scenarios {
+  others = each(
+    Others { segment: "milk", value: 40, each_at_most: 25, one_at_least: 25.5 },
+    Others { segment: "milk", low: 10, high: 20, each_at_most: 25, one_at_least: 21 },
+    Others { segment: "milk", value: 40, each_at_most: 25, one_at_least: -1 },
+  )
+  case = CaseFile {
+    sales: [sells("Alder", "milk", 20), sells("Birch", "milk", 10), sells("Cedar", "milk", 30)],
+    others: [others],
+    thresholds: [Threshold { concentration_above: 2000, increase_above: 100 }],
+  }
+
+  with_tool(() => {
+    refused = run_command("-", input: case.text())
+    expect refused.exit_code == 2 and refused.stdout == ""
+    expect refused.stderr.contains("one_at_least")
   })
 }
