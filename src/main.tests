@@ -72,6 +72,100 @@ test "exact figures give single values" with scenarios {
   })
 }
 
+test "each threshold that's crossed, or may be, is listed for a merger of three" with scenarios {
+  case = CaseFile {
+    sales: [
+      sells("Alder", "milk", 10),
+      sells("Birch", "milk", 10),
+      sells_between("Cedar", "milk", 5, 25),
+      sells("Dunmore", "milk", 25),
+      sells("Elm", "milk", 25),
+      sells("Fir", "milk", 25),
+    ],
+    merger: ["Alder", "Birch", "Cedar"],
+    thresholds: [
+      Threshold { concentration_above: 2550, increase_above: 200 },
+      Threshold { increase_above: 300 },
+      Threshold { concentration_above: 4000 },
+    ],
+  }
+
+  with_tool(() => {
+    expect run_command("-", input: case.text()) == printed("""
+      Merger: Alder + Birch + Cedar
+
+      Milk: flagged
+        HHI before  1869.36 to 2100.00
+        HHI after   2500.00 to 2708.34
+        Increase    400.00 to 833.34
+        May cross   HHI above 2550 with increase above 200
+        Crosses     increase above 300
+
+      Every market is settled, so no data is needed.
+      """)
+  })
+}
+
+test "an increase that equals its limit is clear, and one just above it is flagged" with scenarios {
+  case = CaseFile {
+    sales: [
+      sells("Alder", "milk", 10),
+      sells("Birch", "milk", 5),
+      sells("Cedar", "milk", 85),
+      sells("Alder", "cream", 10),
+      sells("Birch", "cream", 5),
+      sells("Cedar", "cream", 84.9999),
+    ],
+    markets: [
+      Market { name: "Milk", segments: ["milk"] },
+      Market { name: "Cream", segments: ["cream"] },
+    ],
+  }
+
+  with_tool(() => {
+    expect run_command("-", input: case.text()) == printed("""
+      Merger: Alder + Birch
+
+      Milk: clear
+        HHI before  7350.00
+        HHI after   7450.00
+        Increase    100.00
+
+      Cream: flagged
+        HHI before  7350.00
+        HHI after   7450.00
+        Increase    100.0002
+        Crosses     HHI above 1800 with increase above 100
+
+      Every market is settled, so no data is needed.
+      """)
+  })
+}
+
+test "a limit on concentration alone flags a market where neither party sells" with scenarios {
+  case = CaseFile {
+    sales: [
+      sells("Alder", "milk", 20),
+      sells("Birch", "milk", 10),
+      sells("Cedar", "juice", 60),
+      sells("Dunmore", "juice", 40),
+    ],
+    markets: [Market { name: "Juice", segments: ["juice"] }],
+    thresholds: [Threshold { concentration_above: 2500 }],
+  }
+
+  expected = `
+    {"merging_owners":["Alder","Birch"],"groups":[],"segments_in_no_market":["milk"],
+    "markets":[{"name":"Juice","verdict":"flagged",
+    "before":{"low":"5200/1","high":"5200/1","is_tight":true},
+    "after":{"low":"5200/1","high":"5200/1","is_tight":true},
+    "increase":{"low":"0/1","high":"0/1","is_tight":true},"requests":[]}]}
+    `
+  with_tool(() => {
+    expect run_command("--json -", input: case.text()) == printed(one_line(expected))
+  })
+}
+
 test "with no splits, a market that splitting would clear stays unresolved" with scenarios {
   // The merged firm and its rival each sell 10 to 30, so the index is at most 6250.
   case = CaseFile {
@@ -89,7 +183,66 @@ test "with no splits, a market that splitting would clear stays unresolved" with
   })
 }
 
+test "a bound that ran out of splits can still clear a market" with scenarios {
+  case = CaseFile {
+    sales: [
+      sells_between("Alder", "milk", 20, 40),
+      sells("Birch", "milk", 0),
+      sells_between("Cedar", "milk", 20, 40),
+    ],
+  }
+
+  with_tool(() => {
+    expect run_command("--splits 0 -", input: case.text()) == printed("""
+      Merger: Alder + Birch
+
+      Milk: clear
+        HHI before  5000.00 to 5625.00 (more --splits may narrow this)
+        HHI after   5000.00 to 5625.00 (more --splits may narrow this)
+        Increase    0.00
+
+      Every market is settled, so no data is needed.
+      """)
+  })
+}
+
 // ---- Groups ----
+
+test "a party brings in its whole chain of owners, and a repeated segment counts once"
+    with scenarios {
+  case = CaseFile {
+    sales: [
+      sells("Alder", "milk", 15),
+      sells("Alder Farms", "milk", 5),
+      sells("Aspen", "cream", 10),
+      sells("Birch", "milk", 20),
+      sells("Cedar", "milk", 25),
+      sells("Cedar", "cream", 5),
+      sells("Dunmore", "cream", 20),
+    ],
+    groups: [
+      Group { owner: "Alder", firms: ["Alder Farms"] },
+      Group { owner: "Grove Holdings", firms: ["Alder", "Aspen"] },
+    ],
+    merger: ["Alder Farms", "Birch"],
+    markets: [Market { name: "Dairy", segments: ["milk", "cream", "Milk"] }],
+  }
+
+  with_tool(() => {
+    expect run_command("-", input: case.text()) == printed("""
+      Merger: Grove Holdings + Birch
+      Counted as Grove Holdings: Alder, Alder Farms, Aspen
+
+      Dairy: flagged
+        HHI before  2600.00
+        HHI after   3800.00
+        Increase    1200.00
+        Crosses     HHI above 1800 with increase above 100
+
+      Every market is settled, so no data is needed.
+      """)
+  })
+}
 
 test "a merger inside one group changes nothing" with scenarios {
   case = CaseFile {
@@ -109,6 +262,31 @@ test "a merger inside one group changes nothing" with scenarios {
       All: clear
         HHI before  5000.00
         HHI after   5000.00
+        Increase    0.00
+
+      Every market is settled, so no data is needed.
+      """)
+  })
+}
+
+test "a merger inside one group adds nothing, whatever a rival sells" with scenarios {
+  case = CaseFile {
+    sales: [
+      sells("Alder", "milk", 30),
+      sells("Birch", "milk", 20),
+      sells_between("Cedar", "milk", 25, 75),
+    ],
+    groups: [Group { owner: "Alder", firms: ["Birch"] }],
+  }
+
+  with_tool(() => {
+    expect run_command("-", input: case.text()) == printed("""
+      Merger: within Alder, which already owns every party
+      Counted as Alder: Alder, Birch
+
+      Milk: clear
+        HHI before  5000.00 to 5555.56
+        HHI after   5000.00 to 5555.56
         Increase    0.00
 
       Every market is settled, so no data is needed.
@@ -639,6 +817,52 @@ test "entering a whole range gives the verdict that was promised" with scenarios
 
 // ---- The order of requests ----
 
+test "each unresolved market shows its three best requests" with scenarios {
+  case = CaseFile {
+    sales: [
+      sells("Alder", "milk", 20),
+      sells_between("Birch", "milk", 8, 12),
+      sells_between("Cedar", "milk", 10, 40),
+      sells_between("Dunmore", "milk", 12, 14),
+      sells_between("Elm", "milk", 5, 15),
+      sells("Fir", "milk", 15),
+      sells_between("Glen", "cream", 0, 30),
+    ],
+    markets: [
+      Market { name: "Milk", segments: ["milk"] },
+      Market { name: "Dairy", segments: ["milk", "cream"] },
+    ],
+    thresholds: [Threshold { concentration_above: 2400, increase_above: 100 }],
+  }
+
+  with_tool(() => {
+    expect run_command("-", input: case.text()) == printed("""
+      Merger: Alder + Birch
+
+      Milk: unresolved
+        HHI before  1708.29 to 2458.00
+        HHI after   2162.08 to 2790.32
+        Increase    255.10 to 876.56
+        May cross   HHI above 2400 with increase above 100
+        Ask for     Elm in milk (5 to 15): would narrow the doubt by about 40%
+        Ask for     Cedar in milk (10 to 40): would narrow the doubt by about 29%
+        Ask for     Birch in milk (8 to 12): would narrow the doubt by about 7%
+
+      Dairy: unresolved
+        HHI before  1459.04 to 2458.00
+        HHI after   1777.72 to 2790.32
+        Increase    158.69 to 876.56
+        May cross   HHI above 2400 with increase above 100
+        Ask for     Glen in cream (0 to 30): 60% of that range would settle it
+                      clear if it's 12 to 30
+        Ask for     Elm in milk (5 to 15): would narrow the doubt by about 22%
+        Ask for     Cedar in milk (10 to 40): would narrow the doubt by about 16%
+
+      Most worth requesting: Glen in cream (0 to 30)
+      """)
+  })
+}
+
 test "the others' figures are ranked with the listed firms'" with scenarios {
   case = CaseFile {
     sales: [
@@ -968,6 +1192,28 @@ test "a name that has only ignored characters exits with 2" with scenarios {
     expect run_command("-", input: case.text()) == CommandResult {
       exit_code: 2,
       stderr: "concentration: \"sales[3].firm\": can't be blank\n",
+    }
+  })
+}
+
+test "a circle of owners exits with 2" with scenarios {
+  case = CaseFile {
+    sales: [
+      sells("Alder", "milk", 20),
+      sells("Birch", "milk", 10),
+      sells("Cedar", "milk", 25),
+      sells("Dunmore", "milk", 45),
+    ],
+    groups: [
+      Group { owner: "Cedar", firms: ["Dunmore"] },
+      Group { owner: "Dunmore", firms: ["Cedar"] },
+    ],
+  }
+
+  with_tool(() => {
+    expect run_command("-", input: case.text()) == CommandResult {
+      exit_code: 2,
+      stderr: "concentration: groups: \"Cedar\" owns itself through other firms\n",
     }
   })
 }
