@@ -1,11 +1,13 @@
-// Short ways to write exact numbers in tests.
+// Short ways to write numbers, figures and requests in tests.
 import big { Integer }
 import ./crowd { Crowd }
 import ./exact { Amount, Fraction }
 import ./extremes { Extremes }
 import ./hhi { Bound }
+import ./market { Figure }
 import ./missing { Missing }
 import ./range { Range }
+import ./requests { Request }
 import ./tail { Tail }
 
 pub fn amount(text: Str) -> Amount { Amount.read(text) else panic("that's a number") }
@@ -32,8 +34,17 @@ pub fn tail_of(segment: Str, total: Range, each_at_most: Int, one_at_least: Int 
 
 pub fn is_same(a: Fraction, b: Fraction) -> Bool { not a.is_above(b) and not b.is_above(a) }
 
-pub fn between(low: Int, high: Int) -> Bound {
-  Bound { low: fraction(low), high: fraction(high), is_tight: true }
+pub fn tight(low: Fraction, high: Fraction) -> Bound { Bound { low, high, is_tight: true } }
+
+pub fn between(low: Int, high: Int) -> Bound { tight(fraction(low), fraction(high)) }
+
+// The firm is its own owner, and sells in the segment "s".
+pub fn figure_of(firm: Str, sales: Range) -> Figure {
+  Figure { firm, owner: firm, segment: "s", sales }
+}
+
+pub fn request_for(firm: Str, settled_parts: Int, narrowing: F64 = 0.5) -> Request {
+  Request { figure: :listed(figure_of(firm, range(1, 2))), outcomes: [], settled_parts, narrowing }
 }
 
 // Returns a listed figure's firm, or else its question and its segment.

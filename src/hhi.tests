@@ -1,5 +1,5 @@
 // These tests call the real Python, and compare it with a model that tries every set of sales.
-import ./helpers { exactly, fraction, is_same, nobody, range }
+import ./helpers { exactly, fraction, is_same, nobody, range, tight }
 
 fn concentration(owners: [Range], max_splits: Size = 1000) -> Bound {
   :ok(answer) = Hhi.concentration(owners, nobody(), max_splits) else panic("Python answers")
@@ -10,8 +10,6 @@ fn increase(parties: [Range], rivals: [Range], max_splits: Size = 1000) -> Bound
   :ok(answer) = Hhi.increase(parties, rivals, max_splits) else panic("Python answers")
   answer.bound
 }
-
-fn tight(low: Fraction, high: Fraction) -> Bound { Bound { low, high, is_tight: true } }
 
 test "exact figures give one value" {
   expect concentration([exactly(50), exactly(30), exactly(20)])

@@ -1,13 +1,11 @@
 import ./exact { Amount, Fraction }
-import ./helpers { amount, fraction }
+import ./helpers { amount, fraction, tight }
 import ./hhi { Bound }
 import ./verdict { Effect }
 
 fn printed(bound: Bound, limits: [Amount]) -> Text {
   describe_bound(rounding.round_bound(bound, limits))
 }
-
-fn tight(low: Fraction, high: Fraction) -> Bound { Bound { low, high, is_tight: true } }
 
 test "a range is rounded outward, and one value to the nearest" {
   expect printed(tight(fraction(2, 3), fraction(4, 3)), []) == "0.66 to 1.34"

@@ -1,6 +1,4 @@
-import ./helpers { amount, exactly, name_of, range, tail_of }
-
-fn figure(firm: Str, sales: Range) -> Figure { Figure { firm, owner: firm, segment: "s", sales } }
+import ./helpers { amount, exactly, figure_of, name_of, range, request_for, tail_of }
 
 fn only_market() -> Market { Market { name: "All", segments: Set<Text>.of(["s"]) } }
 
@@ -27,21 +25,29 @@ fn Request.answers(self) -> List<(Range, Verdict)> {
 
 test "a request says which answers settle the market" {
   // The increase is 2,000,000 / (20 + C)^2, which is above 200 while C is below 80.
-  figures = [figure("A", exactly(10)), figure("B", exactly(10)), figure("C", range(30, 130))]
+  figures = [
+    figure_of("A", exactly(10)),
+    figure_of("B", exactly(10)),
+    figure_of("C", range(30, 130)),
+  ]
   [request] = ranked(case_of(figures, "200")) else panic("one figure is missing")
   expect request.settled_parts == 9
   expect request.answers() == [(range(30, 70), :flagged), (range(80, 130), :clear)]
 }
 
 test "a party's narrow range can matter more than a rival's wide one" {
-  figures = [figure("C", range(800, 900)), figure("A", exactly(100)), figure("B", range(10, 90))]
+  figures = [
+    figure_of("C", range(800, 900)),
+    figure_of("A", exactly(100)),
+    figure_of("B", range(10, 90)),
+  ]
   expect ranked(case_of(figures, "100")).map(request => name_of(request.figure)) == ["B", "C"]
 }
 
 test "when no one answer is enough, the one that narrows the bound most is first" {
-  var figures: List<Figure> = [figure("A", exactly(100)), figure("B", exactly(100))]
+  var figures: List<Figure> = [figure_of("A", exactly(100)), figure_of("B", exactly(100))]
   for index in 0..8 {
-    figures.push(figure("R{index}", range(50, if index == 5 { 170 } else { 150 })))
+    figures.push(figure_of("R{index}", range(50, if index == 5 { 170 } else { 150 })))
   }
 
   requests = ranked(case_of(figures, "200"))
@@ -51,25 +57,25 @@ test "when no one answer is enough, the one that narrows the bound most is first
 
 test "outcomes aren't joined across a part that's unresolved" {
   // The increase peaks at 1250, where B is 40, so the middle of B's range stays in doubt.
-  figures = [figure("A", exactly(10)), figure("B", range(0, 200)), figure("C", exactly(30))]
+  figures = [
+    figure_of("A", exactly(10)),
+    figure_of("B", range(0, 200)),
+    figure_of("C", exactly(30)),
+  ]
   expect ranked(case_of(figures, "1240"))[0].answers()
     == [(range(0, 20), :clear), (range(60, 200), :clear)]
 }
 
-fn request(firm: Str, settled_parts: Int, narrowing: F64) -> Request {
-  Request { figure: :listed(figure(firm, range(1, 2))), outcomes: [], settled_parts, narrowing }
-}
-
 test "a figure that helps two markets can beat the best of each" {
   requests = [
-    request("A", 6, 0.9),
-    request("B", 4, 0.1),
-    request("C", 5, 0.9),
-    request("B", 4, 0.1),
+    request_for("A", 6, 0.9),
+    request_for("B", 4, 0.1),
+    request_for("C", 5, 0.9),
+    request_for("B", 4, 0.1),
   ]
   expect name_of(most_useful(requests, [])) == "B"
-  expect name_of(most_useful([request("A", 0, 0.2), request("B", 0, 0.3)], [])) == "B"
-  expect name_of(most_useful([request("A", 1, 0.2), request("B", 1, 0.2)], [])) == "A"
+  expect name_of(most_useful([request_for("A", 0, 0.2), request_for("B", 0, 0.3)], [])) == "B"
+  expect name_of(most_useful([request_for("A", 1, 0.2), request_for("B", 1, 0.2)], [])) == "A"
   expect most_useful([], []) is none
 }
 
@@ -87,7 +93,7 @@ test "a tail's total is requested if it's a range, and its largest unless it's z
     tail_of("t", exactly(30), 50),
     tail_of("u", range(0, 90), 50),
   ]
-  requests = ranked_with([figure("A", exactly(100))], tails, "4000")
+  requests = ranked_with([figure_of("A", exactly(100))], tails, "4000")
   expect requests
       .map(request => (name_of(request.figure), request.figure.sales()))
       .sorted_by(pair => pair.0[..])
@@ -104,7 +110,7 @@ test "the largest is requested from one_at_least, unless that leaves one value" 
     tail_of("t", exactly(30), 50, one_at_least: 30),
     tail_of("u", range(50, 90), 50, one_at_least: 50),
   ]
-  requests = ranked_with([figure("A", exactly(100))], tails, "3000")
+  requests = ranked_with([figure_of("A", exactly(100))], tails, "3000")
   expect requests
       .map(request => (name_of(request.figure), request.figure.sales()))
       .sorted_by(pair => pair.0[..])
@@ -118,23 +124,23 @@ test "each of the others is requested only when no other figure is missing" {
     tail_of("s", exactly(0), 50),
     tail_of("t", exactly(50), 50, one_at_least: 50),
   ]
-  expect ranked_with([figure("A", exactly(100))], tails, "4000")
+  expect ranked_with([figure_of("A", exactly(100))], tails, "4000")
     == [Request(:each_of(tails[0])), Request(:each_of(tails[2]))]
-  expect ranked_with([figure("A", range(100, 110))], tails, "4000")
+  expect ranked_with([figure_of("A", range(100, 110))], tails, "4000")
       .map(request => name_of(request.figure))
     == ["A"]
 }
 
 test "an answer for the largest sets a floor under the total" {
   // With nobody else, A is a monopoly. Once another owner sells 10, the index is at most 8348.
-  requests = ranked_with([figure("A", exactly(100))], [tail_of("s", range(0, 100), 100)], "8400")
+  requests = ranked_with([figure_of("A", exactly(100))], [tail_of("s", range(0, 100), 100)], "8400")
   largest = requests.first_where(request => request.figure is :others(_, :largest))
   expect largest?.answers() == [(range(10, 100), :clear)]
 }
 
 test "in a full tie, the others are in the order of their entries" {
   tails = [tail_of("u", exactly(100), 50), tail_of("t", exactly(100), 50)]
-  expect ranked_with([figure("A", exactly(100))], tails, "3000")
+  expect ranked_with([figure_of("A", exactly(100))], tails, "3000")
       .map(request => name_of(request.figure))
     == ["largest in u", "largest in t"]
 }
@@ -144,11 +150,11 @@ test "in a full tie across markets, the others follow the listed firms, with a t
   var requests = List<Request>()
   for asked in reverse tails {
     for question in reverse Question.all {
-      requests.push(Request { ..request("A", 3, 0.5), figure: :others(asked, question) })
+      requests.push(Request { ..request_for("A", 3, 0.5), figure: :others(asked, question) })
     }
   }
 
-  requests.push(request("A", 3, 0.5))
+  requests.push(request_for("A", 3, 0.5))
   expect [1, 2, 3, 4, 5].map(count => name_of(most_useful(requests[..count], tails)))
     == ["largest in t", "total in t", "largest in u", "total in u", "A"]
 }
@@ -157,7 +163,7 @@ test "a request for each of the others yields to any figure that helps another m
   tails = [tail_of("u", exactly(90), 50, 50), tail_of("t", exactly(90), 50, 50)]
   requests: List<Request> = [Request(:each_of(tails[1])), Request(:each_of(tails[0]))]
   expect name_of(most_useful(requests, tails)) == "each in u"
-  expect name_of(most_useful(requests + [request("A", 0, each(0.0, 0.1))], tails)) == "A"
+  expect name_of(most_useful(requests + [request_for("A", 0, each(0.0, 0.1))], tails)) == "A"
 }
 
 // An entry whose total and largest are known. Few values are drawn, so that some products tie.

@@ -1,10 +1,4 @@
-import ./helpers { between, name_of, range }
-import ./market { Figure }
-
-fn request(firm: Str, settled_parts: Int) -> Request {
-  figure = Figure { firm, owner: firm, segment: "s", sales: range(1, 2) }
-  Request { figure: :listed(figure), outcomes: [], settled_parts, narrowing: 0.5 }
-}
+import ./helpers { between, name_of, request_for }
 
 fn unresolved(requests: [Request]) -> Finding {
   Finding {
@@ -18,21 +12,31 @@ fn unresolved(requests: [Request]) -> Finding {
 
 test "the figure most worth requesting needn't be any market's best" {
   findings = [
-    unresolved([request("A", 6), request("B", 4)]),
-    unresolved([request("C", 5), request("B", 4)]),
+    unresolved([request_for("A", 6), request_for("B", 4)]),
+    unresolved([request_for("C", 5), request_for("B", 4)]),
   ]
   expect name_of(first_request(findings, [])) == "B"
 }
 
 test "requests that the text report leaves out count too" {
   findings = [
-    unresolved([request("A", 5), request("B", 5), request("C", 5), request("D", 4)]),
-    unresolved([request("E", 5), request("F", 5), request("G", 5), request("D", 4)]),
+    unresolved([
+      request_for("A", 5),
+      request_for("B", 5),
+      request_for("C", 5),
+      request_for("D", 4),
+    ]),
+    unresolved([
+      request_for("E", 5),
+      request_for("F", 5),
+      request_for("G", 5),
+      request_for("D", 4),
+    ]),
   ]
   expect name_of(first_request(findings, [])) == "D"
 }
 
 test "a full tie goes to the figure that's requested first" {
-  findings = [unresolved([request("B", 3)]), unresolved([request("A", 3)])]
+  findings = [unresolved([request_for("B", 3)]), unresolved([request_for("A", 3)])]
   expect name_of(first_request(findings, [])) == "B"
 }
