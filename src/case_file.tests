@@ -84,32 +84,17 @@ fn characters(property: Str) -> List<Text> {
   found
 }
 
-test "any kind of space, or several, matches one space in a name" {
-  plain = read(two_words.replace("~", " "))
-  for space in characters("White_Space") {
-    expect read(two_words.replace("~", space)) == plain
-    expect read(two_words.replace("~", " {space}")) == plain
-  }
-}
-
-test "an invisible character makes no difference to a name, and isn't one by itself" {
-  plain = read(two_words.replace("~", " "))
-  for unseen in characters("Default_Ignorable_Code_Point") {
-    expect read(two_words.replace("~", " {unseen}")) == plain
-    expect read(two_words.replace("~", "{unseen} {unseen} ")) == plain
-    expect problem(`"All"`, "\"{unseen} \"") == `"markets[0].name": can't be blank`
-  }
-}
-
 fn ignored_characters() -> List<List<Text>> {
   ["White_Space", "Cc", "Default_Ignorable_Code_Point"].map(property => characters(property))
 }
 
-test "any ignored character, or nothing, can stand for a space, and none is a name by itself" {
+test "any ignored characters, or none, can stand for a space, and aren't a name by themselves" {
   plain = read(two_words.replace("~", " "))
   for ignored in ignored_characters().flat_map(kind => kind) + [""] {
-    expect read(two_words.replace("~", ignored)) == plain
-    expect problem(`"All"`, "\"{ignored}\"") == `"markets[0].name": can't be blank`
+    for gap in [ignored, " {ignored}", "{ignored} ", "{ignored} {ignored} "] {
+      expect read(two_words.replace("~", gap)) == plain
+      expect problem(`"All"`, "\"{gap}\"") == `"markets[0].name": can't be blank`
+    }
   }
 }
 
