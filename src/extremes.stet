@@ -21,7 +21,7 @@ pub fn Extremes.of(tails: [Tail]) -> Extremes {
     if is_division(others, tails) { result.cover(others) }
   }
 
-  claim if tail.all_exact(tails) { result.is_empty() }
+  claim if tail.sell_nothing(tails) { result.is_empty() }
 
   leaders = tails.map(each => Range { low: each.one_at_least, high: each.one_at_least })
   extremes = Extremes {

@@ -33,7 +33,7 @@ pub fn Market.lineup(self, figures: [Figure], tails: [Tail], merging: Set<Text>)
     figures.filter(figure => @segments.has(figure.segment) and not merging.has(figure.owner)),
   )
 
-  claim result.tails == tails.filter(each => @segments.has(each.segment))
+  claim result.tails == @tails_among(tails)
 
   // Commonly owned firms count as one, and no others do.
   claim is_by_owner(result.parties, @side(figures, merging, true))
@@ -94,6 +94,16 @@ fn sales_by_owner(figures: [Figure]) -> Map<Text, Range> {
   }
 
   owners
+}
+
+// The market's figures and tails, as the claims mean them. These don't call `includes` or `tails`,
+// so that a slip in the code can't change the claims too.
+pub spec fn Market.figures_among(self, figures: [Figure]) -> [Figure] {
+  figures.filter(figure => @segments.has(figure.segment))
+}
+
+pub spec fn Market.tails_among(self, tails: [Tail]) -> [Tail] {
+  tails.filter(each => @segments.has(each.segment))
 }
 
 // The market's figures that belong to the parties, or to their rivals.
@@ -164,7 +174,7 @@ pub spec fn Lineup.allows(self, merger: Merger) -> Bool {
 }
 
 pub spec fn Lineup.is_exact(self) -> Bool {
-  tail.all_exact(@tails)
+  tail.sell_nothing(@tails)
     and every owner in @parties + @rivals { owner.low.value() == owner.high.value() }
 }
 

@@ -128,9 +128,7 @@ pub fn rank(case: Case, market: Market, whole: Effect, max_splits: Size) -> List
     }
   }
 
-  claim if succeeds {
-    asks_each_question(result, case.tails.filter(each => market.segments.has(each.segment)))
-  }
+  claim if succeeds { asks_each_question(result, market.tails_among(case.tails)) }
 
   // Each of the others is requested only if no such figure is missing.
   claim if succeeds and any request in result { request.figure is :each_of(_) } {
@@ -162,7 +160,7 @@ pub fn rank(case: Case, market: Market, whole: Effect, max_splits: Size) -> List
   spec unlisted = about_others
   requests.append(about_others)
   requests.sort_by(request => (-request.settled_parts, -request.narrowing))
-  spec tails = case.tails.filter(each => market.segments.has(each.segment))
+  spec tails = market.tails_among(case.tails)
   proof ranking_keeps_questions(listed, unlisted, requests, tails)
   if not requests.is_empty() { return requests }
 
@@ -180,7 +178,7 @@ fn ask_for_each_owner(tails: [Tail]) -> List<Request> {
     request.figure is :each_of(_) and request.outcomes.is_empty()
   }
 
-  claim result.is_empty() == tail.all_exact(tails)
+  claim result.is_empty() == tail.sell_nothing(tails)
 
   selling = tails.filter(each => not each.total.high.is_zero())
   missing.weightiest_first(selling).map(each => Request(:each_of(each)))
@@ -196,7 +194,7 @@ fn try_each_part(
   max_splits: Size,
 ) -> Request {
   require at < figures.size
-  proved require figures == case.figures.filter(figure => market.segments.has(figure.segment))
+  proved require figures == market.figures_among(case.figures)
 
   claim if succeeds {
     result.figure == :listed(figures[at]) and result.keeps_promises(market, case)
@@ -242,9 +240,7 @@ fn ask_about_others(case: Case, market: Market, whole: Effect, max_splits: Size)
     }
   }
 
-  claim if succeeds {
-    asks_each_question(result, case.tails.filter(each => market.segments.has(each.segment)))
-  }
+  claim if succeeds { asks_each_question(result, market.tails_among(case.tails)) }
 
   lineup = market.lineup(case.figures, case.tails, case.merging)
   var requests = List<Request>()

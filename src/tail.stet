@@ -61,7 +61,7 @@ pub fn total_of(tails: [Tail]) -> Range {
   }
 
   claim result.high.value() == tails.sum(tail => tail.total.high.value())
-  claim if all_exact(tails) { result.is_exact() and result.high.is_zero() }
+  claim if sell_nothing(tails) { result.is_exact() and result.high.is_zero() }
 
   total = Range.sum_of(tails.map(tail => tail.total))
   prove every unlisted: Unlisted {
@@ -75,8 +75,8 @@ pub fn total_of(tails: [Tail]) -> Range {
   total
 }
 
-// Even an exact total can be divided in many ways, unless it's zero.
-pub spec fn all_exact(tails: [Tail]) -> Bool {
+// Only then can a market be exact, since any other total can be divided in many ways.
+pub spec fn sell_nothing(tails: [Tail]) -> Bool {
   every tail in tails { tail.total.high.value() == 0 }
 }
 

@@ -35,7 +35,7 @@ pub spec fn Truth.merger(
   Merger {
     parties: @by_owner(market.side(figures, merging, true)),
     rivals: @by_owner(market.side(figures, merging, false)),
-    others: @unlisted().by_owner(tails.filter(tail => market.segments.has(tail.segment))),
+    others: @unlisted().by_owner(market.tails_among(tails)),
   }
 }
 

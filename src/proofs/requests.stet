@@ -20,7 +20,7 @@ proof fn narrowing_keeps_truth(
   narrowed: [Figure],
   at: Int,
 ) {
-  spec figures = case.figures.filter(figure => market.segments.has(figure.segment))
+  spec figures = market.figures_among(case.figures)
 
   require 0 <= at < figures.size, is_narrowed(narrowed, figures, at)
   require truth.fits(case.figures), narrowed[at].sales.allows(truth.of(figures[at]), truth.scale)
@@ -43,7 +43,7 @@ proof fn side_ignores_ranges(
   narrowed: [Figure],
   is_party: Bool,
 ) {
-  spec figures = case.figures.filter(figure => market.segments.has(figure.segment))
+  spec figures = market.figures_among(case.figures)
 
   require have_same_names(narrowed, figures)
 
@@ -62,7 +62,7 @@ proof fn side_ignores_other_segments(
   merging: Set<Text>,
   is_party: Bool,
 ) {
-  spec included = figures.filter(figure => market.segments.has(figure.segment))
+  spec included = market.figures_among(figures)
   claim market.side(included, merging, is_party) == market.side(figures, merging, is_party)
 }
 
@@ -94,11 +94,10 @@ proof fn owners_ignore_ranges(truth: Truth, a: [Figure], b: [Figure]) {
 }
 
 spec fn is_lineup_of(lineup: Lineup, market: Market, case: Case) -> Bool {
-  lineup.tails == case.tails.filter(each => market.segments.has(each.segment))
-    and every truth: Truth {
-      merger = truth.merger(market, case.figures, case.tails, case.merging)
-      if truth.fits_all(case.figures, case.tails) and merger.has_sales() { lineup.allows(merger) }
-    }
+  lineup.tails == market.tails_among(case.tails) and every truth: Truth {
+    merger = truth.merger(market, case.figures, case.tails, case.merging)
+    if truth.fits_all(case.figures, case.tails) and merger.has_sales() { lineup.allows(merger) }
+  }
 }
 
 // If the true answer is in the part that's tried, the true division is still among those screened.
