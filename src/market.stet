@@ -1,4 +1,6 @@
 // Works out who sells how much in one definition of the market, and bounds the merger there.
+part proofs/market
+
 import ./bounds
 import ./extremes { Extremes }
 import ./hhi { Bound }
@@ -24,14 +26,8 @@ pub data Lineup { parties: List<Range>, rivals: List<Range>, tails: List<Tail> }
 
 pub fn Market.lineup(self, figures: [Figure], tails: [Tail], merging: Set<Text>) -> Lineup {
   // Each of the market's figures is counted once, on its owner's side of the merger.
-  claim adds_up(
-    result.parties,
-    figures.filter(figure => @segments.has(figure.segment) and merging.has(figure.owner)),
-  )
-  claim adds_up(
-    result.rivals,
-    figures.filter(figure => @segments.has(figure.segment) and not merging.has(figure.owner)),
-  )
+  claim adds_up(result.parties, @side(figures, merging, true))
+  claim adds_up(result.rivals, @side(figures, merging, false))
 
   claim result.tails == @tails_among(tails)
 
@@ -50,8 +46,8 @@ pub fn Market.lineup(self, figures: [Figure], tails: [Tail], merging: Set<Text>)
   parties = figures.filter(figure => @includes(figure) and merging.has(figure.owner))
   rivals = figures.filter(figure => @includes(figure) and not merging.has(figure.owner))
   lineup = Lineup {
-    parties: sales_by_owner(parties).values(),
-    rivals: sales_by_owner(rivals).values(),
+    parties: sales_by_owner(parties),
+    rivals: sales_by_owner(rivals),
     tails: @tails(tails),
   }
 
@@ -73,27 +69,28 @@ pub fn Market.lineup(self, figures: [Figure], tails: [Tail], merging: Set<Text>)
     prove truth.unlisted().fit(lineup.tails)
   }
 
+  proof owners_add_up(lineup.parties, parties)
+  proof owners_add_up(lineup.rivals, rivals)
   proof exact_figures_add_up(lineup.parties, parties)
   proof exact_figures_add_up(lineup.rivals, rivals)
   lineup
 }
 
-fn sales_by_owner(figures: [Figure]) -> Map<Text, Range> {
+fn sales_by_owner(figures: [Figure]) -> List<Range> {
   // Each owner has all of its firms' figures, once each, and nobody else's.
-  claim every owner: Text { has_own_sales(result, figures, owner) }
-  claim adds_up(result.values(), figures)
-  claim is_by_owner(result.values(), figures)
+  claim is_by_owner(result, figures)
 
   var owners = Map<Text, Range>()
   for at, figure in figures {
-    invariant every owner: Text { has_own_sales(owners, figures[..at], owner) }
-    invariant adds_up(owners.values(), figures[..at])
     invariant owners.keys() == owners_of(figures[..at])
+    invariant every owner: Text {
+      is_sum_for(owners.get(owner) else Range.zero(), figures[..at], owner)
+    }
 
     owners[figure.owner] = figure.sales.plus(owners.get(figure.owner) else Range.zero())
   }
 
-  owners
+  owners.values()
 }
 
 // The market's figures and tails, as the claims mean them. These don't call `includes` or `tails`,
@@ -145,21 +142,9 @@ pub spec fn is_sum_for(sales: Range, figures: [Figure], owner: Text) -> Bool {
   sales.low.value() == low and sales.high.value() == high
 }
 
-proof fn exact_figures_add_up(ranges: [Range], figures: [Figure]) {
-  require is_by_owner(ranges, figures)
-
-  claim if every figure in figures { figure.sales.low.value() == figure.sales.high.value() } {
-    every range in ranges { range.low.value() == range.high.value() }
-  }
-}
-
 spec fn adds_up(owners: [Range], figures: [Figure]) -> Bool {
   owners.sum(sales => sales.low.value()) == figures.sum(figure => figure.sales.low.value())
     and owners.sum(sales => sales.high.value()) == figures.sum(figure => figure.sales.high.value())
-}
-
-spec fn has_own_sales(owners: Map<Text, Range>, figures: [Figure], owner: Text) -> Bool {
-  is_sum_for(owners.get(owner) else Range.zero(), figures, owner)
 }
 
 // Each listed owner's sales are within its range, the others divide the tails, and something is
