@@ -3,6 +3,7 @@ import json { Json }
 import ./case_file { Case, Group }
 import ./hhi { Bound }
 import ./missing { Missing }
+import ./ranking
 import ./requests { Request }
 import ./screening { Finding }
 import ./tail { Tail }
@@ -46,7 +47,7 @@ pub fn write(case: Case, findings: [Finding]) -> Text {
     },
     segments_in_no_market: case.segments_in_no_market(),
     markets: findings.map(finding => market_report(case, finding)),
-    most_worth_requesting: screening.first_request(findings, case.tails)
+    most_worth_requesting: ranking.most_worth_requesting(findings, case.tails)
       .map(figure => figure_report(case, figure)),
   }
 

@@ -28,27 +28,3 @@ pub spec fn Missing.true_answer(self, truth: Truth) -> Int {
     :each_of(tail) => truth.unlisted().largest_in(tail.segment)
   }
 }
-
-// In a full tie, the lowest comes first. Listed firms all have the same, and then come the others.
-// `by_weight` has the same tails, with the weightiest first.
-pub fn Missing.tie_order(self, tails: [Tail], by_weight: [Tail]) -> (Int, Int) {
-  match self {
-    :listed(_) => (0, 0)
-    :others(tail, question) => (entry_number(tails, tail), Int(question))
-    :each_of(tail) => (tails.size + 1, entry_number(by_weight, tail))
-  }
-}
-
-// The order in which to ask for each of the others. Equal ones stay in the order of their entries.
-pub fn weightiest_first(tails: [Tail]) -> List<Tail> {
-  var sorted = copy tails
-  sorted.sort_with((a, b) => weight(a).compare(weight(b)) > 0)
-  sorted
-}
-
-// However a tail is divided, its owners' squares add up to at most its total times its largest.
-fn weight(tail: Tail) -> Integer { tail.total.high.mul(tail.range_of(:largest).high) }
-
-fn entry_number(tails: [Tail], tail: Tail) -> Int {
-  1 + (tails.find(tail) else panic("it's the case's"))
-}

@@ -3,6 +3,7 @@ import printf
 import ./case_file { Case }
 import ./missing { Missing }
 import ./range { Range }
+import ./ranking
 import ./requests { Request }
 import ./rounding { RoundedBound }
 import ./screening { Finding }
@@ -19,7 +20,7 @@ pub fn write(case: Case, findings: [Finding]) -> Text {
   }
 
   lines.push("")
-  lines.push(match screening.first_request(findings, case.tails) {
+  lines.push(match ranking.most_worth_requesting(findings, case.tails) {
     some(figure) => "Most worth requesting: {describe_figure(case, figure)}"
     none => "Every market is settled, so no data is needed."
   })

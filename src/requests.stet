@@ -9,6 +9,7 @@ import ./market { Figure, Lineup, Market, owners_of }
 import ./measures { Merger }
 import ./missing { Missing }
 import ./range { Range }
+import ./ranking
 import ./case_file { Case }
 import ./tail { Question, Tail, Unlisted, is_division }
 import ./truth { Truth }
@@ -35,7 +36,7 @@ pub data Request {
   narrowing: F64,  // the share of the undecided bounds' width that an answer removes, on average
 }
 
-fn Request.new(figure: Missing) -> Request {
+pub fn Request.new(figure: Missing) -> Request {
   Request { figure, outcomes: [], settled_parts: 0, narrowing: 0.0 }
 }
 
@@ -158,9 +159,8 @@ pub fn rank(case: Case, market: Market, whole: Effect, max_splits: Size) -> List
   spec listed = requests
   about_others = ask_about_others(case, market, whole, splits)
   spec unlisted = about_others
-  requests.append(about_others)
-  requests.sort_by(request => (-request.settled_parts, -request.narrowing))
-  spec tails = market.tails_among(case.tails)
+  tails = market.tails(case.tails)
+  requests = ranking.best_first(requests + about_others, tails)
   proof ranking_keeps_questions(listed, unlisted, requests, tails)
   if not requests.is_empty() { return requests }
 
@@ -168,7 +168,7 @@ pub fn rank(case: Case, market: Market, whole: Effect, max_splits: Size) -> List
     listed.count(request => request.figure == :listed(figure)) == 0 and figure.sales.is_exact()
   }
 
-  ask_for_each_owner(market.tails(case.tails))
+  ranking.best_first(ask_for_each_owner(tails), tails)
 }
 
 // Even with every total and largest known, the rest can be divided in many ways, and the owners in
@@ -181,7 +181,7 @@ fn ask_for_each_owner(tails: [Tail]) -> List<Request> {
   claim result.is_empty() == tail.sell_nothing(tails)
 
   selling = tails.filter(each => not each.total.high.is_zero())
-  missing.weightiest_first(selling).map(each => Request(:each_of(each)))
+  selling.map(each => Request(:each_of(each)))
 }
 
 // `figures` are the market's, and the request is for the one at `at`.
@@ -420,18 +420,4 @@ fn share_removed(whole: Bound, part: Bound) -> F64 {
   left =
     after.numerator.mul(before.denominator).divide_to_float(before.numerator.mul(after.denominator))
   1.0 - (left else panic("a bound that straddles a limit has some width"))
-}
-
-// Returns the figure that does most for all the markets together, given each one's requests.
-pub fn most_useful(requests: [Request], tails: [Tail]) -> Missing? {
-  var totals = Map<Missing, (Int, F64)>()
-  for request in requests {
-    edit total = totals.get_or_insert(request.figure, (0, 0.0))
-    total = (total.0 + request.settled_parts, total.1 + request.narrowing)
-  }
-
-  by_weight = missing.weightiest_first(tails)
-  totals.entry_list()
-    .sorted_by(entry => entry.key.tie_order(tails, by_weight))
-    .max_by(entry => entry.value)?.key
 }

@@ -66,19 +66,6 @@ test "outcomes aren't joined across a part that's unresolved" {
     == [(range(0, 20), :clear), (range(60, 200), :clear)]
 }
 
-test "a figure that helps two markets can beat the best of each" {
-  requests = [
-    request_for("A", 6, 0.9),
-    request_for("B", 4, 0.1),
-    request_for("C", 5, 0.9),
-    request_for("B", 4, 0.1),
-  ]
-  expect name_of(most_useful(requests, [])) == "B"
-  expect name_of(most_useful([request_for("A", 0, 0.2), request_for("B", 0, 0.3)], [])) == "B"
-  expect name_of(most_useful([request_for("A", 1, 0.2), request_for("B", 1, 0.2)], [])) == "A"
-  expect most_useful([], []) is none
-}
-
 // The index after the merger has to pass a limit, in a market that has each tail's segment.
 fn ranked_with(figures: [Figure], tails: [Tail], concentration_above: Str) -> List<Request> {
   all = Market { name: "All", segments: Set.of(tails.map(each => each.segment) + ["s"]) }
@@ -145,27 +132,6 @@ test "in a full tie, the others are in the order of their entries" {
     == ["largest in u", "largest in t"]
 }
 
-test "in a full tie across markets, the others follow the listed firms, with a total first" {
-  tails = [tail_of("u", range(0, 90), 50), tail_of("t", range(0, 90), 50)]
-  var requests = List<Request>()
-  for asked in reverse tails {
-    for question in reverse Question.all {
-      requests.push(Request { ..request_for("A", 3, 0.5), figure: :others(asked, question) })
-    }
-  }
-
-  requests.push(request_for("A", 3, 0.5))
-  expect [1, 2, 3, 4, 5].map(count => name_of(most_useful(requests[..count], tails)))
-    == ["largest in t", "total in t", "largest in u", "total in u", "A"]
-}
-
-test "a request for each of the others yields to any figure that helps another market" {
-  tails = [tail_of("u", exactly(90), 50, 50), tail_of("t", exactly(90), 50, 50)]
-  requests: List<Request> = [Request(:each_of(tails[1])), Request(:each_of(tails[0]))]
-  expect name_of(most_useful(requests, tails)) == "each in u"
-  expect name_of(most_useful(requests + [request_for("A", 0, each(0.0, 0.1))], tails)) == "A"
-}
-
 // An entry whose total and largest are known. Few values are drawn, so that some products tie.
 type Few = Int where 1 <= it <= 4
 data Known { largest: Few, rest: Few }
@@ -189,18 +155,18 @@ test "requests for each of the others go by total times largest, after any other
 
   // It makes no difference which market asks first, or how many do.
   across_markets = requests.reversed() + requests[1..]
-  expect name_of(most_useful(across_markets, tails)) == expected[0]
+  expect name_of(ranking.best_across_markets(across_markets, tails)) == expected[0]
 
   last = tail_of("u", range(0, 1), 1)
   useless = Request(:others(last, question))
-  expect most_useful(across_markets + [useless], tails + [last]) == useless.figure
+  expect ranking.best_across_markets(across_markets + [useless], tails + [last]) == useless.figure
 }
 
 test "products that a float couldn't tell apart are still in order" {
   tails = [tail_of("u", exactly(1 << 60), 7, 7), tail_of("t", exactly((1 << 60) + 1), 7, 7)]
   requests = ranked_with([], tails, "0")
   expect requests.map(request => name_of(request.figure)) == ["each in t", "each in u"]
-  expect name_of(most_useful(requests, tails)) == "each in t"
+  expect name_of(ranking.best_across_markets(requests, tails)) == "each in t"
 }
 
 test "a limit above the total adds nothing to an entry's product" {

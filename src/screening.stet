@@ -6,7 +6,6 @@ import ./market { Market }
 import ./measures { is_within }
 import ./missing { Missing }
 import ./requests { Request }
-import ./tail { Tail }
 import ./truth { Truth }
 import ./verdict { Effect, Verdict }
 
@@ -74,12 +73,4 @@ spec fn Finding.keeps_exact(self, market: Market, case: Case) -> Bool {
   } else {
     true
   }
-}
-
-// Returns none if every market is settled. A market whose outcome is foregone would score highly
-// for a figure that can't change anything, so it counts only if no other is left.
-pub fn first_request(findings: [Finding], tails: [Tail]) -> Missing? {
-  in_doubt = findings.filter(finding => not finding.requests.any(request => request.is_foregone()))
-  requests.most_useful(in_doubt.flat_map(finding => finding.requests), tails)
-    else requests.most_useful(findings.flat_map(finding => finding.requests), tails)
 }
