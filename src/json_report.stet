@@ -84,24 +84,18 @@ fn bound_report(bound: Bound) -> BoundReport {
 }
 
 fn figure_report(case: Case, figure: Missing) -> FigureReport {
-  low = "{case.amount(figure.sales().low)}"
-  high = "{case.amount(figure.sales().high)}"
-  match figure {
-    :listed(listed) => FigureReport {
-      firm: listed.firm,
-      others: none,
-      segment: listed.segment,
-      low,
-      high,
-    }
-    :others(tail, question) => FigureReport {
-      firm: none,
-      others: question.name,
-      segment: tail.segment,
-      low,
-      high,
-    }
-    :each_of(tail) => FigureReport { firm: none, others: "each", segment: tail.segment, low, high }
+  (firm, others): (Text?, Text?) = match figure {
+    :listed(listed) => (listed.firm, none)
+    :others(_, question) => (none, question.name)
+    :each_of(_) => (none, "each")
+  }
+
+  FigureReport {
+    firm,
+    others,
+    segment: figure.segment(),
+    low: "{case.amount(figure.sales().low)}",
+    high: "{case.amount(figure.sales().high)}",
   }
 }
 

@@ -10,6 +10,13 @@ pub type Missing =
   | others(tail: Tail, question: Question)
   | each_of(Tail)  // what every one of a tail's owners sells
 
+pub fn Missing.segment(self) -> Str {
+  match self {
+    :listed(figure) => figure.segment
+    :others(tail, _) | :each_of(tail) => tail.segment
+  }
+}
+
 // Returns the range that its answer is in.
 pub fn Missing.sales(self) -> Range {
   match self {

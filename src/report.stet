@@ -110,22 +110,19 @@ fn describe_request(case: Case, request: Request) -> List<Text> {
 }
 
 fn describe_figure(case: Case, figure: Missing) -> Text {
-  name = match figure {
-    :listed(listed) => "{listed.firm} in {listed.segment}"
-    :others(tail, :total) => "the others in {tail.segment}"
-    :others(tail, :largest) => "the largest of the others in {tail.segment}"
-    :each_of(tail) => "each of the others in {tail.segment}"
+  sales = "in {figure.segment()} ({describe_range(case, figure.sales())})"
+  match figure {
+    :listed(listed) => "{listed.firm} {sales}"
+    :others(_, :total) => "the others {sales}"
+    :others(_, :largest) => "the largest of the others {sales}"
+    :each_of(asked) => "each of the others {sales}{describe_sales_elsewhere(case, asked)}"
   }
+}
 
-  described = "{name} ({describe_range(case, figure.sales())})"
-
-  // Once an owner is listed, it's no longer among the others in any segment.
-  if figure is :each_of(asked)
-      and case.tails.any(tail => tail != asked and not tail.total.high.is_zero()) {
-    return "{described}, with their sales in every other segment"
-  }
-
-  described
+// Once an owner is listed, it's no longer among the others in any segment.
+fn describe_sales_elsewhere(case: Case, asked: Tail) -> Text {
+  may_sell_elsewhere = case.tails.any(tail => tail != asked and not tail.total.high.is_zero())
+  if may_sell_elsewhere { ", with their sales in every other segment" } else { "" }
 }
 
 fn describe_range(case: Case, sales: Range) -> Text {
