@@ -3,11 +3,10 @@
 part proofs/requests
 
 import big { Integer }
-import ./exact { Amount }
-import ./hhi { Bound }
 import ./market { Figure, Lineup, Market, owners_of }
 import ./measures { Merger }
 import ./missing { Missing }
+import ./narrowing
 import ./range { Range }
 import ./ranking
 import ./case_file { Case }
@@ -112,7 +111,7 @@ spec fn times_asked(requests: [Request], asked: Tail, question: Question) -> Int
 }
 
 // Returns a request for each of an unresolved market's missing figures, with the best first.
-pub fn rank(case: Case, market: Market, whole: Effect, max_splits: Size) -> List<Request> {
+pub fn rank(case: Case, market: Market, current: Effect, max_splits: Size) -> List<Request> {
   claim if succeeds {
     every request in result { request.keeps_promises(market, case) }
   }
@@ -153,11 +152,11 @@ pub fn rank(case: Case, market: Market, whole: Effect, max_splits: Size) -> List
     }
 
     if figure.sales.is_exact() { continue }
-    requests.push(try_each_part(case, market, figures, at, whole, splits))
+    requests.push(try_each_part(case, market, figures, at, current, splits))
   }
 
   spec listed = requests
-  about_others = ask_about_others(case, market, whole, splits)
+  about_others = ask_about_others(case, market, current, splits)
   spec unlisted = about_others
   tails = market.tails(case.tails)
   requests = ranking.best_first(requests + about_others, tails)
@@ -190,7 +189,7 @@ fn try_each_part(
   market: Market,
   figures: [Figure],
   at: Size,
-  whole: Effect,
+  current: Effect,
   max_splits: Size,
 ) -> Request {
   require at < figures.size
@@ -225,7 +224,8 @@ fn try_each_part(
 
     proof outcome_is_right(outcome, request.figure, market, case)
     request.record(outcome, case)
-    request.narrowing += narrowing(whole, effect, case.thresholds) / F64(part_count)
+    request.narrowing += narrowing.share_of_doubt(current, effect, case.thresholds)
+      / F64(part_count)
   }
 
   proof whole_ranges_keep_promises(request, market, case)
@@ -233,7 +233,12 @@ fn try_each_part(
 }
 
 // Returns the requests about the market's tails, in the order of their entries, each total first.
-fn ask_about_others(case: Case, market: Market, whole: Effect, max_splits: Size) -> List<Request> {
+fn ask_about_others(
+  case: Case,
+  market: Market,
+  current: Effect,
+  max_splits: Size,
+) -> List<Request> {
   claim if succeeds {
     every request in result {
       request.figure is :others(_, _) and request.keeps_promises(market, case)
@@ -249,7 +254,7 @@ fn ask_about_others(case: Case, market: Market, whole: Effect, max_splits: Size)
 
     spec earlier = requests
     if not asked.range_of(:total).is_exact() {
-      requests.push(try_each_answer(case, market, lineup, at, :total, whole, max_splits))
+      requests.push(try_each_answer(case, market, lineup, at, :total, current, max_splits))
     }
 
     prove every other: Tail, question: Question {
@@ -260,7 +265,7 @@ fn ask_about_others(case: Case, market: Market, whole: Effect, max_splits: Size)
 
     spec with_total = requests
     if not asked.range_of(:largest).is_exact() {
-      requests.push(try_each_answer(case, market, lineup, at, :largest, whole, max_splits))
+      requests.push(try_each_answer(case, market, lineup, at, :largest, current, max_splits))
     }
 
     prove every other: Tail, question: Question {
@@ -285,7 +290,7 @@ fn try_each_answer(
   lineup: Lineup,
   at: Size,
   question: Question,
-  whole: Effect,
+  current: Effect,
   max_splits: Size,
 ) -> Request {
   require at < lineup.tails.size
@@ -320,7 +325,8 @@ fn try_each_answer(
 
     proof outcome_is_right(outcome, request.figure, market, case)
     request.record(outcome, case)
-    request.narrowing += narrowing(whole, effect, case.thresholds) / F64(part_count)
+    request.narrowing += narrowing.share_of_doubt(current, effect, case.thresholds)
+      / F64(part_count)
   }
 
   proof whole_ranges_keep_promises(request, market, case)
@@ -389,35 +395,4 @@ fn Request.record(edit self, part: Outcome, case: Case) {
   }
 
   @outcomes.push(part)
-}
-
-// Only a bound that straddles the limit of a threshold in doubt stands in the way of a verdict.
-fn narrowing(whole: Effect, part: Effect, thresholds: [Threshold]) -> F64 {
-  in_doubt = thresholds.filter(threshold => threshold.may_be_crossed(whole))
-  var shares = List<F64>()
-  if in_doubt.any(threshold => starts_at_or_below(whole.after, threshold.concentration_above)) {
-    shares.push(share_removed(whole.after, part.after))
-  }
-
-  if in_doubt.any(threshold => starts_at_or_below(whole.increase, threshold.increase_above)) {
-    shares.push(share_removed(whole.increase, part.increase))
-  }
-
-  if shares.is_empty() { panic("an unresolved market straddles a limit") }
-  shares.sum() / F64(shares.size)
-}
-
-fn starts_at_or_below(bound: Bound, limit: Amount?) -> Bool {
-  limit is some(amount) and not bound.low.is_above(amount.fraction())
-}
-
-fn share_removed(whole: Bound, part: Bound) -> F64 {
-  before = whole.high.minus(whole.low)
-  after = part.high.minus(part.low)
-
-  // A part's shorter search can leave it with the wider bound.
-  if after.is_above(before) { return 0.0 }
-  left =
-    after.numerator.mul(before.denominator).divide_to_float(before.numerator.mul(after.denominator))
-  1.0 - (left else panic("a bound that straddles a limit has some width"))
 }
