@@ -7,6 +7,7 @@ import ./market { Figure, Lineup, Market, owners_of }
 import ./measures { Merger }
 import ./missing { Missing }
 import ./narrowing
+import ./outcome { Outcome }
 import ./range { Range }
 import ./ranking
 import ./case_file { Case }
@@ -19,14 +20,6 @@ const part_count = 10
 // A market is screened ten times for each missing figure, so those searches are kept short. That
 // can only leave a part unresolved, and never gives it a wrong verdict.
 const max_splits_per_part = 20
-
-// With all of `sales` as the answer, the market has these bounds and this verdict.
-pub data Outcome { sales: Range, effect: Effect, verdict: Verdict }
-
-fn Outcome.new(take sales: Range, take effect: Effect, thresholds: [Threshold]) -> Outcome {
-  decided = verdict.decide(effect, thresholds)
-  Outcome { sales, effect, verdict: decided }
-}
 
 pub data Request {
   figure: Missing,
@@ -52,8 +45,14 @@ spec fn Request.promises(self, truth: Truth, promised: Verdict) -> Bool {
   }
 }
 
-// Whatever the other figures really are, the merger has the verdict that's promised for an answer.
+// A request promises a verdict for each answer that it lists, and for each range of them as one
+// answer. The second says more, since a range's bounds can straddle a limit that no answer crosses.
 pub spec fn Request.keeps_promises(self, market: Market, case: Case) -> Bool {
+  @is_true_of_each_answer(market, case) and @settles_each_range(market, case)
+}
+
+// Whatever the other figures really are, the merger has the verdict that's promised for an answer.
+spec fn Request.is_true_of_each_answer(self, market: Market, case: Case) -> Bool {
   every truth: Truth, promised: Verdict {
     merger = truth.merger(market, case.figures, case.tails, case.merging)
     if truth.fits_all(case.figures, case.tails)
@@ -61,32 +60,13 @@ pub spec fn Request.keeps_promises(self, market: Market, case: Case) -> Bool {
         and @promises(truth, promised) {
       promised != :unresolved and promised.is_true_of(merger, case.thresholds)
     }
-  } and @settles_whole_ranges(market, case)
-}
-
-// It isn't enough that each answer in a range has the verdict. Bounds that cover them all give it.
-spec fn Request.settles_whole_ranges(self, market: Market, case: Case) -> Bool {
-  every outcome in @outcomes {
-    outcome.verdict != :unresolved and outcome.is_right_for(@figure, market, case)
   }
 }
 
-spec fn Outcome.is_right_for(self, figure: Missing, market: Market, case: Case) -> Bool {
-  opaque
-
-  @verdict.holds_across(@effect, case.thresholds)
-    and every truth: Truth { @covers(truth, figure, market, case) }
-}
-
-// If the true answer is in the outcome's range, the true merger is within its bounds.
-spec fn Outcome.covers(self, truth: Truth, figure: Missing, market: Market, case: Case) -> Bool {
-  merger = truth.merger(market, case.figures, case.tails, case.merging)
-  if truth.fits_all(case.figures, case.tails)
-      and merger.has_sales()
-      and @sales.allows(figure.true_answer(truth), truth.scale) {
-    @effect.includes(merger)
-  } else {
-    true
+// Each range that it lists has one pair of bounds, which clears or flags the market.
+spec fn Request.settles_each_range(self, market: Market, case: Case) -> Bool {
+  every outcome in @outcomes {
+    outcome.verdict != :unresolved and outcome.is_right_for(@figure, market, case)
   }
 }
 
@@ -203,7 +183,7 @@ fn try_each_part(
   var narrowed = copy figures
   for part in parts(figures[at].sales) {
     // Each part only adds promises that are true.
-    invariant request.figure == :listed(figures[at]) and request.settles_whole_ranges(market, case)
+    invariant request.figure == :listed(figures[at]) and request.settles_each_range(market, case)
 
     // Only the one range ever changes.
     invariant is_narrowed(narrowed, figures, at)
@@ -222,13 +202,16 @@ fn try_each_part(
       narrowing_keeps_truth(truth, market, case, narrowed, at)
     }
 
-    proof outcome_is_right(outcome, request.figure, market, case)
+    prove outcome.is_right_for(request.figure, market, case) by {
+      unfold outcome.is_right_for(request.figure, market, case)
+    }
+
     request.record(outcome, case)
     request.narrowing += narrowing.share_of_doubt(current, effect, case.thresholds)
       / F64(part_count)
   }
 
-  proof whole_ranges_keep_promises(request, market, case)
+  proof settled_ranges_keep_promises(request, market, case)
   request
 }
 
@@ -305,7 +288,7 @@ fn try_each_answer(
   for part in parts(asked.range_of(question)) {
     // Each part only adds promises that are true.
     invariant request.figure == :others(asked, question)
-      and request.settles_whole_ranges(market, case)
+      and request.settles_each_range(market, case)
 
     var narrowed = copy lineup
     narrowed.tails[at] = asked.given(question, part)
@@ -323,13 +306,16 @@ fn try_each_answer(
       answer_keeps_division(truth.unlisted(), lineup.tails, narrowed.tails, at)
     }
 
-    proof outcome_is_right(outcome, request.figure, market, case)
+    prove outcome.is_right_for(request.figure, market, case) by {
+      unfold outcome.is_right_for(request.figure, market, case)
+    }
+
     request.record(outcome, case)
     request.narrowing += narrowing.share_of_doubt(current, effect, case.thresholds)
       / F64(part_count)
   }
 
-  proof whole_ranges_keep_promises(request, market, case)
+  proof settled_ranges_keep_promises(request, market, case)
   request
 }
 
@@ -373,25 +359,17 @@ fn Request.record(edit self, part: Outcome, case: Case) {
   }
 
   claim every market: Market {
-    if (old self).settles_whole_ranges(market, case) and part.is_right_for(@figure, market, case) {
-      @settles_whole_ranges(market, case)
+    if (old self).settles_each_range(market, case) and part.is_right_for(@figure, market, case) {
+      @settles_each_range(market, case)
     }
   }
 
   if part.verdict is :unresolved { return }
   @settled_parts += 1
 
-  if edit @outcomes.last() is some(last)
-      and last.verdict == part.verdict
-      and last.sales.high == part.sales.low {
-    // allow(slow-guard): it compares two numbers, once for each part.
-    sales = Range { low: last.sales.low, high: part.sales.high }
-    joined = Outcome(sales, last.effect.joined(part.effect), case.thresholds)
-    if joined.verdict == part.verdict {
-      proof joining_keeps_right(last, part, joined, @figure, case)
-      last = joined
-      return
-    }
+  if edit @outcomes.last() is some(last) and last.joined(part, case) is some(both) {
+    last = both
+    return
   }
 
   @outcomes.push(part)

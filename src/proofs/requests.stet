@@ -128,31 +128,8 @@ proof fn ranking_keeps_questions(
   }
 }
 
-proof fn outcome_is_right(outcome: Outcome, figure: Missing, market: Market, case: Case) {
-  claim outcome.is_right_for(figure, market, case)
-    == (outcome.verdict.holds_across(outcome.effect, case.thresholds)
-      and every truth: Truth { outcome.covers(truth, figure, market, case) })
-}
-
-proof fn joining_keeps_right(a: Outcome, b: Outcome, joined: Outcome, figure: Missing, case: Case) {
-  require a.sales.high == b.sales.low
-  require joined.sales.low == a.sales.low, joined.sales.high == b.sales.high
-  require joined.verdict.holds_across(joined.effect, case.thresholds)
-  require every merger: Merger {
-    if merger.has_sales() and (a.effect.includes(merger) or b.effect.includes(merger)) {
-      joined.effect.includes(merger)
-    }
-  }
-
-  claim every market: Market {
-    if a.is_right_for(figure, market, case) and b.is_right_for(figure, market, case) {
-      joined.is_right_for(figure, market, case)
-    }
-  }
-}
-
-proof fn whole_ranges_keep_promises(request: Request, market: Market, case: Case) {
-  require request.settles_whole_ranges(market, case)
+proof fn settled_ranges_keep_promises(request: Request, market: Market, case: Case) {
+  require request.settles_each_range(market, case)
 
   claim request.keeps_promises(market, case)
 
@@ -160,6 +137,6 @@ proof fn whole_ranges_keep_promises(request: Request, market: Market, case: Case
     outcome.verdict.holds_across(outcome.effect, case.thresholds)
       and every truth: Truth { outcome.covers(truth, request.figure, market, case) }
   } by {
-    outcome_is_right(outcome, request.figure, market, case)
+    unfold outcome.is_right_for(request.figure, market, case)
   }
 }
