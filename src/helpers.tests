@@ -43,8 +43,8 @@ pub fn figure_of(firm: Str, sales: Range) -> Figure {
   Figure { firm, owner: firm, segment: "s", sales }
 }
 
-pub fn request_for(firm: Str, settled_parts: Int, narrowing: F64 = 0.5) -> Request {
-  Request { figure: :listed(figure_of(firm, range(1, 2))), outcomes: [], settled_parts, narrowing }
+pub fn request_for(firm: Str, settled_tenths: Int, narrowing: F64 = 0.5) -> Request {
+  Request { figure: :listed(figure_of(firm, range(1, 2))), outcomes: [], settled_tenths, narrowing }
 }
 
 // Returns a listed figure's firm, or else its question and its segment.

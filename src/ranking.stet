@@ -9,7 +9,7 @@ import ./tail { Tail }
 type Positions = Map<Text, Int>
 
 fn comes_before(a: Request, b: Request, positions: Positions) -> Bool {
-  if a.settled_parts != b.settled_parts { return a.settled_parts > b.settled_parts }
+  if a.settled_tenths != b.settled_tenths { return a.settled_tenths > b.settled_tenths }
   if a.narrowing != b.narrowing { return a.narrowing > b.narrowing }
 
   // In a full tie, listed firms come first, then totals and largest, and then each of the others.
@@ -65,7 +65,7 @@ pub fn best_across_markets(requests: [Request], tails: [Tail]) -> Missing? {
   var totals = Map<Missing, Request>()
   for request in requests {
     edit total = totals.get_or_insert_by(request.figure, () => Request(request.figure))
-    total.settled_parts += request.settled_parts
+    total.settled_tenths += request.settled_tenths
     total.narrowing += request.narrowing
   }
 

@@ -93,7 +93,7 @@ fn describe_request(case: Case, request: Request) -> List<Text> {
   percent = (100.0 * request.narrowing).to_fixed(0)
   worth = if request.figure is :each_of(_) {
     "only who sells what is still in doubt"
-  } else if request.settled_parts > 0 {
+  } else if request.settled_tenths > 0 {
     "{request.settled_percent()}% of that range would settle it"
   } else {
     "would narrow the doubt by about {percent}%"

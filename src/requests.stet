@@ -1,8 +1,4 @@
-// Finds which missing figures are worth asking for. Each figure's range is cut into equal parts,
-// and the market is screened again with the figure in each part and all the others as they were.
-part proofs/requests
-
-import big { Integer }
+// Finds which missing figures are worth asking for, and what an answer would mean.
 import ./market { Figure, Lineup, Market, owners_of }
 import ./measures { Merger }
 import ./missing { Missing }
@@ -12,31 +8,88 @@ import ./range { Range }
 import ./ranking
 import ./case_file { Case }
 import ./tail { Question, Tail, Unlisted, is_division }
+import ./tenths
 import ./truth { Truth }
 import ./verdict { Effect, Threshold, Verdict }
-
-const part_count = 10
-
-// A market is screened ten times for each missing figure, so those searches are kept short. That
-// can only leave a part unresolved, and never gives it a wrong verdict.
-const max_splits_per_part = 20
 
 pub data Request {
   figure: Missing,
   outcomes: List<Outcome>,  // only those that are clear or flagged
-  settled_parts: Int,
+  settled_tenths: Int,
   narrowing: F64,  // the share of the undecided bounds' width that an answer removes, on average
 }
 
 pub fn Request.new(figure: Missing) -> Request {
-  Request { figure, outcomes: [], settled_parts: 0, narrowing: 0.0 }
+  Request { figure, outcomes: [], settled_tenths: 0, narrowing: 0.0 }
 }
 
-pub fn Request.settled_percent(self) -> Int { 100 * @settled_parts / part_count }
+// `screened` has an outcome for each tenth, and `current` is the market's bounds with no answer.
+pub fn Request.of(figure: Missing, screened: [Outcome], current: Effect, case: Case) -> Request {
+  claim result.figure == figure
+  claim every market: Market {
+    if tenths.are_right_for(screened, figure, market, case) { result.keeps_promises(market, case) }
+  }
+
+  var request = Request(figure)
+  for tenth in screened {
+    // Each tenth only adds promises that are true.
+    invariant request.figure == figure
+    invariant every market: Market {
+      if tenths.are_right_for(screened, figure, market, case) {
+        request.settles_each_range(market, case)
+      }
+    }
+
+    request.record(tenth, case)
+    share = narrowing.share_of_doubt(current, tenth.effect, case.thresholds)
+    request.narrowing += share / F64(tenths.per_range)
+  }
+
+  prove every market: Market {
+    if request.settles_each_range(market, case) { request.keeps_promises(market, case) }
+  } by {
+    settled_ranges_keep_promises(request, market, case)
+  }
+
+  request
+}
+
+// Tenths come in rising order, so one can only join the last range.
+fn Request.record(edit self, tenth: Outcome, case: Case) {
+  // A settled tenth is added to what's promised, and nothing else is.
+  claim @figure == old @figure
+  claim every truth: Truth, promised: Verdict {
+    if truth.scale > 0 {
+      @promises(truth, promised)
+        == ((old self).promises(truth, promised)
+          or (promised == tenth.verdict
+            and promised != :unresolved
+            and tenth.sales.allows(@figure.true_answer(truth), truth.scale)))
+    }
+  }
+
+  claim every market: Market {
+    if (old self).settles_each_range(market, case) and tenth.is_right_for(@figure, market, case) {
+      @settles_each_range(market, case)
+    }
+  }
+
+  if tenth.verdict is :unresolved { return }
+  @settled_tenths += 1
+
+  if edit @outcomes.last() is some(last) and last.joined(tenth, case) is some(both) {
+    last = both
+    return
+  }
+
+  @outcomes.push(tenth)
+}
+
+pub fn Request.settled_percent(self) -> Int { 100 * @settled_tenths / tenths.per_range }
 
 // Every answer gives the same verdict, so the market's outcome is known without asking. Neighboring
-// parts share an end, so they can't settle it in different ways.
-pub fn Request.is_foregone(self) -> Bool { @settled_parts == part_count }
+// tenths share an end, so they can't settle it in different ways.
+pub fn Request.is_foregone(self) -> Bool { @settled_tenths == tenths.per_range }
 
 // The request says that the figure's true value would give the market this verdict.
 spec fn Request.promises(self, truth: Truth, promised: Verdict) -> Bool {
@@ -118,7 +171,6 @@ pub fn rank(case: Case, market: Market, current: Effect, max_splits: Size) -> Li
   // So there's something to request, unless the market's bounds are single values.
   claim if succeeds and result.is_empty() { market.is_exact(case.figures, case.tails) }
 
-  splits = min(max_splits, max_splits_per_part)
   figures = case.figures.filter(figure => market.includes(figure))
   var requests = List<Request>()
   for at, figure in figures {
@@ -132,11 +184,12 @@ pub fn rank(case: Case, market: Market, current: Effect, max_splits: Size) -> Li
     }
 
     if figure.sales.is_exact() { continue }
-    requests.push(try_each_part(case, market, figures, at, current, splits))
+    screened = tenths.screen_for_listed_firm(case, market, figures, at, max_splits)
+    requests.push(Request.of(:listed(figure), screened, current, case))
   }
 
   spec listed = requests
-  about_others = ask_about_others(case, market, current, splits)
+  about_others = ask_about_others(case, market, current, max_splits)
   spec unlisted = about_others
   tails = market.tails(case.tails)
   requests = ranking.best_first(requests + about_others, tails)
@@ -163,58 +216,6 @@ fn ask_for_each_owner(tails: [Tail]) -> List<Request> {
   selling.map(each => Request(:each_of(each)))
 }
 
-// `figures` are the market's, and the request is for the one at `at`.
-fn try_each_part(
-  case: Case,
-  market: Market,
-  figures: [Figure],
-  at: Size,
-  current: Effect,
-  max_splits: Size,
-) -> Request {
-  require at < figures.size
-  proved require figures == market.figures_among(case.figures)
-
-  claim if succeeds {
-    result.figure == :listed(figures[at]) and result.keeps_promises(market, case)
-  }
-
-  var request = Request(:listed(figures[at]))
-  var narrowed = copy figures
-  for part in parts(figures[at].sales) {
-    // Each part only adds promises that are true.
-    invariant request.figure == :listed(figures[at]) and request.settles_each_range(market, case)
-
-    // Only the one range ever changes.
-    invariant is_narrowed(narrowed, figures, at)
-
-    narrowed[at].sales = part
-    effect = market.lineup(narrowed, case.tails, case.merging).effect(max_splits)
-    outcome = Outcome(part, effect, case.thresholds)
-    prove every truth: Truth {
-      merger = truth.merger(market, case.figures, case.tails, case.merging)
-      if truth.fits_all(case.figures, case.tails)
-          and merger.has_sales()
-          and part.allows(truth.of(figures[at]), truth.scale) {
-        effect.includes(merger)
-      }
-    } by {
-      narrowing_keeps_truth(truth, market, case, narrowed, at)
-    }
-
-    prove outcome.is_right_for(request.figure, market, case) by {
-      unfold outcome.is_right_for(request.figure, market, case)
-    }
-
-    request.record(outcome, case)
-    request.narrowing += narrowing.share_of_doubt(current, effect, case.thresholds)
-      / F64(part_count)
-  }
-
-  proof settled_ranges_keep_promises(request, market, case)
-  request
-}
-
 // Returns the requests about the market's tails, in the order of their entries, each total first.
 fn ask_about_others(
   case: Case,
@@ -235,28 +236,7 @@ fn ask_about_others(
   for at, asked in lineup.tails {
     invariant asks_each_question(requests, lineup.tails[..at])
 
-    spec earlier = requests
-    if not asked.range_of(:total).is_exact() {
-      requests.push(try_each_answer(case, market, lineup, at, :total, current, max_splits))
-    }
-
-    prove every other: Tail, question: Question {
-      times_asked(requests, other, question)
-        == times_asked(earlier, other, question)
-          + if other == asked and question == :total and is_open(asked, :total) { 1 } else { 0 }
-    }
-
-    spec with_total = requests
-    if not asked.range_of(:largest).is_exact() {
-      requests.push(try_each_answer(case, market, lineup, at, :largest, current, max_splits))
-    }
-
-    prove every other: Tail, question: Question {
-      times_asked(requests, other, question)
-        == times_asked(with_total, other, question)
-          + if other == asked and question == :largest and is_open(asked, :largest) { 1 } else { 0 }
-    }
-
+    requests.append(ask_about_tail(case, market, lineup, at, current, max_splits))
     prove every other: Tail {
       lineup.tails[..at + 1].count_of(other)
         == lineup.tails[..at].count_of(other) + if other == asked { 1 } else { 0 }
@@ -266,111 +246,66 @@ fn ask_about_others(
   requests
 }
 
-// As `try_each_part`, for a question about the tail at `at`. No listed owner's range changes.
-fn try_each_answer(
+fn ask_about_tail(
   case: Case,
   market: Market,
   lineup: Lineup,
   at: Size,
-  question: Question,
   current: Effect,
   max_splits: Size,
-) -> Request {
+) -> List<Request> {
   require at < lineup.tails.size
-  proved require is_lineup_of(lineup, market, case)
+  proved require tenths.is_lineup_of(lineup, market, case)
 
   claim if succeeds {
-    result.figure == :others(lineup.tails[at], question) and result.keeps_promises(market, case)
+    every request in result {
+      request.figure is :others(_, _) and request.keeps_promises(market, case)
+    }
   }
+
+  claim if succeeds { asks_each_question(result, [lineup.tails[at]]) }
 
   asked = lineup.tails[at]
-  var request = Request(:others(asked, question))
-  for part in parts(asked.range_of(question)) {
-    // Each part only adds promises that are true.
-    invariant request.figure == :others(asked, question)
-      and request.settles_each_range(market, case)
-
-    var narrowed = copy lineup
-    narrowed.tails[at] = asked.given(question, part)
-    effect = narrowed.effect(max_splits)
-    outcome = Outcome(part, effect, case.thresholds)
-    prove every truth: Truth {
-      merger = truth.merger(market, case.figures, case.tails, case.merging)
-      if truth.fits_all(case.figures, case.tails)
-          and merger.has_sales()
-          and part.allows(truth.unlisted().answer(question, asked.segment), truth.scale) {
-        effect.includes(merger)
-      }
-    } by {
-      prove truth.unlisted().fit(lineup.tails)
-      answer_keeps_division(truth.unlisted(), lineup.tails, narrowed.tails, at)
+  var requests = List<Request>()
+  for done, question in Question.all {
+    invariant every other: Tail, about: Question {
+      times_asked(requests, other, about)
+        == if other == asked and Int(about) < done and is_open(asked, about) { 1 } else { 0 }
     }
 
-    prove outcome.is_right_for(request.figure, market, case) by {
-      unfold outcome.is_right_for(request.figure, market, case)
-    }
-
-    request.record(outcome, case)
-    request.narrowing += narrowing.share_of_doubt(current, effect, case.thresholds)
-      / F64(part_count)
+    if asked.range_of(question).is_exact() { continue }
+    screened = tenths.screen_for_others(case, market, lineup, at, question, max_splits)
+    requests.push(Request.of(:others(copy asked, question), screened, current, case))
   }
 
-  proof settled_ranges_keep_promises(request, market, case)
-  request
+  requests
 }
 
-fn parts(sales: Range) -> List<Range> {
-  // The parts go from one end of the range to the other, with no gaps.
-  claim result.size == part_count
-  claim result[0].low.value() == sales.low.value()
-    and result[part_count - 1].high.value() == sales.high.value()
-  claim every i in 1..part_count { result[i].low == result[i - 1].high }
+proof fn ranking_keeps_questions(
+  listed: [Request],
+  unlisted: [Request],
+  ranked: [Request],
+  tails: [Tail],
+) {
+  require every request in listed { request.figure is :listed(_) }
+  require asks_each_question(unlisted, tails), is_permutation(ranked, listed + unlisted)
 
-  // They're equal, to within a unit.
-  claim every part in result {
-    -part_count
-      < part_count * (part.high.value() - part.low.value())
-        - (sales.high.value() - sales.low.value())
-      < part_count
+  claim asks_each_question(ranked, tails)
+
+  prove every asked: Tail, question: Question {
+    times_asked(ranked, asked, question) == times_asked(unlisted, asked, question)
   }
-
-  width = sales.high.sub(sales.low)
-  cuts = List.filled_by(part_count + 1, index => {
-    offset = width.mul_int(index).div_rounded(Integer.from_int(part_count), :floor)
-    sales.low.add(offset else panic("the count isn't zero"))
-  })
-
-  List.filled_by(part_count, index => Range { low: cuts[index], high: cuts[index + 1] })
 }
 
-// Parts come in rising order. One joins the outcome before it only if their bounds together still
-// give their verdict, which they may not: one can be clear by its index, and one by its increase.
-fn Request.record(edit self, part: Outcome, case: Case) {
-  // A settled part is added to what's promised, and nothing else is.
-  claim @figure == old @figure
-  claim every truth: Truth, promised: Verdict {
-    if truth.scale > 0 {
-      @promises(truth, promised)
-        == ((old self).promises(truth, promised)
-          or (promised == part.verdict
-            and promised != :unresolved
-            and part.sales.allows(@figure.true_answer(truth), truth.scale)))
-    }
+proof fn settled_ranges_keep_promises(request: Request, market: Market, case: Case) {
+  require request.settles_each_range(market, case)
+
+  claim request.keeps_promises(market, case)
+
+  prove every outcome in request.outcomes {
+    outcome.verdict.holds_across(outcome.effect, case.thresholds)
+      and every truth: Truth { outcome.covers(truth, request.figure, market, case) }
+  } by {
+    unfold outcome.is_right_for(request.figure, market, case)
   }
-
-  claim every market: Market {
-    if (old self).settles_each_range(market, case) and part.is_right_for(@figure, market, case) {
-      @settles_each_range(market, case)
-    }
-  }
-
-  if part.verdict is :unresolved { return }
-  @settled_parts += 1
-
-  if edit @outcomes.last() is some(last) and last.joined(part, case) is some(both) {
-    last = both
-    return
-  }
-
-  @outcomes.push(part)
 }

@@ -31,7 +31,7 @@ test "a request says which answers settle the market" {
     figure_of("C", range(30, 130)),
   ]
   [request] = ranked(case_of(figures, "200")) else panic("one figure is missing")
-  expect request.settled_parts == 9
+  expect request.settled_tenths == 9
   expect request.answers() == [(range(30, 70), :flagged), (range(80, 130), :clear)]
 }
 

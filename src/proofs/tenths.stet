@@ -1,5 +1,5 @@
 // Why screening with one figure's range narrowed says something about the case as it was given.
-part of requests
+part of tenths
 
 // The lists differ only in the range of the figure at `at`.
 spec fn is_narrowed(narrowed: [Figure], figures: [Figure], at: Int) -> Bool {
@@ -93,14 +93,7 @@ proof fn owners_ignore_ranges(truth: Truth, a: [Figure], b: [Figure]) {
   }
 }
 
-spec fn is_lineup_of(lineup: Lineup, market: Market, case: Case) -> Bool {
-  lineup.tails == market.tails_among(case.tails) and every truth: Truth {
-    merger = truth.merger(market, case.figures, case.tails, case.merging)
-    if truth.fits_all(case.figures, case.tails) and merger.has_sales() { lineup.allows(merger) }
-  }
-}
-
-// If the true answer is in the part that's tried, the true division is still among those screened.
+// If the true answer is in the tenth that's tried, the true division is still among those screened.
 proof fn answer_keeps_division(unlisted: Unlisted, tails: [Tail], narrowed: [Tail], at: Int) {
   require 0 <= at < tails.size, narrowed.size == tails.size, unlisted.fit(tails)
   require every i in 0..tails.size { i == at or narrowed[i] == tails[i] }
@@ -110,33 +103,4 @@ proof fn answer_keeps_division(unlisted: Unlisted, tails: [Tail], narrowed: [Tai
 
   prove unlisted.fit(narrowed)
   prove every seller in unlisted.sellers { seller.across(narrowed) == seller.across(tails) }
-}
-
-proof fn ranking_keeps_questions(
-  listed: [Request],
-  unlisted: [Request],
-  ranked: [Request],
-  tails: [Tail],
-) {
-  require every request in listed { request.figure is :listed(_) }
-  require asks_each_question(unlisted, tails), is_permutation(ranked, listed + unlisted)
-
-  claim asks_each_question(ranked, tails)
-
-  prove every asked: Tail, question: Question {
-    times_asked(ranked, asked, question) == times_asked(unlisted, asked, question)
-  }
-}
-
-proof fn settled_ranges_keep_promises(request: Request, market: Market, case: Case) {
-  require request.settles_each_range(market, case)
-
-  claim request.keeps_promises(market, case)
-
-  prove every outcome in request.outcomes {
-    outcome.verdict.holds_across(outcome.effect, case.thresholds)
-      and every truth: Truth { outcome.covers(truth, request.figure, market, case) }
-  } by {
-    unfold outcome.is_right_for(request.figure, market, case)
-  }
 }
