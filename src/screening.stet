@@ -1,10 +1,10 @@
 // Screens the merger in each of a case's markets.
+import ./asking
 import ./bounds { is_one_value }
 import ./case_file { Case }
 import ./hhi { Bound }
 import ./market { Market }
 import ./measures { is_within }
-import ./missing { Missing }
 import ./requests { Request }
 import ./truth { Truth }
 import ./verdict { Effect, Verdict }
@@ -38,7 +38,7 @@ fn screen_market(case: Case, market: Market, max_splits: Size) -> Finding {
     effect,
     verdict: decided,
     requests: if decided is :unresolved {
-      requests.rank(case, market, effect, max_splits)
+      asking.requests_for(case, market, effect, max_splits)
     } else {
       []
     },

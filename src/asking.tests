@@ -1,4 +1,6 @@
 import ./helpers { amount, exactly, figure_of, name_of, range, request_for, tail_of }
+import ./range as ranges { Range }
+import ./verdict { Threshold, Verdict }
 
 fn only_market() -> Market { Market { name: "All", segments: Set<Text>.of(["s"]) } }
 
@@ -16,7 +18,7 @@ fn case_of(figures: [Figure], increase_above: Str) -> Case {
 
 fn ranked(case: Case) -> List<Request> {
   effect = only_market().lineup(case.figures, case.tails, case.merging).effect(100)
-  rank(case, only_market(), effect, 100)
+  requests_for(case, only_market(), effect, 100)
 }
 
 fn Request.answers(self) -> List<(Range, Verdict)> {
@@ -71,7 +73,7 @@ fn ranked_with(figures: [Figure], tails: [Tail], concentration_above: Str) -> Li
   all = Market { name: "All", segments: Set.of(tails.map(each => each.segment) + ["s"]) }
   limit = Threshold { concentration_above: amount(concentration_above), increase_above: none }
   case = Case { ..case_of(figures, "0"), tails, markets: [all], thresholds: [limit] }
-  rank(case, all, all.lineup(case.figures, tails, case.merging).effect(100), 100)
+  requests_for(case, all, all.lineup(case.figures, tails, case.merging).effect(100), 100)
 }
 
 test "a tail's total is requested if it's a range, and its largest unless it's zero" {
