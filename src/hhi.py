@@ -113,32 +113,6 @@ def even_path(ranges):
             point = leg.at(leg.length)
 
 
-class Tier(NamedTuple):
-    """Crowds whose chords are equally steep. They take one leg, so a search passes them in one step."""
-
-    slope: int
-    crowds: list[tuple[int, int, int]]  # each is (low, high, how many owners it has)
-    offsets: list[int]  # how far along the leg each crowd starts, and then where the last one ends
-
-    @staticmethod
-    def of(slope, crowds):
-        lengths = [(high - low) * size for low, high, size in crowds]
-        return Tier(slope, crowds, list(accumulate(lengths, initial=0)))
-
-
-def uneven_path(crowds):
-    """Returns the tiers of the crowds that aren't exact, where each square is replaced by its chord.
-
-    The chord is never below the square, and meets it at both ends. Taking the steepest chords first
-    gives the greatest sum for each total, so no real sales have a greater sum of squares.
-    """
-    by_slope = defaultdict(list)
-    for low, high, size in crowds:
-        if low < high:
-            by_slope[low + high].append((low, high, size))
-    return [Tier.of(slope, by_slope[slope]) for slope in sorted(by_slope, reverse=True)]
-
-
 def best_when_even(score, ranges):
     """Returns the greatest value of a score that falls as the squares grow, and its level."""
     legs = list(even_path(ranges))
@@ -150,75 +124,135 @@ def best_when_even(score, ranges):
     return max([(best, level), *peaks])
 
 
+class Crowd:
+    """Each of `size` owners sells from `low` to `high`."""
+
+    # A NamedTuple is slower to make and to read, and importing dataclasses would slow every run.
+    __slots__ = "low", "high", "size"
+
+    def __init__(self, low, high, size):
+        self.low, self.high, self.size = low, high, size
+
+
+def one_each(ranges):
+    return [Crowd(low, high, 1) for low, high in ranges]
+
+
+class Tier(NamedTuple):
+    """Crowds whose chords are equally steep. They take one leg, so a search passes them in one step."""
+
+    slope: int  # each one's low plus its high
+    crowds: list[Crowd]  # none of which is empty
+    offsets: list[int]  # how far along the leg each crowd starts, and then where the last one ends
+
+    @staticmethod
+    def of(slope, crowds):
+        lengths = [(crowd.high - crowd.low) * crowd.size for crowd in crowds]
+        return Tier(slope, crowds, list(accumulate(lengths, initial=0)))
+
+
+def uneven_path(crowds):
+    """Returns the tiers of the crowds that aren't exact, where each square is replaced by its chord.
+
+    The chord is never below the square, and meets it at both ends. Taking the steepest chords first
+    gives the greatest sum for each total, so no real sales have a greater sum of squares.
+    """
+    by_slope = defaultdict(list)
+    for crowd in crowds:
+        if crowd.low < crowd.high:
+            by_slope[crowd.low + crowd.high].append(crowd)
+    return [Tier.of(slope, by_slope[slope]) for slope in sorted(by_slope, reverse=True)]
+
+
 class Cell(NamedTuple):
-    """A part of the ranges. Cells sort with the highest ceiling first, and then the reached one."""
+    """A part of the ranges, in which splits have put some of the owners at their lows or highs."""
+
+    total: int  # where its path starts, with the raised owners at their highs and the rest at their lows
+    squares: int
+    tiers: list[Tier]  # the owners who are still undecided
+    raised: list[Crowd]
+
+
+class Summit(NamedTuple):
+    """The best point on a cell's path. These sort with the highest first, and then the one that's a corner."""
 
     negated_ceiling: Fraction
     needs_split: bool
-    number: int
-    start: tuple[int, int]  # the total and the squares, with every owner at its low
-    tiers: list[Tier]
-    raised: list[tuple[int, int, int]]  # the owners that splits have put at their highs
-    walked: tuple[int, int]  # how many tiers lead to its ceiling, and how many crowds of the next
-    partway: Fraction  # how much more the next crowd sells there than at its low
+    cell_number: int
+    cell: Cell
+    tiers_passed: int
+    crowds_passed: int = 0  # in the next tier
+    partway: Fraction = 0  # how much more the next crowd sells there than at its low
 
-    def walked_crowds(self):
-        at, passed = self.walked
-        crowds = [crowd for tier in self.tiers[:at] for crowd in tier.crowds]
-        return crowds + self.tiers[at].crowds[:passed] if passed else crowds
+    def at_highs(self):
+        """Returns the crowds that splits have raised, and those that the path has."""
+        crowds = self.cell.raised + [crowd for tier in self.cell.tiers[: self.tiers_passed] for crowd in tier.crowds]
+        if self.crowds_passed:
+            crowds += self.cell.tiers[self.tiers_passed].crowds[: self.crowds_passed]
+        return crowds
 
 
-def explore(score, start, tiers, raised, number):
+def climb(score, cell, cell_number):
     """The chords get flatter along the path, so once the score falls, it never rises again."""
-    total, squares = start
-    for at, (slope, _, offsets) in enumerate(tiers):
+    total, squares = cell.total, cell.squares
+    for at, (slope, _, offsets) in enumerate(cell.tiers):
         end = total + offsets[-1], squares + slope * offsets[-1]
         if score.is_falling(*end, slope):
             leg = Leg(total, squares, 1, slope, 0, 0, offsets[-1])
             ceiling, offset = score.peak(leg) or (score.at(total, squares), 0)
             passed = bisect_right(offsets, offset) - 1
             partway = offset - offsets[passed]
-            return Cell(-ceiling, partway > 0, number, start, tiers, raised, (at, passed), partway)
+            return Summit(-ceiling, partway > 0, cell_number, cell, at, passed, partway)
         total, squares = end
-    return Cell(-score.at(total, squares), False, number, start, tiers, raised, (len(tiers), 0), 0)
+    return Summit(-score.at(total, squares), False, cell_number, cell, len(cell.tiers))
 
 
-def split(cell):
-    """Returns a split and the two parts of a cell, one of which has its best score.
+def split(summit):
+    """Returns a split of the summit's cell, and the two parts, one of which has its best score.
 
     The score is quasiconvex, so it's greatest with each owner at an end of its range. Owners with
     the same range are interchangeable, so only the number at the high end matters. The parts are
-    that fewer than the count are there, and that at least so many are. Each is (start, tiers,
-    raised), and shares all but one of its tiers with the cell.
-
-    Listed owners are halved. A crowd could need thousands of halvings, so it's cut at the peak.
+    that fewer than the count are there, and that at least so many are. Each shares all but one of
+    its tiers with the cell.
     """
-    at, passed = cell.walked
-    slope, crowds, _ = cell.tiers[at]
-    low, high, _ = crowds[passed]
-    rest = [each for each in crowds if each[0] != low]
-    size = sum([each[2] for each in crowds if each[0] == low])
-    are_listed = size == len(crowds) - len(rest)
-    count = (size + 1) // 2 if are_listed else cell.partway // (high - low) + 1
+    cell, at = summit.cell, summit.tiers_passed
+    tier = cell.tiers[at]
+    rising = tier.crowds[summit.crowds_passed]
+    low, high = rising.low, rising.high
+
+    # Equal ranges are all in one tier. There, each high is the slope less the low, so the lows tell them apart.
+    alike = [crowd for crowd in tier.crowds if crowd.low == low]
+    rest = [crowd for crowd in tier.crowds if crowd.low != low]
+    size = sum([crowd.size for crowd in alike])
+
+    # Any count from 1 to the size gives a right split, so this choice only decides how soon a search ends.
+    # Single owners, listed or not, are halved. A larger crowd could need thousands of halvings, so it's
+    # cut at the summit. No crowd is empty, so there's one for each owner only if they're all single.
+    are_single = len(alike) == size
+    count = (size + 1) // 2 if are_single else summit.partway // (high - low) + 1
 
     def tiers_with(undecided):
-        owners = [(low, high, 1)] * undecided if are_listed or undecided == 0 else [(low, high, undecided)]
-        return [*cell.tiers[:at], Tier.of(slope, rest + owners), *cell.tiers[at + 1 :]]
+        # Single owners stay single, so that they're halved again.
+        left = [rising] * undecided if are_single or undecided == 0 else [Crowd(low, high, undecided)]
+        return [*cell.tiers[:at], Tier.of(tier.slope, rest + left), *cell.tiers[at + 1 :]]
 
-    (total, squares), rise = cell.start, (high - low) * count
-    fewer = cell.start, tiers_with(count - 1), cell.raised
-    at_least = (total + rise, squares + slope * rise), tiers_with(size - count), [*cell.raised, (low, high, count)]
-    return Split(cell.number, Range(low, high), count), [fewer, at_least]
+    rise, raised = (high - low) * count, [*cell.raised, Crowd(low, high, count)]
+    fewer = Cell(cell.total, cell.squares, tiers_with(count - 1), cell.raised)
+    at_least = Cell(cell.total + rise, cell.squares + tier.slope * rise, tiers_with(size - count), raised)
+    return Split(summit.cell_number, Range(low, high), count), fewer, at_least
 
 
-def count_raised(crowds, raised):
+def count_raised(crowds, at_highs):
     """Says how many of each crowd are at their highs, given the ranges of all those who are."""
-    left, counts = Counter(), []
-    for low, high, size in raised:
-        left[low, high] += size
-    for low, high, size in crowds:
-        counts.append(min(left[low, high], size))
-        left[low, high] -= counts[-1]
+    left, counts = defaultdict(int), []
+    for crowd in at_highs:
+        left[crowd.low, crowd.high] += crowd.size
+    for crowd in crowds:
+        sales, count = (crowd.low, crowd.high), 0
+        if sales in left:
+            count = min(left[sales], crowd.size)
+            left[sales] -= count
+        counts.append(count)
     return counts
 
 
@@ -228,32 +262,28 @@ class Search(NamedTuple):
     ceiling: Fraction
     is_tight: bool
     splits: list[Split]
-    raised: list[int]
-
-
-def one_each(ranges):
-    return [(low, high, 1) for low, high in ranges]
+    raised_counts: list[int]  # how many of each crowd are at their highs in that corner
 
 
 def best_when_uneven(score, crowds, max_splits):
     """Searches for the greatest value of a score that rises with the squares."""
-    start = sum([low * size for low, _, size in crowds]), sum([low * low * size for low, _, size in crowds])
-    tiers = uneven_path(crowds)
-    if start[0] + score.outside == 0:
+    total = sum([crowd.low * crowd.size for crowd in crowds])
+    squares = sum([crowd.low * crowd.low * crowd.size for crowd in crowds])
+    unsplit = Cell(total, squares, uneven_path(crowds), raised=[])
+    if total + score.outside == 0:
         # One owner may be the only seller. A search would miss that, on a leg that starts from nothing.
-        low, high, _ = tiers[0].crowds[0]
-        return Search(score.at(high, high * high), True, [], count_raised(crowds, [(low, high, 1)]))
+        first = unsplit.tiers[0].crowds[0]
+        seller = Crowd(first.low, first.high, 1)
+        return Search(score.at(seller.high, seller.high**2), True, [], count_raised(crowds, [seller]))
 
-    cells, splits = [explore(score, start, tiers, raised=[], number=0)], []
-    while cells[0].needs_split and len(splits) < max_splits:
-        cell = heapq.heappop(cells)
-        made, parts = split(cell)
+    summits, splits = [climb(score, unsplit, cell_number=0)], []
+    while summits[0].needs_split and len(splits) < max_splits:
+        made, fewer, at_least = split(heapq.heappop(summits))
         splits.append(made)
-        for part, number in zip(parts, [cell.number, len(splits)]):
-            heapq.heappush(cells, explore(score, *part, number))
-    best = cells[0]
-    raised = count_raised(crowds, best.raised + best.walked_crowds())
-    return Search(-best.negated_ceiling, not best.needs_split, splits, raised)
+        heapq.heappush(summits, climb(score, fewer, made.cell))
+        heapq.heappush(summits, climb(score, at_least, len(splits)))
+    best = summits[0]
+    return Search(-best.negated_ceiling, not best.needs_split, splits, count_raised(crowds, best.at_highs()))
 
 
 def answer(low, high, level, search, listed):
@@ -263,14 +293,14 @@ def answer(low, high, level, search, listed):
         return stet.Fraction(*value.as_integer_ratio())
 
     bound = Bound(exact(low * MONOPOLY), exact(high * MONOPOLY), search.is_tight)
-    is_raised = [count > 0 for count in search.raised[:listed]]
-    return Answer(bound, exact(level), search.splits, is_raised, search.raised[listed:])
+    is_raised = [count > 0 for count in search.raised_counts[:listed]]
+    return Answer(bound, exact(level), search.splits, is_raised, search.raised_counts[listed:])
 
 
 def concentration(owners: list[Range], others: Extremes, max_splits: int) -> Answer:
     negated_low, level = best_when_even(Score(squares_weight=-1, outside=others.dust), owners + others.leaders)
 
-    crowds = one_each(owners) + [(*crowd.sales, crowd.size) for crowd in others.crowds]
+    crowds = one_each(owners) + [Crowd(*crowd.sales, crowd.size) for crowd in others.crowds]
     search = best_when_uneven(Score(squares_weight=1), crowds, max_splits)
 
     # A search that stopped early can leave a ceiling above a monopoly, which no market exceeds.
@@ -284,7 +314,7 @@ def increase(parties: list[Range], rivals: list[Range], max_splits: int) -> Answ
     Rivals only dilute it, so it's least when they're at their highs and greatest at their lows.
     """
     if all(party.high == 0 for party in parties):
-        search = Search(0, is_tight=True, splits=[], raised=[0] * len(parties))
+        search = Search(0, is_tight=True, splits=[], raised_counts=[0] * len(parties))
         return answer(0, 0, 0, search, len(parties))
 
     gain = Score(total_weight=1, squares_weight=-1, outside=sum(rival.low for rival in rivals))
