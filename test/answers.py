@@ -1,8 +1,7 @@
 #!/usr/bin/env python3
 """Enters each range that a request lists, on random cases whose two measures pull apart."""
-import json
-
-from model import LIMITED, check_ranking, count, ends, key_of, measure, rng, run, seen
+from model import LIMITED, check_ranking, count, ends, key_of, measure, rng, seen
+from support.program import json_report, shown_on_failure, verdict_given
 
 
 def case_near_its_limits():
@@ -23,33 +22,26 @@ def case_near_its_limits():
     return {**case, "markets": [{"name": "x", "segments": ["x"]}], "thresholds": thresholds}
 
 
-def verdict_given(case, figure, low, high):
-    """Enters a range as README.md says to, and screens the market again."""
-    keys = ["one_at_least", "each_at_most"] if figure.get("others") == "largest" else ["low", "high"]
-    answer, part = dict(zip(keys, [float(low), float(high)])), "sales" if "firm" in figure else "others"
-    entries = [entry | answer if entry.get("firm") == figure.get("firm") else entry for entry in case[part]]
-    return json.loads(run({**case, part: entries}, "--json"))["markets"][0]["verdict"]
-
-
-def check_request(case, request):
+def check_request(case, market, request):
     figure, outcomes = request["figure"], request["outcomes"]
     start, end = ends(figure)
     for outcome in outcomes:
         low, high = ends(outcome)
-        assert verdict_given(case, figure, low, high) == outcome["verdict"], (figure, outcome, case)
+        assert verdict_given(case, market, figure, low, high) == outcome["verdict"], (figure, outcome)
 
         # A range stops short of a settling tenth only if it has to.
         if any(ends(each)[0] == high for each in outcomes):
-            assert verdict_given(case, figure, low, high + (end - start) / 10) == "unresolved", (figure, outcome, case)
+            assert verdict_given(case, market, figure, low, high + (end - start) / 10) == "unresolved", (figure, outcome)
             seen[outcome["verdict"], figure.get("others", "listed")] += 1
 
 
 for _ in range(count):
-    case = case_near_its_limits()
-    report = json.loads(run(case, "--json"))
-    check_ranking(report)
-    for request in report["markets"][0]["requests"]:
-        check_request(case, request)
+    with shown_on_failure(case_near_its_limits()) as case:
+        report = json_report(case)
+        check_ranking(report)
+        [market] = report["markets"]
+        for request in market["requests"]:
+            check_request(case, market, request)
 
 # The others' flagged tenths can always be joined: both low ends fall as their total rises, and their
 # largest doesn't move the increase's.

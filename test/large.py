@@ -1,10 +1,9 @@
 #!/usr/bin/env python3
 """Runs the built program on large markets, and on one that no search of this length can finish."""
-import json
-import os
 import random
-import subprocess
 from fractions import Fraction
+
+from support.program import json_report
 
 rng = random.Random(2)
 
@@ -23,9 +22,7 @@ def screen(ranges, concentration_above, party_count=2, tails=(), options=(), tim
         "markets": [{"name": "All", "segments": ["s", *(f"t{n}" for n in range(len(tails)))]}],
         "thresholds": [{"concentration_above": concentration_above}],
     }
-    command = [os.environ["PROGRAM"], "--json", *options, "-"]
-    output = subprocess.check_output(command, input=json.dumps(case), text=True, timeout=timeout)
-    return json.loads(output)["markets"][0]
+    return json_report(case, *options, timeout=timeout)["markets"][0]
 
 
 # A hundred firms, none of whose sales are known.

@@ -6,15 +6,15 @@ corner of the ranges, at random points inside them, and where a numerical search
 Unlisted owners are written out one by one, as firms with names like U3.
 """
 import itertools
-import json
 import os
 import random
 import re
-import subprocess
 from collections import Counter
 from fractions import Fraction
 from math import ceil, floor
 from typing import NamedTuple
+
+from support.program import json_report, run, shown_on_failure, verdict_given
 
 rng = random.Random(1)
 MEASURES = ["before", "after", "increase"]
@@ -155,11 +155,6 @@ def ends(entry):
 
 def key_of(figure):
     return figure.get("firm") or figure["others"], figure["segment"]
-
-
-def run(case, *options):
-    command = [os.environ["PROGRAM"], *options, "-"]
-    return subprocess.run(command, input=json.dumps(case), text=True, stdout=subprocess.PIPE, check=True).stdout
 
 
 def points(ranges):
@@ -412,27 +407,24 @@ def check_an_answer(case, report):
     if not promises:
         return
     at, figure, outcome = rng.choice(promises)
-    answer = {"firm": figure["firm"], "segment": figure["segment"]}
-    answer["value"] = float(outcome[rng.choice(["low", "high"])])
-    sales = [answer if key_of(entry) == key_of(answer) else entry for entry in case["sales"]]
-    again = json.loads(run({**case, "sales": sales, "markets": [case["markets"][at]]}, "--json"))
-    assert again["markets"][0]["verdict"] == outcome["verdict"], answer
+    market, answer = case["markets"][at], outcome[rng.choice(["low", "high"])]
+    alone = {**case, "markets": [market]}
+    assert verdict_given(alone, market, figure, answer, answer) == outcome["verdict"], (figure, answer)
     seen["an answered request"] += 1
 
 
 def check_answers_for_largest(case, report):
     """Enters the first tenth of each range that a request names, and screens the market again."""
-    for at, market in enumerate(report["markets"]):
+    for market in report["markets"]:
         for request in market["requests"]:
-            if request["figure"].get("others") != "largest":
+            figure = request["figure"]
+            if figure.get("others") != "largest":
                 continue
-            segment, (start, end) = request["figure"]["segment"], ends(request["figure"])
+            start, end = ends(figure)
             for outcome in request["outcomes"]:
                 low = ends(outcome)[0]
-                answer = {"one_at_least": float(low), "each_at_most": float(low + (end - start) / 10)}
-                others = [entry | answer if entry["segment"] == segment else entry for entry in case["others"]]
-                again = json.loads(run({**case, "others": others}, "--json"))
-                assert again["markets"][at]["verdict"] == outcome["verdict"], answer
+                high = low + (end - start) / 10
+                assert verdict_given(case, market, figure, low, high) == outcome["verdict"], (figure, outcome)
                 seen["an answer for the largest"] += 1
 
 
@@ -456,7 +448,7 @@ def check_answers_for_each_owner(case):
             left = sum(sales for key, sales in unlisted.items() if key[1] == tail.segment and key not in answer)
             others.append(entry(tail.segment, left, each_at_most=float(tail.each_at_most)))
 
-        again = json.loads(run({**case, "sales": case["sales"] + moved, "others": others}, "--json"))
+        again = json_report({**case, "sales": case["sales"] + moved, "others": others})
         for market in again["markets"]:
             truth = {key: sales for key, sales in (listed | unlisted).items() if key[1] in market["name"]}
             for name, value in measure(case, truth).items():
@@ -493,22 +485,19 @@ def check_text(case, report):
 
 
 def check_case_with_others(case):
-    try:
+    with shown_on_failure(case):
         # A limit inside a bound leaves the market unresolved, and one near its low end can be passed.
         if rng.random() < 0.7:
-            low, high = ends(json.loads(run(case, "--json"))["markets"][0]["after"])
+            low, high = ends(json_report(case)["markets"][0]["after"])
             limit = low + (high - low) * rng.choice([0.0137, 0.137, 0.637])
             case["thresholds"] = [{"concentration_above": round(limit, 3)}]
-        report = json.loads(run(case, "--json"))
+        report = json_report(case)
         for market in report["markets"]:
             check_market_with_others(case, market)
         check_reading(case, report)
         check_ranking(report)
         check_answers_for_largest(case, report)
         check_text(case, report)
-    except Exception:
-        print(f"in the case {json.dumps(case)}")
-        raise
 
 
 KINDS = [
@@ -539,9 +528,8 @@ count = int(os.environ.get("CASES", 80))
 
 if __name__ == "__main__":
     for _ in range(count):
-        case = random_case()
-        try:
-            report = json.loads(run(case, "--json"))
+        with shown_on_failure(random_case()) as case:
+            report = json_report(case)
             for market in report["markets"]:
                 seen[market["verdict"]] += 1
                 check_market(case, market)
@@ -549,17 +537,10 @@ if __name__ == "__main__":
             check_ranking(report)
             check_an_answer(case, report)
             check_text(case, report)
-        except Exception:
-            print(f"in the case {json.dumps(case)}")
-            raise
 
     for _ in range(count):
-        case = dominated_case()
-        try:
-            check_ranking(json.loads(run(case, "--json")))
-        except Exception:
-            print(f"in the case {json.dumps(case)}")
-            raise
+        with shown_on_failure(dominated_case()) as case:
+            check_ranking(json_report(case))
 
     for _ in range(count * 3 // 4):
         check_case_with_others(case_with_others())
