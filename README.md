@@ -125,4 +125,4 @@ The proofs about a market start from the case once it's been read, and end at th
 - The order of the requests, and which figure is most worth requesting.
 - Writing the text and the JSON, including how the file was understood, which number goes on which line, and that a rounded number is within 0.01 of the exact one.
 
-test/model.py and test/one_at_least.py compare the built program with a slow model on random cases, and cover most of those. test/answers.py enters every range that's listed for random cases. How much an answer would "narrow the doubt", and the refusals, are tested on examples.
+test/random_cases.py and test/one_at_least.py compare the built program with a slow model on random cases, and cover most of those. test/answers.py enters every range that's listed for random cases. How much an answer would "narrow the doubt", and the refusals, are tested on examples.

@@ -1,6 +1,8 @@
 #!/usr/bin/env python3
 """Enters each range that a request lists, on random cases whose two measures pull apart."""
-from model import LIMITED, check_ranking, count, ends, key_of, measure, rng, seen
+from support.checks import check_ranking
+from support.draws import CASE_COUNT, check_coverage, rng, seen
+from support.model import LIMITED, ends, key_of, measure
 from support.program import json_report, shown_on_failure, verdict_given
 
 
@@ -35,7 +37,7 @@ def check_request(case, market, request):
             seen[outcome["verdict"], figure.get("others", "listed")] += 1
 
 
-for _ in range(count):
+for _ in range(CASE_COUNT):
     with shown_on_failure(case_near_its_limits()) as case:
         report = json_report(case)
         check_ranking(report)
@@ -46,4 +48,4 @@ for _ in range(count):
 # The others' flagged tenths can always be joined: both low ends fall as their total rises, and their
 # largest doesn't move the increase's.
 KINDS = [("clear", "listed"), ("clear", "total"), ("clear", "largest"), ("flagged", "listed")]
-assert all(seen[kind] >= 10 for kind in KINDS), seen
+check_coverage(KINDS)

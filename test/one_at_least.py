@@ -1,6 +1,9 @@
 #!/usr/bin/env python3
 """Compares the built program with the slow model, on random cases that have `one_at_least`."""
-from model import case_with_others, check_answers_for_each_owner, check_case_with_others, count, ends, rng, seen
+from support.cases import case_with_others
+from support.checks import check_answers_for_each_owner, check_case_with_others
+from support.draws import CASE_COUNT, check_coverage, rng
+from support.model import ends
 
 
 def most_for_one(entry):
@@ -27,10 +30,10 @@ def answered_case():
     return case
 
 
-for _ in range(count):
+for _ in range(CASE_COUNT):
     check_case_with_others(partly_answered_case())
 
-for _ in range(count // 2):
+for _ in range(CASE_COUNT // 2):
     case = answered_case()
     check_case_with_others(case)
     check_answers_for_each_owner(case)
@@ -46,4 +49,4 @@ KINDS = [
     "clear by the largest",
     "flagged by the largest",
 ]
-assert all(seen[kind] >= 10 for kind in KINDS), seen
+check_coverage(KINDS)

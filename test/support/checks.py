@@ -1,184 +1,15 @@
-#!/usr/bin/env python3
-"""Compares the built program with a slow model, on random cases with groups and several markets.
-
-The model knows only the definitions. It adds up each owner's shares and squares them, at every
-corner of the ranges, at random points inside them, and where a numerical search ends up.
-Unlisted owners are written out one by one, as firms with names like U3.
-"""
-import itertools
-import os
-import random
+"""Checks the built program's reports against the slow model, and against its own next reports."""
 import re
 from collections import Counter
 from fractions import Fraction
 from math import ceil, floor
-from typing import NamedTuple
 
-from support.program import json_report, run, shown_on_failure, verdict_given
-
-rng = random.Random(1)
-MEASURES = ["before", "after", "increase"]
-LIMITED = {"concentration_above": "after", "increase_above": "increase"}
-
-# Stands for countless tiny firms, which add sales and no squares.
-COUNTLESS = "countless"
-
-# How often each kind of case came up, so that a change to the generator can't lose one unnoticed.
-seen = Counter()
-
-
-def random_threshold():
-    limits = {"concentration_above": rng.randint(2000, 6000), "increase_above": rng.randint(0, 1500)}
-    keys = rng.choice([list(limits), list(limits), ["concentration_above"], ["increase_above"]])
-    seen[" and ".join(keys)] += 1
-    return {key: limits[key] for key in keys}
-
-
-def random_groups(firms):
-    """Returns chains of owners in any order. H0 and H1 are owners with no sales of their own."""
-    names, groups = ["H0", "H1", *firms], []
-    for n in reversed(range(1, len(names))):
-        owns_some = any(group["owner"] == names[n] for group in groups)
-        if (names[n] in firms or owns_some) and rng.random() < 0.3:
-            groups.append({"owner": rng.choice(names[:n]), "firms": [names[n]]})
-    rng.shuffle(groups)
-    return groups
-
-
-def random_case():
-    firms = [f"F{n}" for n in range(rng.randint(3, 6))]
-    scale = rng.choice([1, 1, 4, 100])
-    sales, ranges_left = [], 5
-    for firm, segment in itertools.product(firms, "xy"):
-        if firm != "F0" and segment == "y" and rng.random() < 0.15:
-            seen["a firm that's not in every market"] += 1
-            continue
-        low = rng.choice([0, 10, rng.randint(0, 60), rng.randint(0, 60)])
-        if ranges_left and rng.random() < 0.4:
-            ranges_left -= 1
-            high = low + rng.choice([20, rng.randint(1, 90)])
-            sales.append({"firm": firm, "segment": segment, "low": low / scale, "high": high / scale})
-        else:
-            sales.append({"firm": firm, "segment": segment, "value": (low + (firm == "F0")) / scale})
-    if rng.random() < 0.3:
-        seen["a segment in no market"] += 1
-        sales.append({"firm": rng.choice(firms), "segment": "z", "value": rng.randint(1, 60)})
-    groups = random_groups(firms)
-    holders = sorted({group["owner"] for group in groups} - set(firms))
-    merger = rng.sample(firms + holders, rng.choice([2, 2, 3]))
-    seen["an owner with no sales"] += bool(holders)
-    seen["a party with no sales"] += any(party in holders for party in merger)
-    return {
-        "sales": sales,
-        "groups": groups,
-        "merger": merger,
-        "markets": [{"name": name, "segments": list(name)} for name in ["x", "y", "xy"]],
-        "thresholds": [random_threshold() for _ in range(rng.randint(1, 3))],
-    }
-
-
-def dominated_case():
-    """A large rival raises concentration as it dilutes the increase, so the two pull apart."""
-    sales = []
-    for segment in "xy":
-        low = rng.randint(5, 30)
-        sales += [{"firm": firm, "segment": segment, "value": rng.randint(5, 25)} for firm in ["F0", "F1"]]
-        sales.append({"firm": "F2", "segment": segment, "low": low, "high": low * rng.randint(4, 12)})
-    return {
-        "sales": sales,
-        "groups": [],
-        "merger": ["F0", "F1"],
-        "markets": [{"name": name, "segments": [name]} for name in rng.choice(["x", "xy", "xy", "xy"])],
-        "thresholds": [{"concentration_above": rng.randint(5500, 7000), "increase_above": rng.randint(200, 700)}],
-    }
-
-
-def case_with_others():
-    """Segment w has only others. The limits aren't round, so that floats can tell a bound's side."""
-    sales = []
-    for firm, segment in itertools.product(["F0", "F1", "F2"], "xy"):
-        sales.append({"firm": firm, "segment": segment, "value": rng.choice([0, 2, rng.randint(1, 30), rng.randint(1, 30)])})
-    for entry in rng.sample(sales, rng.randint(0, 2)):
-        low = entry.pop("value")
-        entry.update(low=low, high=low + rng.randint(1, 20))
-    others = []
-    for segment in rng.sample("xyw", 3):
-        limit = rng.choice([2.5, 10, rng.randint(3, 30)])
-        low = rng.choice([0, 2 * limit, rng.randint(1, int(4 * limit))])
-        total = rng.choice([{"value": low}, {"low": low, "high": low + rng.randint(1, int(3 * limit))}])
-        if segment == "w" or rng.random() < 0.7:
-            others.append({"segment": segment, **total, "each_at_most": limit})
-    can_sell = {entry["segment"] for entry in sales + others if ends(entry)[1] > 0}
-    names = rng.sample([name for name in ["x", "y", "w", "xy", "xw", "xyw"] if can_sell & set(name)], 2)
-    return {
-        "sales": sales,
-        "others": others,
-        "groups": random_groups(["F0", "F1", "F2"]),
-        "merger": ["F0", "F1"],
-        "markets": [{"name": name, "segments": list(name)} for name in names],
-        "thresholds": [{key: limit / 2 + 0.137 for key, limit in random_threshold().items()}],
-    }
-
-
-def top(case, firm):
-    for group in case["groups"]:
-        if firm in group["firms"]:
-            return top(case, group["owner"])
-    return firm
-
-
-def measure(case, point):
-    """Returns the three measures for a point, which gives each (firm, segment) its sales."""
-    merging, total = {top(case, firm) for firm in case["merger"]}, sum(point.values())
-    shares_before, shares_after = Counter(), Counter()
-    for (firm, _), sales in point.items():
-        if firm == COUNTLESS:
-            continue
-        owner = top(case, firm)
-        shares_before[owner] += 100 * sales / total
-        shares_after["merged" if owner in merging else owner] += 100 * sales / total
-    before, after = (sum(s * s for s in shares.values()) for shares in (shares_before, shares_after))
-    return {"before": before, "after": after, "increase": after - before}
-
-
-def verdict_at(case, values):
-    crossed = any(
-        all(values[LIMITED[key]] > Fraction(str(limit)) for key, limit in limits.items())
-        for limits in case["thresholds"]
-    )
-    return "flagged" if crossed else "clear"
-
-
-def ends(entry):
-    return tuple(Fraction(str(entry.get("value", entry.get(end)))) for end in ("low", "high"))
-
-
-def key_of(figure):
-    return figure.get("firm") or figure["others"], figure["segment"]
-
-
-def points(ranges):
-    for corner in itertools.product(*map(set, ranges.values())):
-        yield dict(zip(ranges, corner))
-    for _ in range(5):
-        yield {key: low + (high - low) * rng.randint(0, 97) / 97 for key, (low, high) in ranges.items()}
-
-
-def search(ranges, cost):
-    """Minimizes a cost in floats, by ternary search on one figure at a time."""
-    point, best = {key: float(high) for key, (_, high) in ranges.items()}, float("inf")
-    while cost(point) < best - 1e-7:
-        best = cost(point)
-        for key, (low, high) in ranges.items():
-            low, high = float(low), float(high)
-            while high - low > 1e-8:
-                left, right = (2 * low + high) / 3, (low + 2 * high) / 3
-                if cost({**point, key: left}) < cost({**point, key: right}):
-                    high = right
-                else:
-                    low = left
-            point[key] = low
-    return cost(point)
+from .draws import rng, seen
+from .model import (
+    LIMITED, MEASURES, Tail, anywhere, bounds_with_others, ends, joined, key_of, measure, points, search, top,
+    verdict_at, verdict_of,
+)
+from .program import json_report, run, shown_on_failure, verdict_given
 
 
 def check_market(case, market):
@@ -209,84 +40,6 @@ def check_market(case, market):
             for point in points({**ranges, key: ends(outcome)}):
                 if any(point.values()):
                     assert verdict_at(case, measure(case, point)) == outcome["verdict"], key
-
-
-class Tail(NamedTuple):
-    segment: str
-    low: Fraction
-    high: Fraction
-    each_at_most: Fraction
-    one_at_least: Fraction
-
-    @staticmethod
-    def read(entry):
-        (low, high), least = ends(entry), Fraction(entry.get("one_at_least", 0))
-        return Tail(entry["segment"], max(low, least), high, Fraction(entry["each_at_most"]), least)
-
-    def totals(self):
-        """Returns its ends, and each total between them at which every owner is at its limit."""
-        filled = (n * self.each_at_most for n in range(self.high // self.each_at_most + 1))
-        return {self.low, self.high, *(total for total in filled if total >= self.low)}
-
-    def packed(self, total):
-        full, rest = divmod(total, self.each_at_most)
-        return {(f"U{n}", self.segment): amount for n, amount in enumerate([self.each_at_most] * full + [rest])}
-
-    def at_random(self):
-        left, amounts = anywhere(self.low, self.high), []
-        while left:
-            least = self.each_at_most / 2 if amounts else self.one_at_least
-            amounts.append(min(left, anywhere(least, self.each_at_most)))
-            left -= amounts[-1]
-        owners = rng.sample(range(len(amounts) + 2), len(amounts))
-        return {(f"U{n}", self.segment): amount for n, amount in zip(owners, amounts)}
-
-    def scattered(self, total):
-        """The large owners of two segments add the least when they aren't the same."""
-        large = f"U{self.segment}", self.segment
-        return {large: self.one_at_least, (COUNTLESS, self.segment): total - self.one_at_least}
-
-
-def anywhere(low, high):
-    return low + (high - low) * rng.randint(0, 12) / 12
-
-
-def joined(parts):
-    return {key: sales for part in parts for key, sales in part.items()}
-
-
-def bounds_with_others(case, ranges, tails):
-    """Returns each measure's least and greatest values, and tries random divisions against them."""
-    packings = [[tail.packed(total) for total in tail.totals()] for tail in tails]
-    corners = [dict(zip(ranges, corner)) for corner in itertools.product(*map(set, ranges.values()))]
-    uneven = [joined(parts) for parts in itertools.product(corners, *packings)]
-    measured = [measure(case, point) for point in uneven if any(point.values())]
-
-    def least(cost, totals):
-        others = {key: float(sales) for key, sales in joined(map(Tail.scattered, tails, totals)).items()}
-        return search(ranges, lambda point: cost(measure(case, point | others)))
-
-    lows, highs = [tail.low for tail in tails], [tail.high for tail in tails]
-    bounds = {}
-    for name in "before", "after":
-        # The low end is a float, whose rounding mustn't lift a single value over a limit that it equals.
-        values = [at[name] for at in measured]
-        bounds[name] = min(least(lambda at: at[name], highs), *values), max(values)
-    can_merge = any(high for _, high in ranges.values())
-    greatest_increase = -least(lambda at: -at["increase"], lows) if can_merge else 0
-    bounds["increase"] = min(at["increase"] for at in measured), greatest_increase
-
-    for _ in range(3):
-        point = joined([{key: anywhere(*each) for key, each in ranges.items()}, *map(Tail.at_random, tails)])
-        if any(point.values()):
-            for name, value in measure(case, point).items():
-                assert bounds[name][0] - 1e-3 <= value <= bounds[name][1] + 1e-3, (name, point)
-    return bounds
-
-
-def verdict_of(case, bounds):
-    at_lows, at_highs = (verdict_at(case, {name: bounds[name][end] for name in MEASURES}) for end in (0, 1))
-    return at_lows if at_lows == at_highs else "unresolved"
 
 
 def check_market_with_others(case, market):
@@ -498,51 +251,3 @@ def check_case_with_others(case):
         check_ranking(report)
         check_answers_for_largest(case, report)
         check_text(case, report)
-
-
-KINDS = [
-    "clear",
-    "flagged",
-    "unresolved",
-    "concentration_above",
-    "increase_above",
-    "concentration_above and increase_above",
-    "an owner with no sales",
-    "a party with no sales",
-    "a firm that's not in every market",
-    "a segment in no market",
-    "a foregone market beside one in doubt",
-    "only foregone markets",
-    "an answered request",
-    "more than two places",
-    "tails that are joined",
-    "a market of only others",
-    "clear by the total",
-    "flagged by the total",
-    "clear by the largest",
-    "flagged by the largest",
-    "an answer for the largest",
-]
-
-count = int(os.environ.get("CASES", 80))
-
-if __name__ == "__main__":
-    for _ in range(count):
-        with shown_on_failure(random_case()) as case:
-            report = json_report(case)
-            for market in report["markets"]:
-                seen[market["verdict"]] += 1
-                check_market(case, market)
-            check_reading(case, report)
-            check_ranking(report)
-            check_an_answer(case, report)
-            check_text(case, report)
-
-    for _ in range(count):
-        with shown_on_failure(dominated_case()) as case:
-            check_ranking(json_report(case))
-
-    for _ in range(count * 3 // 4):
-        check_case_with_others(case_with_others())
-
-    assert all(seen[kind] >= 10 for kind in KINDS), seen
