@@ -5,6 +5,11 @@ from .draws import rng, seen
 from .model import ends
 
 
+def market_of(letters):
+    """Each segment is one letter, so "xy" is the market that joins x and y."""
+    return {"name": letters, "segments": list(letters)}
+
+
 def random_threshold():
     limits = {"concentration_above": rng.randint(2000, 6000), "increase_above": rng.randint(0, 1500)}
     keys = rng.choice([list(limits), list(limits), ["concentration_above"], ["increase_above"]])
@@ -50,7 +55,7 @@ def random_case():
         "sales": sales,
         "groups": groups,
         "merger": merger,
-        "markets": [{"name": name, "segments": list(name)} for name in ["x", "y", "xy"]],
+        "markets": [market_of(letters) for letters in ["x", "y", "xy"]],
         "thresholds": [random_threshold() for _ in range(rng.randint(1, 3))],
     }
 
@@ -66,7 +71,7 @@ def dominated_case():
         "sales": sales,
         "groups": [],
         "merger": ["F0", "F1"],
-        "markets": [{"name": name, "segments": [name]} for name in rng.choice(["x", "xy", "xy", "xy"])],
+        "markets": [market_of(letters) for letters in rng.choice(["x", "xy", "xy", "xy"])],
         "thresholds": [{"concentration_above": rng.randint(5500, 7000), "increase_above": rng.randint(200, 700)}],
     }
 
@@ -87,12 +92,13 @@ def case_with_others():
         if segment == "w" or rng.random() < 0.7:
             others.append({"segment": segment, **total, "each_at_most": limit})
     can_sell = {entry["segment"] for entry in sales + others if ends(entry)[1] > 0}
-    names = rng.sample([name for name in ["x", "y", "w", "xy", "xw", "xyw"] if can_sell & set(name)], 2)
+    possible = map(market_of, ["x", "y", "w", "xy", "xw", "xyw"])
+    markets = rng.sample([market for market in possible if can_sell & set(market["segments"])], 2)
     return {
         "sales": sales,
         "others": others,
         "groups": random_groups(["F0", "F1", "F2"]),
         "merger": ["F0", "F1"],
-        "markets": [{"name": name, "segments": list(name)} for name in names],
+        "markets": markets,
         "thresholds": [{key: limit / 2 + 0.137 for key, limit in random_threshold().items()}],
     }

@@ -12,8 +12,14 @@ from .model import (
 from .program import json_report, run, shown_on_failure, verdict_given
 
 
+def segments_of(case, market):
+    """A report only names a market, so its segments are looked up in the case."""
+    return next(each["segments"] for each in case["markets"] if each["name"] == market["name"])
+
+
 def check_market(case, market):
-    ranges = {key_of(e): ends(e) for e in case["sales"] if e["segment"] in market["name"]}
+    segments = segments_of(case, market)
+    ranges = {key_of(e): ends(e) for e in case["sales"] if e["segment"] in segments}
     measured = [measure(case, point) for point in points(ranges) if any(point.values())]
 
     for name in MEASURES:
@@ -43,8 +49,9 @@ def check_market(case, market):
 
 
 def check_market_with_others(case, market):
-    ranges = {key_of(e): ends(e) for e in case["sales"] if e["segment"] in market["name"]}
-    entries = [entry for entry in case["others"] if entry["segment"] in market["name"]]
+    segments = segments_of(case, market)
+    ranges = {key_of(e): ends(e) for e in case["sales"] if e["segment"] in segments}
+    entries = [entry for entry in case["others"] if entry["segment"] in segments]
     tails = [Tail.read(entry) for entry in entries]
     seen["tails that are joined"] += len(tails) > 1
     seen["a market of only others"] += not ranges
@@ -203,7 +210,7 @@ def check_answers_for_each_owner(case):
 
         again = json_report({**case, "sales": case["sales"] + moved, "others": others})
         for market in again["markets"]:
-            truth = {key: sales for key, sales in (listed | unlisted).items() if key[1] in market["name"]}
+            truth = {key: sales for key, sales in (listed | unlisted).items() if key[1] in segments_of(case, market)}
             for name, value in measure(case, truth).items():
                 assert ends(market[name])[0] <= value <= ends(market[name])[1], (name, case, moved)
         assert bool(elsewhere) == any(tail.high for tail in tails if tail.segment != segment), case
