@@ -25,6 +25,19 @@ def screen(ranges, concentration_above, party_count=2, tails=(), options=(), tim
     return json_report(case, *options, timeout=timeout)["markets"][0]
 
 
+def unequal_firms(most_digits, most_firms):
+    """Returns 0 and a few amounts of very different sizes, and firms whose ranges end at those."""
+    ends = [0] + [rng.randint(1, 10 ** rng.randint(1, most_digits)) for _ in range(rng.randint(2, 12))]
+    ranges = [sorted(rng.choices(ends, k=2)) for _ in range(rng.randint(2, most_firms))]
+
+    # One more makes sure that something can be sold.
+    return ends, ranges + [(0, ends[1])]
+
+
+def unequal_tails(ends):
+    return [(*sorted(rng.choices(ends, k=2)), rng.choice(ends[1:])) for _ in range(rng.randint(1, 6))]
+
+
 # A hundred firms, none of whose sales are known.
 lows = [rng.randint(1, 10**6) for _ in range(100)]
 market = screen([(low, low + rng.randint(1, 10**6)) for low in lows], 120)
@@ -53,8 +66,7 @@ assert market["verdict"] == "flagged" and not market["increase"]["is_tight"]
 
 # Stet's checks have to accept Python's evidence for crowded markets of very unequal firms too.
 for _ in range(30):
-    ends = [0] + [rng.randint(1, 10 ** rng.randint(1, 40)) for _ in range(rng.randint(2, 12))]
-    ranges = [sorted(rng.choices(ends, k=2)) for _ in range(rng.randint(2, 60))] + [(0, ends[1])]
+    _, ranges = unequal_firms(most_digits=40, most_firms=60)
     assert screen(ranges, 0, party_count=rng.randint(2, len(ranges)))["verdict"] == "flagged"
 
 # Two splits are enough for a tail, whether it may have ten firms, billions or far more.
@@ -70,9 +82,8 @@ assert market["verdict"] == "unresolved" and market["after"]["is_tight"] and len
 
 # The checks have to accept Python's evidence for very unequal tails too, even if the splits run out.
 for _ in range(30):
-    ends = [0] + [rng.randint(1, 10 ** rng.randint(1, 20)) for _ in range(rng.randint(2, 12))]
-    ranges = [sorted(rng.choices(ends, k=2)) for _ in range(rng.randint(2, 12))] + [(0, ends[1])]
-    tails = [(*sorted(rng.choices(ends, k=2)), rng.choice(ends[1:])) for _ in range(rng.randint(1, 6))]
+    ends, ranges = unequal_firms(most_digits=20, most_firms=12)
+    tails = unequal_tails(ends)
     assert screen(ranges, 10_000, tails=tails)["verdict"] == "clear"
 
 # Fifty tails again, each with a large owner. Half of those are known exactly, and aren't requested.
@@ -87,9 +98,8 @@ assert [request["figure"]["others"] for request in market["requests"]] == ["each
 
 # The checks have to accept large owners of any size, even when they leave nothing for tiny firms.
 for _ in range(30):
-    ends = [0] + [rng.randint(1, 10 ** rng.randint(1, 20)) for _ in range(rng.randint(2, 12))]
-    ranges = [sorted(rng.choices(ends, k=2)) for _ in range(rng.randint(2, 12))] + [(0, ends[1])]
-    tails = [(*sorted(rng.choices(ends, k=2)), rng.choice(ends[1:])) for _ in range(rng.randint(1, 6))]
+    ends, ranges = unequal_firms(most_digits=20, most_firms=12)
+    tails = unequal_tails(ends)
     tails = [(*tail, rng.choice([end for end in ends if end <= min(tail[1:])])) for tail in tails]
     assert screen(ranges, 10_000, tails=tails)["verdict"] == "clear"
 
