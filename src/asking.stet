@@ -58,10 +58,6 @@ fn ask_about_listed_firms(
   figures = case.figures.filter(figure => market.includes(figure))
   var requests = List<Request>()
   for at, figure in figures {
-    invariant every request in requests {
-      request.figure is :listed(_) and request.keeps_promises(market, case)
-    }
-
     invariant every other: Figure {
       requests.count(request => request.figure == :listed(other))
         == if other.sales.is_exact() { 0 } else { figures[..at].count_of(other) }

@@ -28,8 +28,9 @@ pub fn Request.of(figure: Missing, screened: [Outcome], current: Effect, case: C
 
   var request = Request(figure)
   for tenth in screened {
-    // Each tenth only adds promises that are true.
     invariant request.figure == figure
+
+    // Each tenth only adds promises that are true.
     invariant every market: Market {
       if tenths.are_right_for(screened, figure, market, case) {
         request.settles_each_range(market, case)

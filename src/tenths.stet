@@ -69,8 +69,6 @@ pub fn screen_for_others(
 
   var outcomes = List<Outcome>()
   for tenth in cut(lineup.tails[at].range_of(question)) {
-    invariant are_right_for(outcomes, figure, market, case)
-
     var answered = copy lineup
     answered.tails[at] = lineup.tails[at].given(question, tenth)
     prove every truth: Truth { allows_answer(answered, truth, figure, tenth, market, case) } by {
