@@ -17,21 +17,12 @@ pub fn Outcome.new(take sales: Range, take effect: Effect, thresholds: [Threshol
 
 // Its one pair of bounds covers every answer in its range, and gives its verdict.
 pub spec fn Outcome.is_right_for(self, figure: Missing, market: Market, case: Case) -> Bool {
-  // Most proofs only pass this fact along, and are far slower if they look inside it.
-  opaque
-
   @verdict.holds_across(@effect, case.thresholds)
     and every truth: Truth { @covers(truth, figure, market, case) }
 }
 
 // If the true answer is in the outcome's range, the true merger is within its bounds.
-pub spec fn Outcome.covers(
-  self,
-  truth: Truth,
-  figure: Missing,
-  market: Market,
-  case: Case,
-) -> Bool {
+spec fn Outcome.covers(self, truth: Truth, figure: Missing, market: Market, case: Case) -> Bool {
   merger = truth.merger(market, case.figures, case.tails, case.merging)
   if truth.fits_all(case.figures, case.tails)
       and merger.has_sales()

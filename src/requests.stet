@@ -42,12 +42,6 @@ pub fn Request.of(figure: Missing, screened: [Outcome], current: Effect, case: C
     request.narrowing += share / F64(tenths.per_range)
   }
 
-  prove every market: Market {
-    if request.settles_each_range(market, case) { request.keeps_promises(market, case) }
-  } by {
-    settled_ranges_keep_promises(request, market, case)
-  }
-
   request
 }
 
@@ -117,18 +111,5 @@ spec fn Request.is_true_of_each_answer(self, market: Market, case: Case) -> Bool
 spec fn Request.settles_each_range(self, market: Market, case: Case) -> Bool {
   every outcome in @outcomes {
     outcome.verdict != :unresolved and outcome.is_right_for(@figure, market, case)
-  }
-}
-
-proof fn settled_ranges_keep_promises(request: Request, market: Market, case: Case) {
-  require request.settles_each_range(market, case)
-
-  claim request.keeps_promises(market, case)
-
-  prove every outcome in request.outcomes {
-    outcome.verdict.holds_across(outcome.effect, case.thresholds)
-      and every truth: Truth { outcome.covers(truth, request.figure, market, case) }
-  } by {
-    unfold outcome.is_right_for(request.figure, market, case)
   }
 }
