@@ -57,7 +57,7 @@ test "when no one answer is enough, the one that narrows the bound most is first
   expect name_of(requests[0].figure) == "R5"
 }
 
-test "outcomes aren't joined across a part that's unresolved" {
+test "outcomes aren't joined across a tenth that's unresolved" {
   // The increase peaks at 1250, where B is 40, so the middle of B's range stays in doubt.
   figures = [
     figure_of("A", exactly(10)),

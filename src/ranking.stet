@@ -17,10 +17,8 @@ fn comes_before(a: Request, b: Request, positions: Positions) -> Bool {
     (:listed(_), :listed(_)) => false  // They stay in the order in which they were requested.
     (:listed(_), _) => true
     (_, :listed(_)) => false
-    (:others(first, first_question), :others(second, second_question)) => (
-      positions[first.segment],
-      Int(first_question),
-    ) < (positions[second.segment], Int(second_question))
+    (:others(first, :total), :others(second, :largest)) if first == second => true
+    (:others(first, _), :others(second, _)) => positions[first.segment] < positions[second.segment]
     (:others(_, _), :each_of(_)) => true
     (:each_of(_), :others(_, _)) => false
     (:each_of(first), :each_of(second)) => {
