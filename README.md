@@ -1,12 +1,49 @@
 # Market Concentration Bounds
 
-Screens a merger when some firms' sales are known only as ranges. For each definition of the market, it bounds concentration (the HHI, or sum of squared shares, from 0 to 10,000) and its increase. It then says whether the market is clear, flagged or unresolved, and which missing figure is most worth requesting.
+This command screens a merger when some firms' sales are known only as ranges. For each market that you define, it puts bounds on concentration, and on how much the merger increases it. Concentration is measured by the HHI, the sum of the squared market shares, which runs from 0 to 10,000. The command then says whether the market is clear, flagged or unresolved by your own thresholds, and which missing figure is most worth requesting.
 
-Build it with `stet build`, which needs Python 3.11 or later and a C compiler. Keep the folder main.foreign beside the program.
+## Screening a merger
+Describe the merger in a JSON file. This one is [examples/dairies.json](examples/dairies.json):
 
+    {
+      "sales": [
+        {"firm": "Alder", "segment": "milk", "value": 120},
+        {"firm": "Alder Farms", "segment": "milk", "value": 30},
+        {"firm": "Birch", "segment": "milk", "value": 110},
+        {"firm": "Cedar", "segment": "milk", "low": 180, "high": 220},
+        {"firm": "Dunmore", "segment": "milk", "value": 140},
+        {"firm": "Birch", "segment": "oat drinks", "low": 10, "high": 20},
+        {"firm": "Elm", "segment": "oat drinks", "low": 40, "high": 400},
+        {"firm": "Fenwick", "segment": "oat drinks", "low": 90, "high": 130},
+        {"firm": "Glen", "segment": "juice", "low": 300, "high": 380},
+        {"firm": "Holly", "segment": "juice", "value": 310.5},
+        {"firm": "Ivy", "segment": "juice", "value": 290}
+      ],
+      "groups": [{"owner": "Alder", "firms": ["Alder Farms"]}],
+      "merger": ["Alder", "Birch"],
+      "markets": [
+        {"name": "Milk", "segments": ["milk"]},
+        {"name": "Milk and substitutes", "segments": ["milk", "oat drinks"]},
+        {"name": "Chilled drinks", "segments": ["milk", "oat drinks", "juice"]}
+      ],
+      "thresholds": [{"concentration_above": 2300, "increase_above": 100}]
+    }
+
+Build the program, which needs Python 3.11 or later and a C compiler, and give it that file:
+
+    stet build
     tmp/main examples/dairies.json
 
-Part of that report is:
+It prints this report:
+
+    Merger: Alder + Birch
+    Counted as Alder: Alder, Alder Farms
+
+    Milk: flagged
+      HHI before  2574.31 to 2669.10
+      HHI after   3527.50 to 3555.30
+      Increase    858.48 to 980.98
+      Crosses     HHI above 2300 with increase above 100
 
     Milk and substitutes: unresolved
       HHI before  1689.02 to 2203.37
@@ -16,113 +53,96 @@ Part of that report is:
       Ask for     Elm in oat drinks (40 to 400): 40% of that range would settle it
                     flagged if it's 40 to 76
                     clear if it's 148 to 256
+      Ask for     Fenwick in oat drinks (90 to 130): would narrow the doubt by about 19%
+      Ask for     Birch in oat drinks (10 to 20): would narrow the doubt by about 4%
 
-- `--json` prints exact fractions and every data request, where the text shows a market's three best. Like the text, it begins with how the file was understood: `merging_owners`, `groups`, `others` if there are any, and `segments_in_no_market`. Read those, since a misspelled owner or segment can be valid and still change a verdict. It has no `most_worth_requesting` if every market is settled.
-- `--splits N` limits how often the ranges are split for each bound (1,000 by default). A bound that reaches the limit still holds, and the report says that it may be wider than it has to be.
-- `-` in place of the file reads standard input.
+    Chilled drinks: clear
+      HHI before  1239.44 to 1464.58
+      HHI after   1344.53 to 1589.34
+      Increase    78.57 to 146.70
 
-It exits with 0 whatever the verdicts, 2 for a bad file or option, 1 if a bound fails its check, and 3 if output can't be written. A closed pipe ends it quietly with 141, and it exits with 101 if Python's process dies.
+    Most worth requesting: Elm in oat drinks (40 to 400)
+
+The report begins with how the file was understood: who merges, who counts as one owner, and any segments that are in no market. Read that part, since a misspelled owner or segment can be valid and still change a verdict.
+
+A market is **flagged** if it crosses a threshold everywhere within its bounds, and **clear** if it crosses none anywhere within them. Otherwise it's **unresolved**, and the report shows its three best requests. Here, learning that Elm sells 148 to 256 would clear the second market. When you get an answer, put it in the file and run the command again.
+
+## What's proved, and what's only tested
+The proofs hold for any true sales within the ranges and limits that you gave, as long as something is sold in the market. They take your word for who is who.
+
+**These are checked on every run, by a check that's proved to be enough.** Python finds the bounds, and nothing is proved about its code. If one of its answers fails the check, the program shows no verdict.
+- The true HHI before, HHI after and increase are inside their bounds, even if the search was cut short.
+- In a market with no unlisted firms, some sales within the owners' ranges reach each end of a bound, unless the report says that more `--splits` may narrow it.
+- When every figure in a market is exact, and its unlisted firms sell nothing, its upper and lower bounds are equal.
+
+**These are proved,** for every answer that passes that check.
+- A clear market really crosses no threshold, and a flagged one really crosses one. A market is unresolved only if its low ends cross none and its high ends cross one.
+- If a request says that some answers would clear or flag a market, and the true figure is among them, that verdict is right. Each range that it lists has one pair of bounds that covers all of it and gives that verdict.
+- An unresolved market has at least one request, and a settled one has none. The step that chooses them makes one for each missing figure and none for a known one, and asks for "each of the others" only if no figure is missing.
+- A market is screened with one range for each listed owner, which is the sum of that owner's figures there. A firm has the same ultimate owner as its parent, and no firm has two figures in one segment. The merger makes the parties one owner, and leaves their rivals as they were.
+- A range is rounded outward and never to one value, and the rounded numbers give the same verdict.
+
+**These jobs are only tested,** most of them against a slow model on random cases.
+- The file is read as you meant it, names are matched, and bad files are refused.
+- Python's answers pass the check, and the default search gives a small market its narrowest bounds, with or without unlisted firms.
+- Requests list the ranges that settle a market, have the right percentages and come in the right order, and the right figure is called most worth requesting.
+- When you enter a range that a request lists, the next report gives the promised verdict.
+- The text and the JSON put each number in its place, and a rounded number is within 0.01 of the exact one.
 
 ## The case file
-[examples/dairies.json](examples/dairies.json) has every part but `others`, which is shown below.
-
-| Key | What it lists |
+| Key | What each entry has |
 |-|-|
-| `sales` | A `firm` and a `segment`, with a `value`, or a `low` and a `high`. Give each firm's own sales, without its subsidiaries', in segments that don't overlap. |
-| `others` | A `segment`, the unlisted firms' combined sales there (a `value`, or a `low` and a `high`), and `each_at_most`, the most that any one of their owners sells there. An entry may add `one_at_least`, if one of those owners is known to sell at least that much there. `others` is optional. |
-| `groups` | An `owner` and its `firms`, which may own others in turn. This key is optional. |
-| `merger` | Two or more firms or owners. |
-| `markets` | A `name`, and the `segments` that the market includes. |
-| `thresholds` | `concentration_above` (after the merger), `increase_above`, or both. A merger crosses a threshold if it's strictly above each limit there, and crossing any one threshold flags it. |
+| `sales` | It has one `firm` and a `segment`, with a `value`, or a `low` and a `high`. Give each firm's own sales, without its subsidiaries', in segments that don't overlap. |
+| `others` | It describes a segment's unlisted firms, as shown below. This key is optional. |
+| `groups` | It has an `owner` and its `firms`, which may own others in turn. This key is optional. |
+| `merger` | It names a firm or an owner. Give two or more. |
+| `markets` | It has a `name`, and the `segments` that the market includes. |
+| `thresholds` | It has `concentration_above` (after the merger), `increase_above`, or both. A merger crosses a threshold if it's strictly above each limit there, and crossing any one threshold flags it. |
 
-### Names
-Wherever names are matched, case, spaces, control characters and invisible characters are ignored, so "P&G" is "P & G" and "AcmeCo" is "Acme Co". The curly apostrophes (U+2018 and U+2019) match the straight one, and the dashes U+2010 to U+2015 match the hyphen. A name that has only ignored characters is refused as blank.
+### Spellings
+Names match whatever their case, spaces, control characters and invisible characters, so "P&G" is "P & G". The curly apostrophes (U+2018 and U+2019) match the straight one, and the dashes U+2010 to U+2015 match the hyphen. A name that has only ignored characters is refused as blank.
 
-Accents and other punctuation still count, so "Elm Co." isn't "Elm Co". Those would be two firms, which can clear a market that should be flagged.
+**Accents and other punctuation still count,** so "Elm Co." isn't "Elm Co". Those would be two firms, which can clear a market that should be flagged.
 
-### A tail of unlisted firms
-In [examples/tail.json](examples/tail.json), three firms are listed, and the rest sell 45, none of them more than 20:
+### Unlisted firms
+In [examples/tail.json](examples/tail.json), the firms that aren't listed sell 45 between them, and none of their owners sells more than 20. The total could also be a `low` and a `high`.
 
     "others": [{"segment": "milk", "value": 45, "each_at_most": 20}]
 
-There may be any number of them. None is a party or shares an owner with a listed firm, and one that sells in several segments counts once in a market that joins them. The bounds cover every way of dividing their sales, so even an exact total leaves a range:
+There may be any number of these others. None is a party or shares an owner with a listed firm. One may sell in several segments, up to the limit in each, and counts once in a market that joins them. The bounds cover every way of dividing their sales, so even an exact total leaves a range.
 
-    Others in milk: 45, at most 20 each
-
-    Milk: unresolved
-      HHI before  1125.00 to 1950.00
-      HHI after   1525.00 to 2350.00
-      Increase    400.00
-      May cross   HHI above 1800 with increase above 100
-      Ask for     the largest of the others in milk (0 to 20): 40% of that range would settle it
-                    clear if it's 0 to 6
-                    flagged if it's 18 to 20
-
-If their total is a range, that's requested too. In `--json`, these figures have `"others":"largest"` or `"others":"total"` in place of `firm`.
-
-### Entering the answer
-Say that the answer is 18 to 20: one unlisted owner sells at least 18, and none more than 20. [examples/tail_answered.json](examples/tail_answered.json) has its low end as `one_at_least`, and its high end as `each_at_most`:
+The report may ask for their total, or for "the largest of the others". If you learn that the largest sells 18 to 20, enter that as [examples/tail_answered.json](examples/tail_answered.json) does:
 
     "others": [{"segment": "milk", "value": 45, "each_at_most": 20, "one_at_least": 18}]
 
-That flags the market, as the request said it would:
+That says that one owner sells at least 18, and none more than 20. A `one_at_least` above the total's low becomes that low. The owners that it describes in two segments may or may not be the same.
 
-    Others in milk: 45, at most 20 each, one at least 18
+If a market is still unresolved with every figure, total and largest known, the report asks for "each of the others". Enter those owners in `sales`, and take their sales off the others' total. `one_at_least` and `each_at_most` then describe the owners that are left.
 
-    Milk: flagged
-      HHI before  1449.00 to 1950.00
-      HHI after   1849.00 to 2350.00
-      Increase    400.00
-      Crosses     HHI above 1800 with increase above 100
+**Move an owner out of the others in every segment at once.** An owner with a figure in `sales` is taken to be none of the others anywhere. Any sales that you leave among them count as someone else's, which can clear a market that should be flagged. So if another entry in `others` can have a total above 0, the text asks for them "with their sales in every other segment". `--json` doesn't add those words, but the same holds.
 
-Each range that a request lists gives its verdict when you enter all of it, unless the splits run out. Two ranges with one verdict may touch, as in "clear if it's 6 to 18" and "clear if it's 18 to 20". An answer that spans both can then leave the market unresolved, since its HHI and its increase are bounded separately.
+## Options and exit codes
+- `--json` prints exact fractions and every request. A request about the others has `"others"`, which is `"total"`, `"largest"` or `"each"`, in place of `"firm"`. There's no `most_worth_requesting` if every market is settled.
+- `--splits N` limits how often the ranges are split in the search for each bound, which is 1,000 times by default. A bound that reaches the limit still holds, and the report says that it may be wider than it has to be.
+- `-` in place of the file reads standard input.
 
-`one_at_least` can't be negative, or above `each_at_most` or the total's high. If it's above the total's low, it becomes that low. The owners that it describes in two segments may or may not be the same. If a market is still unresolved, the largest is requested from `one_at_least` up, unless that leaves one value.
+The program exits with 0 whatever the verdicts, 1 if a bound fails its check, 2 for a bad file or option, 3 if output can't be written, 101 if Python's process dies, and 141 for a closed pipe. If you move it, keep the folder main.foreign beside it.
 
-A market can stay unresolved with every figure, total and largest known, since the rest can still be divided in many ways. It then asks for "each of the others", which is `"others":"each"` in `--json`, starting with the entry whose total times its largest is greatest. Enter those owners in `sales`, and take their sales off the others' total. `one_at_least` and `each_at_most` then describe the owners that are left.
+## How requests are found
+Each missing figure's range is cut into tenths, and the market is screened again for each. The figure with the most tenths that settle the market comes first, and a tie goes to the one that narrows the undecided bounds most. A tenth gets at most 20 splits, so an answer that a request doesn't list may settle the market too.
 
-**Move an owner out of the others in every segment at once.** An owner with a figure in `sales` is taken to be none of the others anywhere. Any sales that you leave among them count as someone else's, which can clear a market that should be flagged. So if the file has another entry in `others` whose total can be above 0, the text asks for them "with their sales in every other segment". `--json` doesn't add those words, but the same holds.
+Each range that a request lists gives its verdict when you enter all of it, unless the splits run out. Two ranges may touch, as in "clear if it's 6 to 18" and "clear if it's 18 to 20". An answer that spans both can leave the market unresolved, since its HHI and its increase are bounded separately.
 
 ## Limits
 - A threshold with only `concentration_above` can flag a market in which neither party sells. The report doesn't point that out.
 - An exact tie between two requests can go to the later figure, since narrowing is compared in floating point.
 - A missing figure that narrows almost nothing is still requested in place of each of the others.
 - A list in place of a number, such as `"value": [10, 20]`, is refused with the words "must be a string". Write a range with `low` and `high`.
+- An unresolved market takes about 2 seconds with 100 missing figures, and the time grows with the square of that number. With 100 entries in `others` it takes about 10 seconds, however many firms they stand for.
+- A settled market with 20,000 small ranges takes a few seconds at most. If over 10,000 of them differ and the splits run out, it takes 5 to 30 seconds and a gigabyte or more. A lower `--splits` cuts both.
+- The splits can run out if a market joins others whose limits differ a millionfold or more.
 
-## How it works
-Python bounds each measure in exact fractions (src/hhi.py), and gives its evidence: where it found each end, and how it split the ranges. Stet reads the case, checks that evidence (src/bounds.stet) and decides. To rank requests, it cuts each missing figure's range into tenths and screens the market again for each. The figure with the most tenths that settle a market comes first, and a tie goes to the one that narrows the undecided bounds most. A tenth counts only if all of it settles the market within 20 splits, whatever higher limit `--splits` gives, so an answer that a request doesn't list may settle it too. An unresolved market takes about 2 seconds with 100 missing figures, and 15 with 300. The time grows with the square of that number.
+[NOTES.md](NOTES.md) has the rules that must always hold, and the remaining fine points.
 
-A settled market with 20,000 small ranges takes about a second, or several if they share one midpoint. If over 10,000 of them differ and the splits run out, it takes 5 to 30 seconds and a gigabyte or more. A lower `--splits` cuts both.
-
-The others are least concentrated as countless tiny firms, beside a separate owner for each `one_at_least`, and most concentrated when as few owners as possible sell all that they may, with the same owners first in every segment (src/packing.stet). Owners with the same range are searched as one crowd, so billions of them take about as long as ten. An unresolved market with 100 tails takes about 10 seconds. If a market joins tails whose limits differ a millionfold or more, the splits can run out, and the report says so.
-
-## What's proved, checked and tested
-The proofs about a market start from the case once it's been read, and end at the numbers that go into a report. "Whatever the true sales are" means any whole or fractional sales within your ranges, with any number of unlisted owners and any division of their sales within your limits, including `one_at_least`, as long as something is sold in the market. src/truth.stet, src/tail.stet and src/measures.stet define them. The proofs take your word for who is who: names that don't match are different firms, and an owner with a figure in `sales` isn't among the others in any segment.
-
-**Checked on every call, by a check that's proved to be enough.** Nothing is proved about the Python. If one of its answers fails the check, the program exits with 1 and shows no verdict.
-- Whatever the true sales are, the HHI before, the HHI after and the increase are inside their bounds, even if the search ran out of splits.
-- In a market with no others, some sales within the owners' ranges reach each end of a tight bound. A bound is tight unless the report says that more `--splits` may narrow it.
-- When every figure in a market is exact, and any others there have a total of 0, its upper and lower bounds are equal.
-
-**Proved,** for every answer that passes that check:
-- Whatever the true sales are, a market that's clear crosses no threshold, and one that's flagged crosses one. The same goes for every concentration and increase within its bounds. It's unresolved only if the low ends cross none and the high ends cross one.
-- If a request says that some answers would clear or flag a market, and the true figure is among them, then the merger really does cross no threshold, or cross one, whatever the other figures are within their ranges. That includes a request for the others' total, or for their largest.
-- Each range that a request lists has one pair of bounds that covers every answer in it, and every concentration and increase within those bounds gives the promised verdict. That the next report finds bounds as narrow is only tested.
-- An unresolved market has at least one request, and a settled one has none.
-- The step that ranks a market's requests makes one for each missing figure, including the others' total and their largest, and none for a figure whose range is one value. It asks for "each of the others" only if no such figure is missing.
-- The step that cuts a range into parts covers it from one end to the other, with no gaps.
-- A firm has the same ultimate owner as the firm that owns it, and a firm that nobody owns stays its own owner. No firm has two figures in one segment, and no segment has two entries in `others`.
-- The step that reads `sales` gives each entry one figure, with its firm, its segment and that firm's ultimate owner. The step that reads `merger` gives the owners of the firms that it names. Putting those steps together into a case is only tested.
-- A market is screened with one range for each listed owner, which is the sum of that owner's figures there. After the merger, the parties are one owner and their rivals are as they were.
-- A range is rounded outward, and never to one value. Each rounded end is on the same side of each of its limits as the exact one, so the rounded numbers give the same verdict.
-
-**Only tested:**
-- That Python's answers pass the check, and that the default number of splits makes a small market's bounds tight.
-- That a tight bound in a market with others is the narrowest. Its ends are checked against the others' most even and most uneven sales, but it isn't proved that real divisions reach or approach those.
-- Reading the file: its numbers, others (including `one_at_least`, and the low that it raises), groups, markets and thresholds, matching its names, and what's refused.
-- That a range's parts are exact tenths, that a request lists the tenths that settle its market, and that the ranked requests reach the report with the right percentages.
-- That the next report gives the promised verdict if you enter a range that a request lists, or one number in it for a listed firm, and that tenths are joined wherever they can be.
-- The order of the requests, and which figure is most worth requesting.
-- Writing the text and the JSON, including how the file was understood, which number goes on which line, and that a rounded number is within 0.01 of the exact one.
-
-test/random_cases.py and test/one_at_least.py compare the built program with a slow model on random cases, and cover most of those. test/answers.py enters every range that's listed for random cases. How much an answer would "narrow the doubt", and the refusals, are tested on examples.
+## Finding your way in the code
+src/case_file.stet reads the case, and src/screening.stet screens each market. src/hhi.py finds the bounds in exact fractions, and src/bounds.stet checks its evidence. src/asking.stet chooses the requests, and src/ranking.stet orders them. src/truth.stet says what the claims mean by the true sales, and test/support/model.py is the slow model.
