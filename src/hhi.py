@@ -200,7 +200,9 @@ def climb(score, cell, cell_number):
         if score.is_falling(*end, slope):
             leg = Leg(total, squares, 1, slope, 0, 0, offsets[-1])
             ceiling, offset = score.peak(leg) or (score.at(total, squares), 0)
-            passed = bisect_right(offsets, offset) - 1
+
+            # The offsets are integers, so rounding down finds the same crowd without comparing fractions.
+            passed = bisect_right(offsets, int(offset)) - 1
             partway = offset - offsets[passed]
             return Summit(-ceiling, partway > 0, cell_number, cell, at, passed, partway)
         total, squares = end
