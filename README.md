@@ -83,7 +83,7 @@ The proofs hold for any true sales within the ranges and limits that you gave, a
 - A range is rounded outward and never to one value, and the rounded numbers give the same verdict.
 
 **These jobs are only tested,** most of them against a slow model on random cases.
-- The file is read as you meant it, names are matched, and bad files are refused.
+- The file's numbers, groups, markets and thresholds are read and put together as you gave them. Names are matched, and bad files are refused.
 - Python's answers pass the check, and the default search gives a small market its narrowest bounds, with or without unlisted firms.
 - Requests list the ranges that settle a market, have the right percentages and come in the right order, and the right figure is called most worth requesting.
 - When you enter a range that a request lists, the next report gives the promised verdict.
